@@ -1,0 +1,62 @@
+// The map's grid of square cells. A cell belongs to a shape if its centre does. A centre that's
+// exactly on an outline goes to the shape on its east, or on its north if the outline runs due
+// east, so shapes that share an edge neither share a cell nor lose one.
+
+// A place on a flat map, in millimetres east (x) and north (y) of the map's origin.
+pub data Point { x: Int, y: Int }
+
+// 100,000 km is beyond any map of the Earth, and keeps the arithmetic exact.
+const max_coordinate = 100_000_000_000
+
+// A point that a caller gives.
+pub type Position = Point
+  where -max_coordinate <= it.x <= max_coordinate and -max_coordinate <= it.y <= max_coordinate
+
+// A length in millimetres, of up to a kilometre.
+pub type Length = Int where 1 <= it <= 1_000_000
+
+// The cells of one row, from column `from` up to but not including column `to`. The cell in row r
+// and column c has its south-west corner at x = c × cell size, y = r × cell size.
+pub data Span { row: Int, from: Int, to: Int }
+
+pub fn Span.size(self) -> Int { @to - @from }
+
+pub data Grid { cell_size: Length }
+
+// Returns the first row or column whose centre is at or beyond a coordinate.
+pub fn Grid.first_index_from(self, coordinate: Int) -> Int {
+  claim (2 * result - 1) * @cell_size < 2 * coordinate <= (2 * result + 1) * @cell_size
+
+  (2 * coordinate - @cell_size).ceil_div(2 * @cell_size)
+}
+
+// Returns the row or column that a coordinate lies in.
+pub fn Grid.index_at(self, coordinate: Int) -> Int { coordinate.floor_div(@cell_size) }
+
+// Returns a cell's south-west corner.
+pub fn Grid.corner(self, row: Int, column: Int) -> Point {
+  Point { x: column * @cell_size, y: row * @cell_size }
+}
+
+// One side of a shape. It crosses the centre lines of the rows in `first_row..end_row`.
+pub type Edge { south: Point, north: Point, pub readonly first_row: Int, pub readonly end_row: Int }
+
+pub fn Grid.edge(self, a: Point, b: Point) -> Edge {
+  (south, north) = if a.y <= b.y { (a, b) } else { (b, a) }
+  Edge { south, north, first_row: @first_index_from(south.y), end_row: @first_index_from(north.y) }
+}
+
+pub fn Edge.crosses(self, row: Int) -> Bool { @first_row <= row < @end_row }
+
+// Returns the first column of a row whose centre is on the edge or east of it.
+pub fn Grid.crossing(self, edge: Edge, row: Int) -> Int {
+  require edge.crosses(row)
+
+  run = i128(edge.north.x - edge.south.x)
+  rise = i128(edge.north.y - edge.south.y)
+
+  // These lengths are doubled, since a centre may lie on half a millimetre.
+  climbed = (2 * row + 1) * @cell_size - 2 * edge.south.y
+  past_first_centre = (2 * edge.south.x - @cell_size) * rise + climbed * run
+  Int(-(-past_first_centre).floor_div(2 * @cell_size * rise))
+}
