@@ -21,6 +21,11 @@ pub data Span { row: Int, from: Int, to: Int }
 
 pub fn Span.size(self) -> Int { @to - @from }
 
+// Whether all of this span comes before the other, going row by row from the south-west.
+pub fn Span.is_before(self, other: Span) -> Bool {
+  @row < other.row or (@row == other.row and @to <= other.from)
+}
+
 pub data Grid { cell_size: Length }
 
 // Returns the first row or column whose centre is at or beyond a coordinate.

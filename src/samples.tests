@@ -1,0 +1,16 @@
+// Builds the tests' inputs. Lengths here are in whole metres.
+
+import ./fields { Field }
+import ./grid { Grid, Point, Position }
+
+pub const metre_grid = Grid { cell_size: 1000 }
+
+pub fn at(x: Int, y: Int) -> Position { Point { x: x * 1000, y: y * 1000 } }
+
+pub fn rectangle(west: Int, south: Int, east: Int, north: Int) -> List<Position> {
+  [at(west, south), at(east, south), at(east, north), at(west, north)]
+}
+
+pub fn field(boundary: [Position], member: Str = "Ann") -> Field {
+  Field { name: "Meadow", member, boundary }
+}
