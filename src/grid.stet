@@ -5,6 +5,11 @@
 // A place on a flat map, in millimetres east (x) and north (y) of the map's origin.
 pub data Point { x: Int, y: Int }
 
+pub fn Point.squared_distance(self, other: Point) -> i128 {
+  (east, north) = (i128(other.x) - @x, i128(other.y) - @y)
+  east * east + north * north
+}
+
 // 100,000 km is beyond any map of the Earth, and keeps the arithmetic exact.
 const max_coordinate = 100_000_000_000
 

@@ -2,6 +2,7 @@
 
 import ./fields { Field }
 import ./grid { Grid, Point, Position }
+import ./track { Fix }
 
 pub const metre_grid = Grid { cell_size: 1000 }
 
@@ -13,4 +14,12 @@ pub fn rectangle(west: Int, south: Int, east: Int, north: Int) -> List<Position>
 
 pub fn field(boundary: [Position], member: Str = "Ann") -> Field {
   Field { name: "Meadow", member, boundary }
+}
+
+pub fn lowered(second: Int, position: Position) -> Fix {
+  Fix { time: Moment.from_seconds(second), position, is_lowered: true }
+}
+
+pub fn raised(second: Int, position: Position) -> Fix {
+  Fix { ..lowered(second, position), is_lowered: false }
 }

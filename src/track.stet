@@ -1,0 +1,102 @@
+// Reads a track as work, travel and gaps. A leg is the way from one fix to the next.
+
+import ./grid { Length, Position }
+
+// Where the middle of the machine was at one moment, and whether it was lowered.
+pub data Fix { time: Moment, position: Position, is_lowered: Bool }
+
+// Kilometres an hour.
+pub type Speed = Int where 1 <= it <= 1000
+
+// How far a track is trusted.
+pub data TrackRules {
+  // A leg that takes longer than this is a gap.
+  max_interval: Duration = 5s,
+  // A leg that's faster than this, with the machine lowered at both ends, is a gap.
+  max_work_speed: Speed = 30,
+  // Any other leg that's faster than this is a gap.
+  max_travel_speed: Speed = 100,
+  // A fix that's nearer than this to the last one used is passed over, so that the wandering fixes
+  // of a machine that's standing still don't sweep any ground.
+  min_move: Length = 500,
+}
+
+// Why a leg isn't trusted: it took too long, or it went too far for the time that it took.
+pub type GapReason = silence | jump
+
+// A leg on which nobody knows what the machine did. It starts at the fix with this index.
+pub data Gap { index: Size, from: Fix, to: Fix, reason: GapReason }
+
+// The fix with this index is earlier than the one before it.
+pub data OutOfOrder { index: Size }
+
+OutOfOrder is Shown {
+  fn text(self) -> Text { "track[{@index}] is earlier than the fix before it" }
+}
+
+pub type Activity = work | travel | unknown
+
+// A straight line between two fixes, given by their indexes, with one activity all the way.
+pub data Move { activity: Activity, from: Size, to: Size }
+
+pub fn check_order(track: [Fix]) fails OutOfOrder {
+  claim succeeds == every i in 1..track.size { track[i - 1].time <= track[i].time }
+
+  for index in 1..track.size {
+    if track[index].time < track[index - 1].time { fail OutOfOrder { index } }
+  }
+}
+
+// One kilometre an hour is a millimetre in this many microseconds.
+const micros_per_millimetre = 3600
+
+pub fn TrackRules.gap_reason(self, from: Fix, to: Fix) -> GapReason? {
+  elapsed = to.time - from.time
+  if elapsed > @max_interval { return :silence }
+
+  speed = if from.is_lowered and to.is_lowered { @max_work_speed } else { @max_travel_speed }
+  reach = i128(speed) * elapsed.micros() / micros_per_millimetre
+  if from.position.squared_distance(to.position) > reach * reach { :jump } else { none }
+}
+
+// Nobody knows where on a leg the machine was lowered or lifted, so such a leg isn't work.
+pub fn TrackRules.activity(self, from: Fix, to: Fix) -> Activity {
+  claim (result is :unknown) == (@gap_reason(from, to) is not none)
+  claim (result is :work) == (result is not :unknown and from.is_lowered and to.is_lowered)
+
+  if @gap_reason(from, to) is not none { return :unknown }
+  if from.is_lowered and to.is_lowered { :work } else { :travel }
+}
+
+pub fn gaps(track: [Fix], rules: TrackRules) -> List<Gap> {
+  var found = List<Gap>()
+  for index in 0..track.size - 1 {
+    (from, to) = (track[index], track[index + 1])
+    if rules.gap_reason(from, to) is some(reason) { found.push(Gap { index, from, to, reason }) }
+  }
+
+  found
+}
+
+// Joins short legs into moves that are long enough to have a direction. Each gap is one move.
+pub fn moves(track: [Fix], rules: TrackRules) -> List<Move> {
+  var found = List<Move>(), from = 0
+  for to in 1..track.size {
+    activity = rules.activity(track[to - 1], track[to])
+    has_moved =
+      track[from].position.squared_distance(track[to].position) >= rules.min_move * rules.min_move
+    if has_moved or activity is :unknown {
+      found.push(Move { activity, from, to })
+      from = to
+    } else if to == track.size - 1 or rules.activity(track[to], track[to + 1]) != activity {
+      // The activity ends here, so what's left over goes to its last move, if it had one.
+      if edit found.last() is some(last) and last.to == from and last.activity == activity {
+        last.to = to
+      }
+
+      from = to
+    }
+  }
+
+  found
+}
