@@ -10,6 +10,19 @@ pub fn Point.squared_distance(self, other: Point) -> i128 {
   east * east + north * north
 }
 
+pub fn Point.plus(self, other: Point) -> Point { Point { x: @x + other.x, y: @y + other.y } }
+pub fn Point.minus(self, other: Point) -> Point { Point { x: @x - other.x, y: @y - other.y } }
+pub fn Point.dot(self, other: Point) -> i128 { i128(@x) * other.x + i128(@y) * other.y }
+pub fn Point.cross(self, other: Point) -> i128 { i128(@x) * other.y - i128(@y) * other.x }
+pub fn Point.length(self) -> F64 { (F64(@x) * F64(@x) + F64(@y) * F64(@y)).sqrt() }
+
+// Returns the distance to the nearest millimetre.
+pub fn Point.distance(self, other: Point) -> Int { nearest(other.minus(self).length()) }
+
+pub fn nearest(millimetres: F64) -> Int {
+  millimetres.round().to_int() else panic("a length on the map fits in an Int")
+}
+
 // 100,000 km is beyond any map of the Earth, and keeps the arithmetic exact.
 const max_coordinate = 100_000_000_000
 

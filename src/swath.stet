@@ -1,0 +1,109 @@
+// Turns moves into the shapes that the machine's width swept. The machine is a straight bar,
+// centred on the track and square to it.
+
+import ./grid { Edge, Grid, Length, Point, Span, nearest }
+import ./track { Fix, Move }
+
+// The part of the job in which a shape was swept, as two readings of an odometer in millimetres.
+// It jumps ahead by more than the machine's width whenever a new pass starts.
+pub data Reading { start: Int, end: Int }
+
+// What sweeping a shape says about its cells.
+pub type Mark = work(Reading) | gap
+
+// A convex shape, which may have cells in the rows `first_row..end_row`.
+pub type Shape {
+  edges: [Edge; 4],
+  pub readonly first_row: Int,
+  pub readonly end_row: Int,
+  pub readonly mark: Mark,
+}
+
+fn Shape.new(grid: Grid, corners: [Point; 4], mark: Mark) -> Shape {
+  [a, b, c, d] = corners
+  Shape {
+    edges: [grid.edge(a, b), grid.edge(b, c), grid.edge(c, d), grid.edge(d, a)],
+    first_row: grid.first_index_from(min(min(a.y, b.y), min(c.y, d.y))),
+    end_row: grid.first_index_from(max(max(a.y, b.y), max(c.y, d.y))),
+    mark,
+  }
+}
+
+// Returns the shape's cells in one of its rows.
+pub fn Shape.span(self, grid: Grid, row: Int) -> Span {
+  require @first_row <= row < @end_row
+
+  var from = Int.max_value(), to = Int.min_value()
+  for edge in @edges {
+    if edge.crosses(row) {
+      column = grid.crossing(edge, row)
+      (from, to) = (min(from, column), max(to, column))
+    }
+  }
+
+  Span { row, from, to }
+}
+
+// The machine's way along one move. `left` leads from its middle to its left tip.
+type Stroke { from: Point, to: Point, left: Point }
+
+fn Stroke.new(from: Point, to: Point, width: Length) -> Stroke {
+  require from != to
+
+  way = to.minus(from)
+  scale = F64(width) / (2.0 * way.length())
+  Stroke {
+    from,
+    to,
+    left: Point { x: nearest(F64(-way.y) * scale), y: nearest(F64(way.x) * scale) },
+  }
+}
+
+fn Stroke.rectangle(self) -> [Point; 4] {
+  [@from.plus(@left), @to.plus(@left), @to.minus(@left), @from.minus(@left)]
+}
+
+// A turn of more than a right angle at one fix means that the machine backed up.
+fn Stroke.is_reversed_by(self, next: Stroke) -> Bool {
+  @to.minus(@from).dot(next.to.minus(next.from)) < 0
+}
+
+// Returns the triangle that two strokes leave open on the outside of the bend between them.
+fn Stroke.bend_into(self, next: Stroke) -> [Point; 4] {
+  if @left.cross(next.left) > 0 {
+    [@to, @to, @to.minus(@left), @to.minus(next.left)]
+  } else {
+    [@to, @to, @to.plus(@left), @to.plus(next.left)]
+  }
+}
+
+// Returns the shapes that were worked, and a straight strip along each gap.
+pub fn shapes(grid: Grid, track: [Fix], moves: [Move], width: Length) -> List<Shape> {
+  var found = List<Shape>(), odometer = 0
+
+  // The last stroke that was worked, and the index of the fix at which it ended.
+  var previous: (Stroke, Size)? = none
+  for move in moves {
+    (from, to) = (track[move.from].position, track[move.to].position)
+    if move.activity is :travel or from == to { continue }
+
+    stroke = Stroke(from, to, width)
+    if move.activity is :unknown {
+      found.push(Shape(grid, stroke.rectangle(), :gap))
+      continue
+    }
+
+    if previous is some((last, end)) and end == move.from and not last.is_reversed_by(stroke) {
+      reading = Reading { start: odometer, end: odometer }
+      found.push(Shape(grid, last.bend_into(stroke), :work(reading)))
+    } else {
+      odometer += width + 1
+    }
+
+    reading = Reading { start: odometer, end: odometer + from.distance(to) }
+    found.push(Shape(grid, stroke.rectangle(), :work(reading)))
+    (odometer, previous) = (reading.end, (stroke, move.to))
+  }
+
+  found
+}
