@@ -23,3 +23,11 @@ pub fn lowered(second: Int, position: Position) -> Fix {
 pub fn raised(second: Int, position: Position) -> Fix {
   Fix { ..lowered(second, position), is_lowered: false }
 }
+
+// Lowers the machine at the first point, drives through the others at a fix every five seconds,
+// and lifts it at the last.
+pub fn drill(edit fixes: List<Fix>, way: [Position]) {
+  start = if fixes.last() is some(last) { last.time.seconds() + 5 } else { 0 }
+  for index, position in way { fixes.push(lowered(start + 5 * index, position)) }
+  fixes.push(Fix { ..fixes[fixes.size - 1], is_lowered: false })
+}
