@@ -1,1 +1,71 @@
 // Turns a shared machine's track into a bill for the ground that it worked in each member's fields.
+
+import ./src/coverage { Cells, Coverage }
+import ./src/fields { BadFields, Field, Layout }
+import ./src/grid { Grid, Length }
+import ./src/price { Hectares, Money, Price, TooLarge }
+import ./src/swath
+import ./src/track { Fix, Gap, OutOfOrder, TrackRules }
+
+// All that a bill depends on. Lengths and positions are in millimetres.
+pub data Job {
+  fields: List<Field>,
+  // The machine's working width.
+  width: Length,
+  // The fixes, in order of time.
+  track: List<Fix>,
+  price_per_hectare: Price,
+  // The side of one of the grid's cells. It may not be more than the width.
+  cell_size: Length = 100,
+  rules: TrackRules = TrackRules {},
+}
+
+pub data FieldBill {
+  name: Text,
+  member: Text,
+  cells: Cells,
+  // The exact area of the worked cells.
+  worked_area: Hectares,
+  // The worked area at the job's price, to the nearest cent.
+  charge: Money,
+}
+
+pub data Bill {
+  // One for each of the job's fields, in the same order.
+  fields: List<FieldBill>,
+  gaps: List<Gap>,
+}
+
+// The cells are wider than the machine, so one pass could be billed for far more than it covered.
+pub data GridTooCoarse {}
+
+GridTooCoarse is Shown {
+  fn text(self) -> Text { "cell_size is more than the machine's width" }
+}
+
+// Works out what was done in each field, and what it costs.
+export fn bill(job: Job) -> Bill fails GridTooCoarse | OutOfOrder | BadFields | TooLarge {
+  if job.cell_size > job.width { fail GridTooCoarse {} }
+  track.check_order(job.track)
+  layout = Layout(Grid { cell_size: job.cell_size }, job.fields)
+
+  moves = track.moves(job.track, job.rules)
+  shapes = swath.shapes(layout.grid, job.track, moves, job.width)
+  var field_bills = List<FieldBill>()
+  for index, covered in coverage.measure(layout, shapes, job.width) {
+    field_bills.push(bill_field(job.fields[index], covered, layout.grid, job.price_per_hectare))
+  }
+
+  Bill { fields: field_bills, gaps: track.gaps(job.track, job.rules) }
+}
+
+fn bill_field(field: Field, covered: Coverage, cell_grid: Grid, per_hectare: Price) -> FieldBill {
+  worked_area = price.area_of(covered.cells.worked, cell_grid)
+  FieldBill {
+    name: field.name,
+    member: field.member,
+    cells: covered.cells,
+    worked_area,
+    charge: price.charge_for(worked_area, per_hectare),
+  }
+}

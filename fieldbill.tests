@@ -1,0 +1,55 @@
+import ./src/samples { at, drill, field, lowered, rectangle }
+
+// A machine that's four metres wide, in a field of 40 by 10. Each square metre costs a cent.
+fn meadow_job(fixes: [Fix]) -> Job {
+  Job {
+    fields: [field(rectangle(0, 0, 40, 10))],
+    width: 4000,
+    track: fixes,
+    price_per_hectare: 100,
+  }
+}
+
+fn two_passes_that_overlap() -> List<Fix> {
+  var fixes = List<Fix>()
+  drill(edit fixes, [at(0, 2), at(20, 2), at(40, 2)])
+  drill(edit fixes, [at(40, 5), at(20, 5), at(0, 5)])
+  fixes
+}
+
+test "only new ground is charged for" {
+  meadow = bill(meadow_job(two_passes_that_overlap())).fields[0]
+  expect meadow.cells == Cells { total: 40_000, worked: 28_000, repeated: 4000, missed: 12_000 }
+  expect meadow.worked_area == 0.028 and meadow.charge == 2.80
+}
+
+test "a gap in the middle of a pass is reported, and isn't charged for" {
+  fixes = [
+    lowered(0, at(0, 2)),
+    lowered(5, at(10, 2)),
+    lowered(15, at(30, 2)),
+    lowered(20, at(40, 2)),
+  ]
+  billed = bill(meadow_job(fixes))
+  expect billed.gaps == [Gap { index: 1, from: fixes[1], to: fixes[2], reason: :silence }]
+  expect billed.fields[0].cells
+    == Cells { total: 40_000, worked: 8000, missed: 32_000, unknown: 8000 }
+  expect billed.fields[0].charge == 0.80
+}
+
+test "a track with no leg costs nothing" {
+  meadow = bill(meadow_job([lowered(0, at(5, 5))][..each(0, 1)])).fields[0]
+  expect meadow.cells == Cells { total: 40_000, missed: 40_000 } and meadow.charge == 0
+}
+
+test "a job needn't have any fields" {
+  expect bill(Job { ..meadow_job(two_passes_that_overlap()), fields: [] }).fields.is_empty()
+}
+
+test "a job that can't be billed fairly is refused" {
+  job = meadow_job(two_passes_that_overlap())
+  expect bill(Job { ..job, cell_size: 4000 }).fields[0].cells.total == 20
+  expect bill(Job { ..job, cell_size: 4001 }) fails GridTooCoarse {}
+  expect bill(Job { ..job, track: job.track.reversed() }) fails OutOfOrder { index: 2 }
+  expect bill(Job { ..job, fields: job.fields + job.fields }) fails BadFields.overlap(0, 1, _)
+}
