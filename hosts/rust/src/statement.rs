@@ -1,0 +1,43 @@
+//! Writes a bill out for the members to read.
+
+use std::fmt::{self, Display, Formatter};
+use stet_fieldbill::{Bill, Job};
+
+pub struct Statement<'a>(pub &'a Job, pub &'a Bill);
+
+impl Display for Statement<'_> {
+    fn fmt(&self, out: &mut Formatter) -> fmt::Result {
+        let Statement(job, bill) = self;
+        let area = |cells: i64| cells as f64 * (job.cell_size as f64 / 1000.0).powi(2);
+        for field in &bill.fields {
+            let cells = &field.cells;
+            writeln!(out, "{} ({}), {:.2} m²", field.name, field.member, area(cells.total))?;
+            writeln!(
+                out,
+                "  worked {:.2} m² at {} a hectare: {}",
+                area(cells.worked),
+                job.price_per_hectare,
+                field.charge
+            )?;
+            writeln!(out, "  overlaps {:.2} m², not charged again", area(cells.repeated))?;
+            writeln!(
+                out,
+                "  missed {:.2} m², of which {:.2} m² unknown",
+                area(cells.missed),
+                area(cells.unknown)
+            )?;
+        }
+
+        for gap in &bill.gaps {
+            let time =
+                gap.to.time.duration_since(gap.from.time).expect("a billed track is in order");
+            writeln!(
+                out,
+                "Gap of {time:?} after fix {} ({:?}), not charged",
+                gap.index, gap.reason
+            )?;
+        }
+
+        Ok(())
+    }
+}
