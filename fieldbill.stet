@@ -3,6 +3,7 @@
 import ./src/coverage { Cells, Coverage }
 import ./src/fields { BadFields, Field, Layout }
 import ./src/grid { Grid, Length }
+import ./src/patches { Patch }
 import ./src/price { Hectares, Money, Price, TooLarge }
 import ./src/swath
 import ./src/track { Fix, Gap, OutOfOrder, TrackRules }
@@ -28,6 +29,8 @@ pub data FieldBill {
   worked_area: Hectares,
   // The worked area at the job's price, to the nearest cent.
   charge: Money,
+  // All of the missed cells, with the largest patch first.
+  missed_patches: List<Patch>,
 }
 
 pub data Bill {
@@ -67,5 +70,6 @@ fn bill_field(field: Field, covered: Coverage, cell_grid: Grid, per_hectare: Pri
     cells: covered.cells,
     worked_area,
     charge: price.charge_for(worked_area, per_hectare),
+    missed_patches: patches.find(cell_grid, covered.missed),
   }
 }

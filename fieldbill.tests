@@ -37,6 +37,17 @@ test "a gap in the middle of a pass is reported, and isn't charged for" {
   expect billed.fields[0].charge == 0.80
 }
 
+test "a strip between two passes is a missed patch" {
+  var fixes = List<Fix>()
+  drill(edit fixes, [at(0, 2), at(20, 2), at(40, 2)])
+  drill(edit fixes, [at(40, 7), at(20, 7), at(10, 7)])
+  drill(edit fixes, [at(2, 0), at(2, 10)])
+  drill(edit fixes, [at(0, 11), at(20, 11), at(40, 11)])
+  found = bill(meadow_job(fixes)).fields[0].missed_patches
+  expect found.map(patch => (patch.cells, patch.south_west, patch.north_east))
+    == [(3600 + 2400, at(4, 4), at(40, 9))]
+}
+
 test "a track with no leg costs nothing" {
   meadow = bill(meadow_job([lowered(0, at(5, 5))][..each(0, 1)])).fields[0]
   expect meadow.cells == Cells { total: 40_000, missed: 40_000 } and meadow.charge == 0

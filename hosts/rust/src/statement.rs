@@ -26,6 +26,10 @@ impl Display for Statement<'_> {
                 area(cells.missed),
                 area(cells.unknown)
             )?;
+            for patch in &field.missed_patches {
+                let (x, y) = (patch.south_west.x / 1000, patch.south_west.y / 1000);
+                writeln!(out, "    {:.2} m² from {x} E, {y} N", area(patch.cells))?;
+            }
         }
 
         for gap in &bill.gaps {

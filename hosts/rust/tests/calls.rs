@@ -11,6 +11,10 @@ fn a_stray_pass_is_an_overlap_and_a_missed_strip() {
     assert_eq!(meadow.cells, cells);
     assert_eq!(meadow.worked_area, "0.408".parse().unwrap());
     assert_eq!(meadow.charge.to_string(), "18.36");
+
+    let [strip] = &meadow.missed_patches[..] else { panic!("{:?}", meadow.missed_patches) };
+    assert_eq!(strip.south_west, sample::at(0.0, 12.0));
+    assert_eq!(strip.north_east, sample::at(120.0, 13.0));
 }
 
 #[test]

@@ -1,0 +1,88 @@
+// Joins a field's missed cells into patches that someone could go back and drill.
+
+import ./coverage { MissedRun }
+import ./grid { Grid, Point, Span }
+
+// Missed cells of one field that are joined by their sides.
+pub data Patch {
+  cells: Int,
+  // How many of those cells lie along a gap in the track, and so may have been worked after all.
+  unknown: Int,
+  // The corners of the smallest box that holds the patch.
+  south_west: Point,
+  north_east: Point,
+  // Its cells, from south to north and then from west to east.
+  spans: List<Span>,
+}
+
+// Returns the patches, largest first. The runs have to be in order, and not touch within a row.
+pub fn find(grid: Grid, runs: [MissedRun]) -> List<Patch> {
+  var groups = group_touching(runs)
+  var patches = List<Patch>(), patch_of_group = Map<Size, Size>()
+  for index, run in runs {
+    at = patch_of_group.get_or_insert(groups.leader(index), patches.size)
+    if at == patches.size {
+      corner = grid.corner(run.span.row, run.span.from)
+      patches.push(Patch {
+        cells: 0,
+        unknown: 0,
+        south_west: corner,
+        north_east: corner,
+        spans: [],
+      })
+    }
+
+    patches[at].add(grid, run)
+  }
+
+  patches.sort_by(patch => -patch.cells)
+  patches
+}
+
+fn Patch.add(edit self, grid: Grid, run: MissedRun) {
+  span = run.span
+  @cells += span.size()
+  @unknown += run.unknown
+  @spans.push(span)
+
+  // The runs come from south to north, so the first gave the south side and this gives the north.
+  (start, end) = (grid.corner(span.row, span.from), grid.corner(span.row + 1, span.to))
+  @south_west.x = min(@south_west.x, start.x)
+  @north_east = Point { x: max(@north_east.x, end.x), y: end.y }
+}
+
+fn group_touching(runs: [MissedRun]) -> Groups {
+  var groups = Groups { parents: List.filled_by(runs.size, index => index) }
+
+  // The first run that may lie just south of the current one, or of a later one.
+  var first_below = 0
+  for index, run in runs {
+    below = Span { ..run.span, row: run.span.row - 1 }
+    while runs[first_below].span.is_before(below) { first_below += 1 }
+    for other in first_below..index {
+      if below.is_before(runs[other].span) { break }
+      groups.join(index, other)
+    }
+  }
+
+  groups
+}
+
+// A union-find forest. A group's leader is its own parent.
+type Groups { parents: List<Size> }
+
+fn Groups.leader(edit self, member: Size) -> Size {
+  var at = member
+  while @parents[at] != at {
+    @parents[at] = @parents[@parents[at]]
+    at = @parents[at]
+  }
+
+  at
+}
+
+fn Groups.join(edit self, a: Size, b: Size) {
+  first = @leader(a)
+  second = @leader(b)
+  @parents[max(first, second)] = min(first, second)
+}
