@@ -7,6 +7,7 @@ import ./src/patches { Patch }
 import ./src/price { Hectares, Money, Price, TooLarge }
 import ./src/swath
 import ./src/track { Fix, Gap, OutOfOrder, TrackRules }
+import ./src/travel { Travel }
 
 // All that a bill depends on. Lengths and positions are in millimetres.
 pub data Job {
@@ -36,6 +37,7 @@ pub data FieldBill {
 pub data Bill {
   // One for each of the job's fields, in the same order.
   fields: List<FieldBill>,
+  travel: Travel,
   gaps: List<Gap>,
 }
 
@@ -59,7 +61,11 @@ export fn bill(job: Job) -> Bill fails GridTooCoarse | OutOfOrder | BadFields | 
     field_bills.push(bill_field(job.fields[index], covered, layout.grid, job.price_per_hectare))
   }
 
-  Bill { fields: field_bills, gaps: track.gaps(job.track, job.rules) }
+  Bill {
+    fields: field_bills,
+    travel: travel.measure(layout, job.track, moves),
+    gaps: track.gaps(job.track, job.rules),
+  }
 }
 
 fn bill_field(field: Field, covered: Coverage, cell_grid: Grid, per_hectare: Price) -> FieldBill {

@@ -56,6 +56,14 @@ pub fn Layout.new(grid: Grid, fields: [Field]) -> Layout fails BadFields {
   Layout { grid, field_count: fields.size, plots }
 }
 
+// Whether the cell that a point lies in belongs to a field.
+pub fn Layout.has(self, point: Point) -> Bool {
+  column = @grid.index_at(point.x)
+  cell = Span { row: @grid.index_at(point.y), from: column, to: column + 1 }
+  first = @plots.partition_point(plot => plot.span.is_before(cell))
+  first < @plots.size and not cell.is_before(@plots[first].span)
+}
+
 // Giving a shared cell to either field might charge the wrong member.
 fn refuse_overlaps(grid: Grid, sorted: [Plot]) fails BadFields {
   proved require every plot in sorted { plot.span.from < plot.span.to }

@@ -31,3 +31,9 @@ test "a boundary that was given in metres is refused" {
   tiny = field([Point { x: 0, y: 0 }, Point { x: 200, y: 0 }, Point { x: 200, y: 300 }])
   expect Layout(metre_grid, [field(rectangle(5, 5, 9, 9)), tiny]) fails :no_cells(1)
 }
+
+test "a point is in a field if its cell is" {
+  layout = Layout(metre_grid, [field(rectangle(-2, -2, 0, 1)), field(rectangle(2, 0, 3, 1))])
+  (x, y) = (each(-3..4), each(-3..3))
+  expect layout.has(at(x, y)) == ((-2 <= x < 0 and -2 <= y < 1) or (x == 2 and y == 0))
+}

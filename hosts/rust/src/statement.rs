@@ -32,6 +32,13 @@ impl Display for Statement<'_> {
             }
         }
 
+        writeln!(
+            out,
+            "Travel: {} m on the road, {} m raised in fields, {} m lowered outside them",
+            bill.travel.road / 1000,
+            bill.travel.in_fields / 1000,
+            bill.travel.lowered_outside / 1000
+        )?;
         for gap in &bill.gaps {
             let time =
                 gap.to.time.duration_since(gap.from.time).expect("a billed track is in order");
