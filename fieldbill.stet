@@ -34,9 +34,14 @@ pub data FieldBill {
   missed_patches: List<Patch>,
 }
 
+// What one member owes: the sum of their fields' charges.
+pub data MemberBill { member: Text, charge: Money }
+
 pub data Bill {
   // One for each of the job's fields, in the same order.
   fields: List<FieldBill>,
+  // In the order in which their fields first appear.
+  members: List<MemberBill>,
   travel: Travel,
   gaps: List<Gap>,
 }
@@ -62,6 +67,7 @@ export fn bill(job: Job) -> Bill fails GridTooCoarse | OutOfOrder | BadFields | 
   }
 
   Bill {
+    members: bill_members(field_bills),
     fields: field_bills,
     travel: travel.measure(layout, job.track, moves),
     gaps: track.gaps(job.track, job.rules),
@@ -78,4 +84,14 @@ fn bill_field(field: Field, covered: Coverage, cell_grid: Grid, per_hectare: Pri
     charge: price.charge_for(worked_area, per_hectare),
     missed_patches: patches.find(cell_grid, covered.missed),
   }
+}
+
+fn bill_members(field_bills: [FieldBill]) -> List<MemberBill> fails TooLarge {
+  var totals = Map<Text, Money>()
+  for billed in field_bills {
+    edit total = totals.get_or_insert(billed.member, 0)
+    total = total.checked_add(billed.charge) else fail TooLarge {}
+  }
+
+  totals.map((member, charge) => MemberBill { member, charge })
 }

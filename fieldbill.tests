@@ -48,6 +48,33 @@ test "a strip between two passes is a missed patch" {
     == [(3600 + 2400, at(4, 4), at(40, 9))]
 }
 
+fn three_fields_in_a_row() -> Job {
+  Job {
+    ..meadow_job(two_passes_that_overlap()),
+    fields: [
+      field(rectangle(0, 0, 10, 10), "Ben"),
+      field(rectangle(10, 0, 15, 10), "Ann"),
+      field(rectangle(15, 0, 40, 10), "Ben"),
+    ],
+  }
+}
+
+test "a member owes the sum of their fields' charges" {
+  billed = bill(three_fields_in_a_row())
+  expect billed.fields.map(one => one.charge) == [0.70, 0.35, 1.75]
+  expect billed.members
+    == [MemberBill { member: "Ben", charge: 2.45 }, MemberBill { member: "Ann", charge: 0.35 }]
+}
+
+test "a member's total that doesn't fit is refused" {
+  dear = FieldBill {
+    ..bill(three_fields_in_a_row()).fields[0],
+    charge: Money.units(Int.max_value()),
+  }
+
+  expect bill_members([dear, dear]) fails TooLarge {}
+}
+
 test "a track with no leg costs nothing" {
   meadow = bill(meadow_job([lowered(0, at(5, 5))][..each(0, 1)])).fields[0]
   expect meadow.cells == Cells { total: 40_000, missed: 40_000 } and meadow.charge == 0

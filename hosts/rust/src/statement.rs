@@ -49,6 +49,10 @@ impl Display for Statement<'_> {
             )?;
         }
 
+        for owed in &bill.members {
+            writeln!(out, "{} owes {}", owed.member, owed.charge)?;
+        }
+
         Ok(())
     }
 }
