@@ -1,0 +1,91 @@
+// What must never happen to a member, however the shapes are drawn.
+
+import /fieldbill { Bill, Job, bill }
+import /src/fields { BadFields, Field }
+import /src/grid { Point, Position }
+import /src/track { Fix }
+import ./jobs { job_from }
+import ./model { places_by_patch, places_in }
+
+// The model's test checks which fields are refused.
+fn bill_if_laid_out(job: Job) -> Bill? {
+  bill(job) catch BadFields(_) { return none }
+}
+
+fn distance_to_leg(x: F64, y: F64, a: Point, b: Point) -> F64 {
+  (east, north) = (F64(b.x - a.x), F64(b.y - a.y))
+  along = ((x - F64(a.x)) * east + (y - F64(a.y)) * north) / (east * east + north * north)
+  part = if a == b { 0.0 } else { along.clamp(0.0, 1.0) }
+  (x - F64(a.x) - part * east).hypot(y - F64(a.y) - part * north)
+}
+
+test "nobody pays for ground that the lowered machine wasn't seen to reach" (seed: Int) {
+  job = job_from(seed)
+  billed = bill_if_laid_out(job) else return
+  seen = List.filled_by(max(job.track.size - 1, 0), index => index).filter(index => {
+    job.track[index].is_lowered
+      and job.track[index + 1].is_lowered
+      and not billed.gaps.any(gap => gap.index == index)
+  })
+
+  // A move may stray from the fixes that it passes over, and a tip is rounded to a millimetre.
+  reach = F64(job.width) / 2.0 + F64(job.rules.min_move) + 1.0
+  for index, field in job.fields {
+    missed = Set.of(places_by_patch(billed.fields[index]).join([]))
+    for (row, column) in places_in(job, field).filter(place => not missed.has(place)) {
+      (x, y) = ((F64(column) + 0.5) * F64(job.cell_size), (F64(row) + 0.5) * F64(job.cell_size))
+      expect seen.any(leg => {
+        distance_to_leg(x, y, job.track[leg].position, job.track[leg + 1].position) <= reach
+      })
+    }
+  }
+}
+
+test "doing the whole job again the next day costs nothing more" (seed: Int) {
+  job = job_from(seed)
+  once = bill_if_laid_out(job) else return
+  next_day = job.track.map(fix => Fix { ..fix, time: fix.time + 24h })
+  twice = bill(Job { ..job, track: job.track + next_day })
+  expect twice.members == once.members
+  expect twice.fields.map(field => field.cells.repeated)
+    == once.fields.map(field => field.cells.worked)
+}
+
+test "a field's bill doesn't depend on the other fields, or on their order" (seed: Int) {
+  job = job_from(seed)
+  billed = bill_if_laid_out(job) else return
+  expect bill(Job { ..job, fields: job.fields.reversed() }).fields == billed.fields.reversed()
+  expect bill(Job { ..job, fields: [job.fields[1]] }).fields[0] == billed.fields[1]
+}
+
+fn shifted(point: Position, distance: Int) -> Position {
+  Point { x: point.x + distance, y: point.y - distance }
+}
+
+test "the same job costs the same at the edge of the map" (seed: Int, is_east: Bool) {
+  job = job_from(seed)
+  here = bill_if_laid_out(job) else return
+  far = 99_999_990_000 / job.cell_size * job.cell_size * if is_east { 1 } else { -1 }
+  there = bill(Job {
+    ..job,
+    fields: job.fields.map(field => Field {
+      ..field,
+      boundary: field.boundary.map(corner => shifted(corner, far)),
+      holes: field.holes.map(hole => hole.map(corner => shifted(corner, far))),
+    }),
+    track: job.track.map(fix => Fix { ..fix, position: shifted(fix.position, far) }),
+  })
+
+  expect there.fields.map(field => field.cells) == here.fields.map(field => field.cells)
+  expect there.members == here.members and there.travel == here.travel
+}
+
+test "enough of the random jobs have work, repeats and gaps to test anything" {
+  cells = List
+    .filled_by(200, seed => job_from(seed))
+    .filter_map(job => bill_if_laid_out(job))
+    .flat_map(billed => billed.fields.map(field => field.cells))
+  expect cells.count(one => one.worked > 0) > 100
+  expect cells.count(one => one.repeated > 0) > 40
+  expect cells.count(one => one.unknown > 0) > 60
+}

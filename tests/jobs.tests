@@ -1,0 +1,68 @@
+// Makes small, untidy jobs, all within eight metres of the origin.
+
+import random
+import /fieldbill { Job }
+import /src/fields { Field }
+import /src/grid { Point, Position }
+import /src/track { Fix, TrackRules }
+
+// Each coordinate of a job is a multiple of `step`. A large one puts many centres right on an edge.
+type Dice { rng: random.Rng, step: Int }
+
+fn Dice.one_of(edit self, choices: [Int]) -> Int { choices[@rng.below(choices.size)] }
+
+fn Dice.near(edit self, centre: Int, reach: Int) -> Int {
+  centre + (@rng.below(2 * reach + 1) - reach) / @step * @step
+}
+
+// The ring may well cross itself, or enclose nothing.
+fn Dice.ring(edit self, x: Int, reach: Int) -> List<Position> {
+  var corners = List<Position>()
+  for _ in 0..2 + @rng.below(5) {
+    corners.push(Point { x: @near(x, reach), y: @near(0, reach) })
+  }
+
+  corners
+}
+
+fn Dice.field(edit self, member: Str, x: Int) -> Field {
+  var holes = List<List<Position>>()
+  for _ in 0..@rng.below(3) { holes.push(@ring(x, 1500)) }
+
+  // Most boundaries go round four corners, since a random ring encloses little.
+  var boundary = List<Position>()
+  for (east, north) in [(-2500, -2500), (2500, -2500), (2500, 2500), (-2500, 2500)] {
+    boundary.push(Point { x: @near(x + east, 1500), y: @near(north, 1500) })
+  }
+
+  if @rng.below(4) == 0 { boundary = @ring(x, 4000) }
+  Field { name: "Meadow", member, boundary, holes }
+}
+
+fn Dice.track(edit self) -> List<Fix> {
+  var fixes = List<Fix>(), time = Moment.epoch(), position = Point { x: 0, y: 0 }
+  for _ in 0..@rng.below(30) {
+    time += Duration.from_ms(@one_of([0, 100, 1000, 2000, 3000, 4000, 5000, 5000, 5001]))
+    reach = @one_of([0, 400, 400, 2000, 4000, 6000])
+    position = Point {
+      x: @near(position.x, reach).clamp(-5000, 5000),
+      y: @near(position.y, reach).clamp(-5000, 5000),
+    }
+
+    fixes.push(Fix { time, position, is_lowered: @rng.below(6) > 0 })
+  }
+
+  fixes
+}
+
+pub fn job_from(seed: Int) -> Job {
+  var dice = Dice { rng: random.new(seed), step: [1, 250][seed.floor_mod(2)] }
+  Job {
+    fields: [dice.field("Ann", -3500), dice.field("Ben", 3500)],
+    width: dice.one_of([1000, 1500, 3001]),
+    track: dice.track(),
+    price_per_hectare: 4567.89,
+    cell_size: dice.one_of([333, 500, 500, 1000]),
+    rules: TrackRules { max_work_speed: 8, max_travel_speed: 15, min_move: dice.one_of([1, 500]) },
+  }
+}

@@ -1,0 +1,195 @@
+// A slow, plain version of the rules, which asks each cell about each shape. It shares only the
+// types with the library.
+
+import /fieldbill { FieldBill, Job, bill }
+import /src/coverage { Cells }
+import /src/fields { BadFields, Field }
+import /src/grid { Point }
+import /src/track { Fix }
+import ./jobs { job_from }
+
+type Kind = work | travel | gap
+type Place = (Int, Int)  // A row and a column.
+
+fn length(a: Point, b: Point) -> F64 { F64(b.x - a.x).hypot(F64(b.y - a.y)) }
+fn rounded(number: F64) -> Int { number.round().to_int() else panic("it's a small number") }
+
+fn kind_of(job: Job, a: Fix, b: Fix) -> Kind {
+  is_down = a.is_lowered and b.is_lowered
+  speed = if is_down { job.rules.max_work_speed } else { job.rules.max_travel_speed }
+  reach = speed * 1_000_000 * (b.time - a.time).ms() / 3_600_000
+  if b.time - a.time > job.rules.max_interval or length(a.position, b.position) > F64(reach) {
+    return :gap
+  }
+
+  if is_down { :work } else { :travel }
+}
+
+// Returns the points of each unbroken stretch of work, without those that are too near the last.
+fn lines_of_work(job: Job) -> List<List<Point>> {
+  var stretches = List<List<Point>>()
+  for index, fix in job.track {
+    if index == 0 or kind_of(job, job.track[index - 1], fix) != :work { stretches.push([]) }
+    stretches[stretches.size - 1].push(fix.position)
+  }
+
+  stretches.map(stretch => {
+    var line: List<Point> = [stretch[0]]
+    for point in stretch {
+      if length(line[line.size - 1], point) >= F64(job.rules.min_move) { line.push(point) }
+    }
+
+    line[line.size - 1] = stretch[stretch.size - 1]
+    line
+  })
+}
+
+// Returns where the machine's left (1) or right (-1) tip is at `middle`, going from a to b.
+fn tip(job: Job, middle: Point, side: Int, a: Point, b: Point) -> Point {
+  scale = F64(side * job.width) / (2.0 * length(a, b))
+  Point {
+    x: middle.x - rounded(F64(b.y - a.y) * scale),
+    y: middle.y + rounded(F64(b.x - a.x) * scale),
+  }
+}
+
+fn strip(job: Job, a: Point, b: Point) -> List<Point> {
+  [tip(job, a, 1, a, b), tip(job, b, 1, a, b), tip(job, b, -1, a, b), tip(job, a, -1, a, b)]
+}
+
+// Worked ground, with the number of its pass, and how far along its line it starts and ends.
+type Piece { corners: List<Point>, pass: Int, start: Int, end: Int }
+
+fn pieces_of_work(job: Job) -> List<Piece> {
+  var pieces = List<Piece>(), pass = 0
+  for line in lines_of_work(job) {
+    var start = 0
+    for index in 1..line.size {
+      (before, a, b) = (line[max(index - 2, 0)], line[index - 1], line[index])
+      ahead = (a.x - before.x) * (b.x - a.x) + (a.y - before.y) * (b.y - a.y)
+      leftward = (a.x - before.x) * (b.y - a.y) - (a.y - before.y) * (b.x - a.x)
+      if index == 1 or ahead < 0 {
+        pass += 1
+      } else {
+        outside = -leftward.sign()
+        corners: List<Point> = [a, tip(job, a, outside, before, a), tip(job, a, outside, a, b)]
+        pieces.push(Piece { corners, pass, start, end: start })
+      }
+
+      end = start + rounded(length(a, b))
+      pieces.push(Piece { corners: strip(job, a, b), pass, start, end })
+      start = end
+    }
+  }
+
+  pieces
+}
+
+fn gap_strips(job: Job) -> List<List<Point>> {
+  var strips = List<List<Point>>()
+  for index in 1..job.track.size {
+    (a, b) = (job.track[index - 1], job.track[index])
+    if kind_of(job, a, b) == :gap and a.position != b.position {
+      strips.push(strip(job, a.position, b.position))
+    }
+  }
+
+  strips
+}
+
+// Counts the sides that a ray meets as it goes west from the cell's centre.
+fn encloses(job: Job, corners: [Point], place: Place) -> Bool {
+  (x, y) = ((2 * place.1 + 1) * job.cell_size, (2 * place.0 + 1) * job.cell_size)
+  var is_inside = false
+  for index, a in corners {
+    b = corners[(index + 1) % corners.size]
+    if (2 * a.y <= y) == (2 * b.y <= y) { continue }
+    east_of_side = (x - 2 * a.x) * (b.y - a.y) - (y - 2 * a.y) * (b.x - a.x)
+    if east_of_side * (b.y - a.y).sign() >= 0 { is_inside = not is_inside }
+  }
+
+  is_inside
+}
+
+pub fn places_in(job: Job, field: Field) -> List<Place> {
+  reach = 8000 / job.cell_size
+  var places = List<Place>()
+  for row in -reach..reach {
+    for column in -reach..reach {
+      if encloses(job, field.boundary.map(corner => Point { ..corner }), (row, column))
+          and not field.holes.any(
+            hole => encloses(job, hole.map(corner => Point { ..corner }), (row, column))
+          ) {
+        places.push((row, column))
+      }
+    }
+  }
+
+  places
+}
+
+// Floods each patch from its first cell.
+fn patches_of(missed: [Place]) -> List<List<Place>> {
+  var left = Set.of(missed), patches = List<List<Place>>()
+  for first in missed {
+    var patch = List<Place>(), waiting: List<Place> = [first]
+    while waiting.pop() is some((row, column)) {
+      if not left.has((row, column)) { continue }
+      _ = left.swap_remove((row, column))
+      patch.push((row, column))
+      waiting.extend([(row - 1, column), (row + 1, column), (row, column - 1), (row, column + 1)])
+    }
+
+    if not patch.is_empty() { patches.push(patch.sorted()) }
+  }
+
+  patches.sorted_by(patch => -patch.size)
+}
+
+pub fn places_by_patch(billed: FieldBill) -> List<List<Place>> {
+  billed.missed_patches.map(patch => {
+    patch.spans.flat_map(
+      span => List.filled_by(span.to - span.from, at => (span.row, span.from + at))
+    )
+  })
+}
+
+fn check_field(job: Job, places: [Place], billed: FieldBill) {
+  (pieces, gaps) = (pieces_of_work(job), gap_strips(job))
+  var missed = List<Place>(), unknown = Set<Place>(), repeated = 0
+  for place in places {
+    over = pieces.filter(piece => encloses(job, piece.corners, place))
+    if over.any(a => over.any(b => a.pass != b.pass or b.start - a.end > job.width)) {
+      repeated += 1
+    }
+
+    if not over.is_empty() { continue }
+    missed.push(place)
+    if gaps.any(corners => encloses(job, corners, place)) { unknown.add(place) }
+  }
+
+  worked = places.size - missed.size
+  expect billed.cells
+    == Cells { total: places.size, worked, repeated, missed: missed.size, unknown: unknown.size }
+
+  patches = patches_of(missed)
+  expect places_by_patch(billed) == patches
+  expect billed.missed_patches.map(patch => (patch.cells, patch.unknown))
+    == patches.map(patch => (patch.size, patch.count(place => unknown.has(place))))
+
+  area = worked * job.cell_size * job.cell_size
+  expect billed.charge.units
+    == (area * job.price_per_hectare.units + 5_000_000_000) / 10_000_000_000
+}
+
+test "a bill agrees with asking each cell about each shape" (seed: Int) {
+  job = job_from(seed)
+  places = job.fields.map(field => places_in(job, field))
+  if places.any(each_field => each_field.is_empty()) {
+    expect bill(job) fails BadFields.no_cells(_)
+  } else if Set.of(places[0]).has_any(Set.of(places[1])) {
+    expect bill(job) fails BadFields.overlap(0, 1, _)
+  } else {
+    for index, billed in bill(job).fields { check_field(job, places[index], billed) }
+  }
+}
