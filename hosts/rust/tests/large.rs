@@ -1,0 +1,78 @@
+//! Runs jobs of a real size, and more, through the built library.
+
+use drill_ring::{bill, sample};
+use std::time::{Duration, Instant, SystemTime};
+use stet_fieldbill::{stet, Field, Fix, Job, Money, Point};
+
+/// Sixteen fields that make up a square kilometre, drilled straight across in passes of three
+/// metres. There are ten fixes a second, each up to two centimetres out.
+fn hundred_hectares(degrees: f64) -> Job {
+    let (sin, cos) = degrees.to_radians().sin_cos();
+    let at = |x: f64, y: f64| sample::at(x * cos - y * sin, x * sin + y * cos);
+    let fields = (0..16).map(|index| {
+        let (x, y) = (f64::from(index % 4) * 250.0, f64::from(index / 4) * 250.0);
+        let boundary = vec![at(x, y), at(x + 250.0, y), at(x + 250.0, y + 250.0), at(x, y + 250.0)];
+        Field::with_defaults(format!("Field {index}"), "Ann".into(), boundary)
+    });
+
+    let mut state = 1u64;
+    let mut noise = || {
+        state = state.wrapping_mul(6364136223846793005).wrapping_add(1442695040888963407);
+        (state >> 33) as i64 % 41 - 20
+    };
+    let (mut track, mut time) = (Vec::new(), SystemTime::UNIX_EPOCH);
+    for pass in 0..334 {
+        for step in -8..=4008 {
+            let along = f64::from(if pass % 2 == 0 { step } else { 4000 - step }) * 0.25;
+            let exact = at(along, 1.5 + 3.0 * f64::from(pass));
+            let position = Point { x: exact.x + noise(), y: exact.y + noise() };
+            time += Duration::from_millis(if step == -8 { 3000 } else { 100 });
+            track.push(Fix { time, position, is_lowered: -8 < step && step < 4008 });
+        }
+    }
+
+    Job::with_defaults(fields.collect(), 3000, track, Money::from_units(4500))
+}
+
+#[test]
+fn a_hundred_million_cells_and_over_a_million_fixes() {
+    for degrees in [0.0, 37.0, 90.0] {
+        let job = hundred_hectares(degrees);
+        let start = Instant::now();
+        let billed = bill(&job).unwrap();
+        println!("at {degrees}°: {:?}, {:?}", start.elapsed(), billed.fields[0].cells);
+
+        assert!(billed.gaps.is_empty());
+        for field in &billed.fields {
+            // Noise of a centimetre or so on either side of a pass is under 1% of its width.
+            let cells = &field.cells;
+            assert!((cells.total - 6_250_000).abs() < 100, "{cells:?}");
+            assert!(cells.missed < 62_500 && cells.repeated < 62_500, "{cells:?}");
+            assert_eq!(cells.worked + cells.missed, cells.total);
+            assert_eq!(
+                field.missed_patches.iter().map(|patch| patch.cells).sum::<i64>(),
+                cells.missed
+            );
+        }
+    }
+}
+
+#[test]
+fn a_fix_at_the_maps_origin_is_two_gaps() {
+    let mut job = sample::morning();
+    let index = job.track.iter().position(|fix| fix.position == sample::at(60.0, 3.0)).unwrap();
+    job.track[index].position = Point { x: 0, y: 0 };
+
+    // The legs to and from it were three metres each, with a drill that's six metres wide.
+    let billed = bill(&job).unwrap();
+    assert_eq!(billed.gaps.len(), 3);
+    assert_eq!(billed.fields[0].cells.worked, 408_000 - 3600);
+}
+
+#[test]
+fn a_corner_at_the_maps_origin_meets_the_memory_limit() {
+    let mut job = sample::morning();
+    job.fields[0].boundary[0] = Point { x: 0, y: 0 };
+    let Err(stet::Error::Call(error)) = bill(&job) else { panic!("it wasn't stopped") };
+    assert_eq!(error.kind, stet::ErrorKind::TooLarge);
+}
