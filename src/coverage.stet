@@ -30,7 +30,7 @@ pub fn measure(layout: Layout, shapes: [Shape], width: Length) -> List<Coverage>
   var scan = Scan(shapes), strips = List<Strip>()
   for index, plot in layout.plots {
     if index == 0 or plot.span.row != layout.plots[index - 1].span.row {
-      strips = scan.strips_in(layout.grid, plot.span.row)
+      strips = scan.strips_in(layout.grid, shapes, plot.span.row)
     }
 
     coverages[plot.field].add(plot.span, paint(plot.span, strips), width)
@@ -42,27 +42,25 @@ pub fn measure(layout: Layout, shapes: [Shape], width: Length) -> List<Coverage>
 // One shape's cells in one row.
 type Strip { span: Span, mark: Mark }
 
-// Keeps the shapes that reach the current row, so that the others cost nothing there.
-type Scan {
-  // Sorted by first row.
-  waiting: List<Shape>,
-  next: Size = 0,
-  active: List<Shape> = [],
-}
+// Keeps track of the shapes that reach the current row, so that the others cost nothing there. It
+// holds their indexes, since a long track's shapes are most of a job's memory.
+type Scan { by_first_row: List<Size>, next: Size = 0, active: List<Size> = [] }
 
 fn Scan.new(shapes: [Shape]) -> Scan {
-  Scan { waiting: shapes.sorted_by(shape => shape.first_row) }
+  var by_first_row = List<Size>.filled_by(shapes.size, index => index)
+  by_first_row.sort_by_int(index => shapes[index].first_row)
+  Scan { by_first_row }
 }
 
 // The rows have to be asked for from south to north.
-fn Scan.strips_in(edit self, grid: Grid, row: Int) -> List<Strip> {
-  while @next < @waiting.size and @waiting[@next].first_row <= row {
-    @active.push(@waiting[@next])
+fn Scan.strips_in(edit self, grid: Grid, shapes: [Shape], row: Int) -> List<Strip> {
+  while @next < @by_first_row.size and shapes[@by_first_row[@next]].first_row <= row {
+    @active.push(@by_first_row[@next])
     @next += 1
   }
 
-  @active.retain(shape => row < shape.end_row)
-  @active.map(shape => Strip { span: shape.span(grid, row), mark: shape.mark })
+  @active.retain(index => row < shapes[index].end_row)
+  @active.map(index => Strip { span: shapes[index].span(grid, row), mark: shapes[index].mark })
 }
 
 // A worked cell keeps the odometer's reading when the machine first left it, and when it last
