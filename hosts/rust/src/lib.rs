@@ -1,5 +1,6 @@
 //! A small caller of the library, as a network of farmers who share a drill might write it.
 
+pub mod map;
 pub mod sample;
 pub mod statement;
 

@@ -1,0 +1,60 @@
+//! Draws a bill as SVG: worked ground in green, missed patches in red, the track in grey, and its
+//! gaps in blue.
+
+use std::fmt::{self, Display, Formatter};
+use stet_fieldbill::{Bill, Job, Point};
+
+pub struct Map<'a>(pub &'a Job, pub &'a Bill);
+
+impl Display for Map<'_> {
+    fn fmt(&self, out: &mut Formatter) -> fmt::Result {
+        let Map(job, bill) = self;
+        let corners = || job.fields.iter().flat_map(|field| &field.boundary);
+        let margin = 15_000;
+        let west = corners().map(|corner| corner.x).min().unwrap_or(0) - margin;
+        let east = corners().map(|corner| corner.x).max().unwrap_or(0) + margin;
+        let south = corners().map(|corner| corner.y).min().unwrap_or(0) - margin;
+        let north = corners().map(|corner| corner.y).max().unwrap_or(0) + margin;
+
+        // The picture is 1000 wide, and its y runs south.
+        let scale = |length: i64| length as f64 * 1000.0 / (east - west) as f64;
+        let path = |points: &[Point]| {
+            let place = |p: &Point| format!("{:.2},{:.2}", scale(p.x - west), scale(north - p.y));
+            format!("M{}", points.iter().map(place).collect::<Vec<_>>().join(" L"))
+        };
+
+        let height = scale(north - south).ceil();
+        writeln!(
+            out,
+            r#"<svg xmlns="http://www.w3.org/2000/svg" width="1000" height="{height}">"#
+        )?;
+        writeln!(out, r#"<rect width="1000" height="{height}" fill="white"/>"#)?;
+        for field in &job.fields {
+            writeln!(out, r#"<path d="{}Z" fill="darkseagreen"/>"#, path(&field.boundary))?;
+            for hole in &field.holes {
+                writeln!(out, r#"<path d="{}Z" fill="white"/>"#, path(hole))?;
+            }
+        }
+
+        let corner =
+            |row: i64, column: i64| Point { x: column * job.cell_size, y: row * job.cell_size };
+        for patch in bill.fields.iter().flat_map(|field| &field.missed_patches) {
+            write!(out, r#"<path fill="tomato" d=""#)?;
+            for span in &patch.spans {
+                let (low, high) = (span.row, span.row + 1);
+                let sides = [(low, span.from), (low, span.to), (high, span.to), (high, span.from)];
+                write!(out, "{}Z", path(&sides.map(|(row, column)| corner(row, column))))?;
+            }
+            writeln!(out, r#""/>"#)?;
+        }
+
+        let track: Vec<Point> = job.track.iter().map(|fix| fix.position).collect();
+        writeln!(out, r#"<path d="{}" fill="none" stroke="dimgray"/>"#, path(&track))?;
+        for gap in &bill.gaps {
+            let line = path(&[gap.from.position, gap.to.position]);
+            writeln!(out, r#"<path d="{line}" stroke="royalblue" stroke-width="5"/>"#)?;
+        }
+
+        writeln!(out, "</svg>")
+    }
+}
