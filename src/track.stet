@@ -51,6 +51,8 @@ pub fn check_order(track: [Fix]) fails OutOfOrder {
 const micros_per_millimetre = 3600
 
 pub fn TrackRules.gap_reason(self, from: Fix, to: Fix) -> GapReason? {
+  claim (result == :silence) == (to.time - from.time > @max_interval)
+
   elapsed = to.time - from.time
   if elapsed > @max_interval { return :silence }
 
@@ -69,6 +71,20 @@ pub fn TrackRules.activity(self, from: Fix, to: Fix) -> Activity {
 }
 
 pub fn gaps(track: [Fix], rules: TrackRules) -> List<Gap> {
+  // **Gaps.** Every gap is reported, and nothing else is.
+  claim every leg in 0..track.size - 1 {
+    if rules.gap_reason(track[leg], track[leg + 1]) is not none {
+      any gap in result { gap.index == leg }
+    }
+  }
+
+  claim every gap in result {
+    gap.index < track.size - 1
+      and gap.from == track[gap.index]
+      and gap.to == track[gap.index + 1]
+      and rules.gap_reason(gap.from, gap.to) == gap.reason
+  }
+
   var found = List<Gap>()
   for index in 0..track.size - 1 {
     (from, to) = (track[index], track[index + 1])
@@ -80,8 +96,27 @@ pub fn gaps(track: [Fix], rules: TrackRules) -> List<Gap> {
 
 // Joins short legs into moves that are long enough to have a direction. Each gap is one move.
 pub fn moves(track: [Fix], rules: TrackRules) -> List<Move> {
+  // **Gaps.** No move of work takes in a gap, or a leg on which the machine was raised.
+  claim every move in result {
+    move.from < move.to < track.size and every leg in move.from..move.to {
+      rules.activity(track[leg], track[leg + 1]) == move.activity
+    }
+  }
+
   var found = List<Move>(), from = 0
   for to in 1..track.size {
+    invariant 0 <= from < to
+    invariant if from < to - 1 { to < track.size }
+    invariant every leg in from..to - 1 {
+      rules.activity(track[leg], track[leg + 1]) == rules.activity(track[to - 1], track[to])
+    }
+
+    invariant every move in found {
+      move.from < move.to < track.size and every leg in move.from..move.to {
+        rules.activity(track[leg], track[leg + 1]) == move.activity
+      }
+    }
+
     activity = rules.activity(track[to - 1], track[to])
     has_moved =
       track[from].position.squared_distance(track[to].position) >= rules.min_move * rules.min_move
