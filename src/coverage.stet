@@ -1,7 +1,7 @@
 // Counts each field's cells by what happened to them. It goes from south to north, and holds the
 // cells of just one plot at a time, so its memory doesn't grow with the fields' area.
 
-import ./fields { Layout }
+import ./fields { Layout, Plot }
 import ./grid { Grid, Length, Span }
 import ./swath { Mark, Shape }
 
@@ -24,43 +24,165 @@ pub data MissedRun { span: Span, unknown: Int }
 // What happened in one field. The runs go from south to north and then from west to east.
 pub data Coverage { cells: Cells = Cells {}, missed: List<MissedRun> = [] }
 
+pub spec fn Cells.add_up(self) -> Bool {
+  @worked + @missed == @total and 0 <= @repeated <= @worked and 0 <= @unknown <= @missed
+}
+
+// Whether some shape of work covers a cell. It doesn't matter how many do, or what else does.
+spec fn is_worked(grid: Grid, shapes: [Shape], row: Int, column: Int) -> Bool {
+  any shape in shapes { shape.mark is :work(_) and shape.covers(grid, row, column) }
+}
+
+spec fn worked_in_span(grid: Grid, shapes: [Shape], span: Span) -> Int {
+  range_list(span.from, span.to).count(column => is_worked(grid, shapes, span.row, column))
+}
+
+pub spec fn worked_in_field(grid: Grid, shapes: [Shape], plots: [Plot], field: Int) -> Int {
+  plots.sum(plot => if plot.field == field { worked_in_span(grid, shapes, plot.span) } else { 0 })
+}
+
+pub spec fn cells_in_field(plots: [Plot], field: Int) -> Int {
+  plots.sum(plot => if plot.field == field { plot.span.to - plot.span.from } else { 0 })
+}
+
 // Returns the coverage of each of the layout's fields.
 pub fn measure(layout: Layout, shapes: [Shape], width: Length) -> List<Coverage> {
+  claim result.size == layout.field_count
+  claim every field, covered in result {
+    covered.cells.add_up()
+      and covered.cells.total == cells_in_field(layout.plots, field)
+      and covered.cells.worked == worked_in_field(layout.grid, shapes, layout.plots, field)
+  }
+
   var coverages = List.filled(layout.field_count, Coverage {})
   var scan = Scan(shapes), strips = List<Strip>()
   for index, plot in layout.plots {
+    invariant coverages.size == layout.field_count and scan.is_in_step(shapes)
+    invariant scan.row
+      == if index == 0 { Int.min_value() } else { layout.plots[index - 1].span.row }
+    invariant index == 0 or shows_work(strips, layout.grid, shapes, scan.row)
+    invariant every field, covered in coverages {
+      covered.cells.add_up()
+        and covered.cells.total == cells_in_field(layout.plots[..index], field)
+        and covered.cells.worked
+          == worked_in_field(layout.grid, shapes, layout.plots[..index], field)
+    }
+
     if index == 0 or plot.span.row != layout.plots[index - 1].span.row {
       strips = scan.strips_in(layout.grid, shapes, plot.span.row)
     }
 
-    coverages[plot.field].add(plot.span, paint(plot.span, strips), width)
+    cells = paint(plot.span, strips)
+    proof counts_work(cells, layout.grid, shapes, plot.span)
+    coverages[plot.field].add(plot.span, cells, width)
   }
 
   coverages
 }
 
+proof fn counts_work(cells: [Cell], grid: Grid, shapes: [Shape], span: Span) {
+  require cells.size == span.to - span.from
+  require every offset, cell in cells {
+    (cell is :worked(_, _)) == is_worked(grid, shapes, span.row, span.from + offset)
+  }
+
+  claim cells.count(cell => cell is :worked(_, _)) == worked_in_span(grid, shapes, span)
+
+  if cells.size > 0 {
+    counts_work(cells[..cells.size - 1], grid, shapes, Span { ..span, to: span.to - 1 })
+  }
+}
+
 // One shape's cells in one row.
 type Strip { span: Span, mark: Mark }
 
+spec fn has_work(strips: [Strip], column: Int) -> Bool {
+  any strip in strips {
+    strip.mark is :work(_) and strip.span.from <= column < strip.span.to
+  }
+}
+
+spec fn shows_work(strips: [Strip], grid: Grid, shapes: [Shape], row: Int) -> Bool {
+  every column: Int {
+    has_work(strips, column) == is_worked(grid, shapes, row, column)
+  }
+}
+
 // Keeps track of the shapes that reach the current row, so that the others cost nothing there. It
 // holds their indexes, since a long track's shapes are most of a job's memory.
-type Scan { by_first_row: List<Size>, next: Size = 0, active: List<Size> = [] }
+type Scan {
+  by_first_row: List<Size>,
+  next: Size = 0,
+  active: List<Size> = [],
+  row: Int = Int.min_value(),
+}
+
+spec fn is_by_first_row(order: [Size], shapes: [Shape]) -> Bool {
+  (every index in order { index < shapes.size })
+    and (every index in 0..shapes.size { order.has(index) })
+    and every j in 0..order.size {
+      every i in 0..j { shapes[order[i]].first_row <= shapes[order[j]].first_row }
+    }
+}
+
+// The active shapes have all begun, and include each one that's been reached and hasn't ended.
+spec fn Scan.is_in_step(self, shapes: [Shape]) -> Bool {
+  is_by_first_row(@by_first_row, shapes)
+    and @next <= @by_first_row.size
+    and (every index in @active { index < shapes.size and shapes[index].first_row <= @row })
+    and every at in 0..@next {
+      shapes[@by_first_row[at]].end_row <= @row or @active.has(@by_first_row[at])
+    }
+}
 
 fn Scan.new(shapes: [Shape]) -> Scan {
+  claim result.is_in_step(shapes) and result.row == Int.min_value()
+
   var by_first_row = List<Size>.filled_by(shapes.size, index => index)
   by_first_row.sort_by_int(index => shapes[index].first_row)
   Scan { by_first_row }
 }
 
-// The rows have to be asked for from south to north.
 fn Scan.strips_in(edit self, grid: Grid, shapes: [Shape], row: Int) -> List<Strip> {
+  proved require @is_in_step(shapes), row >= @row
+  claim @is_in_step(shapes) and @row == row
+  claim shows_work(result, grid, shapes, row)
+
+  @row = row
   while @next < @by_first_row.size and shapes[@by_first_row[@next]].first_row <= row {
+    invariant @is_in_step(shapes) and @row == row
+
     @active.push(@by_first_row[@next])
     @next += 1
   }
 
   @active.retain(index => row < shapes[index].end_row)
-  @active.map(index => Strip { span: shapes[index].span(grid, row), mark: shapes[index].mark })
+  prove every at in 0..@by_first_row.size {
+    if shapes[@by_first_row[at]].first_row <= row { at < @next }
+  }
+
+  prove every index, shape in shapes {
+    if shape.first_row <= row < shape.end_row { @active.has(index) }
+  }
+
+  strips =
+    @active.map(index => Strip { span: shapes[index].span(grid, row), mark: shapes[index].mark })
+  prove every at, strip in strips { strip.mark == shapes[@active[at]].mark }
+  prove every at, strip in strips {
+    every column: Int {
+      (strip.span.from <= column < strip.span.to) == shapes[@active[at]].covers(grid, row, column)
+    }
+  }
+
+  prove every column: Int {
+    if has_work(strips, column) { is_worked(grid, shapes, row, column) }
+  }
+
+  prove every column: Int {
+    if is_worked(grid, shapes, row, column) { has_work(strips, column) }
+  }
+
+  strips
 }
 
 // A worked cell keeps the odometer's reading when the machine first left it, and when it last
@@ -84,9 +206,27 @@ fn Cell.is_repeated(self, width: Length) -> Bool {
 }
 
 fn paint(span: Span, strips: [Strip]) -> List<Cell> {
+  claim result.size == span.to - span.from
+  claim every offset, cell in result {
+    (cell is :worked(_, _)) == has_work(strips, span.from + offset)
+  }
+
   var cells = List.filled(span.size(), Cell.untouched)
-  for strip in strips {
+  for index, strip in strips {
+    invariant cells.size == span.to - span.from
+    invariant every offset, cell in cells {
+      (cell is :worked(_, _)) == has_work(strips[..index], span.from + offset)
+    }
+
     for column in max(span.from, strip.span.from)..min(span.to, strip.span.to) {
+      invariant cells.size == span.to - span.from
+      invariant every offset, cell in cells {
+        (cell is :worked(_, _))
+          == (has_work(strips[..index], span.from + offset)
+            or (strip.mark is :work(_)
+              and strip.span.from <= span.from + offset < min(column, strip.span.to)))
+      }
+
       cells[column - span.from] = cells[column - span.from].marked(strip.mark)
     }
   }
@@ -95,8 +235,15 @@ fn paint(span: Span, strips: [Strip]) -> List<Cell> {
 }
 
 fn Coverage.add(edit self, span: Span, cells: [Cell], width: Length) {
+  proved require cells.size == span.to - span.from, @cells.add_up()
+  claim @cells.add_up() and @cells.total == old @cells.total + cells.size
+  claim @cells.worked == old @cells.worked + cells.count(cell => cell is :worked(_, _))
+
   @cells.total += span.size()
   for offset, cell in cells {
+    invariant @cells.worked + @cells.missed == old @cells.total + offset
+    invariant 0 <= @cells.repeated <= @cells.worked and 0 <= @cells.unknown <= @cells.missed
+
     if cell is :worked(_, _) {
       @cells.worked += 1
       @cells.repeated += Int(cell.is_repeated(width))

@@ -63,6 +63,7 @@ pub fn Grid.corner(self, row: Int, column: Int) -> Point {
 
 // One side of a shape. It crosses the centre lines of the rows in `first_row..end_row`.
 pub type Edge { south: Point, north: Point, pub readonly first_row: Int, pub readonly end_row: Int }
+  claim if @first_row < @end_row { @south.y < @north.y }
 
 pub fn Grid.edge(self, a: Point, b: Point) -> Edge {
   (south, north) = if a.y <= b.y { (a, b) } else { (b, a) }
@@ -71,9 +72,16 @@ pub fn Grid.edge(self, a: Point, b: Point) -> Edge {
 
 pub fn Edge.crosses(self, row: Int) -> Bool { @first_row <= row < @end_row }
 
+// Whether a cell's centre is on the edge's line, or east of it.
+pub spec fn Grid.is_east_of(self, edge: Edge, row: Int, column: Int) -> Bool {
+  ((2 * column + 1) * @cell_size - 2 * edge.south.x) * (edge.north.y - edge.south.y)
+    >= ((2 * row + 1) * @cell_size - 2 * edge.south.y) * (edge.north.x - edge.south.x)
+}
+
 // Returns the first column of a row whose centre is on the edge or east of it.
 pub fn Grid.crossing(self, edge: Edge, row: Int) -> Int {
   require edge.crosses(row)
+  claim every column: Int { @is_east_of(edge, row, column) == (column >= result) }
 
   run = i128(edge.north.x - edge.south.x)
   rise = i128(edge.north.y - edge.south.y)

@@ -29,9 +29,20 @@ fn Shape.new(grid: Grid, corners: [Point; 4], mark: Mark) -> Shape {
   }
 }
 
+// Whether a cell's centre lies between two of the shape's sides.
+pub spec fn Shape.covers(self, grid: Grid, row: Int, column: Int) -> Bool {
+  opaque
+  @first_row <= row < @end_row
+    and (any edge in @edges { edge.crosses(row) and grid.is_east_of(edge, row, column) })
+    and (any edge in @edges { edge.crosses(row) and not grid.is_east_of(edge, row, column) })
+}
+
 // Returns the shape's cells in one of its rows.
 pub fn Shape.span(self, grid: Grid, row: Int) -> Span {
   require @first_row <= row < @end_row
+  claim every column: Int {
+    (result.from <= column < result.to) == @covers(grid, row, column)
+  }
 
   var from = Int.max_value(), to = Int.min_value()
   for edge in @edges {
