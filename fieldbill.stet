@@ -55,9 +55,51 @@ GridTooCoarse is Shown {
 
 // Works out what was done in each field, and what it costs.
 export fn bill(job: Job) -> Bill fails GridTooCoarse | OutOfOrder | BadFields | TooLarge {
+  claim if succeeds { result.fields.size == job.fields.size }
+
+  // **Adds up.**
+  claim if succeeds {
+    every billed in result.fields {
+      billed.cells.add_up()
+        and billed.missed_patches.sum(patch => patch.cells) == billed.cells.missed
+    }
+  }
+
+  // **Billed once.** The count is of the field's own cells, and not of the times they were crossed.
+  claim if succeeds {
+    every index, billed in result.fields {
+      billed.cells.total == coverage.cells_in_field(layout_of(job).plots, index)
+        and billed.cells.worked == coverage.worked_in_field(
+          layout_of(job).grid,
+          shapes_of(job),
+          layout_of(job).plots,
+          index,
+        )
+    }
+  }
+
+  // **Checkable.** The field's own member is charged for those cells, and for nothing else.
+  claim if succeeds {
+    every index, billed in result.fields {
+      billed.member == job.fields[index].member
+        and billed.worked_area.units == billed.cells.worked * job.cell_size * job.cell_size
+        and price.is_price_of(billed.charge, billed.worked_area, job.price_per_hectare)
+    }
+  }
+
+  claim if succeeds {
+    every owed in result.members { owed.charge.units == charged_to(owed.member, result.fields) }
+  }
+
+  // **Gaps.** They're reported, and a track of nothing but silences and raised driving is free.
+  claim if succeeds { result.gaps == track.gaps(job.track, job.rules) }
+  claim if succeeds and shows_no_work(job) {
+    every billed in result.fields { billed.charge == 0 }
+  }
+
   if job.cell_size > job.width { fail GridTooCoarse {} }
   track.check_order(job.track)
-  layout = Layout(Grid { cell_size: job.cell_size }, job.fields)
+  layout = layout_of(job)
 
   moves = track.moves(job.track, job.rules)
   shapes = swath.shapes(layout.grid, job.track, moves, job.width)
@@ -74,6 +116,28 @@ export fn bill(job: Job) -> Bill fails GridTooCoarse | OutOfOrder | BadFields | 
   }
 }
 
+fn layout_of(job: Job) -> Layout fails BadFields {
+  Layout(Grid { cell_size: job.cell_size }, job.fields)
+}
+
+// The shapes that `bill` sweeps, for its claims to name.
+fn shapes_of(job: Job) -> List<swath.Shape> {
+  swath.shapes(
+    Grid { cell_size: job.cell_size },
+    job.track,
+    track.moves(job.track, job.rules),
+    job.width,
+  )
+}
+
+spec fn shows_no_work(job: Job) -> Bool {
+  every i in 1..job.track.size {
+    not job.track[i - 1].is_lowered
+      or not job.track[i].is_lowered
+      or job.track[i].time - job.track[i - 1].time > job.rules.max_interval
+  }
+}
+
 fn bill_field(field: Field, covered: Coverage, cell_grid: Grid, per_hectare: Price) -> FieldBill {
   worked_area = price.area_of(covered.cells.worked, cell_grid)
   FieldBill {
@@ -86,9 +150,21 @@ fn bill_field(field: Field, covered: Coverage, cell_grid: Grid, per_hectare: Pri
   }
 }
 
+spec fn charged_to(member: Str, field_bills: [FieldBill]) -> Int {
+  field_bills.sum(billed => if billed.member == member { billed.charge.units } else { 0 })
+}
+
 fn bill_members(field_bills: [FieldBill]) -> List<MemberBill> fails TooLarge {
+  claim if succeeds {
+    every owed in result { owed.charge.units == charged_to(owed.member, field_bills) }
+  }
+
   var totals = Map<Text, Money>()
-  for billed in field_bills {
+  for index, billed in field_bills {
+    invariant every member: Text {
+      (totals.get(member) else 0).units == charged_to(member, field_bills[..index])
+    }
+
     edit total = totals.get_or_insert(billed.member, 0)
     total = total.checked_add(billed.charge) else fail TooLarge {}
   }

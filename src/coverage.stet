@@ -45,11 +45,19 @@ pub spec fn cells_in_field(plots: [Plot], field: Int) -> Int {
   plots.sum(plot => if plot.field == field { plot.span.to - plot.span.from } else { 0 })
 }
 
+pub spec fn cells_in_runs(runs: [MissedRun]) -> Int { runs.sum(run => run.span.to - run.span.from) }
+
+pub proof fn no_work_covers_nothing(grid: Grid, shapes: [Shape], plots: [Plot], field: Int) {
+  require every shape in shapes { shape.mark is :gap }
+  claim worked_in_field(grid, shapes, plots, field) == 0
+}
+
 // Returns the coverage of each of the layout's fields.
 pub fn measure(layout: Layout, shapes: [Shape], width: Length) -> List<Coverage> {
   claim result.size == layout.field_count
   claim every field, covered in result {
     covered.cells.add_up()
+      and covered.cells.missed == cells_in_runs(covered.missed)
       and covered.cells.total == cells_in_field(layout.plots, field)
       and covered.cells.worked == worked_in_field(layout.grid, shapes, layout.plots, field)
   }
@@ -63,6 +71,7 @@ pub fn measure(layout: Layout, shapes: [Shape], width: Length) -> List<Coverage>
     invariant index == 0 or shows_work(strips, layout.grid, shapes, scan.row)
     invariant every field, covered in coverages {
       covered.cells.add_up()
+        and covered.cells.missed == cells_in_runs(covered.missed)
         and covered.cells.total == cells_in_field(layout.plots[..index], field)
         and covered.cells.worked
           == worked_in_field(layout.grid, shapes, layout.plots[..index], field)
@@ -237,11 +246,14 @@ fn paint(span: Span, strips: [Strip]) -> List<Cell> {
 fn Coverage.add(edit self, span: Span, cells: [Cell], width: Length) {
   proved require cells.size == span.to - span.from, @cells.add_up()
   claim @cells.add_up() and @cells.total == old @cells.total + cells.size
+  claim @cells.missed - cells_in_runs(@missed) == old @cells.missed - cells_in_runs(old @missed)
   claim @cells.worked == old @cells.worked + cells.count(cell => cell is :worked(_, _))
 
   @cells.total += span.size()
   for offset, cell in cells {
     invariant @cells.worked + @cells.missed == old @cells.total + offset
+    invariant @cells.missed - cells_in_runs(@missed)
+      == old @cells.missed - cells_in_runs(old @missed)
     invariant 0 <= @cells.repeated <= @cells.worked and 0 <= @cells.unknown <= @cells.missed
 
     if cell is :worked(_, _) {

@@ -72,6 +72,12 @@ pub fn Grid.edge(self, a: Point, b: Point) -> Edge {
 
 pub fn Edge.crosses(self, row: Int) -> Bool { @first_row <= row < @end_row }
 
+pub spec fn Edge.is_centred_on(self, point: Point) -> Bool {
+  @south.x + @north.x == 2 * point.x and @south.y + @north.y == 2 * point.y
+}
+
+pub spec fn Edge.is_a_point(self) -> Bool { @south == @north }
+
 // Whether a cell's centre is on the edge's line, or east of it.
 pub spec fn Grid.is_east_of(self, edge: Edge, row: Int, column: Int) -> Bool {
   ((2 * column + 1) * @cell_size - 2 * edge.south.x) * (edge.north.y - edge.south.y)

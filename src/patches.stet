@@ -17,9 +17,13 @@ pub data Patch {
 
 // Returns the patches, largest first. The runs have to be in order, and not touch within a row.
 pub fn find(grid: Grid, runs: [MissedRun]) -> List<Patch> {
+  claim result.sum(patch => patch.cells) == coverage.cells_in_runs(runs)
+
   var groups = group_touching(runs)
   var patches = List<Patch>(), patch_of_group = Map<Size, Size>()
   for index, run in runs {
+    invariant patches.sum(patch => patch.cells) == coverage.cells_in_runs(runs[..index])
+
     at = patch_of_group.get_or_insert(groups.leader(index), patches.size)
     if at == patches.size {
       corner = grid.corner(run.span.row, run.span.from)

@@ -71,7 +71,7 @@ fn Stroke.new(from: Point, to: Point, width: Length) -> Stroke {
 }
 
 fn Stroke.rectangle(self) -> [Point; 4] {
-  [@from.plus(@left), @to.plus(@left), @to.minus(@left), @from.minus(@left)]
+  [@from.minus(@left), @from.plus(@left), @to.plus(@left), @to.minus(@left)]
 }
 
 // A turn of more than a right angle at one fix means that the machine backed up.
@@ -88,13 +88,41 @@ fn Stroke.bend_into(self, next: Stroke) -> [Point; 4] {
   }
 }
 
+// Whether a shape is a strip from one point to the other, or a triangle with its tip at the first.
+spec fn Shape.follows(self, from: Point, to: Point) -> Bool {
+  @edges[0].is_centred_on(from) and (@edges[2].is_centred_on(to) or @edges[0].is_a_point())
+}
+
+pub spec fn is_from_work(shape: Shape, track: [Fix], moves: [Move]) -> Bool {
+  any move in moves {
+    move.activity is :work
+      and move.from < move.to < track.size
+      and shape.follows(track[move.from].position, track[move.to].position)
+  }
+}
+
 // Returns the shapes that were worked, and a straight strip along each gap.
 pub fn shapes(grid: Grid, track: [Fix], moves: [Move], width: Length) -> List<Shape> {
+  proved require every move in moves { move.from < move.to < track.size }
+
+  // **Gaps.** Only a move of work gives a shape of work.
+  claim every shape in result {
+    if shape.mark is :work(_) { is_from_work(shape, track, moves) }
+  }
+
   var found = List<Shape>(), odometer = 0
 
   // The last stroke that was worked, and the index of the fix at which it ended.
   var previous: (Stroke, Size)? = none
   for move in moves {
+    invariant if previous is some((last, end)) {
+      end < track.size and last.to == track[end].position
+    }
+
+    invariant every shape in found {
+      if shape.mark is :work(_) { is_from_work(shape, track, moves) }
+    }
+
     (from, to) = (track[move.from].position, track[move.to].position)
     if move.activity is :travel or from == to { continue }
 
