@@ -103,6 +103,26 @@ export fn bill(job: Job) -> Bill fails GridTooCoarse | OutOfOrder | BadFields | 
 
   moves = track.moves(job.track, job.rules)
   shapes = swath.shapes(layout.grid, job.track, moves, job.width)
+
+  // With no leg of work there's no move of work, so no shape of work, and so no worked cell.
+  prove if shows_no_work(job) {
+    every move in moves { move.activity is not :work }
+  } by {
+    prove every move in moves {
+      job.rules.activity(job.track[move.from], job.track[move.from + 1]) == move.activity
+    }
+  }
+
+  prove if shows_no_work(job) {
+    every shape in shapes { shape.mark is :gap }
+  }
+
+  prove if shows_no_work(job) {
+    every index in 0..job.fields.size {
+      coverage.worked_in_field(layout.grid, shapes, layout.plots, index) == 0
+    }
+  }
+
   var field_bills = List<FieldBill>()
   for index, covered in coverage.measure(layout, shapes, job.width) {
     field_bills.push(bill_field(job.fields[index], covered, layout.grid, job.price_per_hectare))

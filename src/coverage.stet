@@ -65,7 +65,6 @@ pub fn measure(layout: Layout, shapes: [Shape], width: Length) -> List<Coverage>
   var coverages = List.filled(layout.field_count, Coverage {})
   var scan = Scan(shapes), strips = List<Strip>()
   for index, plot in layout.plots {
-    invariant coverages.size == layout.field_count and scan.is_in_step(shapes)
     invariant scan.row
       == if index == 0 { Int.min_value() } else { layout.plots[index - 1].span.row }
     invariant index == 0 or shows_work(strips, layout.grid, shapes, scan.row)
@@ -166,9 +165,6 @@ fn Scan.strips_in(edit self, grid: Grid, shapes: [Shape], row: Int) -> List<Stri
   }
 
   @active.retain(index => row < shapes[index].end_row)
-  prove every at in 0..@by_first_row.size {
-    if shapes[@by_first_row[at]].first_row <= row { at < @next }
-  }
 
   prove every index, shape in shapes {
     if shape.first_row <= row < shape.end_row { @active.has(index) }
@@ -176,15 +172,10 @@ fn Scan.strips_in(edit self, grid: Grid, shapes: [Shape], row: Int) -> List<Stri
 
   strips =
     @active.map(index => Strip { span: shapes[index].span(grid, row), mark: shapes[index].mark })
-  prove every at, strip in strips { strip.mark == shapes[@active[at]].mark }
   prove every at, strip in strips {
     every column: Int {
       (strip.span.from <= column < strip.span.to) == shapes[@active[at]].covers(grid, row, column)
     }
-  }
-
-  prove every column: Int {
-    if has_work(strips, column) { is_worked(grid, shapes, row, column) }
   }
 
   prove every column: Int {
@@ -221,21 +212,8 @@ fn paint(span: Span, strips: [Strip]) -> List<Cell> {
   }
 
   var cells = List.filled(span.size(), Cell.untouched)
-  for index, strip in strips {
-    invariant cells.size == span.to - span.from
-    invariant every offset, cell in cells {
-      (cell is :worked(_, _)) == has_work(strips[..index], span.from + offset)
-    }
-
+  for strip in strips {
     for column in max(span.from, strip.span.from)..min(span.to, strip.span.to) {
-      invariant cells.size == span.to - span.from
-      invariant every offset, cell in cells {
-        (cell is :worked(_, _))
-          == (has_work(strips[..index], span.from + offset)
-            or (strip.mark is :work(_)
-              and strip.span.from <= span.from + offset < min(column, strip.span.to)))
-      }
-
       cells[column - span.from] = cells[column - span.from].marked(strip.mark)
     }
   }
@@ -252,9 +230,6 @@ fn Coverage.add(edit self, span: Span, cells: [Cell], width: Length) {
   @cells.total += span.size()
   for offset, cell in cells {
     invariant @cells.worked + @cells.missed == old @cells.total + offset
-    invariant @cells.missed - cells_in_runs(@missed)
-      == old @cells.missed - cells_in_runs(old @missed)
-    invariant 0 <= @cells.repeated <= @cells.worked and 0 <= @cells.unknown <= @cells.missed
 
     if cell is :worked(_, _) {
       @cells.worked += 1

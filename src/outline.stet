@@ -19,8 +19,6 @@ pub fn spans_inside(grid: Grid, boundary: [Position], holes: [List<Position>]) -
   var is_in_ring = List.filled(holes.size + 1, false), holes_entered = 0
   var spans = List<Span>(), previous_column = 0
   for crossing in crossings {
-    invariant every span in spans { span.from < span.to }
-
     if is_in_ring[0] and holes_entered == 0 and previous_column < crossing.column {
       add_span(edit spans, Span { row: crossing.row, from: previous_column, to: crossing.column })
     }

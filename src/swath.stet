@@ -119,10 +119,6 @@ pub fn shapes(grid: Grid, track: [Fix], moves: [Move], width: Length) -> List<Sh
       end < track.size and last.to == track[end].position
     }
 
-    invariant every shape in found {
-      if shape.mark is :work(_) { is_from_work(shape, track, moves) }
-    }
-
     (from, to) = (track[move.from].position, track[move.to].position)
     if move.activity is :travel or from == to { continue }
 

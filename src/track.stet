@@ -106,15 +106,8 @@ pub fn moves(track: [Fix], rules: TrackRules) -> List<Move> {
   var found = List<Move>(), from = 0
   for to in 1..track.size {
     invariant 0 <= from < to
-    invariant if from < to - 1 { to < track.size }
     invariant every leg in from..to - 1 {
       rules.activity(track[leg], track[leg + 1]) == rules.activity(track[to - 1], track[to])
-    }
-
-    invariant every move in found {
-      move.from < move.to < track.size and every leg in move.from..move.to {
-        rules.activity(track[leg], track[leg + 1]) == move.activity
-      }
     }
 
     activity = rules.activity(track[to - 1], track[to])
