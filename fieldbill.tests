@@ -91,3 +91,10 @@ test "a job that can't be billed fairly is refused" {
   expect bill(Job { ..job, track: job.track.reversed() }) fails OutOfOrder { index: 2 }
   expect bill(Job { ..job, fields: job.fields + job.fields }) fails BadFields.overlap(0, 1, _)
 }
+
+test "each refusal says what's wrong" {
+  expect "{GridTooCoarse {}}" == "cell_size is more than the machine's width"
+  expect "{OutOfOrder { index: 2 }}" == "track[2] is earlier than the fix before it"
+  expect "{BadFields.no_cells(1)}" == "fields[1] has no cells: is its boundary in millimetres?"
+  expect "{TooLarge {}}" == "an area or a charge is too large to hold"
+}
