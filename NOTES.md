@@ -22,3 +22,30 @@
 4. I only pay for ground in my own field that the machine covered while it was lowered.
 5. I can check my charge: it is my worked cells, times a cell's area, times the price, rounded once.
 6. Every missed cell is in exactly one of my missed patches, so that I can go and find it.
+
+## Other rules
+- A cell is in a field, or under the machine, if its centre is. A centre that's exactly on an
+  outline goes to the ground on its east, or on its north if the outline runs due east.
+- The grid starts at the map's origin, so a field has the same cells in every job of that cell size.
+- A boundary that crosses itself holds what it goes round an odd number of times. A hole only ever
+  takes cells away.
+- A leg is work only if the machine was lowered at both of its ends. To mark the exact place where
+  it was lowered or lifted, send two fixes with the same time and position.
+- Two fixes with the same time and different positions are a gap.
+- A pause in the log is a gap even if the machine didn't move. The time before the first fix and
+  after the last isn't one.
+- The machine is a straight bar, centred on the fixes and square to its way. If the aerial is
+  somewhere else, the caller has to correct the positions.
+- A pass has square ends, and the outside of a bend is filled with a triangle. A turn of more than a
+  right angle at one fix is taken as backing up, and fills nothing.
+- Work or travel that never gets `min_move` from where it began counts for nothing.
+- A cell is repeated if it's covered again after a lift, a gap or backing up, or after the machine
+  has driven on further than its own width. So the inside of a bend isn't a repeat.
+- A cell along a gap is worked, and not unknown, if another pass covered it.
+- Cells that only meet at a corner are in different patches. Even a patch of one cell is listed.
+- Travel is on the road if it's outside all of the job's fields, so that includes yards and holes.
+  Each straight piece of it counts wholly where its middle is.
+- Money has two decimal places. Each field's charge is rounded by itself, with half a cent going up.
+- Members are told apart by the exact spelling of their names.
+- So that the arithmetic is exact, a coordinate is within 100,000 km of the origin, a width or a
+  cell is at most 1 km, and a speed limit is at most 1,000 km/h.

@@ -2,3 +2,88 @@
 
 Turns a shared farm machine's track into a bill for the ground that it worked in each member's
 fields. It's a library written in Stet, for a program in Rust to call.
+
+You give it the fields' boundaries, the machine's width, a price per hectare, and a track whose
+fixes say whether the machine was lowered. It sweeps that width across a grid of 10 cm cells, and
+returns:
+
+- for each field, its worked, repeated, missed and unknown cells, its charge, and its missed patches
+- what each member owes
+- the distance travelled on the road, and in the fields with the machine raised
+- each gap in the track
+
+## Try it
+
+    stet build --lib rust fieldbill.stet -o dist/rust
+    cargo run --manifest-path hosts/rust/Cargo.toml -- dist/map.svg
+
+The small caller in hosts/rust bills a sample morning's drilling, prints a statement, and draws a
+map. To ship the crate, write `release` in place of `build`.
+
+## Call it
+
+Add `stet_fieldbill = { path = "dist/rust" }` to your dependencies. Positions are whole millimetres
+east and north on a flat map grid, such as UTM, so project latitudes and longitudes first.
+
+```rust
+use std::time::{Duration, SystemTime};
+use stet_fieldbill::{bill, Field, Fix, Job, Point};
+
+fn main() -> Result<(), Box<dyn std::error::Error>> {
+    let at = |east: i64, north: i64| Point { x: east * 1000, y: north * 1000 };
+    let boundary = vec![at(0, 0), at(100, 0), at(100, 10), at(0, 10)];
+    let field = Field::with_defaults("Mill Meadow".into(), "Ann".into(), boundary);
+
+    // One pass, at two metres a second, with a drill that's six metres wide.
+    let track = (0..=50).map(|second| Fix {
+        time: SystemTime::UNIX_EPOCH + Duration::from_secs(second as u64),
+        position: at(2 * second, 3),
+        is_lowered: true,
+    });
+    let job = Job::with_defaults(vec![field], 6000, track.collect(), "45.00".parse()?);
+
+    let meadow = &bill(&job)?.fields[0];
+    assert_eq!((meadow.cells.worked, meadow.cells.missed), (60_000, 40_000));
+    assert_eq!(meadow.charge.to_string(), "2.70"); // 0.06 hectares at 45.00
+    Ok(())
+}
+```
+
+| Setting | Default | What it does |
+|-|-|-|
+| `cell_size` | 100 mm | The side of a cell |
+| `rules.max_interval` | 5 s | A longer wait between two fixes is a gap |
+| `rules.max_work_speed` | 30 km/h | A faster leg, lowered at both ends, is a gap |
+| `rules.max_travel_speed` | 100 km/h | Any other leg that's faster is a gap |
+| `rules.min_move` | 500 mm | Nearer fixes are passed over, so standing still sweeps nothing |
+
+A job is refused if two fields share a cell, a field has no cell, the track's time runs backwards,
+the cells are wider than the machine, or a figure doesn't fit in 64 bits. NOTES.md has the finer
+rules.
+
+A hundred hectares with 1.3 million fixes take about 3 seconds and 400 MB. The library doesn't limit
+a job's size, so limit its memory as hosts/rust/src/lib.rs does.
+
+## What's proved
+
+These hold for every bill that's returned.
+
+- **Billed once.** No cell belongs to two fields. A field's worked count is the number of its cells
+  that lie under at least one shape of work, however many do.
+- **Adds up.** Worked and missed cells add up to the field's count, and the missed patches' counts
+  add up to the missed cells.
+- **Gaps.** A leg that takes too long is a gap, and every leg that's judged to be a gap is reported.
+  Each shape of work is placed on a stretch of the track that has no gap and is lowered throughout.
+  A track of nothing but silences and raised driving costs nothing.
+- **Checkable.** A charge is worked cells × a cell's area × the price, to the nearest cent, in the
+  name of the field's member. Each total that's listed is the sum of that member's charges.
+
+## What's only tested
+
+The geometry is only tested: which cells are inside a boundary, how wide the shapes are, and that
+none is left out. So are the speed limits, which cells are repeated or unknown, and which cells make
+up each patch. Random jobs compare all of those with a slow model that asks each cell about each
+shape. Examples check the travel distances, the refusals, the list of members and the Rust caller.
+
+Numbers' ranges are checked on each call. It isn't proved that a call never panics, and a panic
+reaches Rust as an error. Nothing can tell a wrong fix from a true one if its speed is plausible.
