@@ -41,6 +41,14 @@ pub type Layout {
     every i in 0..j { @plots[i].span.is_before(@plots[j].span) }
   }
 
+// **Billed once,** as a member would put it: ground that's mine isn't also someone else's.
+pub proof fn no_cell_is_in_two_plots(layout: Layout, i: Size, j: Size, column: Int) {
+  require i < j < layout.plots.size
+
+  spec (a, b) = (layout.plots[i].span, layout.plots[j].span)
+  claim not (a.row == b.row and a.from <= column < a.to and b.from <= column < b.to)
+}
+
 pub fn Layout.new(grid: Grid, fields: [Field]) -> Layout fails BadFields {
   claim if succeeds { result.grid == grid and result.field_count == fields.size }
 
