@@ -80,11 +80,13 @@ test "the same job costs the same at the edge of the map" (seed: Int, is_east: B
   expect there.members == here.members and there.travel == here.travel
 }
 
-test "enough of the random jobs have work, repeats and gaps to test anything" {
-  cells = List
-    .filled_by(200, seed => job_from(seed))
-    .filter_map(job => bill_if_laid_out(job))
-    .flat_map(billed => billed.fields.map(field => field.cells))
+test "enough of the random jobs have work, repeats, gaps and travel to test anything" {
+  bills = List.filled_by(200, seed => job_from(seed)).filter_map(job => bill_if_laid_out(job))
+  expect bills.count(one => one.travel.road > 0 and one.travel.in_fields > 0) > 20
+  expect bills.count(one => one.travel.lowered_outside > 0) > 40
+  expect bills.count(one => one.members.size == 1) > 20
+
+  cells = bills.flat_map(billed => billed.fields.map(field => field.cells))
   expect cells.count(one => one.worked > 0) > 100
   expect cells.count(one => one.repeated > 0) > 40
   expect cells.count(one => one.unknown > 0) > 60

@@ -25,7 +25,7 @@ fn Dice.ring(edit self, x: Int, reach: Int) -> List<Position> {
   corners
 }
 
-fn Dice.field(edit self, member: Str, x: Int) -> Field {
+fn Dice.field(edit self, name: Str, x: Int) -> Field {
   var holes = List<List<Position>>()
   for _ in 0..@rng.below(3) { holes.push(@ring(x, 1500)) }
 
@@ -36,7 +36,7 @@ fn Dice.field(edit self, member: Str, x: Int) -> Field {
   }
 
   if @rng.below(4) == 0 { boundary = @ring(x, 4000) }
-  Field { name: "Meadow", member, boundary, holes }
+  Field { name, member: ["Ann", "ann", "Ben"][@rng.below(3)], boundary, holes }
 }
 
 fn Dice.track(edit self) -> List<Fix> {
@@ -58,7 +58,7 @@ fn Dice.track(edit self) -> List<Fix> {
 pub fn job_from(seed: Int) -> Job {
   var dice = Dice { rng: random.new(seed), step: [1, 250][seed.floor_mod(2)] }
   Job {
-    fields: [dice.field("Ann", -3500), dice.field("Ben", 3500)],
+    fields: [dice.field("Mill Meadow", -3500), dice.field("Long Acre", 3500)],
     width: dice.one_of([1000, 1500, 3001]),
     track: dice.track(),
     price_per_hectare: 4567.89,

@@ -1,11 +1,13 @@
 // A slow, plain version of the rules, which asks each cell about each shape. It shares only the
 // types with the library.
 
-import /fieldbill { FieldBill, Job, bill }
+import /fieldbill { FieldBill, Job, MemberBill, bill }
 import /src/coverage { Cells }
 import /src/fields { BadFields, Field }
 import /src/grid { Point }
-import /src/track { Fix }
+import /src/price { Money }
+import /src/track { Fix, Gap }
+import /src/travel { Travel }
 import ./jobs { job_from }
 
 type Kind = work | travel | gap
@@ -25,11 +27,12 @@ fn kind_of(job: Job, a: Fix, b: Fix) -> Kind {
   if is_down { :work } else { :travel }
 }
 
-// Returns the points of each unbroken stretch of work, without those that are too near the last.
-fn lines_of_work(job: Job) -> List<List<Point>> {
+// Returns the points of each unbroken stretch of one kind, without those that are too near the
+// last.
+fn lines_of(job: Job, kind: Kind) -> List<List<Point>> {
   var stretches = List<List<Point>>()
   for index, fix in job.track {
-    if index == 0 or kind_of(job, job.track[index - 1], fix) != :work { stretches.push([]) }
+    if index == 0 or kind_of(job, job.track[index - 1], fix) != kind { stretches.push([]) }
     stretches[stretches.size - 1].push(fix.position)
   }
 
@@ -62,7 +65,7 @@ type Piece { corners: List<Point>, pass: Int, start: Int, end: Int }
 
 fn pieces_of_work(job: Job) -> List<Piece> {
   var pieces = List<Piece>(), pass = 0
-  for line in lines_of_work(job) {
+  for line in lines_of(job, :work) {
     var start = 0
     for index in 1..line.size {
       (before, a, b) = (line[max(index - 2, 0)], line[index - 1], line[index])
@@ -85,16 +88,42 @@ fn pieces_of_work(job: Job) -> List<Piece> {
   pieces
 }
 
-fn gap_strips(job: Job) -> List<List<Point>> {
-  var strips = List<List<Point>>()
+fn gaps_of(job: Job) -> List<Gap> {
+  var gaps = List<Gap>()
   for index in 1..job.track.size {
-    (a, b) = (job.track[index - 1], job.track[index])
-    if kind_of(job, a, b) == :gap and a.position != b.position {
-      strips.push(strip(job, a.position, b.position))
+    (from, to) = (job.track[index - 1], job.track[index])
+    if kind_of(job, from, to) != :gap { continue }
+    is_late = to.time - from.time > job.rules.max_interval
+    gaps.push(Gap { index: index - 1, from, to, reason: if is_late { :silence } else { :jump } })
+  }
+
+  gaps
+}
+
+fn gap_strips(job: Job) -> List<List<Point>> {
+  gaps_of(job)
+    .filter(gap => gap.from.position != gap.to.position)
+    .map(gap => strip(job, gap.from.position, gap.to.position))
+}
+
+// Returns how far the machine drove with its middles inside the fields, and how far outside them.
+fn distances_of(job: Job, kind: Kind, in_fields: [Place]) -> (Int, Int) {
+  var inside = 0, outside = 0
+  for line in lines_of(job, kind) {
+    for index in 1..line.size {
+      (a, b) = (line[index - 1], line[index])
+      middle = ((a.y + b.y).floor_div(2 * job.cell_size), (a.x + b.x).floor_div(2 * job.cell_size))
+      edit sum = if in_fields.has(middle) { inside } else { outside }
+      sum += rounded(length(a, b))
     }
   }
 
-  strips
+  (inside, outside)
+}
+
+fn travel_of(job: Job, places: [Place]) -> Travel {
+  (in_fields, road) = distances_of(job, :travel, places)
+  Travel { road, in_fields, lowered_outside: distances_of(job, :work, places).1 }
 }
 
 // Counts the sides that a ray meets as it goes west from the cell's centre.
@@ -146,6 +175,16 @@ fn patches_of(missed: [Place]) -> List<List<Place>> {
   patches.sorted_by(patch => -patch.size)
 }
 
+fn south_west_of(job: Job, place: Place) -> Point {
+  Point { x: place.1 * job.cell_size, y: place.0 * job.cell_size }
+}
+
+fn box_of(job: Job, patch: [Place]) -> (Point, Point) {
+  (rows, columns) = (patch.map(place => place.0).sorted(), patch.map(place => place.1).sorted())
+  beyond = (rows[patch.size - 1] + 1, columns[patch.size - 1] + 1)
+  (south_west_of(job, (rows[0], columns[0])), south_west_of(job, beyond))
+}
+
 pub fn places_by_patch(billed: FieldBill) -> List<List<Place>> {
   billed.missed_patches.map(patch => {
     patch.spans.flat_map(
@@ -154,7 +193,9 @@ pub fn places_by_patch(billed: FieldBill) -> List<List<Place>> {
   })
 }
 
-fn check_field(job: Job, places: [Place], billed: FieldBill) {
+fn check_field(job: Job, field: Field, places: [Place], billed: FieldBill) {
+  expect billed.name == field.name and billed.member == field.member
+
   (pieces, gaps) = (pieces_of_work(job), gap_strips(job))
   var missed = List<Place>(), unknown = Set<Place>(), repeated = 0
   for place in places {
@@ -176,20 +217,37 @@ fn check_field(job: Job, places: [Place], billed: FieldBill) {
   expect places_by_patch(billed) == patches
   expect billed.missed_patches.map(patch => (patch.cells, patch.unknown))
     == patches.map(patch => (patch.size, patch.count(place => unknown.has(place))))
+  expect billed.missed_patches.map(patch => (patch.south_west, patch.north_east))
+    == patches.map(patch => box_of(job, patch))
 
   area = worked * job.cell_size * job.cell_size
+  expect billed.worked_area.units == area
   expect billed.charge.units
     == (area * job.price_per_hectare.units + 5_000_000_000) / 10_000_000_000
+}
+
+fn members_of(field_bills: [FieldBill]) -> List<MemberBill> {
+  var members = List<Text>()
+  for billed in field_bills { members.push_unique(billed.member) }
+  members.map(member => {
+    theirs = field_bills.filter(billed => billed.member == member)
+    MemberBill { member, charge: Money.units(theirs.sum(billed => billed.charge.units)) }
+  })
 }
 
 test "a bill agrees with asking each cell about each shape" (seed: Int) {
   job = job_from(seed)
   places = job.fields.map(field => places_in(job, field))
-  if places.any(each_field => each_field.is_empty()) {
-    expect bill(job) fails BadFields.no_cells(_)
-  } else if Set.of(places[0]).has_any(Set.of(places[1])) {
-    expect bill(job) fails BadFields.overlap(0, 1, _)
+  if places.find_where(each_field => each_field.is_empty()) is some(empty) {
+    expect bill(job) fails BadFields.no_cells(index) and index == empty
+  } else if places[0].first_where(place => places[1].has(place)) is some(in_both) {
+    expect bill(job) fails BadFields.overlap(0, 1, near) and near == south_west_of(job, in_both)
   } else {
-    for index, billed in bill(job).fields { check_field(job, places[index], billed) }
+    billed = bill(job)
+    expect billed.fields.size == job.fields.size
+    for index, field in job.fields { check_field(job, field, places[index], billed.fields[index]) }
+    expect billed.members == members_of(billed.fields)
+    expect billed.travel == travel_of(job, places.join([]))
+    expect billed.gaps == gaps_of(job)
   }
 }
