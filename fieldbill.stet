@@ -81,14 +81,22 @@ export fn bill(job: Job) -> Bill fails GridTooCoarse | OutOfOrder | BadFields | 
   // **Checkable.** The field's own member is charged for those cells, and for nothing else.
   claim if succeeds {
     every index, billed in result.fields {
-      billed.member == job.fields[index].member
+      billed.name == job.fields[index].name
+        and billed.member == job.fields[index].member
         and billed.worked_area.units == billed.cells.worked * job.cell_size * job.cell_size
         and price.is_price_of(billed.charge, billed.worked_area, job.price_per_hectare)
     }
   }
 
+  // Each member who has a field is listed once, with the sum of their charges, and nobody else is.
+  claim if succeeds { lists_each_member_once(result.members, result.fields) }
   claim if succeeds {
     every owed in result.members { owed.charge.units == charged_to(owed.member, result.fields) }
+  }
+
+  // The members pay for all that was charged, and for no more.
+  claim if succeeds {
+    result.members.sum(owed => owed.charge.units) == result.fields.sum(one => one.charge.units)
   }
 
   // **Gaps.** They're reported, and a track of nothing but silences and raised driving is free.
@@ -174,7 +182,24 @@ spec fn charged_to(member: Str, field_bills: [FieldBill]) -> Int {
   field_bills.sum(billed => if billed.member == member { billed.charge.units } else { 0 })
 }
 
+spec fn lists_each_member_once(members: [MemberBill], field_bills: [FieldBill]) -> Bool {
+  (every billed in field_bills {
+    any owed in members { owed.member == billed.member }
+  })
+    and (every owed in members {
+      any billed in field_bills { billed.member == owed.member }
+    })
+    and every j in 0..members.size {
+      every i in 0..j { members[i].member != members[j].member }
+    }
+}
+
 fn bill_members(field_bills: [FieldBill]) -> List<MemberBill> fails TooLarge {
+  claim if succeeds { lists_each_member_once(result, field_bills) }
+  claim if succeeds {
+    result.sum(owed => owed.charge.units) == field_bills.sum(billed => billed.charge.units)
+  }
+
   claim if succeeds {
     every owed in result { owed.charge.units == charged_to(owed.member, field_bills) }
   }
@@ -184,6 +209,13 @@ fn bill_members(field_bills: [FieldBill]) -> List<MemberBill> fails TooLarge {
     invariant every member: Text {
       (totals.get(member) else 0).units == charged_to(member, field_bills[..index])
     }
+
+    invariant every member: Text {
+      totals.has(member) == any earlier in field_bills[..index] { earlier.member == member }
+    }
+
+    invariant totals.values().sum(total => total.units)
+      == field_bills[..index].sum(earlier => earlier.charge.units)
 
     edit total = totals.get_or_insert(billed.member, 0)
     total = total.checked_add(billed.charge) else fail TooLarge {}
