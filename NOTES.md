@@ -31,6 +31,7 @@
   takes cells away.
 - A leg is work only if the machine was lowered at both of its ends. To mark the exact place where
   it was lowered or lifted, send two fixes with the same time and position.
+- The distance that a speed limit allows for a leg is rounded down to a whole millimetre.
 - Two fixes with the same time and different positions are a gap.
 - A pause in the log is a gap even if the machine didn't move. The time before the first fix and
   after the last isn't one.

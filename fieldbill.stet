@@ -99,7 +99,7 @@ export fn bill(job: Job) -> Bill fails GridTooCoarse | OutOfOrder | BadFields | 
     result.members.sum(owed => owed.charge.units) == result.fields.sum(one => one.charge.units)
   }
 
-  // **Gaps.** They're reported, and a track of nothing but silences and raised driving is free.
+  // **Gaps.** They're reported, and a track of only silences, jumps and raised driving is free.
   claim if succeeds { result.gaps == track.gaps(job.track, job.rules) }
   claim if succeeds and shows_no_work(job) {
     every billed in result.fields { billed.charge == 0 }
@@ -163,6 +163,7 @@ spec fn shows_no_work(job: Job) -> Bool {
     not job.track[i - 1].is_lowered
       or not job.track[i].is_lowered
       or job.track[i].time - job.track[i - 1].time > job.rules.max_interval
+      or track.is_faster_than(job.rules.max_work_speed, job.track[i - 1], job.track[i])
   }
 }
 

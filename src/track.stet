@@ -50,15 +50,44 @@ pub fn check_order(track: [Fix]) fails OutOfOrder {
 // One kilometre an hour is a millimetre in this many microseconds.
 const micros_per_millimetre = 3600
 
+// The square of a leg's length, in square millimetres.
+pub spec fn squared_length(from: Fix, to: Fix) -> Int {
+  (east, north) = (to.position.x - from.position.x, to.position.y - from.position.y)
+  east * east + north * north
+}
+
+// Whether a leg's speed is over so many kilometres an hour, with nothing rounded.
+pub spec fn is_faster_than(speed: Int, from: Fix, to: Fix) -> Bool {
+  (micros_per_hour, millimetres) = (3_600_000_000, speed * 1_000_000)
+  allowed = millimetres * (to.time - from.time).micros()
+  squared_length(from, to) * micros_per_hour * micros_per_hour > allowed * allowed
+}
+
 pub fn TrackRules.gap_reason(self, from: Fix, to: Fix) -> GapReason? {
+  spec limit = if from.is_lowered and to.is_lowered { @max_work_speed } else { @max_travel_speed }
+  spec whole_millimetres = limit * 1_000_000 * (to.time - from.time).micros() / 3_600_000_000
+
   claim (result == :silence) == (to.time - from.time > @max_interval)
+  claim (result == :jump)
+    == (result != :silence and squared_length(from, to) > whole_millimetres * whole_millimetres)
+
+  // **Gaps.** The rounding never lets a leg that's too fast be trusted.
+  claim if is_faster_than(limit, from, to) { result is not none }
 
   elapsed = to.time - from.time
   if elapsed > @max_interval { return :silence }
 
   speed = if from.is_lowered and to.is_lowered { @max_work_speed } else { @max_travel_speed }
   reach = i128(speed) * elapsed.micros() / micros_per_millimetre
+  proof rounding_shortens(reach, speed * elapsed.micros())
   if from.position.squared_distance(to.position) > reach * reach { :jump } else { none }
+}
+
+proof fn rounding_shortens(whole: Int, exact: Int) {
+  require whole == exact / 3600
+  claim whole * whole * 3600 * 3600 <= exact * exact
+
+  product_grows(whole.abs() * 3600, whole.abs() * 3600, exact.abs(), exact.abs())
 }
 
 // Nobody knows where on a leg the machine was lowered or lifted, so such a leg isn't work.
