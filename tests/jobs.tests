@@ -57,8 +57,11 @@ fn Dice.track(edit self) -> List<Fix> {
 
 pub fn job_from(seed: Int) -> Job {
   var dice = Dice { rng: random.new(seed), step: [1, 250][seed.floor_mod(2)] }
+
+  // When the second field is nearer, the two usually overlap.
+  east = dice.one_of([3500, 3500, 3500, 3500, 3500, 1500])
   Job {
-    fields: [dice.field("Mill Meadow", -3500), dice.field("Long Acre", 3500)],
+    fields: [dice.field("Mill Meadow", -3500), dice.field("Long Acre", east)],
     width: dice.one_of([1000, 1500, 3001]),
     track: dice.track(),
     price_per_hectare: 4567.89,
