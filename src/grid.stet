@@ -39,9 +39,22 @@ pub data Span { row: Int, from: Int, to: Int }
 
 pub fn Span.size(self) -> Int { @to - @from }
 
+pub spec fn Span.has(self, row: Int, column: Int) -> Bool { @row == row and @from <= column < @to }
+
 // Whether all of this span comes before the other, going row by row from the south-west.
 pub fn Span.is_before(self, other: Span) -> Bool {
   @row < other.row or (@row == other.row and @to <= other.from)
+}
+
+pub spec fn has_cell(spans: [Span], row: Int, column: Int) -> Bool {
+  any span in spans { span.has(row, column) }
+}
+
+// Whether each span has some cells, and all of them come before those of the spans after it.
+pub spec fn are_in_order(spans: [Span]) -> Bool {
+  (every span in spans { span.from < span.to }) and every j in 0..spans.size {
+    every i in 0..j { spans[i].is_before(spans[j]) }
+  }
 }
 
 pub data Grid { cell_size: Length }
@@ -66,6 +79,15 @@ pub type Edge { south: Point, north: Point, pub readonly first_row: Int, pub rea
   claim if @first_row < @end_row { @south.y < @north.y }
 
 pub fn Grid.edge(self, a: Point, b: Point) -> Edge {
+  claim result.first_row == min(@first_index_from(a.y), @first_index_from(b.y))
+  claim result.end_row == max(@first_index_from(a.y), @first_index_from(b.y))
+  claim every row: Int {
+    every column: Int {
+      @meets_going_west(a, b, row, column)
+        == (result.crosses(row) and @is_east_of(result, row, column))
+    }
+  }
+
   (south, north) = if a.y <= b.y { (a, b) } else { (b, a) }
   Edge { south, north, first_row: @first_index_from(south.y), end_row: @first_index_from(north.y) }
 }
@@ -82,6 +104,16 @@ pub spec fn Edge.is_a_point(self) -> Bool { @south == @north }
 pub spec fn Grid.is_east_of(self, edge: Edge, row: Int, column: Int) -> Bool {
   ((2 * column + 1) * @cell_size - 2 * edge.south.x) * (edge.north.y - edge.south.y)
     >= ((2 * row + 1) * @cell_size - 2 * edge.south.y) * (edge.north.x - edge.south.x)
+}
+
+// Whether a line that goes due west from a cell's centre meets the side between two points. The
+// side includes its southern end and not its northern one.
+pub spec fn Grid.meets_going_west(self, a: Point, b: Point, row: Int, column: Int) -> Bool {
+  opaque
+  (x, y) = ((2 * column + 1) * @cell_size, (2 * row + 1) * @cell_size)
+  (south, north) = if a.y <= b.y { (a, b) } else { (b, a) }
+  2 * south.y <= y < 2 * north.y
+    and (x - 2 * south.x) * (north.y - south.y) >= (y - 2 * south.y) * (north.x - south.x)
 }
 
 // Returns the first column of a row whose centre is on the edge or east of it.

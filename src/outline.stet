@@ -1,6 +1,35 @@
 // Finds the cells inside a boundary.
 
-import ./grid { Grid, Position, Span }
+part proofs/outline
+
+import ./grid { Grid, Position, Span, are_in_order, has_cell }
+
+// How many of a ring's first few sides lie due west of a cell's centre.
+spec fn sides_west(grid: Grid, ring: [Position], sides: Int, row: Int, column: Int) -> Int {
+  claim result >= 0
+
+  if sides <= 0 or sides > ring.size { return 0 }
+  next = if sides == ring.size { ring[0] } else { ring[sides] }
+  sides_west(grid, ring, sides - 1, row, column)
+    + Int(grid.meets_going_west(ring[sides - 1], next, row, column))
+}
+
+spec fn encloses(grid: Grid, ring: [Position], row: Int, column: Int) -> Bool {
+  sides_west(grid, ring, ring.size, row, column) % 2 == 1
+}
+
+// Whether a cell's centre is inside the boundary and in none of the holes.
+pub spec fn is_inside(
+  grid: Grid,
+  boundary: [Position],
+  holes: [List<Position>],
+  row: Int,
+  column: Int,
+) -> Bool {
+  opaque
+  encloses(grid, boundary, row, column)
+    and every hole in holes { not encloses(grid, hole, row, column) }
+}
 
 // Going east along a row, a ring's outline is crossed just before this column.
 type Crossing { row: Int, column: Int, ring: Size }
@@ -8,17 +37,126 @@ type Crossing { row: Int, column: Int, ring: Size }
 // Returns the cells that are inside the boundary and in none of the holes, from south to north and
 // then from west to east. No two of the spans touch within a row.
 pub fn spans_inside(grid: Grid, boundary: [Position], holes: [List<Position>]) -> List<Span> {
-  claim every span in result { span.from < span.to }
+  claim are_in_order(result)
+
+  // **My own field.** No cell is left out, and none is added.
+  claim every row: Int {
+    every column: Int {
+      has_cell(result, row, column) == is_inside(grid, boundary, holes, row, column)
+    }
+  }
+
+  crossings = crossings_of(grid, boundary, holes)
+  proof rings_decide(crossings, grid, boundary, holes)
+  spans_between(crossings, holes.size)
+}
+
+fn crossings_of(grid: Grid, boundary: [Position], holes: [List<Position>]) -> List<Crossing> {
+  claim is_sorted(result) and every crossing in result { crossing.ring <= holes.size }
+  claim traces(result, 0, grid, boundary)
+  claim every index, hole in holes { traces(result, index + 1, grid, hole) }
 
   var crossings = List<Crossing>()
   add_crossings(edit crossings, grid, boundary, 0)
-  for index, hole in holes { add_crossings(edit crossings, grid, hole, index + 1) }
+  for index, hole in holes {
+    invariant every crossing in crossings { crossing.ring <= index }
+    invariant traces(crossings, 0, grid, boundary)
+    invariant every done in 0..index { traces(crossings, done + 1, grid, holes[done]) }
+
+    spec before = crossings
+    add_crossings(edit crossings, grid, hole, index + 1)
+    proof still_traces(before, crossings, 0, grid, boundary)
+    prove every done in 0..index { traces(crossings, done + 1, grid, holes[done]) } by {
+      still_traces(before, crossings, done + 1, grid, holes[done])
+    }
+  }
+
+  spec unsorted = crossings
   crossings.sort_by(crossing => (crossing.row, crossing.column))
+  proof sorting_still_traces(unsorted, crossings, 0, grid, boundary)
+  prove every index, hole in holes { traces(crossings, index + 1, grid, hole) } by {
+    sorting_still_traces(unsorted, crossings, index + 1, grid, hole)
+  }
+
+  crossings
+}
+
+fn add_crossings(edit crossings: List<Crossing>, grid: Grid, corners: [Position], ring: Size) {
+  proved require every crossing in crossings { crossing.ring < ring }
+  claim every crossing in crossings { crossing.ring <= ring }
+  claim traces(crossings, ring, grid, corners)
+  claim every other in 0..ring { agree_on(old crossings, crossings, other) }
+
+  for index, corner in corners {
+    invariant every crossing in crossings { crossing.ring <= ring }
+    invariant every other in 0..ring { agree_on(old crossings, crossings, other) }
+    invariant traces_part(crossings, ring, grid, corners, index)
+
+    spec before = crossings
+    add_side(edit crossings, grid, corner, corners[(index + 1) % corners.size], ring)
+    proof one_more_side(before, crossings, ring, grid, corners, index)
+  }
+}
+
+fn add_side(edit crossings: List<Crossing>, grid: Grid, a: Position, b: Position, ring: Size) {
+  claim adds_side(old crossings, crossings, ring, grid, a, b)
+  claim every other in 0..ring { agree_on(old crossings, crossings, other) }
+  claim every crossing in crossings { crossing.ring == ring or (old crossings).has(crossing) }
+
+  edge = grid.edge(a, b)
+  for row in edge.first_row..edge.end_row {
+    invariant every other in 0..ring { agree_on(old crossings, crossings, other) }
+    invariant every last: Int {
+      up_to_row(crossings, ring, last) - up_to_row(old crossings, ring, last)
+        == min(row, last + 1) - min(edge.first_row, last + 1)
+    }
+
+    invariant every last: Int {
+      every column: Int {
+        up_to_cell(crossings, ring, last, column) - up_to_cell(old crossings, ring, last, column)
+          == min(row, last)
+            - min(edge.first_row, last)
+            + Int(last < row and grid.meets_going_west(a, b, last, column))
+      }
+    }
+
+    crossings.push(Crossing { row, column: grid.crossing(edge, row), ring })
+  }
+}
+
+fn spans_between(crossings: [Crossing], hole_count: Size) -> List<Span> {
+  proved require is_sorted(crossings), closes_each_row(crossings, 0)
+  claim are_in_order(result)
+
+  claim every row: Int {
+    every column: Int {
+      has_cell(result, row, column) == is_between(crossings, hole_count, row, column)
+    }
+  }
 
   // A ring crosses each row an even number of times, so every row starts outside all of them.
-  var is_in_ring = List.filled(holes.size + 1, false), holes_entered = 0
+  var is_in_ring = List.filled(hole_count + 1, false), holes_entered = 0
   var spans = List<Span>(), previous_column = 0
-  for crossing in crossings {
+  for index, crossing in crossings {
+    invariant is_in_ring.size == hole_count + 1
+    invariant every ring, is_in in is_in_ring { is_in == is_odd_in(crossings[..index], ring) }
+    invariant holes_entered + Int(is_in_ring[0]) == is_in_ring.count(is_in => is_in)
+    invariant index == 0 or previous_column == crossings[index - 1].column
+    invariant are_in_order(spans)
+    invariant every span in spans {
+      index > 0 and not crossings[index - 1].is_passed_at(span.row, span.to - 1)
+    }
+
+    invariant every row: Int {
+      every column: Int {
+        has_cell(spans, row, column)
+          == (index > 0
+            and not crossings[index - 1].is_passed_at(row, column)
+            and is_between(crossings, hole_count, row, column))
+      }
+    }
+
+    proof after_crossings(crossings, hole_count, index, is_in_ring)
     if is_in_ring[0] and holes_entered == 0 and previous_column < crossing.column {
       add_span(edit spans, Span { row: crossing.row, from: previous_column, to: crossing.column })
     }
@@ -31,19 +169,25 @@ pub fn spans_inside(grid: Grid, boundary: [Position], holes: [List<Position>]) -
     previous_column = crossing.column
   }
 
+  proof after_crossings(crossings, hole_count, crossings.size, is_in_ring)
   spans
 }
 
-fn add_crossings(edit crossings: List<Crossing>, grid: Grid, corners: [Position], ring: Size) {
-  for index, corner in corners {
-    edge = grid.edge(corner, corners[(index + 1) % corners.size])
-    for row in edge.first_row..edge.end_row {
-      crossings.push(Crossing { row, column: grid.crossing(edge, row), ring })
+fn add_span(edit spans: List<Span>, span: Span) {
+  proved require are_in_order(spans),
+    span.from < span.to,
+    every one in spans { one.is_before(span) }
+  claim are_in_order(spans)
+  claim every one in spans {
+    one.row < span.row or (one.row == span.row and one.to <= span.to)
+  }
+
+  claim every row: Int {
+    every column: Int {
+      has_cell(spans, row, column) == (has_cell(old spans, row, column) or span.has(row, column))
     }
   }
-}
 
-fn add_span(edit spans: List<Span>, span: Span) {
   if edit spans.last() is some(last) and last.row == span.row and last.to == span.from {
     last.to = span.to
   } else {
