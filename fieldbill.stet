@@ -55,6 +55,8 @@ GridTooCoarse is Shown {
 
 // Works out what was done in each field, and what it costs.
 export fn bill(job: Job) -> Bill fails GridTooCoarse | OutOfOrder | BadFields | TooLarge {
+  spec cell_grid = Grid { cell_size: job.cell_size }
+
   claim if succeeds { result.fields.size == job.fields.size }
 
   // **Adds up.**
@@ -65,16 +67,23 @@ export fn bill(job: Job) -> Bill fails GridTooCoarse | OutOfOrder | BadFields | 
     }
   }
 
+  // **My own field.** The cells that are counted for a field are those that its boundary and holes
+  // give it.
+  claim if succeeds {
+    every index, field in job.fields {
+      fields.lays_out(layout_of(job).plots, index, cell_grid, field)
+    }
+  }
+
+  // **Billed once.** No bill is given for fields whose boundaries share a cell.
+  claim if succeeds { fields.are_apart(cell_grid, job.fields) }
+
   // **Billed once.** The count is of the field's own cells, and not of the times they were crossed.
   claim if succeeds {
     every index, billed in result.fields {
       billed.cells.total == coverage.cells_in_field(layout_of(job).plots, index)
-        and billed.cells.worked == coverage.worked_in_field(
-          layout_of(job).grid,
-          shapes_of(job),
-          layout_of(job).plots,
-          index,
-        )
+        and billed.cells.worked
+          == coverage.worked_in_field(cell_grid, shapes_of(job), layout_of(job).plots, index)
     }
   }
 
@@ -104,6 +113,14 @@ export fn bill(job: Job) -> Bill fails GridTooCoarse | OutOfOrder | BadFields | 
   claim if succeeds and shows_no_work(job) {
     every billed in result.fields { billed.charge == 0 }
   }
+
+  // **Refusals.** The grid, the track and the fields are only refused for a fault that they have.
+  claim (fails GridTooCoarse) == (job.cell_size > job.width)
+  claim if fails OutOfOrder { index } {
+    0 < index < job.track.size and job.track[index].time < job.track[index - 1].time
+  }
+
+  claim if fails BadFields(problem) { problem.is_true_of(cell_grid, job.fields) }
 
   if job.cell_size > job.width { fail GridTooCoarse {} }
   track.check_order(job.track)

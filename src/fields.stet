@@ -1,6 +1,6 @@
 // Lays the members' fields on the grid, so that no cell belongs to two of them.
 
-import ./grid { Grid, Point, Position, Span }
+import ./grid { Grid, Point, Position, Span, are_in_order, has_cell }
 import ./outline
 
 // A member's field. A boundary or a hole lists its corners in order, either way round.
@@ -11,6 +11,30 @@ pub data Field {
   boundary: List<Position>,
   // Ponds, copses and other ground inside the boundary that isn't part of the field.
   holes: List<List<Position>> = [],
+}
+
+// Whether a cell's centre is inside the field's boundary, and in none of its holes.
+pub spec fn Field.has(self, grid: Grid, row: Int, column: Int) -> Bool {
+  outline.is_inside(grid, @boundary, @holes, row, column)
+}
+
+pub spec fn Field.is_empty(self, grid: Grid) -> Bool {
+  every row: Int {
+    every column: Int { not @has(grid, row, column) }
+  }
+}
+
+// Whether no cell is in two of the fields.
+pub spec fn are_apart(grid: Grid, fields: [Field]) -> Bool {
+  every j in 0..fields.size {
+    every i in 0..j {
+      every row: Int {
+        every column: Int {
+          not (fields[i].has(grid, row, column) and fields[j].has(grid, row, column))
+        }
+      }
+    }
+  }
 }
 
 // Why the fields can't be billed. Each field is given by its index in the job.
@@ -26,8 +50,44 @@ BadFields is Shown {
   }
 }
 
+// Whether what a refusal says about the fields is true.
+pub spec fn BadFields.is_true_of(self, grid: Grid, fields: [Field]) -> Bool {
+  match self {
+    :no_cells(field) => field < fields.size and fields[field].is_empty(grid)
+    :overlap(field, other, near) => {
+      (row, column) = (near.y.floor_div(grid.cell_size), near.x.floor_div(grid.cell_size))
+      field < other < fields.size
+        and fields[field].has(grid, row, column)
+        and fields[other].has(grid, row, column)
+    }
+  }
+}
+
 // A span that belongs to the field with this index.
 pub data Plot { field: Size, span: Span }
+
+pub spec fn is_in_plots(plots: [Plot], field: Int, row: Int, column: Int) -> Bool {
+  any plot in plots { plot.field == field and plot.span.has(row, column) }
+}
+
+// Whether the plots that have a field's index hold all of its cells, and no others.
+pub spec fn lays_out(plots: [Plot], index: Int, grid: Grid, field: Field) -> Bool {
+  every row: Int {
+    every column: Int {
+      is_in_plots(plots, index, row, column) == field.has(grid, row, column)
+    }
+  }
+}
+
+spec fn no_field_overlaps_itself(plots: [Plot]) -> Bool {
+  every j in 0..plots.size {
+    every i in 0..j {
+      plots[i].field != plots[j].field
+        or plots[i].span.is_before(plots[j].span)
+        or plots[j].span.is_before(plots[i].span)
+    }
+  }
+}
 
 // All the cells of all the fields, from south to north and then from west to east.
 pub type Layout {
@@ -52,20 +112,85 @@ pub proof fn no_cell_is_in_two_plots(layout: Layout, i: Size, j: Size, column: I
 pub fn Layout.new(grid: Grid, fields: [Field]) -> Layout fails BadFields {
   claim if succeeds { result.grid == grid and result.field_count == fields.size }
 
-  var plots = List<Plot>()
-  for index, field in fields {
-    spans = outline.spans_inside(grid, field.boundary, field.holes)
-    if spans.is_empty() { fail :no_cells(index) }
-    for span in spans { plots.push(Plot { field: index, span }) }
+  // **My own field.** A field's plots are the cells that its boundary and holes give it.
+  claim if succeeds {
+    every index, field in fields {
+      lays_out(result.plots, index, grid, field) and not field.is_empty(grid)
+    }
   }
 
+  claim if succeeds { are_apart(grid, fields) }
+
+  // Fields are only refused for a fault that they really have.
+  claim if fails problem { problem.is_true_of(grid, fields) }
+
+  var plots = List<Plot>()
+  for index, field in fields {
+    invariant every plot in plots { plot.field < index and plot.span.from < plot.span.to }
+    invariant no_field_overlaps_itself(plots)
+    invariant every done in 0..index {
+      lays_out(plots, done, grid, fields[done]) and not fields[done].is_empty(grid)
+    }
+
+    spans = outline.spans_inside(grid, field.boundary, field.holes)
+    if spans.is_empty() { fail :no_cells(index) }
+    prove has_cell(spans, spans[0].row, spans[0].from)
+    add_plots(edit plots, index, spans)
+  }
+
+  spec unsorted = plots
   plots.sort_by(plot => (plot.span.row, plot.span.from))
+  prove no_field_overlaps_itself(plots)
+  prove every index, field in fields { lays_out(plots, index, grid, field) } by {
+    order_is_ignored(unsorted, plots, index, grid, field)
+  }
+
   refuse_overlaps(grid, plots)
   Layout { grid, field_count: fields.size, plots }
 }
 
+fn add_plots(edit plots: List<Plot>, field: Size, spans: [Span]) {
+  proved require are_in_order(spans), no_field_overlaps_itself(plots)
+  proved require every plot in plots { plot.field < field and plot.span.from < plot.span.to }
+  claim no_field_overlaps_itself(plots)
+  claim every plot in plots { plot.field <= field and plot.span.from < plot.span.to }
+  claim every index in 0..=field {
+    every row: Int {
+      every column: Int {
+        is_in_plots(plots, index, row, column)
+          == if index == field {
+            has_cell(spans, row, column)
+          } else {
+            is_in_plots(old plots, index, row, column)
+          }
+      }
+    }
+  }
+
+  for at, span in spans {
+    invariant plots.size == (old plots).size + at
+    invariant every i, plot in old plots { plots[i] == plot }
+    invariant every i in (old plots).size..plots.size {
+      plots[i] == Plot { field, span: spans[i - (old plots).size] }
+    }
+
+    plots.push(Plot { field, span })
+  }
+
+  prove every at, span in spans { plots[(old plots).size + at].span == span }
+}
+
+proof fn order_is_ignored(a: [Plot], b: [Plot], index: Int, grid: Grid, field: Field) {
+  require is_permutation(a, b), lays_out(a, index, grid, field)
+  claim lays_out(b, index, grid, field)
+}
+
 // Whether the cell that a point lies in belongs to a field.
 pub fn Layout.has(self, point: Point) -> Bool {
+  claim result == any plot in @plots {
+    plot.span.has(point.y.floor_div(@grid.cell_size), point.x.floor_div(@grid.cell_size))
+  }
+
   column = @grid.index_at(point.x)
   cell = Span { row: @grid.index_at(point.y), from: column, to: column + 1 }
   first = @plots.partition_point(plot => plot.span.is_before(cell))
@@ -75,6 +200,28 @@ pub fn Layout.has(self, point: Point) -> Bool {
 // Giving a shared cell to either field might charge the wrong member.
 fn refuse_overlaps(grid: Grid, sorted: [Plot]) fails BadFields {
   proved require every plot in sorted { plot.span.from < plot.span.to }
+  proved require no_field_overlaps_itself(sorted)
+  proved require every i in 1..sorted.size {
+    (sorted[i - 1].span.row, sorted[i - 1].span.from) <= (sorted[i].span.row, sorted[i].span.from)
+  }
+
+  claim if fails problem {
+    problem is :overlap(field, other, near)
+      and field < other
+      and is_in_plots(
+        sorted,
+        field,
+        near.y.floor_div(grid.cell_size),
+        near.x.floor_div(grid.cell_size),
+      )
+      and is_in_plots(
+        sorted,
+        other,
+        near.y.floor_div(grid.cell_size),
+        near.x.floor_div(grid.cell_size),
+      )
+  }
+
   claim if succeeds {
     every j in 0..sorted.size {
       every i in 0..j { sorted[i].span.is_before(sorted[j].span) }

@@ -19,6 +19,7 @@ TooLarge is Shown {
 
 pub fn area_of(cells: Int, grid: Grid) -> Hectares fails TooLarge {
   claim if succeeds { result.units == cells * grid.cell_size * grid.cell_size }
+  claim succeeds == (Int.min_value() <= cells * grid.cell_size * grid.cell_size <= Int.max_value())
 
   Hectares.units(cells.checked_mul(grid.cell_size * grid.cell_size) else fail TooLarge {})
 }
@@ -31,6 +32,8 @@ pub spec fn is_price_of(charge: Money, area: Hectares, per_hectare: Price) -> Bo
 pub fn charge_for(area: Hectares, per_hectare: Price) -> Money fails TooLarge {
   require area >= 0
   claim if succeeds { is_price_of(result, area, per_hectare) }
+  claim fails
+    == (area.units * per_hectare.units >= Int.max_value() * 10_000_000_000 + 5_000_000_000)
 
   cents = per_hectare.units.mul_div(area.units, square_millimetres_per_hectare, :half_up)
   Money.units(cents else fail TooLarge {})

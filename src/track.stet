@@ -41,6 +41,9 @@ pub data Move { activity: Activity, from: Size, to: Size }
 
 pub fn check_order(track: [Fix]) fails OutOfOrder {
   claim succeeds == every i in 1..track.size { track[i - 1].time <= track[i].time }
+  claim if fails problem {
+    0 < problem.index < track.size and track[problem.index].time < track[problem.index - 1].time
+  }
 
   for index in 1..track.size {
     if track[index].time < track[index - 1].time { fail OutOfOrder { index } }
