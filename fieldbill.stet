@@ -87,6 +87,14 @@ export fn bill(job: Job) -> Bill fails GridTooCoarse | OutOfOrder | BadFields | 
     }
   }
 
+  // **Findable.** Each missed cell is in exactly one of its field's patches, and no other cell is.
+  claim if succeeds {
+    every index, billed in result.fields {
+      lists_missed(billed.missed_patches, job.fields[index], cell_grid, shapes_of(job))
+        and every patch in billed.missed_patches { patch.is_true_to_its_spans(cell_grid) }
+    }
+  }
+
   // **Checkable.** The field's own member is charged for those cells, and for nothing else.
   claim if succeeds {
     every index, billed in result.fields {
@@ -175,6 +183,21 @@ fn shapes_of(job: Job) -> List<swath.Shape> {
   )
 }
 
+spec fn lists_missed(
+  missed: [Patch],
+  field: Field,
+  cell_grid: Grid,
+  shapes: [swath.Shape],
+) -> Bool {
+  every row: Int {
+    every column: Int {
+      is_missed =
+        field.has(cell_grid, row, column) and not coverage.is_worked(cell_grid, shapes, row, column)
+      patches.times_in_patches(missed, row, column) == if is_missed { 1 } else { 0 }
+    }
+  }
+}
+
 spec fn shows_no_work(job: Job) -> Bool {
   every i in 1..job.track.size {
     not job.track[i - 1].is_lowered
@@ -185,6 +208,8 @@ spec fn shows_no_work(job: Job) -> Bool {
 }
 
 fn bill_field(field: Field, covered: Coverage, cell_grid: Grid, per_hectare: Price) -> FieldBill {
+  proved require coverage.go_north_to(covered.missed, Int.max_value())
+
   worked_area = price.area_of(covered.cells.worked, cell_grid)
   FieldBill {
     name: field.name,

@@ -1,7 +1,7 @@
 // Counts each field's cells by what happened to them. It goes from south to north, and holds the
 // cells of just one plot at a time, so its memory doesn't grow with the fields' area.
 
-import ./fields { Layout, Plot }
+import ./fields { Layout, Plot, is_in_plots }
 import ./grid { Grid, Length, Span }
 import ./swath { Mark, Shape }
 
@@ -29,7 +29,7 @@ pub spec fn Cells.add_up(self) -> Bool {
 }
 
 // Whether some shape of work covers a cell. It doesn't matter how many do, or what else does.
-spec fn is_worked(grid: Grid, shapes: [Shape], row: Int, column: Int) -> Bool {
+pub spec fn is_worked(grid: Grid, shapes: [Shape], row: Int, column: Int) -> Bool {
   any shape in shapes { shape.mark is :work(_) and shape.covers(grid, row, column) }
 }
 
@@ -47,6 +47,35 @@ pub spec fn cells_in_field(plots: [Plot], field: Int) -> Int {
 
 pub spec fn cells_in_runs(runs: [MissedRun]) -> Int { runs.sum(run => run.span.to - run.span.from) }
 
+pub spec fn times_in_runs(runs: [MissedRun], row: Int, column: Int) -> Int {
+  runs.count(run => run.span.has(row, column))
+}
+
+// Whether the runs hold each of a field's cells that isn't worked, once, and nothing else.
+pub spec fn lists_missed(
+  runs: [MissedRun],
+  grid: Grid,
+  shapes: [Shape],
+  plots: [Plot],
+  field: Int,
+) -> Bool {
+  opaque
+  every row: Int {
+    every column: Int {
+      times_in_runs(runs, row, column)
+        == Int(is_in_plots(plots, field, row, column) and not is_worked(grid, shapes, row, column))
+    }
+  }
+}
+
+// Whether each run has some cells, and they go from south to north, as far as a row.
+pub spec fn go_north_to(runs: [MissedRun], row: Int) -> Bool {
+  (every run in runs { run.span.from < run.span.to and run.span.row <= row })
+    and every j in 0..runs.size {
+      every i in 0..j { runs[i].span.row <= runs[j].span.row }
+    }
+}
+
 pub proof fn no_work_covers_nothing(grid: Grid, shapes: [Shape], plots: [Plot], field: Int) {
   require every shape in shapes { shape.mark is :gap }
   claim worked_in_field(grid, shapes, plots, field) == 0
@@ -60,6 +89,11 @@ pub fn measure(layout: Layout, shapes: [Shape], width: Length) -> List<Coverage>
       and covered.cells.missed == cells_in_runs(covered.missed)
       and covered.cells.total == cells_in_field(layout.plots, field)
       and covered.cells.worked == worked_in_field(layout.grid, shapes, layout.plots, field)
+  }
+
+  claim every field, covered in result {
+    lists_missed(covered.missed, layout.grid, shapes, layout.plots, field)
+      and go_north_to(covered.missed, Int.max_value())
   }
 
   var coverages = List.filled(layout.field_count, Coverage {})
@@ -76,16 +110,84 @@ pub fn measure(layout: Layout, shapes: [Shape], width: Length) -> List<Coverage>
           == worked_in_field(layout.grid, shapes, layout.plots[..index], field)
     }
 
+    invariant every field, covered in coverages {
+      lists_missed(covered.missed, layout.grid, shapes, layout.plots[..index], field)
+    }
+
+    invariant every covered in coverages { go_north_to(covered.missed, scan.row) }
+
     if index == 0 or plot.span.row != layout.plots[index - 1].span.row {
       strips = scan.strips_in(layout.grid, shapes, plot.span.row)
     }
 
     cells = paint(plot.span, strips)
     proof counts_work(cells, layout.grid, shapes, plot.span)
+    spec before = coverages
     coverages[plot.field].add(plot.span, cells, width)
+    prove every field, covered in coverages {
+      lists_missed(covered.missed, layout.grid, shapes, layout.plots[..index + 1], field)
+    } by {
+      lists_one_more_plot(before[field].missed, covered.missed, layout, shapes, index, field, cells)
+    }
   }
 
   coverages
+}
+
+// Whether the runs have gained each of a span's cells that isn't worked, once, and nothing else.
+spec fn gains_missed(before: [MissedRun], after: [MissedRun], span: Span, cells: [Cell]) -> Bool {
+  every row: Int {
+    every column: Int {
+      times_in_runs(after, row, column)
+        == times_in_runs(before, row, column) + Int(
+          row == span.row
+            and 0 <= column - span.from < cells.size
+            and cells[column - span.from] is not :worked(_, _)
+        )
+    }
+  }
+}
+
+proof fn lists_one_more_plot(
+  before: [MissedRun],
+  after: [MissedRun],
+  layout: Layout,
+  shapes: [Shape],
+  index: Int,
+  field: Int,
+  cells: [Cell],
+) {
+  require 0 <= index < layout.plots.size
+
+  spec (plots, span) = (layout.plots, layout.plots[index].span)
+
+  require lists_missed(before, layout.grid, shapes, plots[..index], field)
+  require if plots[index].field == field {
+    gains_missed(before, after, span, cells)
+  } else {
+    after == before
+  }
+
+  require cells.size == span.to - span.from
+  require every offset, cell in cells {
+    (cell is :worked(_, _)) == is_worked(layout.grid, shapes, span.row, span.from + offset)
+  }
+
+  claim lists_missed(after, layout.grid, shapes, plots[..index + 1], field)
+
+  prove every row: Int {
+    every column: Int {
+      is_in_plots(plots[..index + 1], field, row, column)
+        == (is_in_plots(plots[..index], field, row, column)
+          or (plots[index].field == field and span.has(row, column)))
+    }
+  }
+
+  prove every row: Int {
+    every column: Int {
+      not (is_in_plots(plots[..index], field, row, column) and span.has(row, column))
+    }
+  }
 }
 
 proof fn counts_work(cells: [Cell], grid: Grid, shapes: [Shape], span: Span) {
@@ -223,6 +325,8 @@ fn paint(span: Span, strips: [Strip]) -> List<Cell> {
 
 fn Coverage.add(edit self, span: Span, cells: [Cell], width: Length) {
   proved require cells.size == span.to - span.from, @cells.add_up()
+  proved require go_north_to(@missed, span.row)
+  claim go_north_to(@missed, span.row) and gains_missed(old @missed, @missed, span, cells)
   claim @cells.add_up() and @cells.total == old @cells.total + cells.size
   claim @cells.missed - cells_in_runs(@missed) == old @cells.missed - cells_in_runs(old @missed)
   claim @cells.worked == old @cells.worked + cells.count(cell => cell is :worked(_, _))
@@ -230,6 +334,8 @@ fn Coverage.add(edit self, span: Span, cells: [Cell], width: Length) {
   @cells.total += span.size()
   for offset, cell in cells {
     invariant @cells.worked + @cells.missed == old @cells.total + offset
+    invariant go_north_to(@missed, span.row)
+    invariant gains_missed(old @missed, @missed, span, cells[..offset])
 
     if cell is :worked(_, _) {
       @cells.worked += 1

@@ -1,6 +1,6 @@
 // Joins a field's missed cells into patches that someone could go back and drill.
 
-import ./coverage { MissedRun }
+import ./coverage { MissedRun, times_in_runs }
 import ./grid { Grid, Point, Span }
 
 // Missed cells of one field that are joined by their sides.
@@ -15,14 +15,47 @@ pub data Patch {
   spans: List<Span>,
 }
 
+// Whether a patch has some cells, its count is of those, and its box holds them.
+pub spec fn Patch.is_true_to_its_spans(self, grid: Grid) -> Bool {
+  @cells > 0 and @cells == @spans.sum(span => span.to - span.from) and every span in @spans {
+    span.from < span.to
+      and @south_west.x <= span.from * grid.cell_size
+      and @south_west.y <= span.row * grid.cell_size
+      and span.to * grid.cell_size <= @north_east.x
+      and (span.row + 1) * grid.cell_size <= @north_east.y
+  }
+}
+
+pub spec fn times_in_patches(patches: [Patch], row: Int, column: Int) -> Int {
+  patches.sum(patch => patch.spans.count(span => span.has(row, column)))
+}
+
+spec fn have_same_cells(patches: [Patch], runs: [MissedRun]) -> Bool {
+  every row: Int {
+    every column: Int {
+      times_in_patches(patches, row, column) == times_in_runs(runs, row, column)
+    }
+  }
+}
+
 // Returns the patches, largest first. The runs have to be in order, and not touch within a row.
 pub fn find(grid: Grid, runs: [MissedRun]) -> List<Patch> {
+  proved require coverage.go_north_to(runs, Int.max_value())
   claim result.sum(patch => patch.cells) == coverage.cells_in_runs(runs)
+  claim have_same_cells(result, runs)
+  claim every patch in result { patch.is_true_to_its_spans(grid) }
 
   var groups = group_touching(runs)
   var patches = List<Patch>(), patch_of_group = Map<Size, Size>()
   for index, run in runs {
     invariant patches.sum(patch => patch.cells) == coverage.cells_in_runs(runs[..index])
+    invariant have_same_cells(patches, runs[..index])
+    invariant every patch in patches { patch.is_true_to_its_spans(grid) }
+    invariant every patch in patches {
+      index > 0
+        and patch.south_west.y <= runs[index - 1].span.row * grid.cell_size
+        and every span in patch.spans { span.row <= runs[index - 1].span.row }
+    }
 
     at = patch_of_group.get_or_insert(groups.leader(index), patches.size)
     if at == patches.size {
