@@ -126,6 +126,45 @@ pub fn gaps(track: [Fix], rules: TrackRules) -> List<Gap> {
   found
 }
 
+// Whether the fixes in `from..=to` are all nearer than `min_move` to the first of them.
+pub spec fn stays_put(track: [Fix], rules: TrackRules, from: Int, to: Int) -> Bool {
+  0 <= from <= to < track.size and every at in from..=to {
+    squared_length(track[from], track[at]) < rules.min_move * rules.min_move
+  }
+}
+
+// Whether a move stands for one of its legs: the fixes before that leg stay put, and so do those
+// after it.
+pub spec fn Move.follows_leg(self, leg: Int, track: [Fix], rules: TrackRules) -> Bool {
+  stays_put(track, rules, @from, leg)
+    and stays_put(track, rules, leg + 1, @to)
+    and (@activity is :unknown or not stays_put(track, rules, @from, leg + 1))
+}
+
+spec fn is_in_a_move(leg: Int, moves: [Move]) -> Bool {
+  any move in moves { move.from <= leg < move.to }
+}
+
+// Whether the activity changes at a fix, or the track starts or ends there.
+spec fn is_a_break(track: [Fix], rules: TrackRules, at: Int) -> Bool {
+  at <= 0
+    or at >= track.size - 1
+    or rules.activity(track[at - 1], track[at]) != rules.activity(track[at], track[at + 1])
+}
+
+// Whether a leg is in a whole stretch of work or travel that never gets away from where it began.
+spec fn is_idle(leg: Int, track: [Fix], rules: TrackRules) -> Bool {
+  opaque
+  any from in 0..=leg {
+    any to in leg + 1..track.size {
+      is_a_break(track, rules, from)
+        and is_a_break(track, rules, to)
+        and (every at in from + 1..to { not is_a_break(track, rules, at) })
+        and stays_put(track, rules, from, to)
+    }
+  }
+}
+
 // Joins short legs into moves that are long enough to have a direction. Each gap is one move.
 pub fn moves(track: [Fix], rules: TrackRules) -> List<Move> {
   // **Gaps.** No move of work takes in a gap, or a leg on which the machine was raised.
@@ -135,6 +174,22 @@ pub fn moves(track: [Fix], rules: TrackRules) -> List<Move> {
     }
   }
 
+  // A move keeps to the track, and the fixes of a machine that stays put make none.
+  claim every move in result {
+    any leg in move.from..move.to { move.follows_leg(leg, track, rules) }
+  }
+
+  // No leg is left out unless it's idle, and none is in two moves.
+  claim every leg in 0..track.size - 1 {
+    if rules.activity(track[leg], track[leg + 1]) is :unknown {
+      any move in result { move.from == leg and move.to == leg + 1 }
+    } else {
+      is_in_a_move(leg, result) or is_idle(leg, track, rules)
+    }
+  }
+
+  claim every i in 1..result.size { result[i - 1].to <= result[i].from }
+
   var found = List<Move>(), from = 0
   for to in 1..track.size {
     invariant 0 <= from < to
@@ -142,16 +197,49 @@ pub fn moves(track: [Fix], rules: TrackRules) -> List<Move> {
       rules.activity(track[leg], track[leg + 1]) == rules.activity(track[to - 1], track[to])
     }
 
+    invariant track.is_empty() or stays_put(track, rules, from, to - 1)
+    invariant from == to - 1
+      or (to < track.size and rules.activity(track[to - 1], track[to]) is not :unknown)
+    invariant every move in found {
+      move.from < move.to <= from and every leg in move.from..move.to {
+        rules.activity(track[leg], track[leg + 1]) == move.activity
+      }
+    }
+
+    invariant every move in found {
+      any leg in move.from..move.to { move.follows_leg(leg, track, rules) }
+    }
+
+    invariant every leg in 0..from {
+      if rules.activity(track[leg], track[leg + 1]) is :unknown {
+        any move in found { move.from == leg and move.to == leg + 1 }
+      } else {
+        is_in_a_move(leg, found) or is_idle(leg, track, rules)
+      }
+    }
+
+    invariant is_a_break(track, rules, from)
+      or (found.last() is some(last)
+        and last.to == from
+        and last.follows_leg(from - 1, track, rules))
+
     activity = rules.activity(track[to - 1], track[to])
     has_moved =
       track[from].position.squared_distance(track[to].position) >= rules.min_move * rules.min_move
     if has_moved or activity is :unknown {
+      prove Move { activity, from, to }.follows_leg(to - 1, track, rules)
       found.push(Move { activity, from, to })
       from = to
     } else if to == track.size - 1 or rules.activity(track[to], track[to + 1]) != activity {
       // The activity ends here, so what's left over goes to its last move, if it had one.
       if edit found.last() is some(last) and last.to == from and last.activity == activity {
+        prove Move { ..last, to }.follows_leg(from - 1, track, rules)
         last.to = to
+      } else {
+        prove is_a_break(track, rules, from)
+          and is_a_break(track, rules, to)
+          and stays_put(track, rules, from, to)
+        prove every leg in from..to { is_idle(leg, track, rules) }
       }
 
       from = to
