@@ -9,6 +9,9 @@
   refused, and the refusal names both fields and a place that they share.
 - **Does a neighbour pay when the drill overhangs their boundary?** Yes, for just the cells that it
   covered, if their field is in the job. To avoid that, pass only the fields that were booked.
+- **Does a machine that's parked and lowered pay for its fixes' wandering?** Only if they wander by
+  `min_move` or more, since that can't be told from slow work. README.md has an example. A larger
+  default would suit poor receivers, but would cut the corners of real bends.
 - **Which coordinates?** Whole millimetres on a flat map grid, such as UTM. The caller draws the
   maps, so it also does the projection.
 - **Is anything but new ground charged for?** No. There is one price per hectare, and repeated

@@ -55,7 +55,13 @@ fn main() -> Result<(), Box<dyn std::error::Error>> {
 | `rules.max_interval` | 5 s | A longer wait between two fixes is a gap |
 | `rules.max_work_speed` | 30 km/h | A faster leg, lowered at both ends, is a gap |
 | `rules.max_travel_speed` | 100 km/h | Any other leg that's faster is a gap |
-| `rules.min_move` | 500 mm | Nearer fixes are passed over, so standing still sweeps nothing |
+| `rules.min_move` | 500 mm | A fix that's nearer than this to the last one used is passed over |
+
+**Standing still is only free while the fixes wander by less than `min_move`.** Any further, and the
+machine seems to move and turn, so up to a circle a little wider than itself is billed. A 6 m drill,
+parked and lowered for 20 minutes with a fix each second, is billed for 30 m² or so if its fixes have
+15 cm of random error (one standard deviation each way). So set `min_move` to about ten times your
+receiver's error, or lift the machine when it stops.
 
 A job is refused if two fields share a cell, a field has no cell, the track's time runs backwards,
 the cells are wider than the machine, or a figure doesn't fit in 64 bits. NOTES.md has the finer

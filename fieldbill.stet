@@ -122,6 +122,11 @@ export fn bill(job: Job) -> Bill fails GridTooCoarse | OutOfOrder | BadFields | 
     every billed in result.fields { billed.charge == 0 }
   }
 
+  // A machine that's standing still is free, but only while its fixes stay this close together.
+  claim if succeeds and stands_still(job) {
+    every billed in result.fields { billed.charge == 0 }
+  }
+
   // **Refusals.** The grid, the track and the fields are only refused for a fault that they have.
   claim (fails GridTooCoarse) == (job.cell_size > job.width)
   claim if fails OutOfOrder { index } {
@@ -146,11 +151,15 @@ export fn bill(job: Job) -> Bill fails GridTooCoarse | OutOfOrder | BadFields | 
     }
   }
 
-  prove if shows_no_work(job) {
+  prove if stands_still(job) {
+    every move in moves { move.activity is not :work }
+  }
+
+  prove if shows_no_work(job) or stands_still(job) {
     every shape in shapes { shape.mark is :gap }
   }
 
-  prove if shows_no_work(job) {
+  prove if shows_no_work(job) or stands_still(job) {
     every index in 0..job.fields.size {
       coverage.worked_in_field(layout.grid, shapes, layout.plots, index) == 0
     }
@@ -204,6 +213,14 @@ spec fn shows_no_work(job: Job) -> Bool {
       or not job.track[i].is_lowered
       or job.track[i].time - job.track[i - 1].time > job.rules.max_interval
       or track.is_faster_than(job.rules.max_work_speed, job.track[i - 1], job.track[i])
+  }
+}
+
+spec fn stands_still(job: Job) -> Bool {
+  every a in job.track {
+    every b in job.track {
+      track.squared_length(a, b) < job.rules.min_move * job.rules.min_move
+    }
   }
 }
 

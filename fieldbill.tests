@@ -1,3 +1,5 @@
+import random
+import ./src/grid { Point }
 import ./src/samples { at, drill, field, lowered, rectangle }
 
 // A machine that's four metres wide, in a field of 40 by 10. Each square metre costs a cent.
@@ -78,6 +80,32 @@ test "a member's total that doesn't fit is refused" {
 test "a track with no leg costs nothing" {
   meadow = bill(meadow_job([lowered(0, at(5, 5))][..each(0, 1)])).fields[0]
   expect meadow.cells == Cells { total: 40_000, missed: 40_000 } and meadow.charge == 0
+}
+
+// Twelve uniform numbers add up to about a normal one.
+fn fix_error(edit rng: random.Rng, deviation: F64) -> Int {
+  var sum = -6.0
+  for _ in 0..12 { sum += rng.float() }
+  grid.nearest(sum * deviation)
+}
+
+// A drill that's six metres wide stands lowered for twenty minutes, with a fix each second.
+fn worked_while_parked(deviation: F64, min_move: Length) -> Int {
+  var rng = random.new(1), fixes = List<Fix>()
+  for second in 0..1200 {
+    east = fix_error(edit rng, deviation)
+    north = fix_error(edit rng, deviation)
+    fixes.push(lowered(second, Point { x: 20_000 + east, y: 5000 + north }))
+  }
+
+  job = Job { ..meadow_job(fixes), width: 6000, rules: TrackRules { min_move } }
+  bill(job).fields[0].cells.worked
+}
+
+test "standing still is only free while the fixes wander by less than min_move" {
+  expect worked_while_parked(50.0, 500) == 0
+  expect worked_while_parked(150.0, 500) / 100 == 30  // Square metres, as README.md warns.
+  expect worked_while_parked(150.0, 1500) == 0
 }
 
 test "a job needn't have any fields" {
