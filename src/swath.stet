@@ -1,7 +1,9 @@
 // Turns moves into the shapes that the machine's width swept. The machine is a straight bar,
 // centred on the track and square to it.
 
-import ./grid { Edge, Grid, Length, Point, Span, nearest }
+part proofs/rounding
+
+import ./grid { Edge, Grid, Length, Point, Position, Span, nearest }
 import ./track { Fix, Move }
 
 // The part of the job in which a shape was swept, as two readings of an odometer in millimetres.
@@ -58,16 +60,28 @@ pub fn Shape.span(self, grid: Grid, row: Int) -> Span {
 // The machine's way along one move. `left` leads from its middle to its left tip.
 type Stroke { from: Point, to: Point, left: Point }
 
-fn Stroke.new(from: Point, to: Point, width: Length) -> Stroke {
+// Whether the tips are the machine's width apart, and square to its way, but for their rounding to
+// whole millimetres.
+spec fn Stroke.has_width(self, width: Int) -> Bool {
+  (east, north) = (@to.x - @from.x, @to.y - @from.y)
+  (4 * (@left.x * @left.x + @left.y * @left.y) - width * width).abs() <= 3 * width + 3
+    and 5 * (@left.x * east + @left.y * north).abs() <= 3 * (east.abs() + north.abs())
+}
+
+fn Stroke.new(from: Position, to: Position, width: Length) -> Stroke {
   require from != to
+  claim result.from == from and result.to == to and result.has_width(width)
 
   way = to.minus(from)
   scale = F64(width) / (2.0 * way.length())
-  Stroke {
-    from,
-    to,
-    left: Point { x: nearest(F64(-way.y) * scale), y: nearest(F64(way.x) * scale) },
-  }
+  (east, north) = (F64(-way.y) * scale, F64(way.x) * scale)
+  proof exact_tip(way.x, way.y, width)
+
+  left = Point { x: nearest(east), y: nearest(north) }
+  prove (F64(left.x) - east).abs() <= 0.501 and (F64(left.y) - north).abs() <= 0.501
+  proof rounding_keeps_the_width(east, north, left.x, left.y, width)
+  proof rounding_keeps_it_square(east, north, left.x, left.y, way.x, way.y)
+  Stroke { from, to, left }
 }
 
 fn Stroke.rectangle(self) -> [Point; 4] {
