@@ -1,8 +1,11 @@
 // Turns a shared machine's track into a bill for the ground that it worked in each member's fields.
 
+part src/proofs/bill
+
 import ./src/coverage { Cells, Coverage }
 import ./src/fields { BadFields, Field, Layout }
 import ./src/grid { Grid, Length }
+import ./src/ground
 import ./src/patches { Patch }
 import ./src/price { Hectares, Money, Price, TooLarge }
 import ./src/swath
@@ -87,6 +90,17 @@ export fn bill(job: Job) -> Bill fails GridTooCoarse | OutOfOrder | BadFields | 
     }
   }
 
+  // **Only where it went.** A cell only counts as worked if the lowered machine was seen near it.
+  claim if succeeds {
+    every row: Int {
+      every column: Int {
+        if coverage.is_worked(cell_grid, shapes_of(job), row, column) {
+          any leg in 0..job.track.size - 1 { was_reached(job, leg, row, column) }
+        }
+      }
+    }
+  }
+
   // **Findable.** Each missed cell is in exactly one of its field's patches, and no other cell is.
   claim if succeeds {
     every index, billed in result.fields {
@@ -141,6 +155,16 @@ export fn bill(job: Job) -> Bill fails GridTooCoarse | OutOfOrder | BadFields | 
 
   moves = track.moves(job.track, job.rules)
   shapes = swath.shapes(layout.grid, job.track, moves, job.width)
+
+  prove every row: Int {
+    every column: Int {
+      if coverage.is_worked(cell_grid, shapes, row, column) {
+        any leg in 0..job.track.size - 1 { was_reached(job, leg, row, column) }
+      }
+    }
+  } by {
+    work_was_reached(job, moves, shapes, row, column)
+  }
 
   // With no leg of work there's no move of work, so no shape of work, and so no worked cell.
   prove if shows_no_work(job) {
@@ -205,6 +229,27 @@ spec fn lists_missed(
       patches.times_in_patches(missed, row, column) == if is_missed { 1 } else { 0 }
     }
   }
+}
+
+// Whether a leg was lowered at both ends, was neither late nor too fast, and came near a cell. A
+// move may stray by `min_move` from the fixes that it passes over, and a tip is rounded.
+spec fn was_reached(job: Job, leg: Int, row: Int, column: Int) -> Bool {
+  opaque
+  if leg < 0 or leg >= job.track.size - 1 { return false }
+  (from, to) = (job.track[leg], job.track[leg + 1])
+  reach = job.width + 2 * (job.rules.min_move + 1)
+  from.is_lowered
+    and to.is_lowered
+    and to.time - from.time <= job.rules.max_interval
+    and not track.is_faster_than(job.rules.max_work_speed, from, to)
+    and ground.is_within_reach(
+      Grid { cell_size: job.cell_size },
+      row,
+      column,
+      from.position,
+      to.position,
+      reach,
+    )
 }
 
 spec fn shows_no_work(job: Job) -> Bool {

@@ -75,8 +75,21 @@ pub fn Grid.corner(self, row: Int, column: Int) -> Point {
 }
 
 // One side of a shape. It crosses the centre lines of the rows in `first_row..end_row`.
-pub type Edge { south: Point, north: Point, pub readonly first_row: Int, pub readonly end_row: Int }
+pub type Edge {
+  pub readonly south: Point,
+  pub readonly north: Point,
+  pub readonly first_row: Int,
+  pub readonly end_row: Int,
+}
   claim if @first_row < @end_row { @south.y < @north.y }
+
+// Whether an edge's rows are those whose centre lines it crosses on this grid.
+pub spec fn Grid.has_edge(self, edge: Edge) -> Bool {
+  (2 * edge.first_row - 1) * @cell_size < 2 * edge.south.y <= (2 * edge.first_row + 1) * @cell_size
+    and (2 * edge.end_row - 1) * @cell_size
+      < 2 * edge.north.y
+      <= (2 * edge.end_row + 1) * @cell_size
+}
 
 pub fn Grid.edge(self, a: Point, b: Point) -> Edge {
   claim result.first_row == min(@first_index_from(a.y), @first_index_from(b.y))

@@ -1,9 +1,10 @@
 // Turns moves into the shapes that the machine's width swept. The machine is a straight bar,
 // centred on the track and square to it.
 
-part proofs/rounding
+part proofs/rounding, proofs/shapes
 
 import ./grid { Edge, Grid, Length, Point, Position, Span, nearest }
+import ./ground
 import ./track { Fix, Move }
 
 // The part of the job in which a shape was swept, as two readings of an odometer in millimetres.
@@ -22,6 +23,19 @@ pub type Shape {
 }
 
 fn Shape.new(grid: Grid, corners: [Point; 4], mark: Mark) -> Shape {
+  claim result.mark == mark
+  claim every from: Point {
+    every to: Point {
+      every width: Int {
+        if every corner in corners {
+          ground.is_near(corner, from, width) or ground.is_near(corner, to, width)
+        } {
+          result.is_near(grid, from, to, width)
+        }
+      }
+    }
+  }
+
   [a, b, c, d] = corners
   Shape {
     edges: [grid.edge(a, b), grid.edge(b, c), grid.edge(c, d), grid.edge(d, a)],
@@ -37,6 +51,12 @@ pub spec fn Shape.covers(self, grid: Grid, row: Int, column: Int) -> Bool {
   @first_row <= row < @end_row
     and (any edge in @edges { edge.crosses(row) and grid.is_east_of(edge, row, column) })
     and (any edge in @edges { edge.crosses(row) and not grid.is_east_of(edge, row, column) })
+}
+
+// Whether each of the shape's corners is at most half of `width` from one of two points.
+pub spec fn Shape.is_near(self, grid: Grid, from: Point, to: Point, width: Int) -> Bool {
+  opaque
+  every edge in @edges { ground.ends_are_near(grid, edge, from, to, width) }
 }
 
 // Returns the shape's cells in one of its rows.
@@ -84,8 +104,27 @@ fn Stroke.new(from: Position, to: Position, width: Length) -> Stroke {
   Stroke { from, to, left }
 }
 
-fn Stroke.rectangle(self) -> [Point; 4] {
-  [@from.minus(@left), @from.plus(@left), @to.plus(@left), @to.minus(@left)]
+fn Stroke.rectangle(self, grid: Grid, mark: Mark) -> Shape {
+  claim result.mark == mark and result.follows(@from, @to)
+  claim every width: Length {
+    if @has_width(width) { result.is_near(grid, @from, @to, width + 2) }
+  }
+
+  corners = [@from.minus(@left), @from.plus(@left), @to.plus(@left), @to.minus(@left)]
+  prove every width: Length {
+    if @has_width(width) {
+      every corner in corners {
+        ground.is_near(corner, @from, width + 2) or ground.is_near(corner, @to, width + 2)
+      }
+    }
+  } by {
+    tip_is_near(self, width, corners[0], @from)
+    tip_is_near(self, width, corners[1], @from)
+    tip_is_near(self, width, corners[2], @to)
+    tip_is_near(self, width, corners[3], @to)
+  }
+
+  Shape(grid, corners, mark)
 }
 
 // A turn of more than a right angle at one fix means that the machine backed up.
@@ -94,12 +133,29 @@ fn Stroke.is_reversed_by(self, next: Stroke) -> Bool {
 }
 
 // Returns the triangle that two strokes leave open on the outside of the bend between them.
-fn Stroke.bend_into(self, next: Stroke) -> [Point; 4] {
-  if @left.cross(next.left) > 0 {
+fn Stroke.bend_into(self, next: Stroke, grid: Grid, mark: Mark) -> Shape {
+  claim result.mark == mark and result.follows(@to, next.to)
+  claim every width: Length {
+    if @has_width(width) and next.has_width(width) { result.is_near(grid, @to, next.to, width + 2) }
+  }
+
+  corners = if @left.cross(next.left) > 0 {
     [@to, @to, @to.minus(@left), @to.minus(next.left)]
   } else {
     [@to, @to, @to.plus(@left), @to.plus(next.left)]
   }
+
+  prove every width: Length {
+    if @has_width(width) and next.has_width(width) {
+      every corner in corners { ground.is_near(corner, @to, width + 2) }
+    }
+  } by {
+    prove ground.is_near(@to, @to, width + 2)
+    tip_is_near(self, width, corners[2], @to)
+    tip_is_near(next, width, corners[3], @to)
+  }
+
+  Shape(grid, corners, mark)
 }
 
 // Whether a shape is a strip from one point to the other, or a triangle with its tip at the first.
@@ -107,11 +163,19 @@ spec fn Shape.follows(self, from: Point, to: Point) -> Bool {
   @edges[0].is_centred_on(from) and (@edges[2].is_centred_on(to) or @edges[0].is_a_point())
 }
 
-pub spec fn is_from_work(shape: Shape, track: [Fix], moves: [Move]) -> Bool {
+// Rounding may put each of the machine's tips up to a millimetre further out.
+pub spec fn is_from_work(
+  shape: Shape,
+  grid: Grid,
+  track: [Fix],
+  moves: [Move],
+  width: Int,
+) -> Bool {
   any move in moves {
     move.activity is :work
       and move.from < move.to < track.size
       and shape.follows(track[move.from].position, track[move.to].position)
+      and shape.is_near(grid, track[move.from].position, track[move.to].position, width + 2)
   }
 }
 
@@ -119,9 +183,9 @@ pub spec fn is_from_work(shape: Shape, track: [Fix], moves: [Move]) -> Bool {
 pub fn shapes(grid: Grid, track: [Fix], moves: [Move], width: Length) -> List<Shape> {
   proved require every move in moves { move.from < move.to < track.size }
 
-  // **Gaps.** Only a move of work gives a shape of work.
+  // **Gaps.** Only a move of work gives a shape of work, and it's no wider than the machine.
   claim every shape in result {
-    if shape.mark is :work(_) { is_from_work(shape, track, moves) }
+    if shape.mark is :work(_) { is_from_work(shape, grid, track, moves, width) }
   }
 
   var found = List<Shape>(), odometer = 0
@@ -130,7 +194,7 @@ pub fn shapes(grid: Grid, track: [Fix], moves: [Move], width: Length) -> List<Sh
   var previous: (Stroke, Size)? = none
   for move in moves {
     invariant if previous is some((last, end)) {
-      end < track.size and last.to == track[end].position
+      end < track.size and last.to == track[end].position and last.has_width(width)
     }
 
     (from, to) = (track[move.from].position, track[move.to].position)
@@ -138,19 +202,19 @@ pub fn shapes(grid: Grid, track: [Fix], moves: [Move], width: Length) -> List<Sh
 
     stroke = Stroke(from, to, width)
     if move.activity is :unknown {
-      found.push(Shape(grid, stroke.rectangle(), :gap))
+      found.push(stroke.rectangle(grid, :gap))
       continue
     }
 
     if previous is some((last, end)) and end == move.from and not last.is_reversed_by(stroke) {
       reading = Reading { start: odometer, end: odometer }
-      found.push(Shape(grid, last.bend_into(stroke), :work(reading)))
+      found.push(last.bend_into(stroke, grid, :work(reading)))
     } else {
       odometer += width + 1
     }
 
     reading = Reading { start: odometer, end: odometer + from.distance(to) }
-    found.push(Shape(grid, stroke.rectangle(), :work(reading)))
+    found.push(stroke.rectangle(grid, :work(reading)))
     (odometer, previous) = (reading.end, (stroke, move.to))
   }
 

@@ -1,0 +1,69 @@
+// Joins what's proved of the moves to what's proved of their shapes.
+
+part of fieldbill
+
+proof fn work_was_reached(
+  job: Job,
+  moves: [track.Move],
+  shapes: [swath.Shape],
+  row: Int,
+  column: Int,
+) {
+  spec cell_grid = Grid { cell_size: job.cell_size }
+
+  require coverage.is_worked(cell_grid, shapes, row, column)
+  require every shape in shapes {
+    if shape.mark is :work(_) {
+      swath.is_from_work(shape, cell_grid, job.track, moves, job.width)
+    }
+  }
+
+  require every move in moves {
+    move.from < move.to < job.track.size and any leg in move.from..move.to {
+      move.follows_leg(leg, job.track, job.rules)
+        and job.rules.activity(job.track[leg], job.track[leg + 1]) == move.activity
+    }
+  }
+
+  claim any leg in 0..job.track.size - 1 { was_reached(job, leg, row, column) }
+
+  if shapes.first_where(shape => shape.mark is :work(_) and shape.covers(cell_grid, row, column))
+      is some(shape) {
+    prove every move in moves {
+      every leg in move.from..move.to {
+        if move.activity is :work
+            and shape.is_near(
+              cell_grid,
+              job.track[move.from].position,
+              job.track[move.to].position,
+              job.width + 2,
+            )
+            and move.follows_leg(leg, job.track, job.rules)
+            and job.rules.activity(job.track[leg], job.track[leg + 1]) is :work {
+          was_reached(job, leg, row, column)
+        }
+      }
+    } by {
+      spec (start, end) = (job.track[leg].position, job.track[leg + 1].position)
+      swath.is_near_points_nearby(
+        shape,
+        cell_grid,
+        job.track[move.from].position,
+        job.track[move.to].position,
+        job.width + 2,
+        start,
+        end,
+        job.rules.min_move,
+      )
+      swath.covers_only_what_it_reaches(
+        shape,
+        cell_grid,
+        row,
+        column,
+        start,
+        end,
+        job.width + 2 * (job.rules.min_move + 1),
+      )
+    }
+  }
+}

@@ -1,0 +1,67 @@
+// Ties the cells that a shape covers to its corners.
+
+part of swath
+
+proof fn tip_is_near(stroke: Stroke, width: Length, tip: Point, middle: Point) {
+  spec (east, north) = (tip.x - middle.x, tip.y - middle.y)
+
+  require stroke.has_width(width)
+  require (east == stroke.left.x and north == stroke.left.y)
+    or (east == -stroke.left.x and north == -stroke.left.y)
+
+  claim ground.is_near(tip, middle, width + 2)
+
+  prove east * east + north * north == stroke.left.x * stroke.left.x + stroke.left.y * stroke.left.y
+}
+
+pub proof fn is_near_points_nearby(
+  shape: Shape,
+  grid: Grid,
+  from: Point,
+  to: Point,
+  width: Int,
+  start: Point,
+  end: Point,
+  distance: Int,
+) {
+  require shape.is_near(grid, from, to, width), width >= 0, distance >= 0
+  require ground.is_near(from, start, 2 * distance), ground.is_near(to, end, 2 * distance)
+  claim shape.is_near(grid, start, end, width + 2 * distance)
+
+  prove every edge in shape.edges {
+    ground.ends_are_near(grid, edge, start, end, width + 2 * distance)
+  } by {
+    if ground.is_near(edge.south, from, width) {
+      ground.near_a_near_point(edge.south, from, start, width, distance)
+    } else {
+      ground.near_a_near_point(edge.south, to, end, width, distance)
+    }
+
+    if ground.is_near(edge.north, from, width) {
+      ground.near_a_near_point(edge.north, from, start, width, distance)
+    } else {
+      ground.near_a_near_point(edge.north, to, end, width, distance)
+    }
+  }
+}
+
+pub proof fn covers_only_what_it_reaches(
+  shape: Shape,
+  grid: Grid,
+  row: Int,
+  column: Int,
+  from: Point,
+  to: Point,
+  width: Int,
+) {
+  require shape.is_near(grid, from, to, width), shape.covers(grid, row, column)
+  claim ground.is_within_reach(grid, row, column, from, to, width)
+
+  if shape.edges.first_where(edge => edge.crosses(row) and grid.is_east_of(edge, row, column))
+        is some(west)
+      and shape.edges.first_where(
+        edge => edge.crosses(row) and not grid.is_east_of(edge, row, column)
+      ) is some(east) {
+    ground.between_edges_is_within_reach(grid, row, column, west, east, from, to, width)
+  }
+}
