@@ -101,6 +101,13 @@ export fn bill(job: Job) -> Bill fails GridTooCoarse | OutOfOrder | BadFields | 
     }
   }
 
+  // And the other way round: each cell that a move of work passes well over counts as worked.
+  claim if succeeds {
+    every move in track.moves(job.track, job.rules) {
+      if move.activity is :work { is_all_worked(job, move, shapes_of(job)) }
+    }
+  }
+
   // **Findable.** Each missed cell is in exactly one of its field's patches, and no other cell is.
   claim if succeeds {
     every index, billed in result.fields {
@@ -164,6 +171,12 @@ export fn bill(job: Job) -> Bill fails GridTooCoarse | OutOfOrder | BadFields | 
     }
   } by {
     work_was_reached(job, moves, shapes, row, column)
+  }
+
+  prove every move in moves {
+    if move.activity is :work { is_all_worked(job, move, shapes) }
+  } by {
+    swept_work_is_worked(job, move, shapes)
   }
 
   // With no leg of work there's no move of work, so no shape of work, and so no worked cell.
@@ -250,6 +263,19 @@ spec fn was_reached(job: Job, leg: Int, row: Int, column: Int) -> Bool {
       to.position,
       reach,
     )
+}
+
+spec fn is_all_worked(job: Job, move: track.Move, shapes: [swath.Shape]) -> Bool {
+  if not (move.from < move.to < job.track.size) { return false }
+  cell_grid = Grid { cell_size: job.cell_size }
+  (from, to) = (job.track[move.from].position, job.track[move.to].position)
+  every row: Int {
+    every column: Int {
+      if ground.is_well_under(cell_grid, row, column, from, to, job.width) {
+        coverage.is_worked(cell_grid, shapes, row, column)
+      }
+    }
+  }
 }
 
 spec fn shows_no_work(job: Job) -> Bool {

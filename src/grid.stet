@@ -92,6 +92,10 @@ pub spec fn Grid.has_edge(self, edge: Edge) -> Bool {
 }
 
 pub fn Grid.edge(self, a: Point, b: Point) -> Edge {
+  claim every row: Int {
+    result.crosses(row) == (2 * min(a.y, b.y) <= (2 * row + 1) * @cell_size < 2 * max(a.y, b.y))
+  }
+
   claim result.first_row == min(@first_index_from(a.y), @first_index_from(b.y))
   claim result.end_row == max(@first_index_from(a.y), @first_index_from(b.y))
   claim every row: Int {

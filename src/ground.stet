@@ -1,7 +1,7 @@
 // Says where a cell's centre is beside a straight drive, for the claims about what's swept. None of
 // it runs. Lengths from a centre are doubled, since a centre may lie on half a millimetre.
 
-part proofs/reach
+part proofs/inside, proofs/reach
 
 import ./grid { Edge, Grid, Point }
 
@@ -27,6 +27,40 @@ pub spec fn is_within_reach(
   } else {
     across * across <= width * width * squared(east, north)
   }
+}
+
+// Whether a machine that drives from one point to another passes over a cell's centre, with 2 mm to
+// spare at its tips and 1 mm at each end. That's more than rounding can take away.
+pub spec fn is_well_under(
+  grid: Grid,
+  row: Int,
+  column: Int,
+  from: Point,
+  to: Point,
+  width: Int,
+) -> Bool {
+  opaque
+  x = (2 * column + 1) * grid.cell_size - 2 * from.x
+  y = (2 * row + 1) * grid.cell_size - 2 * from.y
+  has_room_to_spare(x, y, to.x - from.x, to.y - from.y, width)
+}
+
+spec fn has_room_to_spare(x: Int, y: Int, east: Int, north: Int, width: Int) -> Bool {
+  opaque
+  (along, across) = (x * east + y * north, y * east - x * north)
+  length = squared(east, north)
+  to_go = 2 * length - along
+  (width > 4 and across * across <= (width - 4) * (width - 4) * length)
+    and (along > 0 and along * along >= 4 * length)
+    and (to_go > 0 and to_go * to_go >= 4 * length)
+}
+
+// Whether `left` is half of a width, and square to the way between two points, but for its rounding
+// to whole millimetres.
+pub spec fn is_half_of(left: Point, from: Point, to: Point, width: Int) -> Bool {
+  (east, north) = (to.x - from.x, to.y - from.y)
+  (4 * squared(left.x, left.y) - width * width).abs() <= 3 * width + 3
+    and 5 * (left.x * east + left.y * north).abs() <= 3 * (east.abs() + north.abs())
 }
 
 spec fn squared(x: Int, y: Int) -> Int { x * x + y * y }

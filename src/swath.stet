@@ -36,13 +36,29 @@ fn Shape.new(grid: Grid, corners: [Point; 4], mark: Mark) -> Shape {
     }
   }
 
+  claim every row: Int {
+    every column: Int {
+      if ground.is_inside(grid, row, column, corners) { result.covers(grid, row, column) }
+    }
+  }
+
   [a, b, c, d] = corners
-  Shape {
+  shape = Shape {
     edges: [grid.edge(a, b), grid.edge(b, c), grid.edge(c, d), grid.edge(d, a)],
     first_row: grid.first_index_from(min(min(a.y, b.y), min(c.y, d.y))),
     end_row: grid.first_index_from(max(max(a.y, b.y), max(c.y, d.y))),
     mark,
   }
+
+  prove every row: Int {
+    every column: Int {
+      if ground.is_inside(grid, row, column, corners) { shape.covers(grid, row, column) }
+    }
+  } by {
+    covers_what_is_inside(shape, grid, row, column, corners)
+  }
+
+  shape
 }
 
 // Whether a cell's centre lies between two of the shape's sides.
@@ -57,6 +73,16 @@ pub spec fn Shape.covers(self, grid: Grid, row: Int, column: Int) -> Bool {
 pub spec fn Shape.is_near(self, grid: Grid, from: Point, to: Point, width: Int) -> Bool {
   opaque
   every edge in @edges { ground.ends_are_near(grid, edge, from, to, width) }
+}
+
+// Whether the shape covers every cell that a machine passes well over between two points.
+pub spec fn Shape.sweeps(self, grid: Grid, from: Point, to: Point, width: Int) -> Bool {
+  opaque
+  every row: Int {
+    every column: Int {
+      if ground.is_well_under(grid, row, column, from, to, width) { @covers(grid, row, column) }
+    }
+  }
 }
 
 // Returns the shape's cells in one of its rows.
@@ -80,13 +106,7 @@ pub fn Shape.span(self, grid: Grid, row: Int) -> Span {
 // The machine's way along one move. `left` leads from its middle to its left tip.
 type Stroke { from: Point, to: Point, left: Point }
 
-// Whether the tips are the machine's width apart, and square to its way, but for their rounding to
-// whole millimetres.
-spec fn Stroke.has_width(self, width: Int) -> Bool {
-  (east, north) = (@to.x - @from.x, @to.y - @from.y)
-  (4 * (@left.x * @left.x + @left.y * @left.y) - width * width).abs() <= 3 * width + 3
-    and 5 * (@left.x * east + @left.y * north).abs() <= 3 * (east.abs() + north.abs())
-}
+spec fn Stroke.has_width(self, width: Int) -> Bool { ground.is_half_of(@left, @from, @to, width) }
 
 fn Stroke.new(from: Position, to: Position, width: Length) -> Stroke {
   require from != to
@@ -107,7 +127,9 @@ fn Stroke.new(from: Position, to: Position, width: Length) -> Stroke {
 fn Stroke.rectangle(self, grid: Grid, mark: Mark) -> Shape {
   claim result.mark == mark and result.follows(@from, @to)
   claim every width: Length {
-    if @has_width(width) { result.is_near(grid, @from, @to, width + 2) }
+    if @has_width(width) {
+      result.is_near(grid, @from, @to, width + 2) and result.sweeps(grid, @from, @to, width)
+    }
   }
 
   corners = [@from.minus(@left), @from.plus(@left), @to.plus(@left), @to.minus(@left)]
@@ -122,6 +144,18 @@ fn Stroke.rectangle(self, grid: Grid, mark: Mark) -> Shape {
     tip_is_near(self, width, corners[1], @from)
     tip_is_near(self, width, corners[2], @to)
     tip_is_near(self, width, corners[3], @to)
+  }
+
+  prove every width: Length {
+    every row: Int {
+      every column: Int {
+        if @has_width(width) and ground.is_well_under(grid, row, column, @from, @to, width) {
+          ground.is_inside(grid, row, column, corners)
+        }
+      }
+    }
+  } by {
+    ground.well_under_is_inside(grid, row, column, @from, @to, @left, width, corners)
   }
 
   Shape(grid, corners, mark)
@@ -179,6 +213,15 @@ pub spec fn is_from_work(
   }
 }
 
+// Whether a move of work has a shape of work all along it, or a gap has a gap's shape.
+pub spec fn is_swept(move: Move, shapes: [Shape], grid: Grid, track: [Fix], width: Int) -> Bool {
+  if not (move.from < move.to < track.size) { return false }
+  (from, to) = (track[move.from].position, track[move.to].position)
+  move.activity is :travel or from == to or any shape in shapes {
+    (shape.mark is :gap) == (move.activity is :unknown) and shape.sweeps(grid, from, to, width)
+  }
+}
+
 // Returns the shapes that were worked, and a straight strip along each gap.
 pub fn shapes(grid: Grid, track: [Fix], moves: [Move], width: Length) -> List<Shape> {
   proved require every move in moves { move.from < move.to < track.size }
@@ -188,11 +231,15 @@ pub fn shapes(grid: Grid, track: [Fix], moves: [Move], width: Length) -> List<Sh
     if shape.mark is :work(_) { is_from_work(shape, grid, track, moves, width) }
   }
 
+  // No move is left out, and none is narrower than the machine.
+  claim every move in moves { is_swept(move, result, grid, track, width) }
+
   var found = List<Shape>(), odometer = 0
 
   // The last stroke that was worked, and the index of the fix at which it ended.
   var previous: (Stroke, Size)? = none
-  for move in moves {
+  for index, move in moves {
+    invariant every done in moves[..index] { is_swept(done, found, grid, track, width) }
     invariant if previous is some((last, end)) {
       end < track.size and last.to == track[end].position and last.has_width(width)
     }

@@ -67,3 +67,9 @@ proof fn work_was_reached(
     }
   }
 }
+
+proof fn swept_work_is_worked(job: Job, move: track.Move, shapes: [swath.Shape]) {
+  require move.activity is :work
+  require swath.is_swept(move, shapes, Grid { cell_size: job.cell_size }, job.track, job.width)
+  claim is_all_worked(job, move, shapes)
+}

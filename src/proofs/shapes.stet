@@ -65,3 +65,37 @@ pub proof fn covers_only_what_it_reaches(
     ground.between_edges_is_within_reach(grid, row, column, west, east, from, to, width)
   }
 }
+
+// Whether an edge is the side from a to b, as far as one cell can tell.
+spec fn is_side(edge: Edge, grid: Grid, row: Int, column: Int, a: Point, b: Point) -> Bool {
+  edge.crosses(row) == (2 * min(a.y, b.y) <= (2 * row + 1) * grid.cell_size < 2 * max(a.y, b.y))
+    and grid.meets_going_west(a, b, row, column)
+      == (edge.crosses(row) and grid.is_east_of(edge, row, column))
+}
+
+// One side goes north past the cell and another goes south, so it's east of just one of those two.
+proof fn covers_what_is_inside(
+  shape: Shape,
+  grid: Grid,
+  row: Int,
+  column: Int,
+  corners: [Point; 4],
+) {
+  spec (a, b, c, d) = (corners[0], corners[1], corners[2], corners[3])
+
+  require ground.is_inside(grid, row, column, corners)
+  require is_side(shape.edges[0], grid, row, column, a, b),
+    is_side(shape.edges[1], grid, row, column, b, c)
+  require is_side(shape.edges[2], grid, row, column, c, d),
+    is_side(shape.edges[3], grid, row, column, d, a)
+  require every edge in shape.edges {
+    shape.first_row <= edge.first_row and edge.end_row <= shape.end_row
+  }
+
+  claim shape.covers(grid, row, column)
+
+  ground.side_decides(grid, row, column, a, b)
+  ground.side_decides(grid, row, column, b, c)
+  ground.side_decides(grid, row, column, c, d)
+  ground.side_decides(grid, row, column, d, a)
+}
