@@ -143,6 +143,18 @@ export fn bill(job: Job) -> Bill fails GridTooCoarse | OutOfOrder | BadFields | 
     every billed in result.fields { billed.charge == 0 }
   }
 
+  // The cells along a gap are counted as unknown, unless another pass worked them.
+  claim if succeeds {
+    every gap in result.gaps { is_all_along_a_gap(job, gap, shapes_of(job)) }
+  }
+
+  claim if succeeds {
+    every index, billed in result.fields {
+      billed.cells.unknown
+        == coverage.unknown_in_field(cell_grid, shapes_of(job), layout_of(job).plots, index)
+    }
+  }
+
   // A machine that's standing still is free, but only while its fixes stay this close together.
   claim if succeeds and stands_still(job) {
     every billed in result.fields { billed.charge == 0 }
@@ -202,6 +214,18 @@ export fn bill(job: Job) -> Bill fails GridTooCoarse | OutOfOrder | BadFields | 
     }
   }
 
+  gaps = track.gaps(job.track, job.rules)
+  prove every gap in gaps { is_all_along_a_gap(job, gap, shapes) } by {
+    prove swath.is_swept(
+      track.Move { activity: :unknown, from: gap.index, to: gap.index + 1 },
+      shapes,
+      cell_grid,
+      job.track,
+      job.width,
+    )
+    swept_gap_is_marked(job, gap, shapes)
+  }
+
   var field_bills = List<FieldBill>()
   for index, covered in coverage.measure(layout, shapes, job.width) {
     field_bills.push(bill_field(job.fields[index], covered, layout.grid, job.price_per_hectare))
@@ -211,7 +235,7 @@ export fn bill(job: Job) -> Bill fails GridTooCoarse | OutOfOrder | BadFields | 
     members: bill_members(field_bills),
     fields: field_bills,
     travel: travel.measure(layout, job.track, moves),
-    gaps: track.gaps(job.track, job.rules),
+    gaps,
   }
 }
 
@@ -273,6 +297,19 @@ spec fn is_all_worked(job: Job, move: track.Move, shapes: [swath.Shape]) -> Bool
     every column: Int {
       if ground.is_well_under(cell_grid, row, column, from, to, job.width) {
         coverage.is_worked(cell_grid, shapes, row, column)
+      }
+    }
+  }
+}
+
+spec fn is_all_along_a_gap(job: Job, gap: Gap, shapes: [swath.Shape]) -> Bool {
+  cell_grid = Grid { cell_size: job.cell_size }
+  every row: Int {
+    every column: Int {
+      if ground.is_well_under(
+        cell_grid, row, column, gap.from.position, gap.to.position, job.width,
+      ) {
+        coverage.is_along_a_gap(cell_grid, shapes, row, column)
       }
     }
   }

@@ -1,6 +1,8 @@
 // Counts each field's cells by what happened to them. It goes from south to north, and holds the
 // cells of just one plot at a time, so its memory doesn't grow with the fields' area.
 
+part proofs/coverage
+
 import ./fields { Layout, Plot, is_in_plots }
 import ./grid { Grid, Length, Span }
 import ./swath { Mark, Shape }
@@ -31,6 +33,23 @@ pub spec fn Cells.add_up(self) -> Bool {
 // Whether some shape of work covers a cell. It doesn't matter how many do, or what else does.
 pub spec fn is_worked(grid: Grid, shapes: [Shape], row: Int, column: Int) -> Bool {
   any shape in shapes { shape.mark is :work(_) and shape.covers(grid, row, column) }
+}
+
+// Whether the shape of some gap covers a cell.
+pub spec fn is_along_a_gap(grid: Grid, shapes: [Shape], row: Int, column: Int) -> Bool {
+  any shape in shapes { shape.mark is :gap and shape.covers(grid, row, column) }
+}
+
+spec fn is_unknown(grid: Grid, shapes: [Shape], row: Int, column: Int) -> Bool {
+  is_along_a_gap(grid, shapes, row, column) and not is_worked(grid, shapes, row, column)
+}
+
+spec fn unknown_in_span(grid: Grid, shapes: [Shape], span: Span) -> Int {
+  range_list(span.from, span.to).count(column => is_unknown(grid, shapes, span.row, column))
+}
+
+pub spec fn unknown_in_field(grid: Grid, shapes: [Shape], plots: [Plot], field: Int) -> Int {
+  plots.sum(plot => if plot.field == field { unknown_in_span(grid, shapes, plot.span) } else { 0 })
 }
 
 spec fn worked_in_span(grid: Grid, shapes: [Shape], span: Span) -> Int {
@@ -89,6 +108,7 @@ pub fn measure(layout: Layout, shapes: [Shape], width: Length) -> List<Coverage>
       and covered.cells.missed == cells_in_runs(covered.missed)
       and covered.cells.total == cells_in_field(layout.plots, field)
       and covered.cells.worked == worked_in_field(layout.grid, shapes, layout.plots, field)
+      and covered.cells.unknown == unknown_in_field(layout.grid, shapes, layout.plots, field)
   }
 
   claim every field, covered in result {
@@ -101,13 +121,15 @@ pub fn measure(layout: Layout, shapes: [Shape], width: Length) -> List<Coverage>
   for index, plot in layout.plots {
     invariant scan.row
       == if index == 0 { Int.min_value() } else { layout.plots[index - 1].span.row }
-    invariant index == 0 or shows_work(strips, layout.grid, shapes, scan.row)
+    invariant index == 0 or shows_row(strips, layout.grid, shapes, scan.row)
     invariant every field, covered in coverages {
       covered.cells.add_up()
         and covered.cells.missed == cells_in_runs(covered.missed)
         and covered.cells.total == cells_in_field(layout.plots[..index], field)
         and covered.cells.worked
           == worked_in_field(layout.grid, shapes, layout.plots[..index], field)
+        and covered.cells.unknown
+          == unknown_in_field(layout.grid, shapes, layout.plots[..index], field)
     }
 
     invariant every field, covered in coverages {
@@ -122,6 +144,7 @@ pub fn measure(layout: Layout, shapes: [Shape], width: Length) -> List<Coverage>
 
     cells = paint(plot.span, strips)
     proof counts_work(cells, layout.grid, shapes, plot.span)
+    proof counts_unknown(cells, layout.grid, shapes, plot.span)
     spec before = coverages
     coverages[plot.field].add(plot.span, cells, width)
     prove every field, covered in coverages {
@@ -134,75 +157,6 @@ pub fn measure(layout: Layout, shapes: [Shape], width: Length) -> List<Coverage>
   coverages
 }
 
-// Whether the runs have gained each of a span's cells that isn't worked, once, and nothing else.
-spec fn gains_missed(before: [MissedRun], after: [MissedRun], span: Span, cells: [Cell]) -> Bool {
-  every row: Int {
-    every column: Int {
-      times_in_runs(after, row, column)
-        == times_in_runs(before, row, column) + Int(
-          row == span.row
-            and 0 <= column - span.from < cells.size
-            and cells[column - span.from] is not :worked(_, _)
-        )
-    }
-  }
-}
-
-proof fn lists_one_more_plot(
-  before: [MissedRun],
-  after: [MissedRun],
-  layout: Layout,
-  shapes: [Shape],
-  index: Int,
-  field: Int,
-  cells: [Cell],
-) {
-  require 0 <= index < layout.plots.size
-
-  spec (plots, span) = (layout.plots, layout.plots[index].span)
-
-  require lists_missed(before, layout.grid, shapes, plots[..index], field)
-  require if plots[index].field == field {
-    gains_missed(before, after, span, cells)
-  } else {
-    after == before
-  }
-
-  require cells.size == span.to - span.from
-  require every offset, cell in cells {
-    (cell is :worked(_, _)) == is_worked(layout.grid, shapes, span.row, span.from + offset)
-  }
-
-  claim lists_missed(after, layout.grid, shapes, plots[..index + 1], field)
-
-  prove every row: Int {
-    every column: Int {
-      is_in_plots(plots[..index + 1], field, row, column)
-        == (is_in_plots(plots[..index], field, row, column)
-          or (plots[index].field == field and span.has(row, column)))
-    }
-  }
-
-  prove every row: Int {
-    every column: Int {
-      not (is_in_plots(plots[..index], field, row, column) and span.has(row, column))
-    }
-  }
-}
-
-proof fn counts_work(cells: [Cell], grid: Grid, shapes: [Shape], span: Span) {
-  require cells.size == span.to - span.from
-  require every offset, cell in cells {
-    (cell is :worked(_, _)) == is_worked(grid, shapes, span.row, span.from + offset)
-  }
-
-  claim cells.count(cell => cell is :worked(_, _)) == worked_in_span(grid, shapes, span)
-
-  if cells.size > 0 {
-    counts_work(cells[..cells.size - 1], grid, shapes, Span { ..span, to: span.to - 1 })
-  }
-}
-
 // One shape's cells in one row.
 type Strip { span: Span, mark: Mark }
 
@@ -212,9 +166,16 @@ spec fn has_work(strips: [Strip], column: Int) -> Bool {
   }
 }
 
-spec fn shows_work(strips: [Strip], grid: Grid, shapes: [Shape], row: Int) -> Bool {
+spec fn has_gap(strips: [Strip], column: Int) -> Bool {
+  any strip in strips {
+    strip.mark is :gap and strip.span.from <= column < strip.span.to
+  }
+}
+
+spec fn shows_row(strips: [Strip], grid: Grid, shapes: [Shape], row: Int) -> Bool {
   every column: Int {
     has_work(strips, column) == is_worked(grid, shapes, row, column)
+      and has_gap(strips, column) == is_along_a_gap(grid, shapes, row, column)
   }
 }
 
@@ -256,7 +217,7 @@ fn Scan.new(shapes: [Shape]) -> Scan {
 fn Scan.strips_in(edit self, grid: Grid, shapes: [Shape], row: Int) -> List<Strip> {
   proved require @is_in_step(shapes), row >= @row
   claim @is_in_step(shapes) and @row == row
-  claim shows_work(result, grid, shapes, row)
+  claim shows_row(result, grid, shapes, row)
 
   @row = row
   while @next < @by_first_row.size and shapes[@by_first_row[@next]].first_row <= row {
@@ -282,6 +243,10 @@ fn Scan.strips_in(edit self, grid: Grid, shapes: [Shape], row: Int) -> List<Stri
 
   prove every column: Int {
     if is_worked(grid, shapes, row, column) { has_work(strips, column) }
+  }
+
+  prove every column: Int {
+    if is_along_a_gap(grid, shapes, row, column) { has_gap(strips, column) }
   }
 
   strips
@@ -311,6 +276,8 @@ fn paint(span: Span, strips: [Strip]) -> List<Cell> {
   claim result.size == span.to - span.from
   claim every offset, cell in result {
     (cell is :worked(_, _)) == has_work(strips, span.from + offset)
+      and (cell is :untouched)
+        == not (has_work(strips, span.from + offset) or has_gap(strips, span.from + offset))
   }
 
   var cells = List.filled(span.size(), Cell.untouched)
@@ -330,6 +297,7 @@ fn Coverage.add(edit self, span: Span, cells: [Cell], width: Length) {
   claim @cells.add_up() and @cells.total == old @cells.total + cells.size
   claim @cells.missed - cells_in_runs(@missed) == old @cells.missed - cells_in_runs(old @missed)
   claim @cells.worked == old @cells.worked + cells.count(cell => cell is :worked(_, _))
+  claim @cells.unknown == old @cells.unknown + cells.count(cell => cell is :unknown)
 
   @cells.total += span.size()
   for offset, cell in cells {

@@ -1,0 +1,85 @@
+// Ties one plot's painted cells to the counts and the runs of its field.
+
+part of coverage
+
+proof fn counts_work(cells: [Cell], grid: Grid, shapes: [Shape], span: Span) {
+  require cells.size == span.to - span.from
+  require every offset, cell in cells {
+    (cell is :worked(_, _)) == is_worked(grid, shapes, span.row, span.from + offset)
+  }
+
+  claim cells.count(cell => cell is :worked(_, _)) == worked_in_span(grid, shapes, span)
+
+  if cells.size > 0 {
+    counts_work(cells[..cells.size - 1], grid, shapes, Span { ..span, to: span.to - 1 })
+  }
+}
+
+proof fn counts_unknown(cells: [Cell], grid: Grid, shapes: [Shape], span: Span) {
+  require cells.size == span.to - span.from
+  require every offset, cell in cells {
+    (cell is :unknown) == is_unknown(grid, shapes, span.row, span.from + offset)
+  }
+
+  claim cells.count(cell => cell is :unknown) == unknown_in_span(grid, shapes, span)
+
+  if cells.size > 0 {
+    counts_unknown(cells[..cells.size - 1], grid, shapes, Span { ..span, to: span.to - 1 })
+  }
+}
+
+// Whether the runs have gained each of a span's cells that isn't worked, once, and nothing else.
+spec fn gains_missed(before: [MissedRun], after: [MissedRun], span: Span, cells: [Cell]) -> Bool {
+  every row: Int {
+    every column: Int {
+      times_in_runs(after, row, column)
+        == times_in_runs(before, row, column) + Int(
+          row == span.row
+            and 0 <= column - span.from < cells.size
+            and cells[column - span.from] is not :worked(_, _)
+        )
+    }
+  }
+}
+
+proof fn lists_one_more_plot(
+  before: [MissedRun],
+  after: [MissedRun],
+  layout: Layout,
+  shapes: [Shape],
+  index: Int,
+  field: Int,
+  cells: [Cell],
+) {
+  require 0 <= index < layout.plots.size
+
+  spec (plots, span) = (layout.plots, layout.plots[index].span)
+
+  require lists_missed(before, layout.grid, shapes, plots[..index], field)
+  require if plots[index].field == field {
+    gains_missed(before, after, span, cells)
+  } else {
+    after == before
+  }
+
+  require cells.size == span.to - span.from
+  require every offset, cell in cells {
+    (cell is :worked(_, _)) == is_worked(layout.grid, shapes, span.row, span.from + offset)
+  }
+
+  claim lists_missed(after, layout.grid, shapes, plots[..index + 1], field)
+
+  prove every row: Int {
+    every column: Int {
+      is_in_plots(plots[..index + 1], field, row, column)
+        == (is_in_plots(plots[..index], field, row, column)
+          or (plots[index].field == field and span.has(row, column)))
+    }
+  }
+
+  prove every row: Int {
+    every column: Int {
+      not (is_in_plots(plots[..index], field, row, column) and span.has(row, column))
+    }
+  }
+}
