@@ -18,7 +18,11 @@ pub spec fn is_within_reach(
   opaque
   x = (2 * column + 1) * grid.cell_size - 2 * from.x
   y = (2 * row + 1) * grid.cell_size - 2 * from.y
-  (east, north) = (to.x - from.x, to.y - from.y)
+  is_beside(x, y, to.x - from.x, to.y - from.y, width)
+}
+
+spec fn is_beside(x: Int, y: Int, east: Int, north: Int, width: Int) -> Bool {
+  opaque
   (along, across) = (x * east + y * north, y * east - x * north)
   if along <= 0 {
     squared(x, y) <= width * width
@@ -76,4 +80,20 @@ pub spec fn ends_are_near(grid: Grid, edge: Edge, from: Point, to: Point, width:
   grid.has_edge(edge)
     and (is_near(edge.south, from, width) or is_near(edge.south, to, width))
     and (is_near(edge.north, from, width) or is_near(edge.north, to, width))
+}
+
+// A check on those two definitions: on a drive due east, they're the plain boxes that you'd expect.
+pub proof fn going_east(grid: Grid, row: Int, column: Int, from: Point, to: Point, width: Int) {
+  require from.y == to.y, from.x < to.x, width > 4
+
+  spec (x, y) = ((2 * column + 1) * grid.cell_size, (2 * row + 1) * grid.cell_size)
+  spec aside = (y - 2 * from.y).abs()
+  claim is_well_under(grid, row, column, from, to, width)
+    == (2 * (from.x + 1) <= x <= 2 * (to.x - 1) and aside <= width - 4)
+  claim if 2 * from.x < x < 2 * to.x {
+    is_within_reach(grid, row, column, from, to, width) == (aside <= width)
+  }
+
+  room_going_east(x - 2 * from.x, y - 2 * from.y, to.x - from.x, width)
+  reach_going_east(x - 2 * from.x, y - 2 * from.y, to.x - from.x, width)
 }

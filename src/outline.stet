@@ -31,6 +31,27 @@ pub spec fn is_inside(
     and every hole in holes { not encloses(grid, hole, row, column) }
 }
 
+// A check on that definition: a rectangle holds the centres between its sides.
+pub proof fn inside_a_rectangle(grid: Grid, corners: [Position], row: Int, column: Int) {
+  require corners.size == 4
+
+  spec (west, south, east, north) = (corners[0].x, corners[0].y, corners[2].x, corners[2].y)
+
+  require west < east, corners[1].x == east, corners[3].x == west
+  require south < north, corners[1].y == south, corners[3].y == north
+
+  spec (x, y) = ((2 * column + 1) * grid.cell_size, (2 * row + 1) * grid.cell_size)
+  claim is_inside(grid, corners, [], row, column)
+    == (2 * west <= x < 2 * east and 2 * south <= y < 2 * north)
+
+  prove grid.meets_going_west(corners[1], corners[2], row, column)
+    == (2 * south <= y < 2 * north and x >= 2 * east)
+  prove grid.meets_going_west(corners[3], corners[0], row, column)
+    == (2 * south <= y < 2 * north and x >= 2 * west)
+  prove sides_west(grid, corners, 1, row, column) == 0
+  prove sides_west(grid, corners, 3, row, column) == sides_west(grid, corners, 2, row, column)
+}
+
 // Going east along a row, a ring's outline is crossed just before this column.
 type Crossing { row: Int, column: Int, ring: Size }
 

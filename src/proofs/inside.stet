@@ -134,3 +134,29 @@ proof fn is_between_rows(y: Int, north: Int, q: Int, area: Int, ahead: Int, acro
   prove y * area < 2 * (max(0, north) + q.abs()) * area
   prove y * area >= 2 * (min(0, north) - q.abs()) * area
 }
+
+proof fn room_going_east(x: Int, y: Int, east: Int, width: Int) {
+  require east > 0, width > 4
+  claim has_room_to_spare(x, y, east, 0, width) == (2 <= x <= 2 * east - 2 and y.abs() <= width - 4)
+
+  scaled_squares(y, width - 4, east)
+  scaled_squares(2, x, east)
+  scaled_squares(2, 2 * east - x, east)
+}
+
+proof fn reach_going_east(x: Int, y: Int, east: Int, width: Int) {
+  require east > 0, width > 0
+  claim if 0 < x < 2 * east { is_beside(x, y, east, 0, width) == (y.abs() <= width) }
+
+  scaled_squares(y, width, east)
+  scaled_squares(0, x, east)
+  scaled_squares(0, 2 * east - x, east)
+}
+
+proof fn scaled_squares(a: Int, b: Int, scale: Int) {
+  require scale > 0
+  claim (a * a * scale * scale <= b * b * scale * scale) == (a.abs() <= b.abs())
+  claim (b * scale > 0) == (b > 0)
+
+  order_of_squares(a, b)
+}

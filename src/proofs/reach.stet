@@ -21,39 +21,78 @@ pub proof fn between_edges_is_within_reach(
   spec x = (2 * column + 1) * grid.cell_size - 2 * from.x
   spec y = (2 * row + 1) * grid.cell_size - 2 * from.y
   spec (dx, dy) = (to.x - from.x, to.y - from.y)
-  spec (along, across) = (x * dx + y * dy, y * dx - x * dy)
+  spec along = x * dx + y * dy
 
   // The direction to look in is from the drive's nearest point to the centre.
-  spec (u, v) = if along <= 0 {
-    (x, y)
-  } else if along >= 2 * squared(dx, dy) {
-    (x - 2 * dx, y - 2 * dy)
-  } else if across >= 0 {
-    (-dy, dx)
-  } else {
-    (dy, -dx)
-  }
-
-  edge_holds_it_back(grid, row, column, if u <= 0 { west } else { east }, from, to, width, u, v)
-  prove is_no_further(u * x + v * y - 2 * max(0, u * dx + v * dy), u, v, width)
   if along <= 0 {
-    no_further_than_itself(x, y, width)
+    edge_holds_it_back(grid, row, column, if x <= 0 { west } else { east }, from, to, width, x, y)
+    beside_the_start(x, y, dx, dy, width)
   } else if along >= 2 * squared(dx, dy) {
-    prove u * x + v * y - 2 * max(0, u * dx + v * dy) == squared(u, v)
-    no_further_than_itself(u, v, width)
+    spec (u, v) = (x - 2 * dx, y - 2 * dy)
+    edge_holds_it_back(grid, row, column, if u <= 0 { west } else { east }, from, to, width, u, v)
+    beside_the_end(x, y, dx, dy, width)
   } else {
-    prove u * dx + v * dy == 0
-      and u * x + v * y == across.abs()
-      and squared(u, v) == squared(dx, dy)
-    no_further_across(across, u, v, squared(dx, dy), width)
+    edge_holds_it_back(
+      grid,
+      row,
+      column,
+      if -dy <= 0 { west } else { east },
+      from,
+      to,
+      width,
+      -dy,
+      dx,
+    )
+    edge_holds_it_back(
+      grid,
+      row,
+      column,
+      if dy <= 0 { west } else { east },
+      from,
+      to,
+      width,
+      dy,
+      -dx,
+    )
+    beside_the_middle(x, y, dx, dy, width)
   }
 }
 
-proof fn no_further_across(across: Int, u: Int, v: Int, length: Int, width: Int) {
-  require is_no_further(across.abs(), u, v, width), squared(u, v) == length
-  claim across * across <= width * width * length
+// Whether the centre (x, y) is within a width of the drive's furthest end in the direction (u, v).
+spec fn is_held_back(x: Int, y: Int, east: Int, north: Int, width: Int, u: Int, v: Int) -> Bool {
+  opaque
+  is_no_further(u * x + v * y - 2 * max(0, u * east + v * north), u, v, width)
+}
 
-  mul_nonnegative(width * width, length)
+proof fn beside_the_start(x: Int, y: Int, east: Int, north: Int, width: Int) {
+  require x * east + y * north <= 0, is_held_back(x, y, east, north, width, x, y)
+  claim is_beside(x, y, east, north, width)
+
+  no_further_than_itself(x, y, width)
+}
+
+proof fn beside_the_end(x: Int, y: Int, east: Int, north: Int, width: Int) {
+  spec (along, u, v) = (x * east + y * north, x - 2 * east, y - 2 * north)
+
+  require along > 0, along >= 2 * squared(east, north), is_held_back(x, y, east, north, width, u, v)
+
+  claim is_beside(x, y, east, north, width)
+
+  prove u * x + v * y - 2 * max(0, u * east + v * north) == squared(u, v)
+  no_further_than_itself(u, v, width)
+}
+
+proof fn beside_the_middle(x: Int, y: Int, east: Int, north: Int, width: Int) {
+  require 0 < x * east + y * north < 2 * squared(east, north)
+  require is_held_back(x, y, east, north, width, -north, east)
+  require is_held_back(x, y, east, north, width, north, -east)
+  claim is_beside(x, y, east, north, width)
+
+  spec across = y * east - x * north
+  prove is_no_further(across, -north, east, width)
+  prove is_no_further(-across, north, -east, width)
+  mul_nonnegative(width * width, squared(east, north))
+  prove across * across <= width * width * squared(east, north) by { cases across > 0 }
 }
 
 // Whether a distance in the direction (u, v), times that direction's length, is within a width.
@@ -84,7 +123,7 @@ proof fn edge_holds_it_back(
   spec distance = u * (x - 2 * from.x)
     + v * (y - 2 * from.y)
     - 2 * max(0, u * (to.x - from.x) + v * (to.y - from.y))
-  claim is_no_further(distance, u, v, width)
+  claim is_held_back(x - 2 * from.x, y - 2 * from.y, to.x - from.x, to.y - from.y, width, u, v)
 
   spec (south, north) = (edge.south, edge.north)
   spec (run, rise) = (north.x - south.x, north.y - south.y)
