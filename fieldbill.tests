@@ -25,6 +25,19 @@ test "only new ground is charged for" {
   expect meadow.worked_area == 0.028 and meadow.charge == 2.80
 }
 
+// The machine loops back over its first straight, two metres plus `west` after leaving it.
+fn repeated_by_loop(west: Int) -> Int {
+  var fixes = List<Fix>()
+  x = 10_000 - west
+  drill(edit fixes, [at(0, 5), at(10, 5), at(10, 7), Point { x, y: 7000 }, Point { x, y: 5000 }])
+  bill(meadow_job(fixes)).fields[0].cells.repeated
+}
+
+test "ground is only repeated once the machine has driven further than its own width" {
+  expect repeated_by_loop(2000) == 0
+  expect repeated_by_loop(2001) == 800
+}
+
 test "a gap in the middle of a pass is reported, and isn't charged for" {
   fixes = [
     lowered(0, at(0, 2)),

@@ -64,6 +64,11 @@ test "short legs are joined, and the last move reaches the last lowered fix" {
   ]
 }
 
+test "half a metre is a move, and a millimetre less isn't" {
+  expect moves([lowered(0, east(0)), lowered(1, east(500))], usual).size == 1
+  expect moves([lowered(0, east(0)), lowered(1, east(499))], usual).is_empty()
+}
+
 test "a machine that's standing still makes no move" {
   track =
     List.filled_by(each(0, 1, 600), i => lowered(i, Point { x: i * 7 % 300, y: i * 11 % 300 }))
