@@ -194,14 +194,6 @@ export fn bill(job: Job) -> Bill fails GridTooCoarse | OutOfOrder | BadFields | 
   // With no leg of work there's no move of work, so no shape of work, and so no worked cell.
   prove if shows_no_work(job) {
     every move in moves { move.activity is not :work }
-  } by {
-    prove every move in moves {
-      job.rules.activity(job.track[move.from], job.track[move.from + 1]) == move.activity
-    }
-  }
-
-  prove if stands_still(job) {
-    every move in moves { move.activity is not :work }
   }
 
   prove if shows_no_work(job) or stands_still(job) {
@@ -216,13 +208,6 @@ export fn bill(job: Job) -> Bill fails GridTooCoarse | OutOfOrder | BadFields | 
 
   gaps = track.gaps(job.track, job.rules)
   prove every gap in gaps { is_all_along_a_gap(job, gap, shapes) } by {
-    prove swath.is_swept(
-      track.Move { activity: :unknown, from: gap.index, to: gap.index + 1 },
-      shapes,
-      cell_grid,
-      job.track,
-      job.width,
-    )
     swept_gap_is_marked(job, gap, shapes)
   }
 

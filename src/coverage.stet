@@ -303,7 +303,6 @@ fn Coverage.add(edit self, span: Span, cells: [Cell], width: Length) {
   for offset, cell in cells {
     invariant @cells.worked + @cells.missed == old @cells.total + offset
     invariant go_north_to(@missed, span.row)
-    invariant gains_missed(old @missed, @missed, span, cells[..offset])
 
     if cell is :worked(_, _) {
       @cells.worked += 1

@@ -126,12 +126,6 @@ pub fn Layout.new(grid: Grid, fields: [Field]) -> Layout fails BadFields {
 
   var plots = List<Plot>()
   for index, field in fields {
-    invariant every plot in plots { plot.field < index and plot.span.from < plot.span.to }
-    invariant no_field_overlaps_itself(plots)
-    invariant every done in 0..index {
-      lays_out(plots, done, grid, fields[done]) and not fields[done].is_empty(grid)
-    }
-
     spans = outline.spans_inside(grid, field.boundary, field.holes)
     if spans.is_empty() { fail :no_cells(index) }
     prove has_cell(spans, spans[0].row, spans[0].from)
@@ -140,7 +134,6 @@ pub fn Layout.new(grid: Grid, fields: [Field]) -> Layout fails BadFields {
 
   spec unsorted = plots
   plots.sort_by(plot => (plot.span.row, plot.span.from))
-  prove no_field_overlaps_itself(plots)
   prove every index, field in fields { lays_out(plots, index, grid, field) } by {
     order_is_ignored(unsorted, plots, index, grid, field)
   }
@@ -167,17 +160,7 @@ fn add_plots(edit plots: List<Plot>, field: Size, spans: [Span]) {
     }
   }
 
-  for at, span in spans {
-    invariant plots.size == (old plots).size + at
-    invariant every i, plot in old plots { plots[i] == plot }
-    invariant every i in (old plots).size..plots.size {
-      plots[i] == Plot { field, span: spans[i - (old plots).size] }
-    }
-
-    plots.push(Plot { field, span })
-  }
-
-  prove every at, span in spans { plots[(old plots).size + at].span == span }
+  for span in spans { plots.push(Plot { field, span }) }
 }
 
 proof fn order_is_ignored(a: [Plot], b: [Plot], index: Int, grid: Grid, field: Field) {

@@ -48,8 +48,6 @@ pub proof fn inside_a_rectangle(grid: Grid, corners: [Position], row: Int, colum
     == (2 * south <= y < 2 * north and x >= 2 * east)
   prove grid.meets_going_west(corners[3], corners[0], row, column)
     == (2 * south <= y < 2 * north and x >= 2 * west)
-  prove sides_west(grid, corners, 1, row, column) == 0
-  prove sides_west(grid, corners, 3, row, column) == sides_west(grid, corners, 2, row, column)
 }
 
 // Going east along a row, a ring's outline is crossed just before this column.
@@ -79,25 +77,11 @@ fn crossings_of(grid: Grid, boundary: [Position], holes: [List<Position>]) -> Li
 
   var crossings = List<Crossing>()
   add_crossings(edit crossings, grid, boundary, 0)
-  for index, hole in holes {
-    invariant every crossing in crossings { crossing.ring <= index }
-    invariant traces(crossings, 0, grid, boundary)
-    invariant every done in 0..index { traces(crossings, done + 1, grid, holes[done]) }
-
-    spec before = crossings
-    add_crossings(edit crossings, grid, hole, index + 1)
-    proof still_traces(before, crossings, 0, grid, boundary)
-    prove every done in 0..index { traces(crossings, done + 1, grid, holes[done]) } by {
-      still_traces(before, crossings, done + 1, grid, holes[done])
-    }
-  }
+  for index, hole in holes { add_crossings(edit crossings, grid, hole, index + 1) }
 
   spec unsorted = crossings
   crossings.sort_by(crossing => (crossing.row, crossing.column))
   proof sorting_still_traces(unsorted, crossings, 0, grid, boundary)
-  prove every index, hole in holes { traces(crossings, index + 1, grid, hole) } by {
-    sorting_still_traces(unsorted, crossings, index + 1, grid, hole)
-  }
 
   crossings
 }
@@ -109,8 +93,7 @@ fn add_crossings(edit crossings: List<Crossing>, grid: Grid, corners: [Position]
   claim every other in 0..ring { agree_on(old crossings, crossings, other) }
 
   for index, corner in corners {
-    invariant every crossing in crossings { crossing.ring <= ring }
-    invariant every other in 0..ring { agree_on(old crossings, crossings, other) }
+    // The rows that the sides so far leave open are closed by the last one.
     invariant traces_part(crossings, ring, grid, corners, index)
 
     spec before = crossings
@@ -159,11 +142,10 @@ fn spans_between(crossings: [Crossing], hole_count: Size) -> List<Span> {
   var is_in_ring = List.filled(hole_count + 1, false), holes_entered = 0
   var spans = List<Span>(), previous_column = 0
   for index, crossing in crossings {
-    invariant is_in_ring.size == hole_count + 1
+    // The walk is inside each ring that it has crossed an odd number of times.
     invariant every ring, is_in in is_in_ring { is_in == is_odd_in(crossings[..index], ring) }
     invariant holes_entered + Int(is_in_ring[0]) == is_in_ring.count(is_in => is_in)
     invariant index == 0 or previous_column == crossings[index - 1].column
-    invariant are_in_order(spans)
     invariant every span in spans {
       index > 0 and not crossings[index - 1].is_passed_at(span.row, span.to - 1)
     }

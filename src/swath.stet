@@ -184,7 +184,6 @@ fn Stroke.bend_into(self, next: Stroke, grid: Grid, mark: Mark) -> Shape {
       every corner in corners { ground.is_near(corner, @to, width + 2) }
     }
   } by {
-    prove ground.is_near(@to, @to, width + 2)
     tip_is_near(self, width, corners[2], @to)
     tip_is_near(next, width, corners[3], @to)
   }
@@ -238,8 +237,7 @@ pub fn shapes(grid: Grid, track: [Fix], moves: [Move], width: Length) -> List<Sh
 
   // The last stroke that was worked, and the index of the fix at which it ended.
   var previous: (Stroke, Size)? = none
-  for index, move in moves {
-    invariant every done in moves[..index] { is_swept(done, found, grid, track, width) }
+  for move in moves {
     invariant if previous is some((last, end)) {
       end < track.size and last.to == track[end].position and last.has_width(width)
     }

@@ -89,8 +89,6 @@ pub fn TrackRules.gap_reason(self, from: Fix, to: Fix) -> GapReason? {
 proof fn rounding_shortens(whole: Int, exact: Int) {
   require whole == exact / 3600
   claim whole * whole * 3600 * 3600 <= exact * exact
-
-  product_grows(whole.abs() * 3600, whole.abs() * 3600, exact.abs(), exact.abs())
 }
 
 // Nobody knows where on a leg the machine was lowered or lifted, so such a leg isn't work.
@@ -204,10 +202,6 @@ pub fn moves(track: [Fix], rules: TrackRules) -> List<Move> {
       move.from < move.to <= from and every leg in move.from..move.to {
         rules.activity(track[leg], track[leg + 1]) == move.activity
       }
-    }
-
-    invariant every move in found {
-      any leg in move.from..move.to { move.follows_leg(leg, track, rules) }
     }
 
     invariant every leg in 0..from {

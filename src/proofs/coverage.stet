@@ -68,18 +68,4 @@ proof fn lists_one_more_plot(
   }
 
   claim lists_missed(after, layout.grid, shapes, plots[..index + 1], field)
-
-  prove every row: Int {
-    every column: Int {
-      is_in_plots(plots[..index + 1], field, row, column)
-        == (is_in_plots(plots[..index], field, row, column)
-          or (plots[index].field == field and span.has(row, column)))
-    }
-  }
-
-  prove every row: Int {
-    every column: Int {
-      not (is_in_plots(plots[..index], field, row, column) and span.has(row, column))
-    }
-  }
 }

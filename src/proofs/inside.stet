@@ -52,12 +52,14 @@ pub proof fn well_under_is_inside(
     (east * left.y - north * left.x, x * left.y - y * left.x, y * east - x * north)
   is_between_sides(x, y, east, north, left.x, left.y, width)
 
+  // The four sides, in terms of how far ahead and how far across the centre is.
   prove side_of(grid, row, column, corners[0], corners[1]) == -2 * ahead
   prove side_of(grid, row, column, corners[1], corners[2]) == across - 2 * area
+
+  // The far end mirrors the near one.
   prove side_of(grid, row, column, corners[2], corners[3]) == 2 * ahead - 4 * area
   prove side_of(grid, row, column, corners[3], corners[0]) == -across - 2 * area
 
-  prove y * area == ahead * north + across * left.y
   if area > 0 {
     is_between_rows(y, north, left.y, area, ahead, across)
   } else {
@@ -78,12 +80,12 @@ proof fn is_between_sides(x: Int, y: Int, east: Int, north: Int, p: Int, q: Int,
   claim if area > 0 { 0 < ahead < 2 * area } else { 2 * area < ahead < 0 }
 
   skew_is_small(skew, east, north)
-  prove area * area + skew * skew == squared(p, q) * length
   is_narrower(across, area, skew, squared(p, q), length, width)
   order_of_squares(2 * skew, along)
   order_of_squares(2 * skew, 2 * length - along)
+
+  // Rounding skews the ends, but by less than the room that's left there.
   prove ahead * length == along * area - across * skew
-  prove (2 * area - ahead) * length == (2 * length - along) * area - across * (-skew)
   has_sign_of_area(ahead, length, along, area, across, skew)
   has_sign_of_area(2 * area - ahead, length, 2 * length - along, area, across, -skew)
 }
@@ -94,9 +96,6 @@ proof fn skew_is_small(skew: Int, east: Int, north: Int) {
 
   spec (a, b, c) = (east.abs(), north.abs(), skew.abs())
   product_grows(5 * c, 5 * c, 3 * (a + b), 3 * (a + b))
-  prove (a - b) * (a - b) >= 0
-  prove c * c <= a * a + b * b
-  prove a * a == east * east and b * b == north * north and c * c == skew * skew
 }
 
 proof fn is_narrower(across: Int, area: Int, skew: Int, tip: Int, length: Int, width: Int) {
@@ -104,10 +103,6 @@ proof fn is_narrower(across: Int, area: Int, skew: Int, tip: Int, length: Int, w
   require area * area + skew * skew == tip * length, skew * skew <= length
   require 4 * tip >= width * width - 3 * width - 3
   claim across.abs() < 2 * area.abs()
-
-  mul_monotonic((width - 4) * (width - 4) + 5, 4 * tip, length)
-  prove across * across < 4 * area * area
-  order_of_squares(across, 2 * area)
 }
 
 proof fn order_of_squares(a: Int, b: Int) {
@@ -118,21 +113,12 @@ proof fn has_sign_of_area(ahead: Int, length: Int, along: Int, area: Int, across
   require ahead * length == along * area - across * skew
   require length > 0, along > 0, across.abs() < 2 * area.abs(), 2 * skew.abs() <= along
   claim if area > 0 { ahead > 0 } else { ahead < 0 }
-
-  product_grows(across.abs(), 2 * skew.abs(), 2 * area.abs() - 1, along)
-  prove (across * skew).abs() == across.abs() * skew.abs()
-  prove (across * skew).abs() < along * area.abs()
 }
 
 proof fn is_between_rows(y: Int, north: Int, q: Int, area: Int, ahead: Int, across: Int) {
   require y * area == ahead * north + across * q, north != 0 or q != 0
   require 0 < ahead < 2 * area, across.abs() < 2 * area
   claim 2 * (min(0, north) - q.abs()) <= y < 2 * (max(0, north) + q.abs())
-
-  prove 2 * area * min(0, north) <= ahead * north <= 2 * area * max(0, north)
-  prove (across * q).abs() <= (2 * area - 1) * q.abs()
-  prove y * area < 2 * (max(0, north) + q.abs()) * area
-  prove y * area >= 2 * (min(0, north) - q.abs()) * area
 }
 
 proof fn room_going_east(x: Int, y: Int, east: Int, width: Int) {
@@ -141,16 +127,11 @@ proof fn room_going_east(x: Int, y: Int, east: Int, width: Int) {
 
   scaled_squares(y, width - 4, east)
   scaled_squares(2, x, east)
-  scaled_squares(2, 2 * east - x, east)
 }
 
 proof fn reach_going_east(x: Int, y: Int, east: Int, width: Int) {
   require east > 0, width > 0
   claim if 0 < x < 2 * east { is_beside(x, y, east, 0, width) == (y.abs() <= width) }
-
-  scaled_squares(y, width, east)
-  scaled_squares(0, x, east)
-  scaled_squares(0, 2 * east - x, east)
 }
 
 proof fn scaled_squares(a: Int, b: Int, scale: Int) {

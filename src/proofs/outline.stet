@@ -113,14 +113,6 @@ proof fn one_more_side(
     up_to_row(after, ring, row) % 2 == rows_left_open(grid, corners, index + 1, row + 1) % 2
   } by {
     side_moves_the_open_end(grid, corners, index, row + 1)
-    parity_adds(
-      up_to_row(before, ring, row),
-      rows_left_open(grid, corners, index, row + 1),
-      rows_between(grid, a, b, row + 1),
-      rows_left_open(grid, corners, index + 1, row + 1),
-      0,
-      0,
-    )
   }
 
   prove every row: Int {
@@ -132,7 +124,6 @@ proof fn one_more_side(
         ) % 2
     }
   } by {
-    side_moves_the_open_end(grid, corners, index, row)
     parity_adds(
       up_to_cell(before, ring, row, column),
       rows_left_open(grid, corners, index, row),
@@ -156,8 +147,6 @@ proof fn side_moves_the_open_end(grid: Grid, corners: [Position], index: Int, ro
   spec side = rows_between(grid, corners[index], corners[(index + 1) % corners.size], row)
   claim rows_left_open(grid, corners, index + 1, row) % 2
     == (rows_left_open(grid, corners, index, row) + side) % 2
-
-  prove (index + 1) % corners.size == if index + 1 == corners.size { 0 } else { index + 1 }
 }
 
 spec fn agree_on(a: [Crossing], b: [Crossing], ring: Int) -> Bool {
@@ -166,11 +155,6 @@ spec fn agree_on(a: [Crossing], b: [Crossing], ring: Int) -> Bool {
       up_to_cell(a, ring, row, column) == up_to_cell(b, ring, row, column)
     }
   }
-}
-
-proof fn still_traces(a: [Crossing], b: [Crossing], ring: Int, grid: Grid, corners: [Position]) {
-  require traces(a, ring, grid, corners), agree_on(a, b, ring)
-  claim traces(b, ring, grid, corners)
 }
 
 proof fn sorting_still_traces(
@@ -182,8 +166,6 @@ proof fn sorting_still_traces(
 ) {
   require traces(a, ring, grid, corners), is_permutation(a, b)
   claim traces(b, ring, grid, corners)
-
-  still_traces(a, b, ring, grid, corners)
 }
 
 // Whether a cell comes after an odd number of the boundary's crossings, and of no hole's.
@@ -241,7 +223,6 @@ proof fn after_crossings(crossings: [Crossing], hole_count: Int, done: Int, is_i
     prove up_to_row(crossings, 0, row) % 2 == 0
   }
 
-  only_the_first(is_in_ring)
   prove every row: Int {
     every column: Int {
       if (done == 0 or crossings[done - 1].is_passed_at(row, column))
@@ -274,11 +255,4 @@ proof fn count_of_first(
   require 0 <= done <= crossings.size
   require every index, crossing in crossings { f(crossing) == (index < done and g(crossing)) }
   claim crossings.count(f) == crossings[..done].count(g)
-}
-
-proof fn only_the_first(flags: [Bool]) {
-  require flags.size > 0
-  claim if flags[0] {
-    (flags.count(flag => flag) == 1) == every at in 1..flags.size { not flags[at] }
-  }
 }

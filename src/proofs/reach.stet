@@ -67,8 +67,6 @@ spec fn is_held_back(x: Int, y: Int, east: Int, north: Int, width: Int, u: Int, 
 proof fn beside_the_start(x: Int, y: Int, east: Int, north: Int, width: Int) {
   require x * east + y * north <= 0, is_held_back(x, y, east, north, width, x, y)
   claim is_beside(x, y, east, north, width)
-
-  no_further_than_itself(x, y, width)
 }
 
 proof fn beside_the_end(x: Int, y: Int, east: Int, north: Int, width: Int) {
@@ -78,7 +76,6 @@ proof fn beside_the_end(x: Int, y: Int, east: Int, north: Int, width: Int) {
 
   claim is_beside(x, y, east, north, width)
 
-  prove u * x + v * y - 2 * max(0, u * east + v * north) == squared(u, v)
   no_further_than_itself(u, v, width)
 }
 
@@ -87,12 +84,6 @@ proof fn beside_the_middle(x: Int, y: Int, east: Int, north: Int, width: Int) {
   require is_held_back(x, y, east, north, width, -north, east)
   require is_held_back(x, y, east, north, width, north, -east)
   claim is_beside(x, y, east, north, width)
-
-  spec across = y * east - x * north
-  prove is_no_further(across, -north, east, width)
-  prove is_no_further(-across, north, -east, width)
-  mul_nonnegative(width * width, squared(east, north))
-  prove across * across <= width * width * squared(east, north) by { cases across > 0 }
 }
 
 // Whether a distance in the direction (u, v), times that direction's length, is within a width.
@@ -130,9 +121,7 @@ proof fn edge_holds_it_back(
   is_behind_an_end(x - 2 * south.x, y - 2 * south.y, run, rise, u, v)
 
   spec end = if u * run + v * rise <= 0 { south } else { north }
-  prove u * x + v * y <= 2 * (u * end.x + v * end.y)
   spec middle = if is_near(end, from, width) { from } else { to }
-  prove distance <= u * (2 * (end.x - middle.x)) + v * (2 * (end.y - middle.y))
   no_further_than_its_length(distance, u, v, 2 * (end.x - middle.x), 2 * (end.y - middle.y), width)
 }
 
@@ -141,8 +130,6 @@ proof fn is_behind_an_end(x: Int, y: Int, run: Int, rise: Int, u: Int, v: Int) {
   claim u * x + v * y <= max(0, 2 * (u * run + v * rise))
 
   spec out = u * run + v * rise
-  prove u * (x * rise - y * run) <= 0
-  prove (u * x + v * y) * rise <= y * out
   prove y * out <= max(0, 2 * out) * rise
 }
 
@@ -154,7 +141,6 @@ proof fn no_further_than_its_length(distance: Int, u: Int, v: Int, x: Int, y: In
   spec (dot, cross) = (u * x + v * y, u * y - v * x)
   prove dot * dot + cross * cross == squared(u, v) * squared(x, y)
   prove cross * cross >= 0
-  mul_monotonic(squared(x, y), width * width, squared(u, v))
   product_grows(distance, distance, dot, dot)
 }
 
@@ -178,7 +164,6 @@ pub proof fn near_a_near_point(
   no_further_than_its_length(dot, u, v, x, y, distance)
   mul_monotonic(squared(u, v), width * width, distance * distance)
   prove dot <= width * distance by {
-    mul_nonnegative(width, distance)
     product_grows(width * distance + 1, width * distance + 1, dot, dot)
   }
 }

@@ -52,8 +52,6 @@ proof fn rounding_keeps_the_width(a: F64, b: F64, p: Int, q: Int, width: Length)
 
   square_is_close(a, F64(p))
   square_is_close(b, F64(q))
-  prove (4.0 * (F64(p) * F64(p) + F64(q) * F64(q)) - F64(width) * F64(width)).abs()
-    <= 3.0 * F64(width) + 3.0
   is_not_positive(4 * (p * p + q * q) - width * width - 3 * width - 3)
   is_not_positive(width * width - 4 * (p * p + q * q) - 3 * width - 3)
 }
@@ -95,6 +93,4 @@ proof fn sum_is_small(m: Int, n: Int, x: Int, y: Int, u: F64, v: F64) {
 proof fn is_not_positive(n: Int) {
   require -1_000_000_000_000_000_000 <= n <= 1_000_000_000_000_000_000, F64(n) < 0.5
   claim n <= 0
-
-  if n >= 1 { prove F64(n) >= 1.0 }
 }

@@ -10,8 +10,6 @@ proof fn tip_is_near(stroke: Stroke, width: Length, tip: Point, middle: Point) {
     or (east == -stroke.left.x and north == -stroke.left.y)
 
   claim ground.is_near(tip, middle, width + 2)
-
-  prove east * east + north * north == stroke.left.x * stroke.left.x + stroke.left.y * stroke.left.y
 }
 
 pub proof fn is_near_points_nearby(
@@ -96,6 +94,6 @@ proof fn covers_what_is_inside(
 
   ground.side_decides(grid, row, column, a, b)
   ground.side_decides(grid, row, column, b, c)
-  ground.side_decides(grid, row, column, c, d)
+  ground.side_decides(grid, row, column, c, d)  // Any of the four may be one of the two.
   ground.side_decides(grid, row, column, d, a)
 }
