@@ -58,7 +58,7 @@ fn main() -> Result<(), Box<dyn std::error::Error>> {
 | `rules.min_move` | 500 mm | A fix that's nearer than this to the last one used is passed over |
 
 **Standing still is only free while the fixes wander by less than `min_move`.** Any further, and the
-machine seems to move and turn, so up to a circle a little wider than itself is billed. A 6 m drill,
+machine seems to move and turn, so a circle about as wide as itself may be billed. A 6 m drill,
 parked and lowered for 20 minutes with a fix each second, is billed for 30 m² or so if its fixes have
 15 cm of random error (one standard deviation each way). So set `min_move` to about ten times your
 receiver's error, or lift the machine when it stops.
@@ -72,24 +72,50 @@ a job's size, so limit its memory as hosts/rust/src/lib.rs does.
 
 ## What's proved
 
-These hold for every bill that's returned.
+These hold for every bill that's returned. Most are claims on `bill`, in fieldbill.stet.
 
+- **My own field.** A field's cells are just those whose centres are inside its boundary and in none
+  of its holes.
 - **Billed once.** No cell belongs to two fields. A field's worked count is the number of its cells
-  that lie under at least one shape of work, however many do.
-- **Adds up.** Worked and missed cells add up to the field's count, and the missed patches' counts
-  add up to the missed cells.
-- **Gaps.** A leg that takes too long is a gap, and every leg that's judged to be a gap is reported.
-  Each shape of work is placed on a stretch of the track that has no gap and is lowered throughout.
-  A track of nothing but silences and raised driving costs nothing.
-- **Checkable.** A charge is worked cells × a cell's area × the price, to the nearest cent, in the
-  name of the field's member. Each total that's listed is the sum of that member's charges.
+  that were worked, however often each was crossed.
+- **Only where it went.** A cell is only worked if the machine came near its centre on a leg that
+  was lowered at both ends, and neither late nor too fast. Near means within half the machine's
+  width, plus `min_move`, plus 1 mm.
+- **Nothing left out.** Short legs are joined into straight moves, each of which starts and ends
+  within `min_move` of the ends of one of its legs. Each leg of work is in a move, unless its whole
+  stretch never gets `min_move` from where it began. A move works every cell whose centre it passes
+  over, apart from a margin of 2 mm at the machine's tips and 1 mm at the move's ends.
+- **Adds up.** Worked and missed cells add up to the field's count.
+- **Findable.** Each missed cell is in exactly one of its field's patches, and no other cell is. A
+  patch's count is that of its cells, and its box holds them.
+- **Gaps.** A leg is a gap just when it takes too long, or goes further than its speed limit allows.
+  Every gap is reported, with its reason, and nothing else is. The cells along it, with the same
+  margins, are counted as unknown unless they were worked. A track of nothing but silences, legs
+  that are too fast and raised driving costs nothing.
+- **Standing still** costs nothing if no two of the track's fixes are as far apart as `min_move`.
+- **Checkable.** A charge is worked cells × a cell's area × the price, to the nearest cent, under
+  the names of the field and its member. Each member who has a field is listed exactly once, with
+  the sum of their charges, and nobody else is.
+
+It's also proved that a job which is refused for its grid, its track's order or its fields really
+has that fault, and that the functions for an area and a charge only refuse one that doesn't fit.
 
 ## What's only tested
 
-The geometry is only tested: which cells are inside a boundary, how wide the shapes are, and that
-none is left out. So are the speed limits, which cells are repeated or unknown, and which cells make
-up each patch. Random jobs compare all of those with a slow model that asks each cell about each
-shape. Examples check the travel distances, the refusals, the list of members and the Rust caller.
+Random jobs compare each whole bill, and each refusal of the fields, with a slow model that asks
+each cell about each shape. That and the examples are all that check:
 
-Numbers' ranges are checked on each call. It isn't proved that a call never panics, and a panic
-reaches Rust as an error. Nothing can tell a wrong fix from a true one if its speed is plausible.
+- the cells between the two limits above, which are those in the margins, beyond a pass's square
+  end, beside a fix that was passed over, and on the outside of a bend
+- which cells are repeated, and that no cell away from a gap is called unknown
+- which missed cells share a patch, a patch's count of unknown cells, and that its box is the
+  smallest
+- the travel distances
+- the order of the patches, the members and the gaps, and that no gap is listed twice
+
+Examples alone check the default settings, the refusals' messages, the refusal of a member's total
+that doesn't fit, the cost of parking with poor fixes, and the Rust caller.
+
+Numbers' ranges are checked on each call. It isn't proved that a call ends or never panics, and a
+panic reaches Rust as an error. Nothing can tell a wrong fix from a true one if its speed is
+plausible.
