@@ -59,9 +59,9 @@ fn main() -> Result<(), Box<dyn std::error::Error>> {
 
 **Standing still is only free while the fixes wander by less than `min_move`.** Any further, and the
 machine seems to move and turn, so a circle about as wide as itself may be billed. A 6 m drill,
-parked and lowered for 20 minutes with a fix each second, is billed for 30 m² or so if its fixes have
-15 cm of random error (one standard deviation each way). So set `min_move` to about ten times your
-receiver's error, or lift the machine when it stops.
+parked and lowered for 20 minutes with a fix each second, is billed for 30 m² or so if its fixes
+have 15 cm of random error (one standard deviation each way). So set `min_move` to about ten times
+your receiver's error, or lift the machine when it stops.
 
 A job is refused if two fields share a cell, a field has no cell, the track's time runs backwards,
 the cells are wider than the machine, or a figure doesn't fit in 64 bits. NOTES.md has the finer
