@@ -20,6 +20,10 @@ pub fn Point.length(self) -> F64 { (F64(@x) * F64(@x) + F64(@y) * F64(@y)).sqrt(
 pub fn Point.distance(self, other: Point) -> Int { nearest(other.minus(self).length()) }
 
 pub fn nearest(millimetres: F64) -> Int {
+  claim if millimetres.abs() <= 500_001.0 {
+    (F64(result) - millimetres).abs() <= 0.501 and -600_000 <= result <= 600_000
+  }
+
   millimetres.round().to_int() else panic("a length on the map fits in an Int")
 }
 

@@ -118,7 +118,7 @@ fn Stroke.new(from: Position, to: Position, width: Length) -> Stroke {
   proof exact_tip(way.x, way.y, width)
 
   left = Point { x: nearest(east), y: nearest(north) }
-  prove (F64(left.x) - east).abs() <= 0.501 and (F64(left.y) - north).abs() <= 0.501
+  prove east.abs() <= 500_001.0 and north.abs() <= 500_001.0
   proof rounding_keeps_the_width(east, north, left.x, left.y, width)
   proof rounding_keeps_it_square(east, north, left.x, left.y, way.x, way.y)
   Stroke { from, to, left }
