@@ -121,6 +121,18 @@ test "standing still is only free while the fixes wander by less than min_move" 
   expect worked_while_parked(150.0, 1500) == 0
 }
 
+test "rolling back before the lift neither swings the machine nor takes its work away" {
+  // It stops at Ben's boundary, rolls back 48 cm, and its last fix is 2 cm to one side.
+  way = List.filled_by(41, step => Point { x: 500 * step, y: 0 }) + [Point { x: 19_520, y: 20 }]
+  billed = bill(Job {
+    ..meadow_job(List.filled_by(way.size, second => lowered(second, way[second]))),
+    fields: [field(rectangle(0, -15, 20, 15), "Ann"), field(rectangle(20, -15, 40, 15), "Ben")],
+    width: 24_000,
+  })
+
+  expect billed.fields.map(one => one.cells.worked) == [48_000, 0]
+}
+
 test "a job needn't have any fields" {
   expect bill(Job { ..meadow_job(two_passes_that_overlap()), fields: [] }).fields.is_empty()
 }
