@@ -172,6 +172,12 @@ pub fn moves(track: [Fix], rules: TrackRules) -> List<Move> {
     }
   }
 
+  // Only a gap can be so short that its direction is just the fixes' error.
+  claim every move in result {
+    move.activity is :unknown
+      or squared_length(track[move.from], track[move.to]) >= rules.min_move * rules.min_move
+  }
+
   // A move keeps to the track, and the fixes of a machine that stays put make none.
   claim every move in result {
     any leg in move.from..move.to { move.follows_leg(leg, track, rules) }

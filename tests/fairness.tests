@@ -1,5 +1,6 @@
 // What must never happen to a member, however the shapes are drawn.
 
+import random
 import /fieldbill { Bill, Job, bill }
 import /src/fields { BadFields, Field }
 import /src/grid { Point, Position }
@@ -38,6 +39,37 @@ test "nobody pays for ground that the lowered machine wasn't seen to reach" (see
         distance_to_leg(x, y, job.track[leg].position, job.track[leg + 1].position) <= reach
       })
     }
+  }
+}
+
+// A machine that's six metres wide shunts east and west along a straight line, and is sometimes
+// lifted. Each of its fixes is up to two centimetres to one side.
+fn shunting(seed: Int) -> List<Fix> {
+  var rng = random.new(seed), fixes = List<Fix>(), x = 0
+  for second in 0..2 + rng.below(20) {
+    x += rng.below(1201) - 600
+    position = Point { x, y: rng.below(41) - 20 }
+    fixes.push(Fix { time: Moment.from_seconds(second), position, is_lowered: rng.below(8) > 0 })
+  }
+
+  fixes
+}
+
+fn field_between(west: Int, east: Int) -> Field {
+  corners = [(west, -4000), (east, -4000), (east, 4000), (west, 4000)]
+  Field { name: "Long Acre", member: "Ben", boundary: corners.map(((x, y)) => Point { x, y }) }
+}
+
+test "a machine that stays square to a boundary isn't billed beyond it" (seed: Int) {
+  // Four centimetres sideways in half a metre puts a tip 24 cm out.
+  margin = 250
+  for offset in 0..20 {
+    track = shunting(seed +% offset)
+    eastings = track.map(fix => fix.position.x).sorted()
+    (west, east) = (eastings[0] - margin, eastings[eastings.size - 1] + margin)
+    fields = [field_between(west - 4000, west), field_between(east, east + 4000)]
+    billed = bill(Job { fields, width: 6000, track, price_per_hectare: 45 })
+    expect billed.fields.map(field => field.cells.worked) == [0, 0]
   }
 }
 
