@@ -43,6 +43,8 @@
 - A pass has square ends, and the outside of a bend is filled with a triangle. A turn of more than a
   right angle at one fix is taken as backing up, and fills nothing.
 - Work or travel that never gets `min_move` from where it began counts for nothing.
+- A stretch of work or travel ends at its last fix. But if that's within `min_move` of the last fix
+  used, and no further ahead, as when the machine rolls back, it ends at the last fix used.
 - A cell is repeated if it's covered again after a lift, a gap or backing up, or after the machine
   has driven on further than its own width. So the inside of a bend isn't a repeat.
 - A cell along a gap is worked, and not unknown, if another pass covered it.

@@ -81,9 +81,10 @@ These hold for every bill that's returned. Most are claims on `bill`, in fieldbi
 - **Only where it went.** A cell is only worked if the machine came near its centre on a leg that
   was lowered at both ends, and neither late nor too fast. Near means within half the machine's
   width, plus `min_move`, plus 1 mm.
-- **Nothing left out.** Short legs are joined into straight moves, each of which starts and ends
-  within `min_move` of the ends of one of its legs. Each leg of work is in a move, unless its whole
-  stretch never gets `min_move` from where it began. A move works every cell whose centre it passes
+- **Nothing left out.** Short legs are joined into straight moves. Each is at least `min_move` long,
+  and starts and ends within `min_move` of the ends of one of its legs. Each leg of work is in a
+  move, unless its whole stretch never gets `min_move` from where it began, or it's part of a roll
+  back of less than `min_move` at the stretch's end. A move works every cell whose centre it passes
   over, apart from a margin of 2 mm at the machine's tips and 1 mm at the move's ends.
 - **Adds up.** Worked and missed cells add up to the field's count.
 - **Findable.** Each missed cell is in exactly one of its field's patches, and no other cell is. A

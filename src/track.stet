@@ -163,6 +163,38 @@ spec fn is_idle(leg: Int, track: [Fix], rules: TrackRules) -> Bool {
   }
 }
 
+// Whether a fix is beyond the line through a move's end that's square to the move.
+spec fn Move.falls_short_of(self, fix: Fix, track: [Fix]) -> Bool {
+  @from < @to < track.size
+    and squared_length(track[@from], fix)
+      > squared_length(track[@from], track[@to]) + squared_length(track[@to], fix)
+}
+
+// Whether a leg comes after the last move of its stretch, which stays put from there on and ends no
+// further ahead.
+spec fn is_left_over(leg: Int, move: Move, track: [Fix], rules: TrackRules) -> Bool {
+  opaque
+  move.to <= leg and any to in leg + 1..track.size {
+    is_a_break(track, rules, to)
+      and (every at in move.to..to { not is_a_break(track, rules, at) })
+      and stays_put(track, rules, move.to, to)
+      and not move.falls_short_of(track[to], track)
+  }
+}
+
+spec fn is_accounted_for(leg: Int, moves: [Move], track: [Fix], rules: TrackRules) -> Bool {
+  is_in_a_move(leg, moves)
+    or is_idle(leg, track, rules)
+    or any move in moves { is_left_over(leg, move, track, rules) }
+}
+
+// Whether going on to `next` would take the machine further along the way from `from` to `to`.
+fn is_ahead(from: Fix, to: Fix, next: Fix) -> Bool {
+  claim result == (squared_length(from, next) > squared_length(from, to) + squared_length(to, next))
+
+  to.position.minus(from.position).dot(next.position.minus(to.position)) > 0
+}
+
 // Joins short legs into moves that are long enough to have a direction. Each gap is one move.
 pub fn moves(track: [Fix], rules: TrackRules) -> List<Move> {
   // **Gaps.** No move of work takes in a gap, or a leg on which the machine was raised.
@@ -183,12 +215,12 @@ pub fn moves(track: [Fix], rules: TrackRules) -> List<Move> {
     any leg in move.from..move.to { move.follows_leg(leg, track, rules) }
   }
 
-  // No leg is left out unless it's idle, and none is in two moves.
+  // No leg is left out unless it's idle or left over, and none is in two moves.
   claim every leg in 0..track.size - 1 {
     if rules.activity(track[leg], track[leg + 1]) is :unknown {
       any move in result { move.from == leg and move.to == leg + 1 }
     } else {
-      is_in_a_move(leg, result) or is_idle(leg, track, rules)
+      is_accounted_for(leg, result, track, rules)
     }
   }
 
@@ -214,7 +246,7 @@ pub fn moves(track: [Fix], rules: TrackRules) -> List<Move> {
       if rules.activity(track[leg], track[leg + 1]) is :unknown {
         any move in found { move.from == leg and move.to == leg + 1 }
       } else {
-        is_in_a_move(leg, found) or is_idle(leg, track, rules)
+        is_accounted_for(leg, found, track, rules)
       }
     }
 
@@ -231,10 +263,15 @@ pub fn moves(track: [Fix], rules: TrackRules) -> List<Move> {
       found.push(Move { activity, from, to })
       from = to
     } else if to == track.size - 1 or rules.activity(track[to], track[to + 1]) != activity {
-      // The activity ends here, so what's left over goes to its last move, if it had one.
+      // The activity ends here. Its last move, if it had one, takes what's left over if that goes
+      // on ahead. Going back would undo work, and could leave a move too short to have a direction.
       if edit found.last() is some(last) and last.to == from and last.activity == activity {
-        prove Move { ..last, to }.follows_leg(from - 1, track, rules)
-        last.to = to
+        if is_ahead(track[last.from], track[from], track[to]) {
+          prove Move { ..last, to }.follows_leg(from - 1, track, rules)
+          last.to = to
+        } else {
+          prove every leg in from..to { is_left_over(leg, last, track, rules) }
+        }
       } else {
         prove is_a_break(track, rules, from)
           and is_a_break(track, rules, to)

@@ -64,6 +64,12 @@ test "short legs are joined, and the last move reaches the last lowered fix" {
   ]
 }
 
+test "a last fix that's passed over only ends the move if it's further ahead" {
+  (x, end) = each((499, 1), (500, 1), (501, 2))
+  track = [lowered(0, east(0)), lowered(1, east(500)), lowered(2, Point { x, y: 400 })]
+  expect moves(track, usual) == [Move { activity: :work, from: 0, to: end }]
+}
+
 test "half a metre is a move, and a millimetre less isn't" {
   expect moves([lowered(0, east(0)), lowered(1, east(500))], usual).size == 1
   expect moves([lowered(0, east(0)), lowered(1, east(499))], usual).is_empty()

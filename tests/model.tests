@@ -28,7 +28,7 @@ fn kind_of(job: Job, a: Fix, b: Fix) -> Kind {
 }
 
 // Returns the points of each unbroken stretch of one kind, without those that are too near the
-// last.
+// last. A line that has got anywhere ends at its stretch's last point, if that's further ahead.
 fn lines_of(job: Job, kind: Kind) -> List<List<Point>> {
   var stretches = List<List<Point>>()
   for index, fix in job.track {
@@ -42,7 +42,8 @@ fn lines_of(job: Job, kind: Kind) -> List<List<Point>> {
       if length(line[line.size - 1], point) >= F64(job.rules.min_move) { line.push(point) }
     }
 
-    line[line.size - 1] = stretch[stretch.size - 1]
+    (a, b, end) = (line[max(line.size - 2, 0)], line[line.size - 1], stretch[stretch.size - 1])
+    if (b.x - a.x) * (end.x - b.x) + (b.y - a.y) * (end.y - b.y) > 0 { line[line.size - 1] = end }
     line
   })
 }
