@@ -133,6 +133,12 @@ test "rolling back before the lift neither swings the machine nor takes its work
   expect billed.fields.map(one => one.cells.worked) == [48_000, 0]
 }
 
+test "a corner with a digit too many in its easting doesn't hold up the job" {
+  boundary = [at(500_000, 0), at(5_003_000, 0), at(500_300, 300), at(500_000, 300)]
+  cells = bill(Job { ..meadow_job([]), fields: [field(boundary)] }).fields[0].cells
+  expect cells == Cells { total: 67_549_500_000, missed: 67_549_500_000 }
+}
+
 test "a job needn't have any fields" {
   expect bill(Job { ..meadow_job(two_passes_that_overlap()), fields: [] }).fields.is_empty()
 }
