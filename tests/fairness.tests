@@ -55,8 +55,8 @@ fn shunting(seed: Int) -> List<Fix> {
   fixes
 }
 
-fn field_between(west: Int, east: Int) -> Field {
-  corners = [(west, -4000), (east, -4000), (east, 4000), (west, 4000)]
+fn field_between(west: Int, east: Int, north: Int = 4000) -> Field {
+  corners = [(west, -4000), (east, -4000), (east, north), (west, north)]
   Field { name: "Long Acre", member: "Ben", boundary: corners.map(((x, y)) => Point { x, y }) }
 }
 
@@ -110,6 +110,16 @@ test "the same job costs the same at the edge of the map" (seed: Int, is_east: B
 
   expect there.fields.map(field => field.cells) == here.fields.map(field => field.cells)
   expect there.members == here.members and there.travel == here.travel
+}
+
+// The test's time limit checks the time, since the long field has billions of cells.
+test "ground that the machine never came near adds no work, and takes no time" (seed: Int) {
+  job = job_from(seed)
+  (far, north) = (30_000_000 * job.cell_size, 500 * job.cell_size)
+  (west, east) = each((-far, 8000), (-8000, far), (-far, far))
+  short = bill(Job { ..job, fields: [field_between(-8000, 8000, north)] }).fields[0].cells
+  long = bill(Job { ..job, fields: [field_between(west, east, north)] }).fields[0].cells
+  expect (long.worked, long.repeated, long.unknown) == (short.worked, short.repeated, short.unknown)
 }
 
 test "enough of the random jobs have work, repeats, gaps and travel to test anything" {
