@@ -67,8 +67,9 @@ A job is refused if two fields share a cell, a field has no cell, the track's ti
 the cells are wider than the machine, or a figure doesn't fit in 64 bits. NOTES.md has the finer
 rules.
 
-A hundred hectares with 1.3 million fixes take about 3 seconds and 400 MB. The library doesn't limit
-a job's size, so limit its memory as hosts/rust/src/lib.rs does.
+A hundred hectares with 1.3 million fixes take about 3 seconds and 400 MB. Fields that the machine
+never visited add little time. The library doesn't limit a job's size, so limit its memory as
+hosts/rust/src/lib.rs does. A mistyped corner isn't refused, so check each field's total area.
 
 ## What's proved
 

@@ -136,7 +136,10 @@ test "rolling back before the lift neither swings the machine nor takes its work
 test "a corner with a digit too many in its easting doesn't hold up the job" {
   boundary = [at(500_000, 0), at(5_003_000, 0), at(500_300, 300), at(500_000, 300)]
   cells = bill(Job { ..meadow_job([]), fields: [field(boundary)] }).fields[0].cells
-  expect cells == Cells { total: 67_549_500_000, missed: 67_549_500_000 }
+
+  // The long side goes through a centre in each of 3,000 rows, which takes half a cell from each.
+  total = 67_549_500_000 - 1500
+  expect cells == Cells { total, missed: total }
 }
 
 test "a job needn't have any fields" {

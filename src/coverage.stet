@@ -1,5 +1,5 @@
-// Counts each field's cells by what happened to them. It goes from south to north, and holds the
-// cells of just one plot at a time, so its memory doesn't grow with the fields' area.
+// Counts each field's cells by what happened to them. It goes from south to north, and only paints
+// the part of each plot that the machine reached, so its cost doesn't grow with the fields' area.
 
 part proofs/coverage
 
@@ -142,15 +142,26 @@ pub fn measure(layout: Layout, shapes: [Shape], width: Length) -> List<Coverage>
       strips = scan.strips_in(layout.grid, shapes, plot.span.row)
     }
 
-    cells = paint(plot.span, strips)
-    proof counts_work(cells, layout.grid, shapes, plot.span)
-    proof counts_unknown(cells, layout.grid, shapes, plot.span)
+    reached = part_reached(plot.span, strips)
+    cells = paint(reached, strips)
+    proof counts_work(cells, layout.grid, shapes, reached)
+    proof counts_unknown(cells, layout.grid, shapes, reached)
+    proof the_rest_counts_nothing(layout.grid, shapes, plot.span, reached)
     spec before = coverages
-    coverages[plot.field].add(plot.span, cells, width)
+    coverages[plot.field].add(plot.span, reached, cells, width)
     prove every field, covered in coverages {
       lists_missed(covered.missed, layout.grid, shapes, layout.plots[..index + 1], field)
     } by {
-      lists_one_more_plot(before[field].missed, covered.missed, layout, shapes, index, field, cells)
+      lists_one_more_plot(
+        before[field].missed,
+        covered.missed,
+        layout,
+        shapes,
+        index,
+        field,
+        reached,
+        cells,
+      )
     }
   }
 
@@ -272,6 +283,25 @@ fn Cell.is_repeated(self, width: Length) -> Bool {
   self is :worked(first_left, last_reached) and last_reached - first_left > width
 }
 
+// Returns a part of a span that holds all of its cells that are in a strip. It may be empty.
+fn part_reached(span: Span, strips: [Strip]) -> Span {
+  proved require span.from <= span.to
+  claim result.is_part_of(span)
+  claim every column in span.from..span.to {
+    if has_work(strips, column) or has_gap(strips, column) { result.from <= column < result.to }
+  }
+
+  var from = span.to, to = span.from
+  for strip in strips {
+    if strip.span.from < span.to and span.from < strip.span.to {
+      from = min(from, max(strip.span.from, span.from))
+      to = max(to, min(strip.span.to, span.to))
+    }
+  }
+
+  Span { ..span, from, to: max(from, to) }
+}
+
 fn paint(span: Span, strips: [Strip]) -> List<Cell> {
   claim result.size == span.to - span.from
   claim every offset, cell in result {
@@ -290,36 +320,56 @@ fn paint(span: Span, strips: [Strip]) -> List<Cell> {
   cells
 }
 
-fn Coverage.add(edit self, span: Span, cells: [Cell], width: Length) {
-  proved require cells.size == span.to - span.from, @cells.add_up()
+// Adds a span, given the cells of the part of it that was reached.
+fn Coverage.add(edit self, span: Span, reached: Span, cells: [Cell], width: Length) {
+  proved require reached.is_part_of(span), cells.size == reached.to - reached.from, @cells.add_up()
   proved require go_north_to(@missed, span.row)
-  claim go_north_to(@missed, span.row) and gains_missed(old @missed, @missed, span, cells)
-  claim @cells.add_up() and @cells.total == old @cells.total + cells.size
+  claim go_north_to(@missed, span.row) and gains_missed(old @missed, @missed, span, reached, cells)
+  claim @cells.add_up() and @cells.total == old @cells.total + span.to - span.from
   claim @cells.missed - cells_in_runs(@missed) == old @cells.missed - cells_in_runs(old @missed)
   claim @cells.worked == old @cells.worked + cells.count(cell => cell is :worked(_, _))
   claim @cells.unknown == old @cells.unknown + cells.count(cell => cell is :unknown)
 
   @cells.total += span.size()
+  if span.from < reached.from { @add_missed(Span { ..span, to: reached.from }, 0) }
   for offset, cell in cells {
-    invariant @cells.worked + @cells.missed == old @cells.total + offset
+    invariant @cells.worked + @cells.missed == old @cells.total + reached.from + offset - span.from
     invariant go_north_to(@missed, span.row)
+    invariant gains_missed(
+      old @missed,
+      @missed,
+      Span { ..span, to: reached.from + offset },
+      reached,
+      cells,
+    )
 
     if cell is :worked(_, _) {
       @cells.worked += 1
       @cells.repeated += Int(cell.is_repeated(width))
     } else {
-      @add_missed(span.row, span.from + offset, Int(cell is :unknown))
+      column = reached.from + offset
+      @add_missed(Span { ..span, from: column, to: column + 1 }, Int(cell is :unknown))
     }
   }
+
+  if reached.to < span.to { @add_missed(Span { ..span, from: reached.to }, 0) }
 }
 
-fn Coverage.add_missed(edit self, row: Int, column: Int, unknown: Int) {
-  @cells.missed += 1
+fn Coverage.add_missed(edit self, span: Span, unknown: Int) {
+  proved require span.from < span.to, go_north_to(@missed, span.row)
+  claim every row: Int {
+    every column: Int {
+      times_in_runs(@missed, row, column)
+        == times_in_runs(old @missed, row, column) + Int(span.has(row, column))
+    }
+  }
+
+  @cells.missed += span.size()
   @cells.unknown += unknown
-  if edit @missed.last() is some(run) and run.span.row == row and run.span.to == column {
-    run.span.to += 1
+  if edit @missed.last() is some(run) and run.span.row == span.row and run.span.to == span.from {
+    run.span.to = span.to
     run.unknown += unknown
   } else {
-    @missed.push(MissedRun { span: Span { row, from: column, to: column + 1 }, unknown })
+    @missed.push(MissedRun { span, unknown })
   }
 }

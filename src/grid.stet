@@ -45,6 +45,10 @@ pub fn Span.size(self) -> Int { @to - @from }
 
 pub spec fn Span.has(self, row: Int, column: Int) -> Bool { @row == row and @from <= column < @to }
 
+pub spec fn Span.is_part_of(self, whole: Span) -> Bool {
+  @row == whole.row and whole.from <= @from <= @to <= whole.to
+}
+
 // Whether all of this span comes before the other, going row by row from the south-west.
 pub fn Span.is_before(self, other: Span) -> Bool {
   @row < other.row or (@row == other.row and @to <= other.from)

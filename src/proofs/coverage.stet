@@ -28,15 +28,36 @@ proof fn counts_unknown(cells: [Cell], grid: Grid, shapes: [Shape], span: Span) 
   }
 }
 
+proof fn the_rest_counts_nothing(grid: Grid, shapes: [Shape], span: Span, reached: Span) {
+  require reached.is_part_of(span)
+  require every column in span.from..span.to {
+    if is_worked(grid, shapes, span.row, column) or is_along_a_gap(grid, shapes, span.row, column) {
+      reached.from <= column < reached.to
+    }
+  }
+
+  claim worked_in_span(grid, shapes, span) == worked_in_span(grid, shapes, reached)
+  claim unknown_in_span(grid, shapes, span) == unknown_in_span(grid, shapes, reached)
+
+  range_list_join(span.from, reached.from, span.to)
+  range_list_join(reached.from, reached.to, span.to)
+}
+
 // Whether the runs have gained each of a span's cells that isn't worked, once, and nothing else.
-spec fn gains_missed(before: [MissedRun], after: [MissedRun], span: Span, cells: [Cell]) -> Bool {
+spec fn gains_missed(
+  before: [MissedRun],
+  after: [MissedRun],
+  span: Span,
+  reached: Span,
+  cells: [Cell],
+) -> Bool {
   every row: Int {
     every column: Int {
       times_in_runs(after, row, column)
         == times_in_runs(before, row, column) + Int(
-          row == span.row
-            and 0 <= column - span.from < cells.size
-            and cells[column - span.from] is not :worked(_, _)
+          span.has(row, column)
+            and not (0 <= column - reached.from < cells.size
+              and cells[column - reached.from] is :worked(_, _))
         )
     }
   }
@@ -49,6 +70,7 @@ proof fn lists_one_more_plot(
   shapes: [Shape],
   index: Int,
   field: Int,
+  reached: Span,
   cells: [Cell],
 ) {
   require 0 <= index < layout.plots.size
@@ -57,14 +79,15 @@ proof fn lists_one_more_plot(
 
   require lists_missed(before, layout.grid, shapes, plots[..index], field)
   require if plots[index].field == field {
-    gains_missed(before, after, span, cells)
+    gains_missed(before, after, span, reached, cells)
   } else {
     after == before
   }
 
-  require cells.size == span.to - span.from
-  require every offset, cell in cells {
-    (cell is :worked(_, _)) == is_worked(layout.grid, shapes, span.row, span.from + offset)
+  require reached.is_part_of(span), cells.size == reached.to - reached.from
+  require every column in span.from..span.to {
+    is_worked(layout.grid, shapes, span.row, column)
+      == (reached.from <= column < reached.to and cells[column - reached.from] is :worked(_, _))
   }
 
   claim lists_missed(after, layout.grid, shapes, plots[..index + 1], field)

@@ -7,7 +7,7 @@ pub mod statement;
 use stet_fieldbill::{stet, Bill, BillFailure, Job};
 
 /// Bills a job within 2 GiB, so that a boundary with a mistyped corner, thousands of kilometres
-/// away, gives an error and doesn't fill the machine's memory.
+/// north or south, gives an error and doesn't fill the machine's memory.
 pub fn bill(job: &Job) -> Result<Bill, stet::Error<BillFailure>> {
     stet::Limits::new().memory(2 << 30).run(|| stet_fieldbill::bill(job))
 }
