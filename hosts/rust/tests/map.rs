@@ -1,0 +1,83 @@
+//! Reads the colours back from a drawn map.
+
+use drill_ring::{bill, map::Map, sample};
+use stet_fieldbill::{Field, Job, Money, Point};
+
+type Ring = Vec<(f64, f64)>;
+
+/// The filled paths of a job's map, in the order in which they're painted.
+struct Picture {
+    paths: Vec<(String, Vec<Ring>)>,
+    north_west: Point,
+    scale: f64,
+}
+
+impl Picture {
+    fn of(job: &Job) -> Self {
+        let svg = Map(job, &bill(job).unwrap()).to_string();
+        let paths = svg.lines().filter(|line| line.starts_with("<path")).filter_map(|line| {
+            let attribute = |name| line.split_once(&format!(" {name}=\""))?.1.split('"').next();
+            let fill = attribute("fill").filter(|&fill| fill != "none")?;
+            Some((fill.into(), attribute("d")?.split_terminator('Z').map(ring).collect()))
+        });
+
+        // The map is 1000 wide, and has a margin of 15 metres.
+        let corners = || job.fields.iter().flat_map(|field| &field.boundary);
+        let west = corners().map(|corner| corner.x).min().unwrap() - 15_000;
+        let east = corners().map(|corner| corner.x).max().unwrap() + 15_000;
+        let north = corners().map(|corner| corner.y).max().unwrap() + 15_000;
+        Picture {
+            paths: paths.collect(),
+            north_west: Point { x: west, y: north },
+            scale: 1000.0 / (east - west) as f64,
+        }
+    }
+
+    fn colour_at(&self, point: Point) -> &str {
+        let x = (point.x - self.north_west.x) as f64 * self.scale;
+        let y = (self.north_west.y - point.y) as f64 * self.scale;
+        let is_filled = |rings: &[Ring]| rings.iter().map(|r| winding(r, x, y)).sum::<i32>() != 0;
+        self.paths.iter().rfind(|(_, rings)| is_filled(rings)).map_or("white", |(fill, _)| fill)
+    }
+}
+
+fn ring(path: &str) -> Ring {
+    let pairs = path.trim_start_matches('M').split(" L").map(|pair| pair.split_once(',').unwrap());
+    pairs.map(|(x, y)| (x.parse().unwrap(), y.parse().unwrap())).collect()
+}
+
+/// How many times a ring goes round a point. SVG fills a path wherever their sum isn't zero.
+fn winding(ring: &Ring, x: f64, y: f64) -> i32 {
+    let sides = ring.iter().zip(ring.iter().cycle().skip(1));
+    sides
+        .filter(|(a, b)| (a.1 <= y) != (b.1 <= y))
+        .filter(|(a, b)| a.0 + (y - a.1) / (b.1 - a.1) * (b.0 - a.0) < x)
+        .map(|(a, b)| if a.1 < b.1 { 1 } else { -1 })
+        .sum()
+}
+
+fn square(low: f64, high: f64) -> Vec<Point> {
+    sample::ring(&[(low, low), (high, low), (high, high), (low, high)])
+}
+
+fn field(boundary: Vec<Point>, holes: Vec<Vec<Point>>) -> Field {
+    Field { name: "Mill Meadow".into(), member: "Ann".into(), boundary, holes }
+}
+
+/// One pass works all the ground from 0 to 30 metres east, and from 0 to 20 north.
+fn job_in(fields: Vec<Field>) -> Job {
+    let mut tractor = sample::Tractor::new(0.0, 10.0);
+    tractor.drill((0.0, 10.0), (30.0, 10.0));
+    Job {
+        cell_size: 1000,
+        ..Job::with_defaults(fields, 20_000, tractor.track, Money::from_units(4500))
+    }
+}
+
+#[test]
+fn a_field_in_anothers_hole_is_drawn_as_worked() {
+    let island = field(square(10.0, 20.0), vec![]);
+    let around = field(square(0.0, 30.0), vec![square(10.0, 20.0)]);
+    let picture = Picture::of(&job_in(vec![island, around]));
+    assert_eq!(picture.colour_at(sample::at(15.5, 15.5)), "darkseagreen");
+}
