@@ -81,3 +81,32 @@ fn a_field_in_anothers_hole_is_drawn_as_worked() {
     let picture = Picture::of(&job_in(vec![island, around]));
     assert_eq!(picture.colour_at(sample::at(15.5, 15.5)), "darkseagreen");
 }
+
+#[test]
+fn the_map_shows_as_many_worked_and_missed_cells_as_the_bill() {
+    let mut state = 1u64;
+    let mut metres = || {
+        state = state.wrapping_mul(6364136223846793005).wrapping_add(1442695040888963407);
+        ((state >> 33) % 30_000) as f64 / 1000.0
+    };
+
+    // Such rings often cross themselves, and a hole may well lie over the other field.
+    let mut ring = |corners| (0..corners).map(|_| sample::at(metres(), metres())).collect();
+    let jobs = (0..400)
+        .map(|_| job_in(vec![field(ring(6), vec![ring(4)]), field(ring(3), vec![ring(3)])]));
+
+    let mut checked = 0;
+    for (job, billed) in jobs.filter_map(|job| bill(&job).ok().map(|billed| (job, billed))) {
+        let picture = Picture::of(&job);
+        let centre = |at: i32| sample::at(f64::from(at % 30) + 0.5, f64::from(at / 30) + 0.5);
+        let colours: Vec<_> = (0..900).map(|at| picture.colour_at(centre(at))).collect();
+        let count = |wanted| colours.iter().filter(|&&colour| colour == wanted).count() as i64;
+
+        let cells = || billed.fields.iter().map(|field| &field.cells);
+        assert_eq!(count("darkseagreen"), cells().map(|cells| cells.worked).sum(), "{job:?}");
+        assert_eq!(count("tomato"), cells().map(|cells| cells.missed).sum(), "{job:?}");
+        checked += 1;
+    }
+
+    assert!(checked > 50, "the fields of only {checked} jobs were accepted");
+}
