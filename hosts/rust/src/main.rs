@@ -7,7 +7,7 @@ fn main() -> Result<(), Box<dyn std::error::Error>> {
     let bill = drill_ring::bill(&job)?;
     print!("{}", Statement(&job, &bill));
     if let Some(file) = std::env::args_os().nth(1) {
-        std::fs::write(file, Map(&job, &bill).to_string())?;
+        std::fs::write(file, Map::new(&job, &bill)?.to_string())?;
     }
 
     Ok(())

@@ -2,13 +2,27 @@
 //! gaps in blue.
 
 use std::fmt::{self, Display, Formatter};
-use stet_fieldbill::{Bill, Job, Point};
+use stet_fieldbill::{stet, Bill, BillFailure, Job, Point};
 
-pub struct Map<'a>(pub &'a Job, pub &'a Bill);
+pub struct Map<'a> {
+    job: &'a Job,
+    bill: &'a Bill,
+    /// The bill for no track, whose missed patches are all of the fields' cells. Drawing those keeps
+    /// the library's rules for holes, and for boundaries that cross themselves.
+    untouched: Bill,
+}
+
+impl<'a> Map<'a> {
+    pub fn new(job: &'a Job, bill: &'a Bill) -> Result<Self, stet::Error<BillFailure>> {
+        let idle = Job::with_defaults(job.fields.clone(), job.width, vec![], job.price_per_hectare);
+        let untouched = crate::bill(&Job { cell_size: job.cell_size, ..idle })?;
+        Ok(Map { job, bill, untouched })
+    }
+}
 
 impl Display for Map<'_> {
     fn fmt(&self, out: &mut Formatter) -> fmt::Result {
-        let Map(job, bill) = self;
+        let Map { job, bill, untouched } = self;
         let corners = || job.fields.iter().flat_map(|field| &field.boundary);
         let margin = 15_000;
         let west = corners().map(|corner| corner.x).min().unwrap_or(0) - margin;
@@ -29,23 +43,20 @@ impl Display for Map<'_> {
             r#"<svg xmlns="http://www.w3.org/2000/svg" width="1000" height="{height}">"#
         )?;
         writeln!(out, r#"<rect width="1000" height="{height}" fill="white"/>"#)?;
-        for field in &job.fields {
-            writeln!(out, r#"<path d="{}Z" fill="darkseagreen"/>"#, path(&field.boundary))?;
-            for hole in &field.holes {
-                writeln!(out, r#"<path d="{}Z" fill="white"/>"#, path(hole))?;
-            }
-        }
 
         let corner =
             |row: i64, column: i64| Point { x: column * job.cell_size, y: row * job.cell_size };
-        for patch in bill.fields.iter().flat_map(|field| &field.missed_patches) {
-            write!(out, r#"<path fill="tomato" d=""#)?;
-            for span in &patch.spans {
-                let (low, high) = (span.row, span.row + 1);
-                let sides = [(low, span.from), (low, span.to), (high, span.to), (high, span.from)];
-                write!(out, "{}Z", path(&sides.map(|(row, column)| corner(row, column))))?;
+        for (layer, colour) in [(untouched, "darkseagreen"), (bill, "tomato")] {
+            for patch in layer.fields.iter().flat_map(|field| &field.missed_patches) {
+                write!(out, r#"<path fill="{colour}" d=""#)?;
+                for span in &patch.spans {
+                    let (low, high) = (span.row, span.row + 1);
+                    let sides =
+                        [(low, span.from), (low, span.to), (high, span.to), (high, span.from)];
+                    write!(out, "{}Z", path(&sides.map(|(row, column)| corner(row, column))))?;
+                }
+                writeln!(out, r#""/>"#)?;
             }
-            writeln!(out, r#""/>"#)?;
         }
 
         let track: Vec<Point> = job.track.iter().map(|fix| fix.position).collect();

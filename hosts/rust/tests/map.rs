@@ -14,7 +14,7 @@ struct Picture {
 
 impl Picture {
     fn of(job: &Job) -> Self {
-        let svg = Map(job, &bill(job).unwrap()).to_string();
+        let svg = Map::new(job, &bill(job).unwrap()).unwrap().to_string();
         let paths = svg.lines().filter(|line| line.starts_with("<path")).filter_map(|line| {
             let attribute = |name| line.split_once(&format!(" {name}=\""))?.1.split('"').next();
             let fill = attribute("fill").filter(|&fill| fill != "none")?;
