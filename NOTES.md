@@ -6,12 +6,21 @@
 - **What is a gap?** Two neighbouring fixes that are too far apart in time, or too far apart on the
   ground for the time between them. The caller can set the limits.
 - **Who pays where two boundaries overlap?** Any choice might charge the wrong member, so the job is
-  refused, and the refusal names both fields and a place that they share.
+  refused, and the refusal names both fields and a place that they share. One cell is enough, so
+  neighbours have to list the same corners along a shared side. Where one has a corner partway along
+  the other's sloping side, rounding it to a millimetre had about a third of jobs refused in a
+  trial. Should a few shared cells go unbilled instead?
+- **Is work between two jumps trusted?** Yes. If a receiver is 100 m out for ten seconds, the jumps
+  there and back are gaps, but the legs between them are billed to whoever owns that ground. They
+  could count as unknown instead, at the cost of real work between two bad fixes.
 - **Does a neighbour pay when the drill overhangs their boundary?** Yes, for just the cells that it
   covered, if their field is in the job. To avoid that, pass only the fields that were booked.
 - **Does a machine that's parked and lowered pay for its fixes' wandering?** Only if they wander by
   `min_move` or more, since that can't be told from slow work. README.md has an example. A larger
   default would suit poor receivers, but would cut the corners of real bends.
+- **Who pays when a poor fix turns the machine?** Whoever owns the ground that it seems to cover, as
+  in README.md's example. Taking the heading from a longer stretch of track, or from the logger,
+  would steady the ends of a pass.
 - **Which coordinates?** Whole millimetres on a flat map grid, such as UTM. The caller draws the
   maps, so it also does the projection.
 - **Is anything but new ground charged for?** No. There is one price per hectare, and repeated

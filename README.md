@@ -63,6 +63,11 @@ parked and lowered for 20 minutes with a fix each second, is billed for 30 m² o
 have 15 cm of random error (one standard deviation each way). So set `min_move` to about ten times
 your receiver's error, or lift the machine when it stops.
 
+**A fix that's off to one side turns the machine,** since its heading comes from the fixes alone.
+At the end of a pass, that swings one tip over ground that it never covered, even if the error is
+less than `min_move`. If a 6 m drill stops at a boundary and its last fix drifts 40 cm sideways, the
+neighbour may be billed for 3 m². A wider machine swings further, and a larger `min_move` less.
+
 A job is refused if two fields share a cell, a field has no cell, the track's time runs backwards,
 the cells are wider than the machine, or a figure doesn't fit in 64 bits. NOTES.md has the finer
 rules.
@@ -81,11 +86,13 @@ These hold for every bill that's returned. Most are claims on `bill`, in fieldbi
   that were worked, however often each was crossed.
 - **Only where it went.** A cell is only worked if the machine came near its centre on a leg that
   was lowered at both ends, and neither late nor too fast. Near means within half the machine's
-  width, plus `min_move`, plus 1 mm.
+  width, plus `min_move`, plus 1 mm, in any direction. That would allow a pass to run on a few
+  metres into a gap or past a lift, and it's only tested that it doesn't.
 - **Nothing left out.** Short legs are joined into straight moves. Each is at least `min_move` long,
   and starts and ends within `min_move` of the ends of one of its legs. Each leg of work is in a
-  move, unless its whole stretch never gets `min_move` from where it began, or it's part of a roll
-  back of less than `min_move` at the stretch's end. A move works every cell whose centre it passes
+  move, unless its whole stretch never gets `min_move` from where it began. The one other exception
+  is the tail of a stretch that stays within `min_move` of the last move's end, and finishes no
+  further ahead, as when the machine rolls back. A move works every cell whose centre it passes
   over, apart from a margin of 2 mm at the machine's tips and 1 mm at the move's ends.
 - **Adds up.** Worked and missed cells add up to the field's count.
 - **Findable.** Each missed cell is in exactly one of its field's patches, and no other cell is. A
@@ -116,7 +123,8 @@ each cell about each shape. That and the examples are all that check:
 - the order of the patches, the members and the gaps, and that no gap is listed twice
 
 Examples alone check the default settings, the refusals' messages, the refusal of a member's total
-that doesn't fit, the cost of parking with poor fixes, and the Rust caller.
+that doesn't fit, the cost of poor fixes, and the Rust caller's statement. Its map is also tested on
+random fields.
 
 Numbers' ranges are checked on each call. It isn't proved that a call ends or never panics, and a
 panic reaches Rust as an error. Nothing can tell a wrong fix from a true one if its speed is

@@ -1,5 +1,5 @@
 import random
-import ./src/grid { Point }
+import ./src/grid { Point, Position }
 import ./src/samples { at, drill, field, lowered, rectangle }
 
 // A machine that's four metres wide, in a field of 40 by 10. Each square metre costs a cent.
@@ -121,16 +121,25 @@ test "standing still is only free while the fixes wander by less than min_move" 
   expect worked_while_parked(150.0, 1500) == 0
 }
 
-test "rolling back before the lift neither swings the machine nor takes its work away" {
-  // It stops at Ben's boundary, rolls back 48 cm, and its last fix is 2 cm to one side.
-  way = List.filled_by(41, step => Point { x: 500 * step, y: 0 }) + [Point { x: 19_520, y: 20 }]
+// The machine drives east through Ann's field, stops at Ben's boundary, and logs one more fix.
+fn worked_by_stopping(width: Length, last: Position) -> List<Int> {
+  way = List<Position>.filled_by(41, step => Point { x: 500 * step, y: 0 }) + [last]
   billed = bill(Job {
     ..meadow_job(List.filled_by(way.size, second => lowered(second, way[second]))),
     fields: [field(rectangle(0, -15, 20, 15), "Ann"), field(rectangle(20, -15, 40, 15), "Ben")],
-    width: 24_000,
+    width,
   })
 
-  expect billed.fields.map(one => one.cells.worked) == [48_000, 0]
+  billed.fields.map(one => one.cells.worked)
+}
+
+test "rolling back before the lift neither swings the machine nor takes its work away" {
+  expect worked_by_stopping(24_000, Point { x: 19_520, y: 20 }) == [48_000, 0]
+}
+
+test "a fix that's off to one side at the end of a pass swings the machine" {
+  // Square metres, as README.md warns.
+  expect worked_by_stopping(6000, Point { x: 20_010, y: 400 })[1] / 100 == 3
 }
 
 test "a corner with a digit too many in its easting doesn't hold up the job" {

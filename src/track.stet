@@ -16,8 +16,8 @@ pub data TrackRules {
   max_work_speed: Speed = 30,
   // Any other leg that's faster than this is a gap.
   max_travel_speed: Speed = 100,
-  // A fix that's nearer than this to the last one used is passed over. So a machine that's standing
-  // still sweeps no ground, as long as its fixes wander by less than this.
+  // A fix that's nearer than this to the last one used is passed over. So a machine that's lowered
+  // and lifted in one place sweeps no ground, as long as its fixes wander by less than this.
   min_move: Length = 500,
 }
 

@@ -7,8 +7,8 @@ use stet_fieldbill::{stet, Bill, BillFailure, Job, Point};
 pub struct Map<'a> {
     job: &'a Job,
     bill: &'a Bill,
-    /// The bill for no track, whose missed patches are all of the fields' cells. Drawing those keeps
-    /// the library's rules for holes, and for boundaries that cross themselves.
+    /// The bill for no track, whose missed patches are all of the fields' cells. Drawing those
+    /// keeps the library's rules for holes, and for boundaries that cross themselves.
     untouched: Bill,
 }
 
