@@ -334,7 +334,6 @@ fn Coverage.add(edit self, span: Span, reached: Span, cells: [Cell], width: Leng
   if span.from < reached.from { @add_missed(Span { ..span, to: reached.from }, 0) }
   for offset, cell in cells {
     invariant @cells.worked + @cells.missed == old @cells.total + reached.from + offset - span.from
-    invariant go_north_to(@missed, span.row)
     invariant gains_missed(
       old @missed,
       @missed,

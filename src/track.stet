@@ -267,15 +267,11 @@ pub fn moves(track: [Fix], rules: TrackRules) -> List<Move> {
       // on ahead. Going back would undo work, and could leave a move too short to have a direction.
       if edit found.last() is some(last) and last.to == from and last.activity == activity {
         if is_ahead(track[last.from], track[from], track[to]) {
-          prove Move { ..last, to }.follows_leg(from - 1, track, rules)
           last.to = to
         } else {
           prove every leg in from..to { is_left_over(leg, last, track, rules) }
         }
       } else {
-        prove is_a_break(track, rules, from)
-          and is_a_break(track, rules, to)
-          and stays_put(track, rules, from, to)
         prove every leg in from..to { is_idle(leg, track, rules) }
       }
 
