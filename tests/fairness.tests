@@ -4,6 +4,7 @@ import random
 import /fieldbill { Bill, Job, bill }
 import /src/fields { BadFields, Field }
 import /src/grid { Point, Position }
+import /src/samples
 import /src/track { Fix }
 import ./jobs { job_from }
 import ./model { places_by_patch, places_in }
@@ -71,6 +72,35 @@ test "a machine that stays square to a boundary isn't billed beyond it" (seed: I
     billed = bill(Job { fields, width: 6000, track, price_per_hectare: 45 })
     expect billed.fields.map(field => field.cells.worked) == [0, 0]
   }
+}
+
+// Two neighbours drew one sloping hedge. The southern one has corners along it, each rounded to a
+// millimetre, and up to three centimetres over the line.
+fn either_side_of_a_hedge(seed: Int) -> List<Field> {
+  var rng = random.new(seed)
+  (length, rise, over) = (20_000 + rng.below(80_000), rng.below(30_000), [0, 30][rng.below(2)])
+  hedge: List<Position> = [Point { x: 0, y: 0 }, Point { x: length, y: rise }]
+  var posts = List<Position>()
+  for _ in 0..1 + rng.below(4) {
+    x = rng.below(length)
+    posts.push(Point { x, y: (x * rise + length / 2) / length + rng.below(over + 1) })
+  }
+
+  north = hedge + [Point { x: length, y: 50_000 }, Point { x: 0, y: 50_000 }]
+  var south = hedge[..1] + posts.sorted_by(post => post.x) + hedge[1..]
+  south.extend([Point { x: length, y: -20_000 }, Point { x: 0, y: -20_000 }])
+  [samples.field(north, "Ann"), samples.field(south, "Ben")]
+}
+
+test "neighbours who drew the same hedge get their bills, and no cell is in both" (seed: Int) {
+  fields = either_side_of_a_hedge(seed)
+  billed = bill(Job { fields, width: 6000, track: [], price_per_hectare: 45 })
+
+  // With no track, each field's missed patches are all of its cells.
+  spans = billed.fields
+    .flat_map(one => one.missed_patches.flat_map(patch => patch.spans))
+    .sorted_by(span => (span.row, span.from))
+  for index in 1..spans.size { expect spans[index - 1].is_before(spans[index]) }
 }
 
 test "doing the whole job again the next day costs nothing more" (seed: Int) {

@@ -55,6 +55,43 @@ fn Dice.track(edit self) -> List<Fix> {
   fixes
 }
 
+// A field of six metres square, whose corners are drawn a little short of its neighbours or over
+// them. One of its sides may have a narrow spike, which can reach across two of them.
+fn Dice.quarter(edit self, east: Int, north: Int) -> Field {
+  (x, y) = (@near(-100 * east, 300), @near(-100 * north, 300))
+  var boundary: List<Position> = [
+    Point { x, y },
+    Point { x: 6000 * east, y: @near(0, 300) },
+    Point { x: 6000 * east, y: 6000 * north },
+    Point { x: @near(0, 300), y: 6000 * north },
+  ]
+
+  if @rng.below(2) == 0 {
+    boundary.push(Point { x, y: y + 600 * north })
+    boundary.push(Point { x: @near(0, 2500), y: @near(0, 2500) })
+  }
+
+  var holes = List<List<Position>>()
+  if @rng.below(4) == 0 { holes.push(@ring(0, 1500)) }
+  Field { name: "Plot {east} {north}", member: ["Ann", "Ben"][@rng.below(2)], boundary, holes }
+}
+
+// Four fields meet near the origin, and sometimes a small one has been drawn on top of them.
+pub fn crowded_job_from(seed: Int) -> Job {
+  var dice = Dice { rng: random.new(seed), step: [1, 250][seed.floor_mod(2)] }
+  var fields = List<Field>()
+  for (east, north) in [(-1, -1), (1, -1), (1, 1), (-1, 1)] {
+    fields.push(dice.quarter(east, north))
+  }
+
+  if dice.rng.below(8) == 0 {
+    fields.push(Field { name: "Paddock", member: "Cat", boundary: dice.ring(0, 1500) })
+  }
+
+  dice.rng.shuffle(edit fields)
+  Job { ..job_from(seed), fields, cell_size: dice.one_of([333, 500]) }
+}
+
 pub fn job_from(seed: Int) -> Job {
   var dice = Dice { rng: random.new(seed), step: [1, 250][seed.floor_mod(2)] }
 

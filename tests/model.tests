@@ -8,7 +8,7 @@ import /src/grid { Point }
 import /src/price { Money }
 import /src/track { Fix, Gap }
 import /src/travel { Travel }
-import ./jobs { job_from }
+import ./jobs { crowded_job_from, job_from }
 
 type Kind = work | travel | gap
 type Place = (Int, Int)  // A row and a column.
@@ -236,19 +236,46 @@ fn members_of(field_bills: [FieldBill]) -> List<MemberBill> {
   })
 }
 
-test "a bill agrees with asking each cell about each shape" (seed: Int) {
-  job = job_from(seed)
-  places = job.fields.map(field => places_in(job, field))
-  if places.find_where(each_field => each_field.is_empty()) is some(empty) {
+// Returns the places that each field has, and that no other has.
+pub fn own_places(alone: [List<Place>]) -> List<List<Place>> {
+  var claims = Map<Place, Int>()
+  for place in alone.join([]) { claims.increment(place) }
+  alone.map(places => places.filter(place => claims.get(place) == 1))
+}
+
+fn in_both(a: [Place], b: [Place]) -> List<Place> {
+  others = Set.of(b)
+  a.filter(place => others.has(place))
+}
+
+fn check_job(job: Job) {
+  alone = job.fields.map(field => places_in(job, field))
+  own = own_places(alone)
+  indexes = List.filled_by(job.fields.size, index => index)
+  if alone.find_where(places => places.is_empty()) is some(empty) {
     expect bill(job) fails BadFields.no_cells(index) and index == empty
-  } else if places[0].first_where(place => places[1].has(place)) is some(in_both) {
-    expect bill(job) fails BadFields.overlap(0, 1, near) and near == south_west_of(job, in_both)
+  } else if indexes.first_where(at => 20 * (alone[at].size - own[at].size) > alone[at].size)
+      is some(first) {
+    // The ticket allows any field that it overlaps. NOTES.md says which.
+    most = indexes.filter(at => at != first).min_by(at => -in_both(alone[first], alone[at]).size)
+    neighbour = most else panic("there are two fields")
+    expect bill(job) fails BadFields.overlap(field, other, near)
+      and (field, other) == (min(first, neighbour), max(first, neighbour))
+      and near == south_west_of(job, in_both(alone[field], alone[other])[0])
   } else {
     billed = bill(job)
     expect billed.fields.size == job.fields.size
-    for index, field in job.fields { check_field(job, field, places[index], billed.fields[index]) }
+    for index, field in job.fields { check_field(job, field, own[index], billed.fields[index]) }
     expect billed.members == members_of(billed.fields)
-    expect billed.travel == travel_of(job, places.join([]))
+    expect billed.travel == travel_of(job, own.join([]))
     expect billed.gaps == gaps_of(job)
   }
+}
+
+test "a bill agrees with asking each cell about each shape" (seed: Int) {
+  check_job(job_from(seed))
+}
+
+test "so does a bill for neighbours whose boundaries lie over each other" (seed: Int) {
+  check_job(crowded_job_from(seed))
 }
