@@ -5,11 +5,6 @@
   The bill also says how many of the missed cells lie along a gap in the track.
 - **What is a gap?** Two neighbouring fixes that are too far apart in time, or too far apart on the
   ground for the time between them. The caller can set the limits.
-- **Who pays where two boundaries overlap?** Any choice might charge the wrong member, so the job is
-  refused, and the refusal names both fields and a place that they share. One cell is enough, so
-  neighbours have to list the same corners along a shared side. Where one has a corner partway along
-  the other's sloping side, rounding it to a millimetre had about a third of jobs refused in a
-  trial. Should a few shared cells go unbilled instead?
 - **Is work between two jumps trusted?** Yes. If a receiver is 100 m out for ten seconds, the jumps
   there and back are gaps, but the legs between them are billed to whoever owns that ground. They
   could count as unknown instead, at the cost of real work between two bad fixes.
@@ -28,19 +23,27 @@
 
 ## Rules that must always hold
 1. Nobody pays twice for the same ground: a cell is billed at most once per job, however often it
-   was crossed, and never to two fields.
-2. My worked and missed cells add up to my field's cell count.
+   was crossed. Nobody pays for ground that another field in the job also claims.
+2. My worked and missed cells add up to my field's total. That total and my shared cells add up to
+   what my field has when it's alone in a job.
 3. A gap in the track is reported as unknown, and is never billed as work.
 4. I only pay for ground in my own field that the machine covered while it was lowered.
 5. I can check my charge: it is my worked cells, times a cell's area, times the price, rounded once.
 6. Every missed cell is in exactly one of my missed patches, so that I can go and find it.
+7. The order in which the fields are listed changes nobody's cells or charge, nor whether the job is
+   refused.
 
 ## Other rules
 - A cell is in a field, or under the machine, if its centre is. A centre that's exactly on an
   outline goes to the ground on its east, or on its north if the outline runs due east.
-- The grid starts at the map's origin, so a field has the same cells in every job of that cell size.
+- The grid starts at the map's origin, so a field has the same cells in every job of that cell size,
+  apart from those that it shares.
 - A boundary that crosses itself holds what it goes round an odd number of times. A hole only ever
   takes cells away.
+- A refusal for an overlap names the first field that would give up too much, and the field that it
+  shares most cells with, or the earliest of those that tie. The earlier of the two is named first,
+  and the place is that of their southernmost shared cell, and of those the westernmost.
+- A field with no cells even alone is refused before any overlap is.
 - A leg is work only if the machine was lowered at both of its ends. To mark the exact place where
   it was lowered or lifted, send two fixes with the same time and position.
 - The distance that a speed limit allows for a leg is rounded down to a whole millimetre.
@@ -58,8 +61,8 @@
   has driven on further than its own width. So the inside of a bend isn't a repeat.
 - A cell along a gap is worked, and not unknown, if another pass covered it.
 - Cells that only meet at a corner are in different patches. Even a patch of one cell is listed.
-- Travel is on the road if it's outside all of the job's fields, so that includes yards and holes.
-  Each straight piece of it counts wholly where its middle is.
+- Travel is on the road if it's outside all of the job's fields, so that includes yards, holes and
+  shared cells. Each straight piece of it counts wholly where its middle is.
 - Money has two decimal places. Each field's charge is rounded by itself, with half a cent going up.
 - Members are told apart by the exact spelling of their names.
 - So that the arithmetic is exact, a coordinate is within 100,000 km of the origin, a width or a

@@ -68,9 +68,14 @@ At the end of a pass, that swings one tip over ground that it never covered, eve
 less than `min_move`. If a 6 m drill stops at a boundary and its last fix drifts 40 cm sideways, the
 neighbour may be billed for 3 m². A wider machine swings further, and a larger `min_move` less.
 
-A job is refused if two fields share a cell, a field has no cell, the track's time runs backwards,
-the cells are wider than the machine, or a figure doesn't fit in 64 bits. NOTES.md has the finer
-rules.
+**A cell that two fields would each have is shared, and nobody pays for it,** whoever's fields they
+are. It's in neither field's total, in none of their other counts and in no patch. For travel and on
+the map, it's like a hole. Each field's `shared_cells` says how many it gave up.
+
+A job is refused if a field would give up more than a twentieth of its cells, counting all its
+neighbours together. It's also refused if a field has no cell even alone, the track's time runs
+backwards, the cells are wider than the machine, or a figure doesn't fit in 64 bits. NOTES.md has
+the finer rules.
 
 A hundred hectares with 1.3 million fixes take about 3 seconds and 400 MB. Fields that the machine
 never visited add little time. The library doesn't limit a job's size, so limit its memory as

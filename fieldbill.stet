@@ -29,6 +29,8 @@ pub data FieldBill {
   name: Text,
   member: Text,
   cells: Cells,
+  // The cells that it gave up because another field has them too. They're in no other count.
+  shared_cells: Int,
   // The exact area of the worked cells.
   worked_area: Hectares,
   // The worked area at the job's price, to the nearest cent.
@@ -71,15 +73,23 @@ export fn bill(job: Job) -> Bill fails GridTooCoarse | OutOfOrder | BadFields | 
   }
 
   // **My own field.** The cells that are counted for a field are those that its boundary and holes
-  // give it.
+  // give it, and that no other field's do.
   claim if succeeds {
-    every index, field in job.fields {
-      fields.lays_out(layout_of(job).plots, index, cell_grid, field)
+    every index in 0..job.fields.size {
+      fields.lays_out(layout_of(job).plots, index, cell_grid, job.fields)
     }
   }
 
-  // **Billed once.** No bill is given for fields whose boundaries share a cell.
-  claim if succeeds { fields.are_apart(cell_grid, job.fields) }
+  // **Billed once.** Nobody pays for ground that another field also claims.
+  claim if succeeds {
+    every plot in layout_of(job).plots {
+      every column in plot.span.from..plot.span.to {
+        every index, field in job.fields {
+          index == plot.field or not field.has(cell_grid, plot.span.row, column)
+        }
+      }
+    }
+  }
 
   // **Billed once.** The count is of the field's own cells, and not of the times they were crossed.
   claim if succeeds {
@@ -111,7 +121,7 @@ export fn bill(job: Job) -> Bill fails GridTooCoarse | OutOfOrder | BadFields | 
   // **Findable.** Each missed cell is in exactly one of its field's patches, and no other cell is.
   claim if succeeds {
     every index, billed in result.fields {
-      lists_missed(billed.missed_patches, job.fields[index], cell_grid, shapes_of(job))
+      lists_missed(billed.missed_patches, job.fields, index, cell_grid, shapes_of(job))
         and every patch in billed.missed_patches { patch.is_true_to_its_spans(cell_grid) }
     }
   }
@@ -213,7 +223,15 @@ export fn bill(job: Job) -> Bill fails GridTooCoarse | OutOfOrder | BadFields | 
 
   var field_bills = List<FieldBill>()
   for index, covered in coverage.measure(layout, shapes, job.width) {
-    field_bills.push(bill_field(job.fields[index], covered, layout.grid, job.price_per_hectare))
+    field_bills.push(
+      bill_field(
+        job.fields[index],
+        covered,
+        layout.shared_cells[index],
+        layout.grid,
+        job.price_per_hectare,
+      )
+    )
   }
 
   Bill {
@@ -240,14 +258,15 @@ fn shapes_of(job: Job) -> List<swath.Shape> {
 
 spec fn lists_missed(
   missed: [Patch],
-  field: Field,
+  all_fields: [Field],
+  index: Int,
   cell_grid: Grid,
   shapes: [swath.Shape],
 ) -> Bool {
   every row: Int {
     every column: Int {
-      is_missed =
-        field.has(cell_grid, row, column) and not coverage.is_worked(cell_grid, shapes, row, column)
+      is_missed = fields.is_only_in(all_fields, index, cell_grid, row, column)
+        and not coverage.is_worked(cell_grid, shapes, row, column)
       patches.times_in_patches(missed, row, column) == if is_missed { 1 } else { 0 }
     }
   }
@@ -317,7 +336,13 @@ spec fn stands_still(job: Job) -> Bool {
   }
 }
 
-fn bill_field(field: Field, covered: Coverage, cell_grid: Grid, per_hectare: Price) -> FieldBill {
+fn bill_field(
+  field: Field,
+  covered: Coverage,
+  shared_cells: Int,
+  cell_grid: Grid,
+  per_hectare: Price,
+) -> FieldBill {
   proved require coverage.go_north_to(covered.missed, Int.max_value())
 
   worked_area = price.area_of(covered.cells.worked, cell_grid)
@@ -325,6 +350,7 @@ fn bill_field(field: Field, covered: Coverage, cell_grid: Grid, per_hectare: Pri
     name: field.name,
     member: field.member,
     cells: covered.cells,
+    shared_cells,
     worked_area,
     charge: price.charge_for(worked_area, per_hectare),
     missed_patches: patches.find(cell_grid, covered.missed),

@@ -2,6 +2,7 @@
 
 import ./grid { Grid, Point, Position, Span, are_in_order, has_cell }
 import ./outline
+import ./overlaps
 
 // A member's field. A boundary or a hole lists its corners in order, either way round.
 pub data Field {
@@ -24,17 +25,10 @@ pub spec fn Field.is_empty(self, grid: Grid) -> Bool {
   }
 }
 
-// Whether no cell is in two of the fields.
-pub spec fn are_apart(grid: Grid, fields: [Field]) -> Bool {
-  every j in 0..fields.size {
-    every i in 0..j {
-      every row: Int {
-        every column: Int {
-          not (fields[i].has(grid, row, column) and fields[j].has(grid, row, column))
-        }
-      }
-    }
-  }
+// Whether a cell is in the field with this index, and in no other.
+pub spec fn is_only_in(fields: [Field], index: Int, grid: Grid, row: Int, column: Int) -> Bool {
+  0 <= index < fields.size
+    and every other, field in fields { field.has(grid, row, column) == (other == index) }
 }
 
 // Why the fields can't be billed. Each field is given by its index in the job.
@@ -70,8 +64,17 @@ pub spec fn is_in_plots(plots: [Plot], field: Int, row: Int, column: Int) -> Boo
   any plot in plots { plot.field == field and plot.span.has(row, column) }
 }
 
-// Whether the plots that have a field's index hold all of its cells, and no others.
-pub spec fn lays_out(plots: [Plot], index: Int, grid: Grid, field: Field) -> Bool {
+// Whether the plots that have a field's index hold all the cells that only it has, and no others.
+pub spec fn lays_out(plots: [Plot], index: Int, grid: Grid, fields: [Field]) -> Bool {
+  every row: Int {
+    every column: Int {
+      is_in_plots(plots, index, row, column) == is_only_in(fields, index, grid, row, column)
+    }
+  }
+}
+
+// Whether they hold all the cells that it would have alone, and no others.
+spec fn lays_out_alone(plots: [Plot], index: Int, grid: Grid, field: Field) -> Bool {
   every row: Int {
     every column: Int {
       is_in_plots(plots, index, row, column) == field.has(grid, row, column)
@@ -89,11 +92,13 @@ spec fn no_field_overlaps_itself(plots: [Plot]) -> Bool {
   }
 }
 
-// All the cells of all the fields, from south to north and then from west to east.
+// All the cells that just one field has, from south to north and then from west to east.
 pub type Layout {
   pub readonly grid: Grid,
   pub readonly field_count: Size,
   pub readonly plots: List<Plot>,
+  // How many cells each field gave up because another has them too.
+  pub readonly shared_cells: List<Int>,
 }
   claim every plot in @plots { plot.field < @field_count and plot.span.from < plot.span.to }
   // **Billed once.** No cell is in two plots, whether of one field or of two.
@@ -109,20 +114,46 @@ pub proof fn no_cell_is_in_two_plots(layout: Layout, i: Size, j: Size, column: I
   claim not (a.row == b.row and a.from <= column < a.to and b.from <= column < b.to)
 }
 
+// A field may give up one in this many of its cells. A larger overlap is a mistake in the job.
+const cells_per_shared_cell = 20
+
 pub fn Layout.new(grid: Grid, fields: [Field]) -> Layout fails BadFields {
   claim if succeeds { result.grid == grid and result.field_count == fields.size }
 
-  // **My own field.** A field's plots are the cells that its boundary and holes give it.
+  // **My own field.** A field's plots are the cells that its boundary and holes give it, and that
+  // no other field's do.
   claim if succeeds {
     every index, field in fields {
-      lays_out(result.plots, index, grid, field) and not field.is_empty(grid)
+      lays_out(result.plots, index, grid, fields) and not field.is_empty(grid)
     }
   }
 
-  claim if succeeds { are_apart(grid, fields) }
-
   // Fields are only refused for a fault that they really have.
   claim if fails problem { problem.is_true_of(grid, fields) }
+
+  claimed = plots_alone(grid, fields)
+  plots = overlaps.unshared(claimed)
+  (alone, kept) = (cells_by_field(claimed, fields.size), cells_by_field(plots, fields.size))
+  shared_cells = List.filled_by(fields.size, index => alone[index] - kept[index])
+  for index, given_up in shared_cells {
+    if given_up > alone[index] / cells_per_shared_cell {
+      worst = overlaps.largest_of(index, grid, claimed) else panic("its cells went to some field")
+      fail :overlap(worst.field, worst.other, worst.place)
+    }
+  }
+
+  Layout { grid, field_count: fields.size, plots, shared_cells }
+}
+
+// Returns the plots that each field would have alone, sorted by their first cells.
+fn plots_alone(grid: Grid, fields: [Field]) -> List<Plot> fails BadFields {
+  claim if succeeds {
+    every index, field in fields {
+      lays_out_alone(result, index, grid, field) and not field.is_empty(grid)
+    }
+  }
+
+  claim if fails problem { problem is :no_cells(_) and problem.is_true_of(grid, fields) }
 
   var plots = List<Plot>()
   for index, field in fields {
@@ -134,12 +165,17 @@ pub fn Layout.new(grid: Grid, fields: [Field]) -> Layout fails BadFields {
 
   spec unsorted = plots
   plots.sort_by(plot => (plot.span.row, plot.span.from))
-  prove every index, field in fields { lays_out(plots, index, grid, field) } by {
+  prove every index, field in fields { lays_out_alone(plots, index, grid, field) } by {
     order_is_ignored(unsorted, plots, index, grid, field)
   }
 
-  refuse_overlaps(grid, plots)
-  Layout { grid, field_count: fields.size, plots }
+  plots
+}
+
+fn cells_by_field(plots: [Plot], field_count: Size) -> List<Int> {
+  var cells = List.filled(field_count, 0)
+  for plot in plots { cells[plot.field] += plot.span.size() }
+  cells
 }
 
 fn add_plots(edit plots: List<Plot>, field: Size, spans: [Span]) {
@@ -164,8 +200,8 @@ fn add_plots(edit plots: List<Plot>, field: Size, spans: [Span]) {
 }
 
 proof fn order_is_ignored(a: [Plot], b: [Plot], index: Int, grid: Grid, field: Field) {
-  require is_permutation(a, b), lays_out(a, index, grid, field)
-  claim lays_out(b, index, grid, field)
+  require is_permutation(a, b), lays_out_alone(a, index, grid, field)
+  claim lays_out_alone(b, index, grid, field)
 }
 
 // Whether the cell that a point lies in belongs to a field.
@@ -178,47 +214,4 @@ pub fn Layout.has(self, point: Point) -> Bool {
   cell = Span { row: @grid.index_at(point.y), from: column, to: column + 1 }
   first = @plots.partition_point(plot => plot.span.is_before(cell))
   first < @plots.size and not cell.is_before(@plots[first].span)
-}
-
-// Giving a shared cell to either field might charge the wrong member.
-fn refuse_overlaps(grid: Grid, sorted: [Plot]) fails BadFields {
-  proved require every plot in sorted { plot.span.from < plot.span.to }
-  proved require no_field_overlaps_itself(sorted)
-  proved require every i in 1..sorted.size {
-    (sorted[i - 1].span.row, sorted[i - 1].span.from) <= (sorted[i].span.row, sorted[i].span.from)
-  }
-
-  claim if fails problem {
-    problem is :overlap(field, other, near)
-      and field < other
-      and is_in_plots(
-        sorted,
-        field,
-        near.y.floor_div(grid.cell_size),
-        near.x.floor_div(grid.cell_size),
-      )
-      and is_in_plots(
-        sorted,
-        other,
-        near.y.floor_div(grid.cell_size),
-        near.x.floor_div(grid.cell_size),
-      )
-  }
-
-  claim if succeeds {
-    every j in 0..sorted.size {
-      every i in 0..j { sorted[i].span.is_before(sorted[j].span) }
-    }
-  }
-
-  for index in 1..sorted.size {
-    (earlier, plot) = (sorted[index - 1], sorted[index])
-    if not earlier.span.is_before(plot.span) {
-      fail :overlap(
-        min(earlier.field, plot.field),
-        max(earlier.field, plot.field),
-        grid.corner(plot.span.row, plot.span.from),
-      )
-    }
-  }
 }

@@ -9,7 +9,17 @@ test "neighbours may share a boundary" {
   ]
 }
 
-test "fields that share even one cell are refused" {
+test "a shared cell is in neither field, even if that cuts a plot in two" {
+  layout = Layout(metre_grid, [field(rectangle(0, 0, 30, 1)), field(rectangle(4, 0, 5, 20))])
+  expect layout.plots[..3] == [
+    Plot { field: 0, span: Span { row: 0, from: 0, to: 4 } },
+    Plot { field: 0, span: Span { row: 0, from: 5, to: 30 } },
+    Plot { field: 1, span: Span { row: 1, from: 4, to: 5 } },
+  ]
+  expect layout.shared_cells == [1, 1] and not layout.has(at(4, 0))
+}
+
+test "one shared cell is too many for a field of sixteen" {
   fields = [rectangle(3, 3, 9, 9), rectangle(20, 0, 22, 9), rectangle(0, 0, 4, 4)]
   expect Layout(metre_grid, fields.map(corners => field(corners))) fails :overlap(0, 2, _)
   expect "{BadFields.overlap(0, 2, at(3, 3))}"

@@ -6,8 +6,8 @@ import /src/fields { BadFields, Field }
 import /src/grid { Point, Position }
 import /src/samples
 import /src/track { Fix }
-import ./jobs { job_from }
-import ./model { places_by_patch, places_in }
+import ./jobs { crowded_job_from, job_from }
+import ./model { own_places, places_by_patch, places_in }
 
 // The model's test checks which fields are refused.
 fn bill_if_laid_out(job: Job) -> Bill? {
@@ -22,7 +22,7 @@ fn distance_to_leg(x: F64, y: F64, a: Point, b: Point) -> F64 {
 }
 
 test "nobody pays for ground that the lowered machine wasn't seen to reach" (seed: Int) {
-  job = job_from(seed)
+  job = each(job_from(seed), crowded_job_from(seed))
   billed = bill_if_laid_out(job) else return
   seen = List.filled_by(max(job.track.size - 1, 0), index => index).filter(index => {
     job.track[index].is_lowered
@@ -32,9 +32,9 @@ test "nobody pays for ground that the lowered machine wasn't seen to reach" (see
 
   // A move may stray from the fixes that it passes over, and a tip is rounded to a millimetre.
   reach = F64(job.width) / 2.0 + F64(job.rules.min_move) + 1.0
-  for index, field in job.fields {
+  for index, places in own_places(job.fields.map(field => places_in(job, field))) {
     missed = Set.of(places_by_patch(billed.fields[index]).join([]))
-    for (row, column) in places_in(job, field).filter(place => not missed.has(place)) {
+    for (row, column) in places.filter(place => not missed.has(place)) {
       (x, y) = ((F64(column) + 0.5) * F64(job.cell_size), (F64(row) + 0.5) * F64(job.cell_size))
       expect seen.any(leg => {
         distance_to_leg(x, y, job.track[leg].position, job.track[leg + 1].position) <= reach
@@ -113,11 +113,24 @@ test "doing the whole job again the next day costs nothing more" (seed: Int) {
     == once.fields.map(field => field.cells.worked)
 }
 
-test "a field's bill doesn't depend on the other fields, or on their order" (seed: Int) {
-  job = job_from(seed)
+test "the order of the fields changes no field's bill, nor whether the job is refused" (seed: Int) {
+  job = each(job_from(seed), crowded_job_from(seed))
+  var rng = random.new(seed), order = List.filled_by(job.fields.size, index => index).reversed()
+  if order.size > 2 { rng.shuffle(edit order) }
+  reordered = bill_if_laid_out(Job { ..job, fields: order.map(index => job.fields[index]) })
+  expect reordered.map(billed => billed.fields)
+    == bill_if_laid_out(job).map(billed => order.map(index => billed.fields[index]))
+}
+
+test "other fields only change a field's bill by the cells that it shares" (seed: Int) {
+  job = each(job_from(seed), crowded_job_from(seed))
   billed = bill_if_laid_out(job) else return
-  expect bill(Job { ..job, fields: job.fields.reversed() }).fields == billed.fields.reversed()
-  expect bill(Job { ..job, fields: [job.fields[1]] }).fields[0] == billed.fields[1]
+  for index, together in billed.fields {
+    alone = bill(Job { ..job, fields: [job.fields[index]] }).fields[0]
+    expect together.cells.total + together.shared_cells == alone.cells.total
+    expect 0 <= alone.cells.worked - together.cells.worked <= together.shared_cells
+    if together.shared_cells == 0 { expect together == alone }
+  }
 }
 
 fn shifted(point: Position, distance: Int) -> Position {
@@ -162,4 +175,11 @@ test "enough of the random jobs have work, repeats, gaps and travel to test anyt
   expect cells.count(one => one.worked > 0) > 100
   expect cells.count(one => one.repeated > 0) > 40
   expect cells.count(one => one.unknown > 0) > 60
+}
+
+test "enough of the crowded jobs are billed with shared cells, and enough are refused" {
+  jobs = List.filled_by(200, seed => crowded_job_from(seed))
+  bills = jobs.filter_map(job => bill_if_laid_out(job))
+  expect bills.count(billed => billed.fields.count(one => one.shared_cells > 0) > 2) > 50
+  expect jobs.size - bills.size > 30
 }

@@ -266,6 +266,8 @@ fn check_job(job: Job) {
     billed = bill(job)
     expect billed.fields.size == job.fields.size
     for index, field in job.fields { check_field(job, field, own[index], billed.fields[index]) }
+    expect billed.fields.map(one => one.shared_cells)
+      == indexes.map(at => alone[at].size - own[at].size)
     expect billed.members == members_of(billed.fields)
     expect billed.travel == travel_of(job, own.join([]))
     expect billed.gaps == gaps_of(job)
