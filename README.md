@@ -9,6 +9,7 @@ returns:
 
 - for each field, its worked, repeated, missed and unknown cells, its charge, and its missed patches
 - what each member owes
+- the cells that neighbours share, which nobody pays for
 - the distance travelled on the road, and in the fields with the machine raised
 - each gap in the track
 
@@ -70,7 +71,9 @@ neighbour may be billed for 3 m². A wider machine swings further, and a larger 
 
 **A cell that two fields would each have is shared, and nobody pays for it,** whoever's fields they
 are. It's in neither field's total, in none of their other counts and in no patch. For travel and on
-the map, it's like a hole. Each field's `shared_cells` says how many it gave up.
+the map, it's like a hole. Each field's `shared_cells` says how many it gave up. The bill's
+`shared_ground` lists each pair of fields that share cells, with how many they share, and the
+south-west corner of the southernmost (and of those, the westernmost).
 
 A job is refused if a field would give up more than a twentieth of its cells, counting all its
 neighbours together. It's also refused if a field has no cell even alone, the track's time runs

@@ -6,6 +6,7 @@ import ./src/coverage { Cells, Coverage }
 import ./src/fields { BadFields, Field, Layout }
 import ./src/grid { Grid, Length }
 import ./src/ground
+import ./src/overlaps { SharedGround }
 import ./src/patches { Patch }
 import ./src/price { Hectares, Money, Price, TooLarge }
 import ./src/swath
@@ -47,6 +48,8 @@ pub data Bill {
   fields: List<FieldBill>,
   // In the order in which their fields first appear.
   members: List<MemberBill>,
+  // Each pair of fields that share cells, in order of the first field and then the other.
+  shared_ground: List<SharedGround>,
   travel: Travel,
   gaps: List<Gap>,
 }
@@ -237,6 +240,7 @@ export fn bill(job: Job) -> Bill fails GridTooCoarse | OutOfOrder | BadFields | 
   Bill {
     members: bill_members(field_bills),
     fields: field_bills,
+    shared_ground: layout.shared_ground,
     travel: travel.measure(layout, job.track, moves),
     gaps,
   }

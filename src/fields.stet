@@ -2,7 +2,7 @@
 
 import ./grid { Grid, Point, Position, Span, are_in_order, has_cell }
 import ./outline
-import ./overlaps
+import ./overlaps { SharedGround }
 
 // A member's field. A boundary or a hole lists its corners in order, either way round.
 pub data Field {
@@ -99,6 +99,7 @@ pub type Layout {
   pub readonly plots: List<Plot>,
   // How many cells each field gave up because another has them too.
   pub readonly shared_cells: List<Int>,
+  pub readonly shared_ground: List<SharedGround>,
 }
   claim every plot in @plots { plot.field < @field_count and plot.span.from < plot.span.to }
   // **Billed once.** No cell is in two plots, whether of one field or of two.
@@ -142,7 +143,8 @@ pub fn Layout.new(grid: Grid, fields: [Field]) -> Layout fails BadFields {
     }
   }
 
-  Layout { grid, field_count: fields.size, plots, shared_cells }
+  shared_ground = overlaps.pairs(grid, claimed)
+  Layout { grid, field_count: fields.size, plots, shared_cells, shared_ground }
 }
 
 // Returns the plots that each field would have alone, sorted by their first cells.

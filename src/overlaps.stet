@@ -1,5 +1,5 @@
-// Finds the cells that fields share. Each function takes the plots that the fields would have
-// alone, sorted by their first cells.
+// Finds the cells that fields share. It works from the plots that the fields would have alone,
+// sorted by their first cells.
 
 import ./fields { Plot }
 import ./grid { Grid, Point, Span }
@@ -39,6 +39,20 @@ fn keep(edit kept: List<Plot>, plot: Plot, from: Int, to: Int) {
   if from < to {
     kept.push(Plot { ..plot, span: Span { ..plot.span, from, to } })
   }
+}
+
+// Returns the ground that each pair of fields shares, in order of the first field and then the
+// other.
+pub fn pairs(grid: Grid, claimed: [Plot]) -> List<SharedGround> {
+  var found = Map<(Size, Size), SharedGround>()
+  for index, plot in claimed {
+    for later in index + 1..claimed.size {
+      if plot.span.is_before(claimed[later].span) { break }
+      add(edit found, grid, plot, claimed[later])
+    }
+  }
+
+  found.values().sorted_by(pair => (pair.field, pair.other))
 }
 
 // Returns the most ground that a field shares with any one other, and the earliest if there's a

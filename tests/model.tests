@@ -5,6 +5,7 @@ import /fieldbill { FieldBill, Job, MemberBill, bill }
 import /src/coverage { Cells }
 import /src/fields { BadFields, Field }
 import /src/grid { Point }
+import /src/overlaps { SharedGround }
 import /src/price { Money }
 import /src/track { Fix, Gap }
 import /src/travel { Travel }
@@ -248,6 +249,24 @@ fn in_both(a: [Place], b: [Place]) -> List<Place> {
   a.filter(place => others.has(place))
 }
 
+fn pairs_of(job: Job, alone: [List<Place>]) -> List<SharedGround> {
+  var pairs = List<SharedGround>()
+  for field in 0..alone.size {
+    for other in field + 1..alone.size {
+      places = in_both(alone[field], alone[other])
+      first = places.min() else continue
+      pairs.push(SharedGround {
+        field,
+        other,
+        cells: places.size,
+        place: south_west_of(job, first),
+      })
+    }
+  }
+
+  pairs
+}
+
 fn check_job(job: Job) {
   alone = job.fields.map(field => places_in(job, field))
   own = own_places(alone)
@@ -268,6 +287,7 @@ fn check_job(job: Job) {
     for index, field in job.fields { check_field(job, field, own[index], billed.fields[index]) }
     expect billed.fields.map(one => one.shared_cells)
       == indexes.map(at => alone[at].size - own[at].size)
+    expect billed.shared_ground == pairs_of(job, alone)
     expect billed.members == members_of(billed.fields)
     expect billed.travel == travel_of(job, own.join([]))
     expect billed.gaps == gaps_of(job)

@@ -24,6 +24,10 @@ fn totals_and_shared(billed: Bill) -> List<(Int, Int)> {
   billed.fields.map(one => (one.cells.total, one.shared_cells))
 }
 
+fn pairs(billed: Bill) -> List<(Int, Int, Int, Point)> {
+  billed.shared_ground.map(pair => (Int(pair.field), Int(pair.other), pair.cells, pair.place))
+}
+
 test "a gatepost partway along a shared hedge costs each neighbour one cell" {
   ann = polygon("Ann", [(0, 0), (97_000, 21_070), (97_000, 50_000), (0, 50_000)])
   ben = polygon("Ben", [
@@ -35,6 +39,7 @@ test "a gatepost partway along a shared hedge costs each neighbour one cell" {
   ])
   billed = bill(job_of([ann, ben]))
   expect totals_and_shared(billed) == [(382_810, 1), (296_189, 1)]
+  expect pairs(billed) == [(0, 1, 1, Point { x: 49_900, y: 10_800 })]
 }
 
 // Ann's field ends ten metres north, and Ben's begins a little short of that.
@@ -53,10 +58,13 @@ test "nobody pays for a strip that's in both fields, even if both are one member
     (Cells { total: 100_000, worked: 30_000, missed: 70_000 }, 2000, 1.35),
   ]
 
+  expect pairs(billed) == [(0, 1, 2000, Point { x: 0, y: 9800 })]
+
   both_anns = ann_and_ben(9800).reversed().map(one => Field { ..one, member: "Ann" })
   again = bill(job_of(both_anns, pass_along_the_hedge()))
   expect again.fields.reversed() == billed.fields.map(one => FieldBill { ..one, member: "Ann" })
   expect again.members == [MemberBill { member: "Ann", charge: 2.61 }]
+  expect pairs(again) == pairs(billed)
 }
 
 test "shared cells along a gap aren't unknown" {
@@ -90,7 +98,7 @@ test "a field may give up a twentieth of its cells to all its neighbours, and no
   )
 }
 
-test "a cell that three fields share counts once in each" {
+test "a cell that three fields share counts once in each field, and in each pair" {
   billed = bill(job_of([
     rectangle("Ann", 0, 0, 10_100, 10_100),
     rectangle("Ben", 10_000, 0, 20_000, 10_100),
@@ -98,6 +106,7 @@ test "a cell that three fields share counts once in each" {
   ]))
 
   expect totals_and_shared(billed) == [(10_000, 201), (9900, 200), (19_800, 200)]
+  expect pairs(billed) == [(0, 1, 101, at(10, 0)), (0, 2, 101, at(0, 10)), (1, 2, 100, at(10, 10))]
 }
 
 test "a small field inside a large one is refused, unless it's in a hole" {
@@ -106,7 +115,7 @@ test "a small field inside a large one is refused, unless it's in a hole" {
   expect bill(job_of([ann, ben])) fails BadFields.overlap(0, 1, Point { x: 10_000, y: 10_000 })
 
   billed = bill(job_of([Field { ..ann, holes: [ben.boundary] }, ben]))
-  expect totals_and_shared(billed) == [(247_500, 0), (2500, 0)]
+  expect totals_and_shared(billed) == [(247_500, 0), (2500, 0)] and pairs(billed).is_empty()
 }
 
 test "a field that's listed again and again is refused as an overlap, without delay" {
