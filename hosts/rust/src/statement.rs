@@ -30,6 +30,21 @@ impl Display for Statement<'_> {
                 let (x, y) = (patch.south_west.x / 1000, patch.south_west.y / 1000);
                 writeln!(out, "    {:.2} m² from {x} E, {y} N", area(patch.cells))?;
             }
+            if field.shared_cells > 0 {
+                let shared = area(field.shared_cells);
+                writeln!(out, "  shared {shared:.2} m² more with other fields, not charged")?;
+            }
+        }
+
+        for pair in &bill.shared_ground {
+            let [first, second] = [pair.field, pair.other].map(|index| {
+                let field = &bill.fields[index as usize];
+                format!("{} ({})", field.name, field.member)
+            });
+            // A sliver may be one cell, so its place is given to the millimetre.
+            let (x, y) = (pair.place.x as f64 / 1000.0, pair.place.y as f64 / 1000.0);
+            let shared = area(pair.cells);
+            writeln!(out, "{first} and {second} share {shared:.2} m² from {x:.3} E, {y:.3} N")?;
         }
 
         writeln!(

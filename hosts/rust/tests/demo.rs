@@ -1,6 +1,8 @@
-//! Runs the built caller.
+//! Runs the built caller, and reads its statements.
 
+use drill_ring::{bill, sample, statement::Statement};
 use std::{fs, path::Path, process::Command};
+use stet_fieldbill::Field;
 
 const STATEMENT: &str = "\
 Mill Meadow (Ann), 4200.00 m²
@@ -29,4 +31,31 @@ fn it_prints_the_statement_and_draws_each_patch_and_gap() {
 
     let map = fs::read_to_string(file).unwrap();
     assert_eq!((map.matches("tomato").count(), map.matches("royalblue").count()), (3, 1));
+}
+
+#[test]
+fn the_statement_gives_each_fields_shared_area_and_each_pair() {
+    // Cat's field is drawn 20 cm over the south of Ann's, and takes in one cell of Ben's.
+    let corners = [(100.3, -9.0), (140.1, -9.0), (140.1, 0.1), (130.0, 0.2), (100.3, 0.2)];
+    let far = [(0.0, 90.0), (10.0, 90.0), (10.0, 100.0), (0.0, 100.0)];
+    let mut job = sample::morning();
+    job.fields.push(Field::with_defaults("Roadside".into(), "Cat".into(), sample::ring(&corners)));
+    job.fields.push(Field::with_defaults("Top Piece".into(), "Cat".into(), sample::ring(&far)));
+
+    let statement = Statement(&job, &bill(&job).unwrap()).to_string();
+    let lines = statement.lines().filter(|line| line.contains("share") || line.ends_with("m²"));
+    assert_eq!(
+        lines.collect::<Vec<_>>(),
+        [
+            "Mill Meadow (Ann), 4196.06 m²",
+            "  shared 3.94 m² more with other fields, not charged",
+            "Long Acre (Ben), 1619.99 m²",
+            "  shared 0.01 m² more with other fields, not charged",
+            "Roadside (Cat), 361.70 m²",
+            "  shared 3.95 m² more with other fields, not charged",
+            "Top Piece (Cat), 100.00 m²",
+            "Mill Meadow (Ann) and Roadside (Cat) share 3.94 m² from 500100.300 E, 5800000.000 N",
+            "Long Acre (Ben) and Roadside (Cat) share 0.01 m² from 500140.000 E, 5800000.000 N",
+        ]
+    );
 }

@@ -58,6 +58,27 @@ fn a_hundred_million_cells_and_over_a_million_fixes() {
 }
 
 #[test]
+fn four_hundred_fields_that_are_each_drawn_over_their_neighbours() {
+    // Each is a hectare, and then ten centimetres more to the east and to the north.
+    let fields = (0..400).map(|index| {
+        let (x, y) = (f64::from(index % 20) * 100.0, f64::from(index / 20) * 100.0);
+        let corners = [(x, y), (x + 100.1, y), (x + 100.1, y + 100.1), (x, y + 100.1)];
+        Field::with_defaults(format!("Field {index}"), "Ann".into(), sample::ring(&corners))
+    });
+    let job = Job::with_defaults(fields.collect(), 3000, vec![], Money::from_units(4500));
+    let billed = bill(&job).unwrap();
+
+    // 760 pairs share a side, and 722 just the one cell where four fields meet.
+    let pairs_of = |cells| billed.shared_ground.iter().filter(|pair| pair.cells == cells).count();
+    assert_eq!((billed.shared_ground.len(), pairs_of(1001), pairs_of(1)), (760 + 722, 760, 722));
+    assert!(billed
+        .fields
+        .iter()
+        .all(|field| field.cells.total + field.shared_cells == 1001 * 1001));
+    assert_eq!(billed.fields[21].shared_cells, 4000);
+}
+
+#[test]
 fn a_fix_at_the_maps_origin_is_two_gaps() {
     let mut job = sample::morning();
     let index = job.track.iter().position(|fix| fix.position == sample::at(60.0, 3.0)).unwrap();

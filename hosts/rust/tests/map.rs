@@ -83,6 +83,16 @@ fn a_field_in_anothers_hole_is_drawn_as_worked() {
 }
 
 #[test]
+fn shared_cells_are_drawn_like_a_hole() {
+    let picture = Picture::of(&job_in(vec![
+        field(square(0.0, 21.0), vec![]),
+        field(square(19.0, 30.0), vec![]),
+    ]));
+    let colours = [18.5, 19.5, 20.5, 21.5].map(|at| picture.colour_at(sample::at(at, at)));
+    assert_eq!(colours, ["darkseagreen", "white", "white", "tomato"]);
+}
+
+#[test]
 fn the_map_shows_as_many_worked_and_missed_cells_as_the_bill() {
     let mut state = 1u64;
     let mut metres = || {
