@@ -133,6 +133,18 @@ pub fn Layout.new(grid: Grid, fields: [Field]) -> Layout fails BadFields {
   claim if fails problem { problem.is_true_of(grid, fields) }
 
   claimed = plots_alone(grid, fields)
+  if overlaps.are_apart(claimed) {
+    // Most jobs share nothing, and needn't pay for copying and counting their plots.
+    shared_cells = List.filled(fields.size, 0)
+    return Layout {
+      grid,
+      field_count: fields.size,
+      plots: claimed,
+      shared_cells,
+      shared_ground: [],
+    }
+  }
+
   plots = overlaps.unshared(claimed)
   (alone, kept) = (cells_by_field(claimed, fields.size), cells_by_field(plots, fields.size))
   shared_cells = List.filled_by(fields.size, index => alone[index] - kept[index])

@@ -13,6 +13,15 @@ pub data SharedGround {
   place: Point,
 }
 
+// Whether no two of the plots share a cell.
+pub fn are_apart(claimed: [Plot]) -> Bool {
+  for index in 1..claimed.size {
+    if not claimed[index - 1].span.is_before(claimed[index].span) { return false }
+  }
+
+  true
+}
+
 // Returns the parts of the plots that no other plot has, in order.
 pub fn unshared(claimed: [Plot]) -> List<Plot> {
   // No plot so far has a cell in this row at or beyond the column `reach`.
