@@ -85,13 +85,7 @@ export fn bill(job: Job) -> Bill fails GridTooCoarse | OutOfOrder | BadFields | 
 
   // **Billed once.** Nobody pays for ground that another field also claims.
   claim if succeeds {
-    every plot in layout_of(job).plots {
-      every column in plot.span.from..plot.span.to {
-        every index, field in job.fields {
-          index == plot.field or not field.has(cell_grid, plot.span.row, column)
-        }
-      }
-    }
+    every plot in layout_of(job).plots { not plot.is_disputed(cell_grid, job.fields) }
   }
 
   // **Billed once.** The count is of the field's own cells, and not of the times they were crossed.

@@ -1,5 +1,7 @@
 // Lays the members' fields on the grid, so that no cell belongs to two of them.
 
+part proofs/fields
+
 import ./grid { Grid, Point, Position, Span, are_in_order, has_cell }
 import ./outline
 import ./overlaps { SharedGround }
@@ -27,6 +29,7 @@ pub spec fn Field.is_empty(self, grid: Grid) -> Bool {
 
 // Whether a cell is in the field with this index, and in no other.
 pub spec fn is_only_in(fields: [Field], index: Int, grid: Grid, row: Int, column: Int) -> Bool {
+  opaque
   0 <= index < fields.size
     and every other, field in fields { field.has(grid, row, column) == (other == index) }
 }
@@ -60,6 +63,14 @@ pub spec fn BadFields.is_true_of(self, grid: Grid, fields: [Field]) -> Bool {
 // A span that belongs to the field with this index.
 pub data Plot { field: Size, span: Span }
 
+// Whether any field but its own has one of a plot's cells.
+pub spec fn Plot.is_disputed(self, grid: Grid, fields: [Field]) -> Bool {
+  opaque
+  any column in @span.from..@span.to {
+    any index, field in fields { index != @field and field.has(grid, @span.row, column) }
+  }
+}
+
 pub spec fn is_in_plots(plots: [Plot], field: Int, row: Int, column: Int) -> Bool {
   any plot in plots { plot.field == field and plot.span.has(row, column) }
 }
@@ -82,7 +93,7 @@ spec fn lays_out_alone(plots: [Plot], index: Int, grid: Grid, field: Field) -> B
   }
 }
 
-spec fn no_field_overlaps_itself(plots: [Plot]) -> Bool {
+pub spec fn no_field_overlaps_itself(plots: [Plot]) -> Bool {
   every j in 0..plots.size {
     every i in 0..j {
       plots[i].field != plots[j].field
@@ -129,11 +140,17 @@ pub fn Layout.new(grid: Grid, fields: [Field]) -> Layout fails BadFields {
     }
   }
 
+  claim if succeeds {
+    every plot in result.plots { not plot.is_disputed(grid, fields) }
+  }
+
   // Fields are only refused for a fault that they really have.
   claim if fails problem { problem.is_true_of(grid, fields) }
 
   claimed = plots_alone(grid, fields)
   if overlaps.are_apart(claimed) {
+    proof unshared_is_own(claimed, claimed, grid, fields)
+
     // Most jobs share nothing, and needn't pay for copying and counting their plots.
     shared_cells = List.filled(fields.size, 0)
     return Layout {
@@ -146,6 +163,7 @@ pub fn Layout.new(grid: Grid, fields: [Field]) -> Layout fails BadFields {
   }
 
   plots = overlaps.unshared(claimed)
+  proof unshared_is_own(plots, claimed, grid, fields)
   (alone, kept) = (cells_by_field(claimed, fields.size), cells_by_field(plots, fields.size))
   shared_cells = List.filled_by(fields.size, index => alone[index] - kept[index])
   for index, given_up in shared_cells {
@@ -165,6 +183,10 @@ fn plots_alone(grid: Grid, fields: [Field]) -> List<Plot> fails BadFields {
     every index, field in fields {
       lays_out_alone(result, index, grid, field) and not field.is_empty(grid)
     }
+  }
+
+  claim if succeeds {
+    overlaps.are_sorted(result) and every plot in result { plot.field < fields.size }
   }
 
   claim if fails problem { problem is :no_cells(_) and problem.is_true_of(grid, fields) }
@@ -211,11 +233,6 @@ fn add_plots(edit plots: List<Plot>, field: Size, spans: [Span]) {
   }
 
   for span in spans { plots.push(Plot { field, span }) }
-}
-
-proof fn order_is_ignored(a: [Plot], b: [Plot], index: Int, grid: Grid, field: Field) {
-  require is_permutation(a, b), lays_out_alone(a, index, grid, field)
-  claim lays_out_alone(b, index, grid, field)
 }
 
 // Whether the cell that a point lies in belongs to a field.
