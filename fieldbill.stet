@@ -91,9 +91,19 @@ export fn bill(job: Job) -> Bill fails GridTooCoarse | OutOfOrder | BadFields | 
   // **Billed once.** The count is of the field's own cells, and not of the times they were crossed.
   claim if succeeds {
     every index, billed in result.fields {
-      billed.cells.total == coverage.cells_in_field(layout_of(job).plots, index)
+      billed.cells.total == fields.cells_in_field(layout_of(job).plots, index)
         and billed.cells.worked
           == coverage.worked_in_field(cell_grid, shapes_of(job), layout_of(job).plots, index)
+    }
+  }
+
+  // **Shared.** A field gives up each cell that another has too, and those are at most a twentieth.
+  claim if succeeds {
+    every index, billed in result.fields {
+      alone = job.fields[index].spans(cell_grid)
+      billed.shared_cells == fields.shared_in(alone, job.fields, index, cell_grid)
+        and billed.cells.total + billed.shared_cells == grid.cells_in(alone)
+        and 20 * billed.shared_cells <= grid.cells_in(alone)
     }
   }
 
@@ -174,6 +184,16 @@ export fn bill(job: Job) -> Bill fails GridTooCoarse | OutOfOrder | BadFields | 
   }
 
   claim if fails BadFields(problem) { problem.is_true_of(cell_grid, job.fields) }
+
+  // An overlap is only refused if it's large, and the first field that it's too large for is named.
+  claim if fails BadFields.overlap(field, other, _) {
+    any first in 0..job.fields.size {
+      (first == field or first == other) and every index in 0..=first {
+        fields.shares_too_much(job.fields[index].spans(cell_grid), job.fields, index, cell_grid)
+          == (index == first)
+      }
+    }
+  }
 
   if job.cell_size > job.width { fail GridTooCoarse {} }
   track.check_order(job.track)

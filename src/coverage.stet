@@ -3,7 +3,7 @@
 
 part proofs/coverage
 
-import ./fields { Layout, Plot, is_in_plots }
+import ./fields { Layout, Plot, cells_in_field, is_in_plots }
 import ./grid { Grid, Length, Span }
 import ./swath { Mark, Shape }
 
@@ -58,10 +58,6 @@ spec fn worked_in_span(grid: Grid, shapes: [Shape], span: Span) -> Int {
 
 pub spec fn worked_in_field(grid: Grid, shapes: [Shape], plots: [Plot], field: Int) -> Int {
   plots.sum(plot => if plot.field == field { worked_in_span(grid, shapes, plot.span) } else { 0 })
-}
-
-pub spec fn cells_in_field(plots: [Plot], field: Int) -> Int {
-  plots.sum(plot => if plot.field == field { plot.span.to - plot.span.from } else { 0 })
 }
 
 pub spec fn cells_in_runs(runs: [MissedRun]) -> Int { runs.sum(run => run.span.to - run.span.from) }

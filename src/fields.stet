@@ -2,7 +2,7 @@
 
 part proofs/fields
 
-import ./grid { Grid, Point, Position, Span, are_in_order, has_cell }
+import ./grid { Grid, Point, Position, Span, are_in_order, cells_in, has_cell }
 import ./outline
 import ./overlaps { SharedGround }
 
@@ -21,6 +21,19 @@ pub spec fn Field.has(self, grid: Grid, row: Int, column: Int) -> Bool {
   outline.is_inside(grid, @boundary, @holes, row, column)
 }
 
+// Returns the cells that the field has when it's alone.
+pub fn Field.spans(self, grid: Grid) -> List<Span> {
+  claim are_in_order(result) and @is_held_by(result, grid)
+
+  outline.spans_inside(grid, @boundary, @holes)
+}
+
+spec fn Field.is_held_by(self, spans: [Span], grid: Grid) -> Bool {
+  every row: Int {
+    every column: Int { has_cell(spans, row, column) == @has(grid, row, column) }
+  }
+}
+
 pub spec fn Field.is_empty(self, grid: Grid) -> Bool {
   every row: Int {
     every column: Int { not @has(grid, row, column) }
@@ -32,6 +45,19 @@ pub spec fn is_only_in(fields: [Field], index: Int, grid: Grid, row: Int, column
   opaque
   0 <= index < fields.size
     and every other, field in fields { field.has(grid, row, column) == (other == index) }
+}
+
+// How many of a field's cells, given as its spans, some other field has too.
+pub spec fn shared_in(spans: [Span], fields: [Field], index: Int, grid: Grid) -> Int {
+  opaque
+  spans.sum(
+    span => range_list(span.from, span.to)
+      .count(column => not is_only_in(fields, index, grid, span.row, column))
+  )
+}
+
+pub spec fn shares_too_much(spans: [Span], fields: [Field], index: Int, grid: Grid) -> Bool {
+  20 * shared_in(spans, fields, index, grid) > cells_in(spans)
 }
 
 // Why the fields can't be billed. Each field is given by its index in the job.
@@ -73,6 +99,10 @@ pub spec fn Plot.is_disputed(self, grid: Grid, fields: [Field]) -> Bool {
 
 pub spec fn is_in_plots(plots: [Plot], field: Int, row: Int, column: Int) -> Bool {
   any plot in plots { plot.field == field and plot.span.has(row, column) }
+}
+
+pub spec fn cells_in_field(plots: [Plot], field: Int) -> Int {
+  plots.sum(plot => if plot.field == field { plot.span.to - plot.span.from } else { 0 })
 }
 
 // Whether the plots that have a field's index hold all the cells that only it has, and no others.
@@ -144,12 +174,34 @@ pub fn Layout.new(grid: Grid, fields: [Field]) -> Layout fails BadFields {
     every plot in result.plots { not plot.is_disputed(grid, fields) }
   }
 
+  claim if succeeds {
+    result.shared_cells.size == fields.size and every index, field in fields {
+      result.shared_cells[index] == shared_in(field.spans(grid), fields, index, grid)
+        and cells_in_field(result.plots, index) + result.shared_cells[index]
+          == cells_in(field.spans(grid))
+        and not shares_too_much(field.spans(grid), fields, index, grid)
+    }
+  }
+
   // Fields are only refused for a fault that they really have.
   claim if fails problem { problem.is_true_of(grid, fields) }
+  claim if fails :overlap(field, other, _) {
+    any first in 0..fields.size {
+      (first == field or first == other) and every index in 0..=first {
+        shares_too_much(fields[index].spans(grid), fields, index, grid) == (index == first)
+      }
+    }
+  }
 
   claimed = plots_alone(grid, fields)
   if overlaps.are_apart(claimed) {
     proof unshared_is_own(claimed, claimed, grid, fields)
+    prove every index, field in fields {
+      shared_in(field.spans(grid), fields, index, grid)
+        == cells_in_field(claimed, index) - cells_in_field(claimed, index)
+    } by {
+      the_rest_is_shared(field.spans(grid), claimed, grid, fields, index)
+    }
 
     // Most jobs share nothing, and needn't pay for copying and counting their plots.
     shared_cells = List.filled(fields.size, 0)
@@ -164,6 +216,13 @@ pub fn Layout.new(grid: Grid, fields: [Field]) -> Layout fails BadFields {
 
   plots = overlaps.unshared(claimed)
   proof unshared_is_own(plots, claimed, grid, fields)
+  prove every index, field in fields {
+    shared_in(field.spans(grid), fields, index, grid)
+      == cells_in_field(claimed, index) - cells_in_field(plots, index)
+  } by {
+    the_rest_is_shared(field.spans(grid), plots, grid, fields, index)
+  }
+
   (alone, kept) = (cells_by_field(claimed, fields.size), cells_by_field(plots, fields.size))
   shared_cells = List.filled_by(fields.size, index => alone[index] - kept[index])
   for index, given_up in shared_cells {
@@ -189,11 +248,15 @@ fn plots_alone(grid: Grid, fields: [Field]) -> List<Plot> fails BadFields {
     overlaps.are_sorted(result) and every plot in result { plot.field < fields.size }
   }
 
+  claim if succeeds {
+    every index, field in fields { cells_in_field(result, index) == cells_in(field.spans(grid)) }
+  }
+
   claim if fails problem { problem is :no_cells(_) and problem.is_true_of(grid, fields) }
 
   var plots = List<Plot>()
   for index, field in fields {
-    spans = outline.spans_inside(grid, field.boundary, field.holes)
+    spans = field.spans(grid)
     if spans.is_empty() { fail :no_cells(index) }
     prove has_cell(spans, spans[0].row, spans[0].from)
     add_plots(edit plots, index, spans)
@@ -209,6 +272,9 @@ fn plots_alone(grid: Grid, fields: [Field]) -> List<Plot> fails BadFields {
 }
 
 fn cells_by_field(plots: [Plot], field_count: Size) -> List<Int> {
+  claim result.size == field_count
+    and every field, cells in result { cells == cells_in_field(plots, field) }
+
   var cells = List.filled(field_count, 0)
   for plot in plots { cells[plot.field] += plot.span.size() }
   cells
@@ -219,6 +285,11 @@ fn add_plots(edit plots: List<Plot>, field: Size, spans: [Span]) {
   proved require every plot in plots { plot.field < field and plot.span.from < plot.span.to }
   claim no_field_overlaps_itself(plots)
   claim every plot in plots { plot.field <= field and plot.span.from < plot.span.to }
+  claim every index: Int {
+    cells_in_field(plots, index)
+      == cells_in_field(old plots, index) + if index == field { cells_in(spans) } else { 0 }
+  }
+
   claim every index in 0..=field {
     every row: Int {
       every column: Int {

@@ -58,6 +58,8 @@ pub spec fn has_cell(spans: [Span], row: Int, column: Int) -> Bool {
   any span in spans { span.has(row, column) }
 }
 
+pub spec fn cells_in(spans: [Span]) -> Int { spans.sum(span => span.to - span.from) }
+
 // Whether each span has some cells, and all of them come before those of the spans after it.
 pub spec fn are_in_order(spans: [Span]) -> Bool {
   (every span in spans { span.from < span.to }) and every j in 0..spans.size {

@@ -59,3 +59,131 @@ proof fn one_cell_is_own(
     if plot.span.has(row, column) { fields[plot.field].has(grid, row, column) }
   }
 }
+
+// How many cells of the spans are in a field's plots.
+spec fn cells_kept(spans: [Span], plots: [Plot], field: Int) -> Int {
+  spans.sum(span => kept_in_span(span, plots, field))
+}
+
+spec fn kept_in_span(span: Span, plots: [Plot], field: Int) -> Int {
+  range_list(span.from, span.to).count(column => is_in_plots(plots, field, span.row, column))
+}
+
+spec fn cells_in_both(a: Span, b: Span) -> Int {
+  if a.row == b.row { max(min(a.to, b.to) - max(a.from, b.from), 0) } else { 0 }
+}
+
+proof fn the_rest_is_shared(spans: [Span], plots: [Plot], grid: Grid, fields: [Field], index: Int) {
+  require 0 <= index < fields.size, are_in_order(spans), fields[index].is_held_by(spans, grid)
+  require overlaps.are_in_order(plots), lays_out(plots, index, grid, fields)
+  claim shared_in(spans, fields, index, grid) == cells_in(spans) - cells_in_field(plots, index)
+
+  prove every plot in plots {
+    every column in plot.span.from..plot.span.to {
+      plot.field != index or has_cell(spans, plot.span.row, column)
+    }
+  } by {
+    prove is_in_plots(plots, plot.field, plot.span.row, column)
+  }
+
+  plots_count_their_cells(spans, plots, index)
+  kept_or_shared(spans, plots, grid, fields, index)
+}
+
+proof fn kept_or_shared(spans: [Span], plots: [Plot], grid: Grid, fields: [Field], index: Int) {
+  require lays_out(plots, index, grid, fields), every span in spans { span.from < span.to }
+  claim shared_in(spans, fields, index, grid) + cells_kept(spans, plots, index) == cells_in(spans)
+
+  if spans.last() is some(last) {
+    kept_or_shared(spans[..spans.size - 1], plots, grid, fields, index)
+    span_is_kept_or_shared(last, plots, grid, fields, index)
+  }
+}
+
+proof fn span_is_kept_or_shared(
+  span: Span,
+  plots: [Plot],
+  grid: Grid,
+  fields: [Field],
+  index: Int,
+) {
+  require lays_out(plots, index, grid, fields), span.from <= span.to
+  claim range_list(span.from, span.to)
+        .count(column => not is_only_in(fields, index, grid, span.row, column))
+      + kept_in_span(span, plots, index)
+    == span.to - span.from
+
+  decreases span.to - span.from
+
+  if span.from < span.to {
+    span_is_kept_or_shared(Span { ..span, to: span.to - 1 }, plots, grid, fields, index)
+  }
+}
+
+// Counting a field's plots by their sizes comes to the same as counting them cell by cell.
+proof fn plots_count_their_cells(spans: [Span], plots: [Plot], field: Int) {
+  require are_in_order(spans), overlaps.are_in_order(plots)
+  require every plot in plots {
+    every column in plot.span.from..plot.span.to {
+      plot.field != field or has_cell(spans, plot.span.row, column)
+    }
+  }
+
+  claim cells_kept(spans, plots, field) == cells_in_field(plots, field)
+
+  if plots.last() is some(last) {
+    spec earlier = plots[..plots.size - 1]
+    plots_count_their_cells(spans, earlier, field)
+    prove every span in spans {
+      kept_in_span(span, plots, field)
+        == kept_in_span(span, earlier, field)
+          + if last.field == field { cells_in_both(span, last.span) } else { 0 }
+    } by {
+      last_plot_adds_its_cells(span, plots, field)
+    }
+
+    if last.field == field { spans_hold_each_cell_once(spans, last.span) }
+  } else {
+    prove every span in spans { kept_in_span(span, plots, field) == 0 }
+  }
+}
+
+proof fn last_plot_adds_its_cells(span: Span, plots: [Plot], field: Int) {
+  require span.from <= span.to, plots.size > 0, overlaps.are_in_order(plots)
+
+  spec (earlier, last) = (plots[..plots.size - 1], plots[plots.size - 1])
+  claim kept_in_span(span, plots, field)
+    == kept_in_span(span, earlier, field)
+      + if last.field == field { cells_in_both(span, last.span) } else { 0 }
+
+  decreases span.to - span.from
+
+  if span.from < span.to {
+    last_plot_adds_its_cells(Span { ..span, to: span.to - 1 }, plots, field)
+  }
+}
+
+proof fn spans_hold_each_cell_once(spans: [Span], part: Span) {
+  require are_in_order(spans), part.from <= part.to
+  require every column in part.from..part.to { has_cell(spans, part.row, column) }
+  claim spans.sum(span => cells_in_both(span, part)) == part.to - part.from
+
+  decreases part.to - part.from
+
+  if part.from < part.to {
+    spec shorter = Span { ..part, to: part.to - 1 }
+    spans_hold_each_cell_once(spans, shorter)
+    one_span_holds_a_cell(spans, part.row, part.to - 1)
+    prove every span in spans {
+      cells_in_both(span, part)
+        == cells_in_both(span, shorter) + Int(span.has(part.row, part.to - 1))
+    }
+  }
+}
+
+proof fn one_span_holds_a_cell(spans: [Span], row: Int, column: Int) {
+  require are_in_order(spans)
+  claim spans.sum(span => Int(span.has(row, column))) == Int(has_cell(spans, row, column))
+
+  if spans.size > 0 { one_span_holds_a_cell(spans[..spans.size - 1], row, column) }
+}
