@@ -89,9 +89,13 @@ hosts/rust/src/lib.rs does. A mistyped corner isn't refused, so check each field
 These hold for every bill that's returned. Most are claims on `bill`, in fieldbill.stet.
 
 - **My own field.** A field's cells are just those whose centres are inside its boundary and in none
-  of its holes.
+  of its holes, and that no other field in the job would have.
 - **Billed once.** No cell belongs to two fields. A field's worked count is the number of its cells
   that were worked, however often each was crossed.
+- **Shared.** A field's shared count is the number of cells that it has alone and that some other
+  field would have too. It's at most a twentieth of those that it has alone, and its total is the
+  rest. Each pair of fields that share a cell is listed, with a place that they share, and no other
+  pair is.
 - **Only where it went.** A cell is only worked if the machine came near its centre on a leg that
   was lowered at both ends, and neither late nor too fast. Near means within half the machine's
   width, plus `min_move`, plus 1 mm, in any direction. That would allow a pass to run on a few
@@ -115,7 +119,9 @@ These hold for every bill that's returned. Most are claims on `bill`, in fieldbi
   the sum of their charges, and nobody else is.
 
 It's also proved that a job which is refused for its grid, its track's order or its fields really
-has that fault, and that the functions for an area and a charge only refuse one that doesn't fit.
+has that fault. A refusal for an overlap names two fields and a place that they share, and one of
+them is the first that would give up more than a twentieth. The functions for an area and a charge
+only refuse one that doesn't fit.
 
 ## What's only tested
 
@@ -128,7 +134,13 @@ each cell about each shape. That and the examples are all that check:
 - which missed cells share a patch, a patch's count of unknown cells, and that its box is the
   smallest
 - the travel distances
-- the order of the patches, the members and the gaps, and that no gap is listed twice
+- how many cells a pair of fields share, that its place is the first of them, and which neighbour a
+  refusal names
+- the order of the patches, the members, the pairs and the gaps, and that no pair or gap is listed
+  twice
+
+Random jobs are also billed with their fields in another order, which has to change no field's bill,
+nor whether the job is refused.
 
 Examples alone check the default settings, the refusals' messages, the refusal of a member's total
 that doesn't fit, the cost of poor fixes, and the Rust caller's statement. Its map is also tested on

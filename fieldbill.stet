@@ -107,6 +107,11 @@ export fn bill(job: Job) -> Bill fails GridTooCoarse | OutOfOrder | BadFields | 
     }
   }
 
+  // Each pair of fields that share a cell is listed, with a place that they share, and no other is.
+  claim if succeeds {
+    fields.lists_pairs(result.shared_ground, cell_grid, job.fields)
+  }
+
   // **Only where it went.** A cell only counts as worked if the lowered machine was seen near it.
   claim if succeeds {
     every row: Int {

@@ -60,6 +60,33 @@ pub spec fn shares_too_much(spans: [Span], fields: [Field], index: Int, grid: Gr
   20 * shared_in(spans, fields, index, grid) > cells_in(spans)
 }
 
+// Whether two fields, with the earlier first, both have the cell that a point lies in.
+spec fn share_cell_at(fields: [Field], field: Size, other: Size, grid: Grid, point: Point) -> Bool {
+  (row, column) = (point.y.floor_div(grid.cell_size), point.x.floor_div(grid.cell_size))
+  field < other < fields.size
+    and fields[field].has(grid, row, column)
+    and fields[other].has(grid, row, column)
+}
+
+// Whether the pairs are just those of the fields that share a cell, each with a place that they do.
+pub spec fn lists_pairs(pairs: [SharedGround], grid: Grid, fields: [Field]) -> Bool {
+  opaque
+  (every pair in pairs {
+    share_cell_at(fields, pair.field, pair.other, grid, pair.place)
+  })
+    and every j in 0..fields.size {
+      every i in 0..j {
+        every row: Int {
+          every column: Int {
+            if fields[i].has(grid, row, column) and fields[j].has(grid, row, column) {
+              overlaps.lists_both(pairs, i, j)
+            }
+          }
+        }
+      }
+    }
+}
+
 // Why the fields can't be billed. Each field is given by its index in the job.
 pub type BadFields = no_cells(field: Size) | overlap(field: Size, other: Size, near: Point)
 
@@ -77,12 +104,7 @@ BadFields is Shown {
 pub spec fn BadFields.is_true_of(self, grid: Grid, fields: [Field]) -> Bool {
   match self {
     :no_cells(field) => field < fields.size and fields[field].is_empty(grid)
-    :overlap(field, other, near) => {
-      (row, column) = (near.y.floor_div(grid.cell_size), near.x.floor_div(grid.cell_size))
-      field < other < fields.size
-        and fields[field].has(grid, row, column)
-        and fields[other].has(grid, row, column)
-    }
+    :overlap(field, other, near) => share_cell_at(fields, field, other, grid, near)
   }
 }
 
@@ -183,6 +205,8 @@ pub fn Layout.new(grid: Grid, fields: [Field]) -> Layout fails BadFields {
     }
   }
 
+  claim if succeeds { lists_pairs(result.shared_ground, grid, fields) }
+
   // Fields are only refused for a fault that they really have.
   claim if fails problem { problem.is_true_of(grid, fields) }
   claim if fails :overlap(field, other, _) {
@@ -196,6 +220,7 @@ pub fn Layout.new(grid: Grid, fields: [Field]) -> Layout fails BadFields {
   claimed = plots_alone(grid, fields)
   if overlaps.are_apart(claimed) {
     proof unshared_is_own(claimed, claimed, grid, fields)
+    proof pairs_are_the_fields([], claimed, grid, fields)
     prove every index, field in fields {
       shared_in(field.spans(grid), fields, index, grid)
         == cells_in_field(claimed, index) - cells_in_field(claimed, index)
@@ -233,6 +258,7 @@ pub fn Layout.new(grid: Grid, fields: [Field]) -> Layout fails BadFields {
   }
 
   shared_ground = overlaps.pairs(grid, claimed)
+  proof pairs_are_the_fields(shared_ground, claimed, grid, fields)
   Layout { grid, field_count: fields.size, plots, shared_cells, shared_ground }
 }
 

@@ -23,6 +23,10 @@ pub spec fn SharedGround.is_in(self, plots: [Plot], grid: Grid) -> Bool {
     and is_in_plots(plots, @other, row, column)
 }
 
+pub spec fn lists_both(all: [SharedGround], a: Int, b: Int) -> Bool {
+  any pair in all { pair.field == min(a, b) and pair.other == max(a, b) }
+}
+
 // Whether each plot has some cells, they're sorted by their first, and a field's own don't overlap.
 pub spec fn are_sorted(claimed: [Plot]) -> Bool {
   (every plot in claimed { plot.span.from < plot.span.to })
@@ -126,9 +130,25 @@ fn keep(edit kept: List<Plot>, plot: Plot, from: Int, to: Int) {
 // Returns the ground that each pair of fields shares, in order of the first field and then the
 // other.
 pub fn pairs(grid: Grid, claimed: [Plot]) -> List<SharedGround> {
+  proved require are_sorted(claimed)
+  claim every pair in result { pair.is_in(claimed, grid) }
+  claim every j in 0..claimed.size {
+    every i in 0..j {
+      claimed[i].span.is_before(claimed[j].span)
+        or lists_both(result, claimed[i].field, claimed[j].field)
+    }
+  }
+
   var found = Map<(Size, Size), SharedGround>()
   for index, plot in claimed {
+    invariant holds_pairs(found, claimed, grid)
+    invariant every i in 0..index { has_met(found, claimed, i, claimed.size) }
+
     for later in index + 1..claimed.size {
+      invariant holds_pairs(found, claimed, grid)
+      invariant every i in 0..index { has_met(found, claimed, i, claimed.size) }
+      invariant has_met(found, claimed, index, later)
+
       if plot.span.is_before(claimed[later].span) { break }
       add(edit found, grid, plot, claimed[later])
     }

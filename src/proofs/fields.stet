@@ -60,6 +60,20 @@ proof fn one_cell_is_own(
   }
 }
 
+proof fn pairs_are_the_fields(pairs: [SharedGround], claimed: [Plot], grid: Grid, fields: [Field]) {
+  require every plot in claimed { plot.field < fields.size }
+  require every index, field in fields { lays_out_alone(claimed, index, grid, field) }
+  require every pair in pairs { pair.is_in(claimed, grid) }
+  require every j in 0..claimed.size {
+    every i in 0..j {
+      claimed[i].span.is_before(claimed[j].span)
+        or overlaps.lists_both(pairs, claimed[i].field, claimed[j].field)
+    }
+  }
+
+  claim lists_pairs(pairs, grid, fields)
+}
+
 // How many cells of the spans are in a field's plots.
 spec fn cells_kept(spans: [Span], plots: [Plot], field: Int) -> Int {
   spans.sum(span => kept_in_span(span, plots, field))

@@ -56,3 +56,23 @@ proof fn one_more_plot(
 
   claim keeps_unshared(after, claimed[..index + 1])
 }
+
+spec fn holds_pairs(found: Map<(Size, Size), SharedGround>, claimed: [Plot], grid: Grid) -> Bool {
+  every key, pair in found {
+    key == (pair.field, pair.other) and pair.is_in(claimed, grid)
+  }
+}
+
+// Whether there's a pair for each plot after the one at `index`, and before `end`, that it
+// overlaps.
+spec fn has_met(
+  found: Map<(Size, Size), SharedGround>,
+  claimed: [Plot],
+  index: Int,
+  end: Int,
+) -> Bool {
+  0 <= index and end <= claimed.size and every later in index + 1..end {
+    (a, b) = (claimed[index], claimed[later])
+    a.span.is_before(b.span) or found.has((min(a.field, b.field), max(a.field, b.field)))
+  }
+}
