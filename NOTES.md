@@ -5,17 +5,8 @@
   The bill also says how many of the missed cells lie along a gap in the track.
 - **What is a gap?** Two neighbouring fixes that are too far apart in time, or too far apart on the
   ground for the time between them. The caller can set the limits.
-- **Is work between two jumps trusted?** Yes. If a receiver is 100 m out for ten seconds, the jumps
-  there and back are gaps, but the legs between them are billed to whoever owns that ground. They
-  could count as unknown instead, at the cost of real work between two bad fixes.
 - **Does a neighbour pay when the drill overhangs their boundary?** Yes, for just the cells that it
   covered, if their field is in the job. To avoid that, pass only the fields that were booked.
-- **Does a machine that's parked and lowered pay for its fixes' wandering?** Only if they wander by
-  `min_move` or more, since that can't be told from slow work. README.md has an example. A larger
-  default would suit poor receivers, but would cut the corners of real bends.
-- **Who pays when a poor fix turns the machine?** Whoever owns the ground that it seems to cover, as
-  in README.md's example. Taking the heading from a longer stretch of track, or from the logger,
-  would steady the ends of a pass.
 - **Which coordinates?** Whole millimetres on a flat map grid, such as UTM. The caller draws the
   maps, so it also does the projection.
 - **Is anything but new ground charged for?** No. There is one price per hectare, and repeated
@@ -34,6 +25,16 @@
    refused.
 
 ## Other rules
+The owner has decided these:
+- A cell that two fields would each have is billed to nobody, and a job is only refused for that if
+  a field would give up more than a twentieth of its cells.
+- Work between two jumps is trusted, since the track can't tell which side was wrong.
+- A poor fix may turn the machine or bill a neighbour, and a parked, lowered machine may be billed.
+- `min_move` is 500 mm by default, since a larger one cuts real bends.
+- There is no largest field size.
+- The distance that a speed limit allows for a leg is rounded down to a whole millimetre.
+
+The rest were left to the program:
 - A cell is in a field, or under the machine, if its centre is. A centre that's exactly on an
   outline goes to the ground on its east, or on its north if the outline runs due east.
 - The grid starts at the map's origin, so a field has the same cells in every job of that cell size,
@@ -46,7 +47,6 @@
 - A field with no cells even alone is refused before any overlap is.
 - A leg is work only if the machine was lowered at both of its ends. To mark the exact place where
   it was lowered or lifted, send two fixes with the same time and position.
-- The distance that a speed limit allows for a leg is rounded down to a whole millimetre.
 - Two fixes with the same time and different positions are a gap.
 - A pause in the log is a gap even if the machine didn't move. The time before the first fix and
   after the last isn't one.

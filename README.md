@@ -69,6 +69,12 @@ At the end of a pass, that swings one tip over ground that it never covered, eve
 less than `min_move`. If a 6 m drill stops at a boundary and its last fix drifts 40 cm sideways, the
 neighbour may be billed for 3 m². A wider machine swings further, and a larger `min_move` less.
 
+**Work between two jumps is trusted,** since the track can't tell which side was wrong. Say that a
+6 m drill makes one pass of 150 m in Ann's field, with a fix each second and each 2.5 m, and ten
+fixes in a row are 100 m too far north, in Ben's. The jumps there and back are gaps, but the legs
+between them are billed. At 45.00 a hectare, Ann owes 3.31 for 735 m², and Ben owes 0.61 for 135 m²
+that the drill never touched. So look into any work that lies between two gaps.
+
 **A cell that two fields would each have is shared, and nobody pays for it,** whoever's fields they
 are. It's in neither field's total, in none of their other counts and in no patch. For travel and on
 the map, it's like a hole. Each field's `shared_cells` says how many it gave up. The bill's

@@ -142,6 +142,24 @@ test "a fix that's off to one side at the end of a pass swings the machine" {
   expect worked_by_stopping(6000, Point { x: 20_010, y: 400 })[1] / 100 == 3
 }
 
+test "work between two jumps is billed to whoever owns that ground" {
+  fixes = List.filled_by(61, second => {
+    lowered(second, Point { x: 2500 * second, y: if 20 <= second <= 29 { 103_000 } else { 3000 } })
+  })
+
+  billed = bill(Job {
+    fields: [field(rectangle(0, 0, 200, 50), "Ann"), field(rectangle(0, 50, 200, 150), "Ben")],
+    width: 6000,
+    track: fixes,
+    price_per_hectare: 45,
+  })
+
+  // This is README.md's example.
+  expect billed.gaps.map(gap => gap.index) == [19, 29]
+  expect billed.fields.map(one => (one.cells.worked, one.charge))
+    == [(73_500, 3.31), (13_500, 0.61)]
+}
+
 test "a corner with a digit too many in its easting doesn't hold up the job" {
   boundary = [at(500_000, 0), at(5_003_000, 0), at(500_300, 300), at(500_000, 300)]
   cells = bill(Job { ..meadow_job([]), fields: [field(boundary)] }).fields[0].cells
