@@ -196,6 +196,7 @@ pub fn Layout.new(grid: Grid, fields: [Field]) -> Layout fails BadFields {
     every plot in result.plots { not plot.is_disputed(grid, fields) }
   }
 
+  // **Shared.** It gives up the rest of the cells that it has alone.
   claim if succeeds {
     result.shared_cells.size == fields.size and every index, field in fields {
       result.shared_cells[index] == shared_in(field.spans(grid), fields, index, grid)
@@ -220,13 +221,8 @@ pub fn Layout.new(grid: Grid, fields: [Field]) -> Layout fails BadFields {
   claimed = plots_alone(grid, fields)
   if overlaps.are_apart(claimed) {
     proof unshared_is_own(claimed, claimed, grid, fields)
+    proof the_rest_is_shared(claimed, grid, fields)
     proof pairs_are_the_fields([], claimed, grid, fields)
-    prove every index, field in fields {
-      shared_in(field.spans(grid), fields, index, grid)
-        == cells_in_field(claimed, index) - cells_in_field(claimed, index)
-    } by {
-      the_rest_is_shared(field.spans(grid), claimed, grid, fields, index)
-    }
 
     // Most jobs share nothing, and needn't pay for copying and counting their plots.
     shared_cells = List.filled(fields.size, 0)
@@ -241,12 +237,7 @@ pub fn Layout.new(grid: Grid, fields: [Field]) -> Layout fails BadFields {
 
   plots = overlaps.unshared(claimed)
   proof unshared_is_own(plots, claimed, grid, fields)
-  prove every index, field in fields {
-    shared_in(field.spans(grid), fields, index, grid)
-      == cells_in_field(claimed, index) - cells_in_field(plots, index)
-  } by {
-    the_rest_is_shared(field.spans(grid), plots, grid, fields, index)
-  }
+  proof the_rest_is_shared(plots, grid, fields)  // So a subtraction counts the shared cells.
 
   (alone, kept) = (cells_by_field(claimed, fields.size), cells_by_field(plots, fields.size))
   shared_cells = List.filled_by(fields.size, index => alone[index] - kept[index])

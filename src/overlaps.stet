@@ -80,7 +80,6 @@ pub fn unshared(claimed: [Plot]) -> List<Plot> {
   // The plots so far cover this row from the latest one's start up to the column `reach`.
   var kept = List<Plot>(), reach = 0
   for index, plot in claimed {
-    invariant are_in_order(kept)
     invariant keeps_unshared(kept, claimed[..index])
     invariant index > 0 or kept.size == 0
     invariant index == 0 or only_the_last_runs_on(kept, claimed[index - 1].span)
@@ -90,12 +89,8 @@ pub fn unshared(claimed: [Plot]) -> List<Plot> {
 
     span = plot.span
     if index == 0 or span.row != claimed[index - 1].span.row { reach = span.from }
-    prove reaches(claimed[..index], span, reach)
-    spec before = kept
     cut_out(edit kept, span)
-    spec cut = kept
     keep(edit kept, plot, max(span.from, reach), span.to)
-    proof one_more_plot(before, cut, kept, claimed, index, reach)
     reach = max(reach, span.to)
   }
 

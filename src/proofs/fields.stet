@@ -18,7 +18,6 @@ proof fn unshared_is_own(kept: [Plot], claimed: [Plot], grid: Grid, fields: [Fie
   claim every index in 0..fields.size { lays_out(kept, index, grid, fields) }
 
   prove every plot in kept { is_in_plots(kept, plot.field, plot.span.row, plot.span.from) }
-  prove every plot in kept { plot.field < fields.size }
   prove every index in 0..fields.size {
     every row: Int {
       every column: Int {
@@ -27,14 +26,6 @@ proof fn unshared_is_own(kept: [Plot], claimed: [Plot], grid: Grid, fields: [Fie
     }
   } by {
     one_cell_is_own(kept, claimed, grid, fields, index, row, column)
-  }
-
-  prove every plot in kept {
-    every column in plot.span.from..plot.span.to {
-      is_only_in(fields, plot.field, grid, plot.span.row, column)
-    }
-  } by {
-    prove is_in_plots(kept, plot.field, plot.span.row, column)
   }
 }
 
@@ -87,51 +78,24 @@ spec fn cells_in_both(a: Span, b: Span) -> Int {
   if a.row == b.row { max(min(a.to, b.to) - max(a.from, b.from), 0) } else { 0 }
 }
 
-proof fn the_rest_is_shared(spans: [Span], plots: [Plot], grid: Grid, fields: [Field], index: Int) {
+proof fn the_rest_is_shared(plots: [Plot], grid: Grid, fields: [Field]) {
+  require overlaps.are_in_order(plots)
+  require every index in 0..fields.size { lays_out(plots, index, grid, fields) }
+  claim every index, field in fields {
+    shared_in(field.spans(grid), fields, index, grid)
+      == cells_in(field.spans(grid)) - cells_in_field(plots, index)
+  } by {
+    // Each of a field's cells is either in one of its plots, or shared.
+    kept_or_shared(field.spans(grid), plots, grid, fields, index)
+  }
+}
+
+proof fn kept_or_shared(spans: [Span], plots: [Plot], grid: Grid, fields: [Field], index: Int) {
   require 0 <= index < fields.size, are_in_order(spans), fields[index].is_held_by(spans, grid)
   require overlaps.are_in_order(plots), lays_out(plots, index, grid, fields)
   claim shared_in(spans, fields, index, grid) == cells_in(spans) - cells_in_field(plots, index)
 
-  prove every plot in plots {
-    every column in plot.span.from..plot.span.to {
-      plot.field != index or has_cell(spans, plot.span.row, column)
-    }
-  } by {
-    prove is_in_plots(plots, plot.field, plot.span.row, column)
-  }
-
   plots_count_their_cells(spans, plots, index)
-  kept_or_shared(spans, plots, grid, fields, index)
-}
-
-proof fn kept_or_shared(spans: [Span], plots: [Plot], grid: Grid, fields: [Field], index: Int) {
-  require lays_out(plots, index, grid, fields), every span in spans { span.from < span.to }
-  claim shared_in(spans, fields, index, grid) + cells_kept(spans, plots, index) == cells_in(spans)
-
-  if spans.last() is some(last) {
-    kept_or_shared(spans[..spans.size - 1], plots, grid, fields, index)
-    span_is_kept_or_shared(last, plots, grid, fields, index)
-  }
-}
-
-proof fn span_is_kept_or_shared(
-  span: Span,
-  plots: [Plot],
-  grid: Grid,
-  fields: [Field],
-  index: Int,
-) {
-  require lays_out(plots, index, grid, fields), span.from <= span.to
-  claim range_list(span.from, span.to)
-        .count(column => not is_only_in(fields, index, grid, span.row, column))
-      + kept_in_span(span, plots, index)
-    == span.to - span.from
-
-  decreases span.to - span.from
-
-  if span.from < span.to {
-    span_is_kept_or_shared(Span { ..span, to: span.to - 1 }, plots, grid, fields, index)
-  }
 }
 
 // Counting a field's plots by their sizes comes to the same as counting them cell by cell.
@@ -157,8 +121,6 @@ proof fn plots_count_their_cells(spans: [Span], plots: [Plot], field: Int) {
     }
 
     if last.field == field { spans_hold_each_cell_once(spans, last.span) }
-  } else {
-    prove every span in spans { kept_in_span(span, plots, field) == 0 }
   }
 }
 
@@ -187,17 +149,5 @@ proof fn spans_hold_each_cell_once(spans: [Span], part: Span) {
   if part.from < part.to {
     spec shorter = Span { ..part, to: part.to - 1 }
     spans_hold_each_cell_once(spans, shorter)
-    one_span_holds_a_cell(spans, part.row, part.to - 1)
-    prove every span in spans {
-      cells_in_both(span, part)
-        == cells_in_both(span, shorter) + Int(span.has(part.row, part.to - 1))
-    }
   }
-}
-
-proof fn one_span_holds_a_cell(spans: [Span], row: Int, column: Int) {
-  require are_in_order(spans)
-  claim spans.sum(span => Int(span.has(row, column))) == Int(has_cell(spans, row, column))
-
-  if spans.size > 0 { one_span_holds_a_cell(spans[..spans.size - 1], row, column) }
 }

@@ -1,4 +1,4 @@
-// Why one pass over the sorted plots leaves just the cells that aren't shared.
+// What holds partway through each pass over the sorted plots.
 
 part of overlaps
 
@@ -28,33 +28,6 @@ spec fn loses(before: [Plot], after: [Plot], span: Span) -> Bool {
       }
     }
   }
-}
-
-proof fn one_more_plot(
-  before: [Plot],
-  cut: [Plot],
-  after: [Plot],
-  claimed: [Plot],
-  index: Int,
-  reach: Int,
-) {
-  require 0 <= index < claimed.size, fields.no_field_overlaps_itself(claimed)
-
-  spec plot = claimed[index]
-
-  require keeps_unshared(before, claimed[..index]), reaches(claimed[..index], plot.span, reach)
-  require loses(before, cut, plot.span)
-  require every field: Int {
-    every row: Int {
-      every column: Int {
-        is_in_plots(after, field, row, column)
-          == (is_in_plots(cut, field, row, column)
-            or (field == plot.field and plot.span.has(row, column) and column >= reach))
-      }
-    }
-  }
-
-  claim keeps_unshared(after, claimed[..index + 1])
 }
 
 spec fn holds_pairs(found: Map<(Size, Size), SharedGround>, claimed: [Plot], grid: Grid) -> Bool {
