@@ -1,16 +1,7 @@
 # Notes
 
 ## Open questions about the spec
-- **Are unknown cells missed?** Worked and missed cells have to add up to the field, so they are.
-  The bill also says how many of the missed cells lie along a gap in the track.
-- **What is a gap?** Two neighbouring fixes that are too far apart in time, or too far apart on the
-  ground for the time between them. The caller can set the limits.
-- **Does a neighbour pay when the drill overhangs their boundary?** Yes, for just the cells that it
-  covered, if their field is in the job. To avoid that, pass only the fields that were booked.
-- **Which coordinates?** Whole millimetres on a flat map grid, such as UTM. The caller draws the
-  maps, so it also does the projection.
-- **Is anything but new ground charged for?** No. There is one price per hectare, and repeated
-  passes and travel are reported but free.
+None.
 
 ## Rules that must always hold
 1. Nobody pays twice for the same ground: a cell is billed at most once per job, however often it
@@ -23,6 +14,11 @@
 6. Every missed cell is in exactly one of my missed patches, so that I can go and find it.
 7. The order in which the fields are listed changes nobody's cells or charge, nor whether the job is
    refused.
+8. Every cell of a strip is a missed cell of my own field, and is in no other strip. My strips and
+   scraps add up to my missed cells.
+9. No missed ground that's wide enough and large enough is left off my return list, and nothing
+   narrower or smaller is on it.
+10. Asking for a return list changes nobody's cells, patches or charge.
 
 ## Other rules
 The owner has decided these:
@@ -33,6 +29,16 @@ The owner has decided these:
 - `min_move` is 500 mm by default, since a larger one cuts real bends.
 - There is no largest field size.
 - The distance that a speed limit allows for a leg is rounded down to a whole millimetre.
+- Unknown cells are missed cells, so that worked and missed cells add up to the field.
+- A gap is two neighbouring fixes that are too far apart in time, or too far apart on the ground for
+  the time between them.
+- A neighbour whose field is in the job pays for the cells that the drill overhangs. To avoid that,
+  pass only the fields that were booked.
+- Coordinates are whole millimetres on a flat map grid, and the caller does the projection.
+- Only new ground is charged for, at one price per hectare. Repeated passes and travel are free.
+- A refusal for an overlap names the first field that would give up too much, and the field that it
+  shares most cells with, or the earliest of those that tie. The earlier of the two is named first,
+  and the place is that of their southernmost shared cell, and of those the westernmost.
 
 The rest were left to the program:
 - A cell is in a field, or under the machine, if its centre is. A centre that's exactly on an
@@ -41,9 +47,6 @@ The rest were left to the program:
   apart from those that it shares.
 - A boundary that crosses itself holds what it goes round an odd number of times. A hole only ever
   takes cells away.
-- A refusal for an overlap names the first field that would give up too much, and the field that it
-  shares most cells with, or the earliest of those that tie. The earlier of the two is named first,
-  and the place is that of their southernmost shared cell, and of those the westernmost.
 - A field with no cells even alone is refused before any overlap is.
 - A leg is work only if the machine was lowered at both of its ends. To mark the exact place where
   it was lowered or lifted, send two fixes with the same time and position.
@@ -64,6 +67,10 @@ The rest were left to the program:
 - Travel is on the road if it's outside all of the job's fields, so that includes yards, holes and
   shared cells. Each straight piece of it counts wholly where its middle is.
 - Money has two decimal places. Each field's charge is rounded by itself, with half a cent going up.
+- A job that asks for a return list is refused if a field's worked area or charge wouldn't fit with
+  its strips worked too, or a member's cost to finish doesn't. It can still be billed without one.
+- A strip's number is drawn on the middle one of its cells, counted in order, so that it's on the
+  strip even if that's bent.
 - Members are told apart by the exact spelling of their names.
 - So that the arithmetic is exact, a coordinate is within 100,000 km of the origin, a width or a
   cell is at most 1 km, and a speed limit is at most 1,000 km/h.
