@@ -113,11 +113,11 @@ pub fn measure(layout: Layout, shapes: [Shape], width: Length) -> List<Coverage>
   }
 
   var coverages = List.filled(layout.field_count, Coverage {})
-  var scan = Scan(shapes), strips = List<Strip>()
+  var scan = Scan(shapes), strokes = List<Stroke>()
   for index, plot in layout.plots {
     invariant scan.row
       == if index == 0 { Int.min_value() } else { layout.plots[index - 1].span.row }
-    invariant index == 0 or shows_row(strips, layout.grid, shapes, scan.row)
+    invariant index == 0 or shows_row(strokes, layout.grid, shapes, scan.row)
     invariant every field, covered in coverages {
       covered.cells.add_up()
         and covered.cells.missed == cells_in_runs(covered.missed)
@@ -135,11 +135,11 @@ pub fn measure(layout: Layout, shapes: [Shape], width: Length) -> List<Coverage>
     invariant every covered in coverages { go_north_to(covered.missed, scan.row) }
 
     if index == 0 or plot.span.row != layout.plots[index - 1].span.row {
-      strips = scan.strips_in(layout.grid, shapes, plot.span.row)
+      strokes = scan.strokes_in(layout.grid, shapes, plot.span.row)
     }
 
-    reached = part_reached(plot.span, strips)
-    cells = paint(reached, strips)
+    reached = part_reached(plot.span, strokes)
+    cells = paint(reached, strokes)
     proof counts_work(cells, layout.grid, shapes, reached)
     proof counts_unknown(cells, layout.grid, shapes, reached)
     proof the_rest_counts_nothing(layout.grid, shapes, plot.span, reached)
@@ -165,24 +165,24 @@ pub fn measure(layout: Layout, shapes: [Shape], width: Length) -> List<Coverage>
 }
 
 // One shape's cells in one row.
-type Strip { span: Span, mark: Mark }
+type Stroke { span: Span, mark: Mark }
 
-spec fn has_work(strips: [Strip], column: Int) -> Bool {
-  any strip in strips {
-    strip.mark is :work(_) and strip.span.from <= column < strip.span.to
+spec fn has_work(strokes: [Stroke], column: Int) -> Bool {
+  any stroke in strokes {
+    stroke.mark is :work(_) and stroke.span.from <= column < stroke.span.to
   }
 }
 
-spec fn has_gap(strips: [Strip], column: Int) -> Bool {
-  any strip in strips {
-    strip.mark is :gap and strip.span.from <= column < strip.span.to
+spec fn has_gap(strokes: [Stroke], column: Int) -> Bool {
+  any stroke in strokes {
+    stroke.mark is :gap and stroke.span.from <= column < stroke.span.to
   }
 }
 
-spec fn shows_row(strips: [Strip], grid: Grid, shapes: [Shape], row: Int) -> Bool {
+spec fn shows_row(strokes: [Stroke], grid: Grid, shapes: [Shape], row: Int) -> Bool {
   every column: Int {
-    has_work(strips, column) == is_worked(grid, shapes, row, column)
-      and has_gap(strips, column) == is_along_a_gap(grid, shapes, row, column)
+    has_work(strokes, column) == is_worked(grid, shapes, row, column)
+      and has_gap(strokes, column) == is_along_a_gap(grid, shapes, row, column)
   }
 }
 
@@ -221,7 +221,7 @@ fn Scan.new(shapes: [Shape]) -> Scan {
   Scan { by_first_row }
 }
 
-fn Scan.strips_in(edit self, grid: Grid, shapes: [Shape], row: Int) -> List<Strip> {
+fn Scan.strokes_in(edit self, grid: Grid, shapes: [Shape], row: Int) -> List<Stroke> {
   proved require @is_in_step(shapes), row >= @row
   claim @is_in_step(shapes) and @row == row
   claim shows_row(result, grid, shapes, row)
@@ -240,23 +240,23 @@ fn Scan.strips_in(edit self, grid: Grid, shapes: [Shape], row: Int) -> List<Stri
     if shape.first_row <= row < shape.end_row { @active.has(index) }
   }
 
-  strips =
-    @active.map(index => Strip { span: shapes[index].span(grid, row), mark: shapes[index].mark })
-  prove every at, strip in strips {
+  strokes =
+    @active.map(index => Stroke { span: shapes[index].span(grid, row), mark: shapes[index].mark })
+  prove every at, stroke in strokes {
     every column: Int {
-      (strip.span.from <= column < strip.span.to) == shapes[@active[at]].covers(grid, row, column)
+      (stroke.span.from <= column < stroke.span.to) == shapes[@active[at]].covers(grid, row, column)
     }
   }
 
   prove every column: Int {
-    if is_worked(grid, shapes, row, column) { has_work(strips, column) }
+    if is_worked(grid, shapes, row, column) { has_work(strokes, column) }
   }
 
   prove every column: Int {
-    if is_along_a_gap(grid, shapes, row, column) { has_gap(strips, column) }
+    if is_along_a_gap(grid, shapes, row, column) { has_gap(strokes, column) }
   }
 
-  strips
+  strokes
 }
 
 // A worked cell keeps the odometer's reading when the machine first left it, and when it last
@@ -279,37 +279,37 @@ fn Cell.is_repeated(self, width: Length) -> Bool {
   self is :worked(first_left, last_reached) and last_reached - first_left > width
 }
 
-// Returns a part of a span that holds all of its cells that are in a strip. It may be empty.
-fn part_reached(span: Span, strips: [Strip]) -> Span {
+// Returns a part of a span that holds all of its cells that are in a stroke. It may be empty.
+fn part_reached(span: Span, strokes: [Stroke]) -> Span {
   proved require span.from <= span.to
   claim result.is_part_of(span)
   claim every column in span.from..span.to {
-    if has_work(strips, column) or has_gap(strips, column) { result.from <= column < result.to }
+    if has_work(strokes, column) or has_gap(strokes, column) { result.from <= column < result.to }
   }
 
   var from = span.to, to = span.from
-  for strip in strips {
-    if strip.span.from < span.to and span.from < strip.span.to {
-      from = min(from, max(strip.span.from, span.from))
-      to = max(to, min(strip.span.to, span.to))
+  for stroke in strokes {
+    if stroke.span.from < span.to and span.from < stroke.span.to {
+      from = min(from, max(stroke.span.from, span.from))
+      to = max(to, min(stroke.span.to, span.to))
     }
   }
 
   Span { ..span, from, to: max(from, to) }
 }
 
-fn paint(span: Span, strips: [Strip]) -> List<Cell> {
+fn paint(span: Span, strokes: [Stroke]) -> List<Cell> {
   claim result.size == span.to - span.from
   claim every offset, cell in result {
-    (cell is :worked(_, _)) == has_work(strips, span.from + offset)
+    (cell is :worked(_, _)) == has_work(strokes, span.from + offset)
       and (cell is :untouched)
-        == not (has_work(strips, span.from + offset) or has_gap(strips, span.from + offset))
+        == not (has_work(strokes, span.from + offset) or has_gap(strokes, span.from + offset))
   }
 
   var cells = List.filled(span.size(), Cell.untouched)
-  for strip in strips {
-    for column in max(span.from, strip.span.from)..min(span.to, strip.span.to) {
-      cells[column - span.from] = cells[column - span.from].marked(strip.mark)
+  for stroke in strokes {
+    for column in max(span.from, stroke.span.from)..min(span.to, stroke.span.to) {
+      cells[column - span.from] = cells[column - span.from].marked(stroke.mark)
     }
   }
 
