@@ -1,7 +1,7 @@
 // Builds the tests' inputs. Lengths here are in whole metres.
 
 import ./fields { Field }
-import ./grid { Grid, Point, Position }
+import ./grid { Grid, Point, Position, Span }
 import ./track { Fix }
 
 pub const metre_grid = Grid { cell_size: 1000 }
@@ -30,4 +30,18 @@ pub fn drill(edit fixes: List<Fix>, way: [Position]) {
   start = if fixes.last() is some(last) { last.time.seconds() + 5 } else { 0 }
   for index, position in way { fixes.push(lowered(start + 5 * index, position)) }
   fixes.push(Fix { ..fixes[fixes.size - 1], is_lowered: false })
+}
+
+// Returns the cells of a picture that has north at the top. Each of its words is one span.
+pub fn spans_in(picture: [Text]) -> List<Span> {
+  var spans = List<Span>()
+  for row, line in picture.reversed() {
+    var from = 0
+    for word in line.split(' ') {
+      if word.size > 0 { spans.push(Span { row, from, to: from + word.size }) }
+      from += word.size + 1
+    }
+  }
+
+  spans
 }
