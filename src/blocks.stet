@@ -2,7 +2,7 @@
 // whole spans, and doubles a height with each pass over them, so neither a large field nor a large
 // block costs much.
 
-import ./grid { Span }
+import ./grid { Span, add_span }
 
 // Returns those of the spans' cells that lie in a square of them, `side` cells each way. The spans
 // have to be in order, and not touch within a row, and the same goes for those that it returns.
@@ -49,21 +49,12 @@ fn spread_north(spans: [Span], step: Int) -> List<Span> {
   for span in spans {
     moved = Span { ..span, row: span.row + step }
     while next < spans.size and (spans[next].row, spans[next].from) <= (moved.row, moved.from) {
-      add(edit cells, spans[next])
+      add_span(edit cells, spans[next])
       next += 1
     }
 
-    add(edit cells, moved)
+    add_span(edit cells, moved)
   }
 
   cells
-}
-
-// Adds a span that starts no earlier than the others, and joins it to the last if they meet.
-fn add(edit spans: List<Span>, span: Span) {
-  if edit spans.last() is some(last) and last.row == span.row and span.from <= last.to {
-    last.to = max(last.to, span.to)
-  } else {
-    spans.push(span)
-  }
 }

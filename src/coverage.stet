@@ -4,7 +4,7 @@
 part proofs/coverage
 
 import ./fields { Layout, Plot, cells_in_field, is_in_plots }
-import ./grid { Grid, Length, Span }
+import ./grid { Grid, Length, Span, add_span }
 import ./swath { Mark, Shape }
 
 // A field's cells, by what happened to them.
@@ -23,8 +23,24 @@ pub data Cells {
 // Missed cells that are side by side, and how many of them are unknown.
 pub data MissedRun { span: Span, unknown: Int }
 
-// What happened in one field. The runs go from south to north and then from west to east.
-pub data Coverage { cells: Cells = Cells {}, missed: List<MissedRun> = [] }
+// What happened in one field. Each list goes from south to north and then from west to east.
+pub data Coverage {
+  cells: Cells = Cells {},
+  missed: List<MissedRun> = [],
+  // Which of the missed cells are unknown.
+  unknown: List<Span> = [],
+}
+
+// Returns how many of a span's cells are unknown.
+pub fn Coverage.unknown_in(self, span: Span) -> Int {
+  var count = 0
+  for other in @unknown[@unknown.partition_point(one => one.is_before(span))..] {
+    if span.is_before(other) { break }
+    count += min(span.to, other.to) - max(span.from, other.from)
+  }
+
+  count
+}
 
 pub spec fn Cells.add_up(self) -> Bool {
   @worked + @missed == @total and 0 <= @repeated <= @worked and 0 <= @unknown <= @missed
@@ -343,7 +359,9 @@ fn Coverage.add(edit self, span: Span, reached: Span, cells: [Cell], width: Leng
       @cells.repeated += Int(cell.is_repeated(width))
     } else {
       column = reached.from + offset
-      @add_missed(Span { ..span, from: column, to: column + 1 }, Int(cell is :unknown))
+      missed = Span { ..span, from: column, to: column + 1 }
+      @add_missed(missed, Int(cell is :unknown))
+      if cell is :unknown { add_span(edit @unknown, missed) }
     }
   }
 

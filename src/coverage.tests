@@ -46,6 +46,17 @@ test "a gap's cells are unknown, and stay missed unless another pass works them"
   expect cells_of_meadow(fixes) == Cells { total: 60, worked: 12, missed: 48, unknown: 16 }
 }
 
+test "the unknown cells can be counted in any part of a row" {
+  var fixes: List<Fix> = [lowered(0, at(1, 1)), raised(60, at(9, 1))]
+  drill(edit fixes, [at(5, 0), at(5, 6)])
+  meadow = covered([rectangle(0, 0, 10, 6)], fixes)[0]
+
+  from = each(0..10)
+  to = each(from + 1..=10)
+  expect meadow.unknown_in(Span { row: each(0, 1), from, to }) == "#???  ???#"[from..to].count("?")
+  expect meadow.unknown_in(Span { row: 2, from, to }) == 0
+}
+
 test "a pass across a boundary is shared out, and ground outside the fields isn't counted" {
   var fixes = List<Fix>()
   drill(edit fixes, [at(-5, 0), at(7, 0)])

@@ -67,6 +67,15 @@ pub spec fn are_in_order(spans: [Span]) -> Bool {
   }
 }
 
+// Adds a span that starts no earlier than the others, and joins it to the last if they meet.
+pub fn add_span(edit spans: List<Span>, span: Span) {
+  if edit spans.last() is some(last) and last.row == span.row and span.from <= last.to {
+    last.to = max(last.to, span.to)
+  } else {
+    spans.push(span)
+  }
+}
+
 pub data Grid { cell_size: Length }
 
 // Returns the first row or column whose centre is at or beyond a coordinate.
