@@ -9,6 +9,7 @@ import ./src/ground
 import ./src/overlaps { SharedGround }
 import ./src/patches { Patch }
 import ./src/price { Hectares, Money, Price, TooLarge }
+import ./src/strips { ReturnRules, Strip }
 import ./src/swath
 import ./src/track { Fix, Gap, OutOfOrder, TrackRules }
 import ./src/travel { Travel }
@@ -24,6 +25,16 @@ pub data Job {
   // The side of one of the grid's cells. It may not be more than the width.
   cell_size: Length = 100,
   rules: TrackRules = TrackRules {},
+  // Asks for each field's return list.
+  return_list: ReturnRules? = none,
+}
+
+// The missed ground in one field that's worth going back for.
+pub data ReturnList {
+  // The largest comes first, and ties go by their first cells.
+  strips: List<Strip>,
+  // How many of the missed cells are in no strip.
+  scraps: Int,
 }
 
 pub data FieldBill {
@@ -38,6 +49,8 @@ pub data FieldBill {
   charge: Money,
   // All of the missed cells, with the largest patch first.
   missed_patches: List<Patch>,
+  // This is none unless the job asks for it.
+  return_list: ReturnList? = none,
 }
 
 // What one member owes: the sum of their fields' charges.
@@ -252,6 +265,7 @@ export fn bill(job: Job) -> Bill fails GridTooCoarse | OutOfOrder | BadFields | 
         layout.shared_cells[index],
         layout.grid,
         job.price_per_hectare,
+        job.return_list,
       )
     )
   }
@@ -365,10 +379,13 @@ fn bill_field(
   shared_cells: Int,
   cell_grid: Grid,
   per_hectare: Price,
+  return_rules: ReturnRules?,
 ) -> FieldBill {
   proved require coverage.go_north_to(covered.missed, Int.max_value())
 
   worked_area = price.area_of(covered.cells.worked, cell_grid)
+  missed_patches = patches.find(cell_grid, covered.missed)
+  return_list = return_rules.map(rules => list_strips(covered, missed_patches, cell_grid, rules))
   FieldBill {
     name: field.name,
     member: field.member,
@@ -376,8 +393,20 @@ fn bill_field(
     shared_cells,
     worked_area,
     charge: price.charge_for(worked_area, per_hectare),
-    missed_patches: patches.find(cell_grid, covered.missed),
+    missed_patches,
+    return_list,
   }
+}
+
+fn list_strips(
+  covered: Coverage,
+  missed: [Patch],
+  cell_grid: Grid,
+  rules: ReturnRules,
+) -> ReturnList {
+  found = strips.find(cell_grid, covered, missed, rules)
+  in_strips = found.sum(strip => strip.ground.cells)
+  ReturnList { strips: found, scraps: covered.cells.missed - in_strips }
 }
 
 spec fn charged_to(member: Str, field_bills: [FieldBill]) -> Int {

@@ -8,11 +8,11 @@ import /src/samples { at, field, lowered, raised }
 import /src/track { Fix }
 import /src/travel { Travel }
 
-fn polygon(member: Str, corners: [(Int, Int)]) -> Field {
+pub fn polygon(member: Str, corners: [(Int, Int)]) -> Field {
   field(corners.map(((x, y)) => Point { x, y }), member)
 }
 
-fn rectangle(member: Str, west: Int, south: Int, east: Int, north: Int) -> Field {
+pub fn rectangle(member: Str, west: Int, south: Int, east: Int, north: Int) -> Field {
   polygon(member, [(west, south), (east, south), (east, north), (west, north)])
 }
 

@@ -1,0 +1,143 @@
+// Asks for return lists. Lengths here are in millimetres, except that `at` takes metres.
+
+import /fieldbill { Job, ReturnList, bill }
+import /src/fields { Field }
+import /src/grid { Point }
+import /src/samples { at, lowered, raised }
+import /src/strips { ReturnRules }
+import /src/track { Fix }
+import ./neighbours { polygon, rectangle }
+
+// Drills east along each northing, with a fix each second and each two metres, and returns raised.
+fn passes(northings: [Int], west: Int = 0, east: Int = 100_000) -> List<Fix> {
+  var fixes = List<Fix>()
+  for y in northings {
+    for x in west..=east by 2000 { fixes.push(lowered(fixes.size, Point { x, y })) }
+    for back in 0..=east - west by 2000 {
+      fixes.push(raised(fixes.size, Point { x: east - back, y }))
+    }
+  }
+
+  fixes
+}
+
+fn job_of(fields: [Field], track: [Fix]) -> Job {
+  Job { fields, width: 6000, track, price_per_hectare: 45, return_list: ReturnRules {} }
+}
+
+fn anns(south: Int, north: Int) -> Field { rectangle("Ann", 0, south, 100_000, north) }
+
+fn list_of(job: Job, rules: ReturnRules = ReturnRules {}, field: Int = 0) -> ReturnList {
+  bill(Job { ..job, return_list: rules }).fields[field].return_list else panic("it was asked for")
+}
+
+fn sizes(list: ReturnList) -> List<Int> { list.strips.map(strip => strip.ground.cells) }
+
+fn boxes(list: ReturnList) -> List<(Point, Point)> {
+  list.strips.map(strip => (strip.ground.south_west, strip.ground.north_east))
+}
+
+fn ends_and_lengths(list: ReturnList) -> List<((Int, Int), (Int, Int), Int)> {
+  list.strips.map(strip => {
+    (first, second) = (strip.ends.first, strip.ends.second)
+    ((first.x, first.y), (second.x, second.y), strip.length)
+  })
+}
+
+fn a_metre_between_passes() -> Job { job_of([anns(0, 13_000)], passes([3000, 10_000])) }
+
+test "a miss that's just wide enough and just large enough is a strip" {
+  job = a_metre_between_passes()
+  expect bill(job).members[0].charge == 5.40 and bill(job).gaps.is_empty()
+
+  list = list_of(job, each(ReturnRules {}, ReturnRules { least_area: 100 }))
+  expect sizes(list) == [10_000] and list.strips[0].patch == 0 and list.scraps == 0
+  expect boxes(list) == [(at(0, 6), at(100, 7))]
+  expect ends_and_lengths(list) == [((0, 6000), (99_900, 6900), 99_904)]
+}
+
+test "any narrower or smaller, and it's scraps" {
+  rules = each(
+    ReturnRules { least_area: 101 },
+    ReturnRules { least_area: Int.max_value() },
+    ReturnRules { least_width: 1001 },
+    ReturnRules { least_width: 1_000_000 },
+  )
+
+  list = list_of(a_metre_between_passes(), rules)
+  expect list.strips.is_empty() and list.scraps == 10_000
+}
+
+test "a list is only made if it's asked for, and then by default for 1 m and 10 m²" {
+  job = Job { fields: [anns(0, 13_000)], width: 6000, track: [], price_per_hectare: 45 }
+  expect bill(job).fields[0].return_list is none
+  expect ReturnRules {} == ReturnRules { least_width: 1000, least_area: 10 }
+}
+
+test "two headlands that a sliver joins are one patch, but two strips" {
+  job = job_of([anns(0, 12_200)], passes([3000, 9200], 4000, 98_000))
+  billed = bill(job).fields[0]
+  expect billed.charge == 5.08 and billed.missed_patches.map(patch => patch.cells) == [9200]
+
+  both = list_of(job)
+  expect sizes(both) == [4880, 2440] and both.scraps == 1880
+  expect both.strips.all(strip => strip.patch == 0)
+  expect ends_and_lengths(both)
+    == [((0, 0), (3900, 12_100), 12_713), ((98_000, 0), (99_900, 12_100), 12_248)]
+
+  larger = list_of(job, ReturnRules { least_area: 25 })
+  expect larger.strips == both.strips[..1] and larger.scraps == 4320
+
+  whole = list_of(job, ReturnRules { least_width: 1, least_area: 0 })
+  expect whole.strips.map(strip => strip.ground) == billed.missed_patches and whole.scraps == 0
+}
+
+test "a gap leaves a strip of unknown cells, and a tie goes by the first cell" {
+  track = passes([3000], 0, 80_000)
+    .filter(fix => not (fix.is_lowered and 22_000 <= fix.position.x <= 38_000))
+  job = job_of([anns(0, 6000)], track)
+  expect bill(job).members[0].charge == 1.62
+  expect bill(job).gaps.map(gap => gap.to.time - gap.from.time) == [10s]
+
+  list = list_of(job)
+  expect boxes(list) == [(at(20, 0), at(40, 6)), (at(80, 0), at(100, 6))]
+  expect list.strips.map(one => (one.ground.cells, one.length, Int(one.patch), one.ground.unknown))
+    == [(12_000, 20_756, 0, 12_000), (12_000, 20_756, 1, 0)]
+}
+
+test "a block can't lie across two fields, even if they're one member's" {
+  job = job_of([anns(0, 6600), anns(6600, 13_200)], passes([3000, 10_200]))
+  list = list_of(job, field: each(0, 1))
+  expect list.strips.is_empty() and list.scraps == 6000
+}
+
+test "a block can't have a shared cell" {
+  job = job_of([anns(0, 7000), rectangle("Ben", 0, 6900, 100_000, 17_000)], passes([3000]))
+  expect list_of(job).strips.is_empty() and list_of(job).scraps == 9000
+
+  bens = list_of(job, field: 1)
+  expect bill(job).members[1].charge == 0 and sizes(bens) == [100_000]
+  expect ends_and_lengths(bens) == [((0, 7000), (99_900, 16_900), 100_389)]
+}
+
+test "a small hole cuts a strip in two, though not its patch" {
+  hole = rectangle("Ann", 30_000, 6400, 30_200, 6600).boundary
+  job = job_of([Field { ..anns(0, 7000), holes: [hole] }], passes([3000]))
+  expect bill(job).fields[0].missed_patches.map(patch => patch.cells) == [9996]
+
+  list = list_of(job)
+  expect sizes(list) == [6980, 3000] and list.scraps == 16
+  expect boxes(list) == [(Point { x: 30_200, y: 6000 }, at(100, 7)), (at(0, 6), at(30, 7))]
+}
+
+fn slanting(across: Int) -> ReturnList {
+  corners = [(0, 0), (across, 0), (30_000 + across, 30_000), (30_000, 30_000)]
+  list_of(job_of([polygon("Ann", corners)], []))
+}
+
+test "a slanting miss has to be wider to hold a block" {
+  list = slanting(1900)
+  expect sizes(list) == [5610] and list.scraps == 90
+  expect ends_and_lengths(list) == [((900, 0), (30_800, 29_900), 42_285)]
+  expect slanting(1800).strips.is_empty() and slanting(1800).scraps == 5400
+}
