@@ -35,6 +35,9 @@ pub data ReturnList {
   strips: List<Strip>,
   // How many of the missed cells are in no strip.
   scraps: Int,
+  // What the field's charge would be with its strips worked too, less its charge now. It's a quote,
+  // and nobody owes it.
+  cost_to_finish: Money,
 }
 
 pub data FieldBill {
@@ -53,8 +56,13 @@ pub data FieldBill {
   return_list: ReturnList? = none,
 }
 
-// What one member owes: the sum of their fields' charges.
-pub data MemberBill { member: Text, charge: Money }
+pub data MemberBill {
+  member: Text,
+  // What they owe: the sum of their fields' charges.
+  charge: Money,
+  // The sum of their fields' costs to finish, if the job asks for a return list.
+  cost_to_finish: Money? = none,
+}
 
 pub data Bill {
   // One for each of the job's fields, in the same order.
@@ -384,29 +392,31 @@ fn bill_field(
   proved require coverage.go_north_to(covered.missed, Int.max_value())
 
   worked_area = price.area_of(covered.cells.worked, cell_grid)
+  charge = price.charge_for(worked_area, per_hectare)
   missed_patches = patches.find(cell_grid, covered.missed)
-  return_list = return_rules.map(rules => list_strips(covered, missed_patches, cell_grid, rules))
+
+  var return_list: ReturnList? = none
+  if return_rules is some(rules) {
+    found = strips.find(cell_grid, covered, missed_patches, rules)
+    in_strips = found.sum(strip => strip.ground.cells)
+    finished_area = price.area_of(covered.cells.worked + in_strips, cell_grid)
+    return_list = ReturnList {
+      strips: found,
+      scraps: covered.cells.missed - in_strips,
+      cost_to_finish: price.charge_for(finished_area, per_hectare) - charge,
+    }
+  }
+
   FieldBill {
     name: field.name,
     member: field.member,
     cells: covered.cells,
     shared_cells,
     worked_area,
-    charge: price.charge_for(worked_area, per_hectare),
+    charge,
     missed_patches,
     return_list,
   }
-}
-
-fn list_strips(
-  covered: Coverage,
-  missed: [Patch],
-  cell_grid: Grid,
-  rules: ReturnRules,
-) -> ReturnList {
-  found = strips.find(cell_grid, covered, missed, rules)
-  in_strips = found.sum(strip => strip.ground.cells)
-  ReturnList { strips: found, scraps: covered.cells.missed - in_strips }
 }
 
 spec fn charged_to(member: Str, field_bills: [FieldBill]) -> Int {
@@ -452,5 +462,18 @@ fn bill_members(field_bills: [FieldBill]) -> List<MemberBill> fails TooLarge {
     total = total.checked_add(billed.charge) else fail TooLarge {}
   }
 
-  totals.map((member, charge) => MemberBill { member, charge })
+  quotes = costs_to_finish(field_bills)
+  totals.map((member, charge) => MemberBill { member, charge, cost_to_finish: quotes.get(member) })
+}
+
+// Returns the total for each member whose fields have return lists.
+fn costs_to_finish(field_bills: [FieldBill]) -> Map<Text, Money> fails TooLarge {
+  var totals = Map<Text, Money>()
+  for billed in field_bills {
+    list = billed.return_list else continue
+    edit total = totals.get_or_insert(billed.member, 0)
+    total = total.checked_add(list.cost_to_finish) else fail TooLarge {}
+  }
+
+  totals
 }

@@ -1,8 +1,9 @@
 // Asks for return lists. Lengths here are in millimetres, except that `at` takes metres.
 
-import /fieldbill { Job, ReturnList, bill }
+import /fieldbill { Job, MemberBill, ReturnList, bill }
 import /src/fields { Field }
 import /src/grid { Point }
+import /src/price { Money, TooLarge }
 import /src/samples { at, lowered, raised }
 import /src/strips { ReturnRules }
 import /src/track { Fix }
@@ -54,6 +55,7 @@ test "a miss that's just wide enough and just large enough is a strip" {
   expect sizes(list) == [10_000] and list.strips[0].patch == 0 and list.scraps == 0
   expect boxes(list) == [(at(0, 6), at(100, 7))]
   expect ends_and_lengths(list) == [((0, 6000), (99_900, 6900), 99_904)]
+  expect list.cost_to_finish == 0.45
 }
 
 test "any narrower or smaller, and it's scraps" {
@@ -65,12 +67,12 @@ test "any narrower or smaller, and it's scraps" {
   )
 
   list = list_of(a_metre_between_passes(), rules)
-  expect list.strips.is_empty() and list.scraps == 10_000
+  expect list.strips.is_empty() and list.scraps == 10_000 and list.cost_to_finish == 0
 }
 
 test "a list is only made if it's asked for, and then by default for 1 m and 10 m²" {
   job = Job { fields: [anns(0, 13_000)], width: 6000, track: [], price_per_hectare: 45 }
-  expect bill(job).fields[0].return_list is none
+  expect bill(job).fields[0].return_list is none and bill(job).members[0].cost_to_finish is none
   expect ReturnRules {} == ReturnRules { least_width: 1000, least_area: 10 }
 }
 
@@ -90,6 +92,8 @@ test "two headlands that a sliver joins are one patch, but two strips" {
 
   whole = list_of(job, ReturnRules { least_width: 1, least_area: 0 })
   expect whole.strips.map(strip => strip.ground) == billed.missed_patches and whole.scraps == 0
+
+  expect [both, larger, whole].map(list => list.cost_to_finish) == [0.33, 0.22, 0.41]
 }
 
 test "a gap leaves a strip of unknown cells, and a tie goes by the first cell" {
@@ -103,12 +107,13 @@ test "a gap leaves a strip of unknown cells, and a tie goes by the first cell" {
   expect boxes(list) == [(at(20, 0), at(40, 6)), (at(80, 0), at(100, 6))]
   expect list.strips.map(one => (one.ground.cells, one.length, Int(one.patch), one.ground.unknown))
     == [(12_000, 20_756, 0, 12_000), (12_000, 20_756, 1, 0)]
+  expect list.cost_to_finish == 1.08
 }
 
 test "a block can't lie across two fields, even if they're one member's" {
   job = job_of([anns(0, 6600), anns(6600, 13_200)], passes([3000, 10_200]))
   list = list_of(job, field: each(0, 1))
-  expect list.strips.is_empty() and list.scraps == 6000
+  expect list.strips.is_empty() and list.scraps == 6000 and list.cost_to_finish == 0
 }
 
 test "a block can't have a shared cell" {
@@ -118,6 +123,8 @@ test "a block can't have a shared cell" {
   bens = list_of(job, field: 1)
   expect bill(job).members[1].charge == 0 and sizes(bens) == [100_000]
   expect ends_and_lengths(bens) == [((0, 7000), (99_900, 16_900), 100_389)]
+  expect bens.cost_to_finish == 4.50
+  expect bill(job).members.filter_map(owed => owed.cost_to_finish) == [0, 4.50]
 }
 
 test "a small hole cuts a strip in two, though not its patch" {
@@ -128,6 +135,26 @@ test "a small hole cuts a strip in two, though not its patch" {
   list = list_of(job)
   expect sizes(list) == [6980, 3000] and list.scraps == 16
   expect boxes(list) == [(Point { x: 30_200, y: 6000 }, at(100, 7)), (at(0, 6), at(30, 7))]
+}
+
+test "a cost to finish is the difference of two rounded charges, and a member gets their sum" {
+  job = job_of([anns(0, 5000), anns(6000, 11_000)], passes([5500]))
+  index = each(0, 1)
+  (billed, list) = (bill(job).fields[index], list_of(job, field: index))
+  expect billed.cells.worked == 25_000 and billed.charge == 1.13
+  expect sizes(list) == [25_000] and list.cost_to_finish == 1.12
+  expect bill(job).members == [MemberBill { member: "Ann", charge: 2.26, cost_to_finish: 2.24 }]
+}
+
+test "a cost to finish that doesn't fit is refused, for a field or for a member" {
+  most = Money.units(Int.max_value())
+  one_hectare = Job { ..job_of([anns(0, 100_000)], []), price_per_hectare: most }
+  expect list_of(one_hectare).cost_to_finish == most
+
+  expect bill(Job { ..one_hectare, fields: [anns(0, 101_000)] }) fails TooLarge {}
+  two_fields = Job { ..one_hectare, fields: [anns(0, 100_000), anns(100_000, 101_000)] }
+  expect bill(two_fields) fails TooLarge {}
+  expect bill(Job { ..two_fields, return_list: none }).members[0].charge == 0
 }
 
 fn slanting(across: Int) -> ReturnList {
