@@ -1,12 +1,12 @@
 // What must never happen to a member, however the shapes are drawn.
 
 import random
-import /fieldbill { Bill, Job, bill }
+import /fieldbill { Bill, FieldBill, Job, MemberBill, bill }
 import /src/fields { BadFields, Field }
 import /src/grid { Point, Position }
 import /src/samples
 import /src/track { Fix }
-import ./jobs { crowded_job_from, job_from }
+import ./jobs { crowded_job_from, job_from, with_return_list }
 import ./model { own_places, places_by_patch, places_in }
 
 // The model's test checks which fields are refused.
@@ -133,6 +133,17 @@ test "other fields only change a field's bill by the cells that it shares" (seed
   }
 }
 
+test "asking for a return list changes nothing else in the bill" (seed: Int) {
+  job = each(job_from(seed), crowded_job_from(seed))
+  without_lists = bill_if_laid_out(with_return_list(job, seed)).map(billed => Bill {
+    ..billed,
+    fields: billed.fields.map(one => FieldBill { ..one, return_list: none }),
+    members: billed.members.map(one => MemberBill { ..one, cost_to_finish: none }),
+  })
+
+  expect without_lists == bill_if_laid_out(job)
+}
+
 fn shifted(point: Position, distance: Int) -> Position {
   Point { x: point.x + distance, y: point.y - distance }
 }
@@ -182,4 +193,14 @@ test "enough of the crowded jobs are billed with shared cells, and enough are re
   bills = jobs.filter_map(job => bill_if_laid_out(job))
   expect bills.count(billed => billed.fields.count(one => one.shared_cells > 0) > 2) > 50
   expect jobs.size - bills.size > 30
+}
+
+test "enough of the random return lists have split patches, scraps and partly unknown strips" {
+  lists = List
+    .filled_by(200, seed => with_return_list(job_from(seed), seed))
+    .filter_map(job => bill_if_laid_out(job))
+    .flat_map(billed => billed.fields.filter_map(one => one.return_list))
+  expect lists.count(list => list.strips.size > 0 and list.scraps > 0) > 100
+  expect lists.count(list => Set.of(list.strips.map(one => one.patch)).size < list.strips.size) > 5
+  expect lists.count(list => list.strips.any(one => 0 < one.ground.unknown < one.ground.cells)) > 40
 }

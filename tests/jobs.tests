@@ -4,6 +4,7 @@ import random
 import /fieldbill { Job }
 import /src/fields { Field }
 import /src/grid { Point, Position }
+import /src/strips { ReturnRules }
 import /src/track { Fix, TrackRules }
 
 // Each coordinate of a job is a multiple of `step`. A large one puts many centres right on an edge.
@@ -105,4 +106,15 @@ pub fn job_from(seed: Int) -> Job {
     cell_size: dice.one_of([333, 500, 500, 1000]),
     rules: TrackRules { max_work_speed: 8, max_travel_speed: 15, min_move: dice.one_of([1, 500]) },
   }
+}
+
+// Returns the same job, but asking for a return list.
+pub fn with_return_list(job: Job, seed: Int) -> Job {
+  var dice = Dice { rng: random.new(seed +% 1), step: 1 }
+  rules = ReturnRules {
+    least_width: dice.one_of([1, 501, 1000, 1000, 1001, 1500, 2200]),
+    least_area: dice.one_of([0, 0, 1, 2, 4, 10]),
+  }
+
+  Job { ..job, return_list: rules }
 }

@@ -1,15 +1,18 @@
 // A slow, plain version of the rules, which asks each cell about each shape. It shares only the
 // types with the library.
 
-import /fieldbill { FieldBill, Job, MemberBill, bill }
+import /fieldbill { FieldBill, Job, MemberBill, ReturnList, bill }
 import /src/coverage { Cells }
+import /src/ends { Ends }
 import /src/fields { BadFields, Field }
 import /src/grid { Point }
 import /src/overlaps { SharedGround }
+import /src/patches { Patch }
 import /src/price { Money }
+import /src/strips { ReturnRules }
 import /src/track { Fix, Gap }
 import /src/travel { Travel }
-import ./jobs { crowded_job_from, job_from }
+import ./jobs { crowded_job_from, job_from, with_return_list }
 
 type Kind = work | travel | gap
 type Place = (Int, Int)  // A row and a column.
@@ -187,12 +190,73 @@ fn box_of(job: Job, patch: [Place]) -> (Point, Point) {
   (south_west_of(job, (rows[0], columns[0])), south_west_of(job, beyond))
 }
 
+fn places_of(patch: Patch) -> List<Place> {
+  patch.spans.flat_map(
+    span => List.filled_by(span.to - span.from, at => (span.row, span.from + at))
+  )
+}
+
 pub fn places_by_patch(billed: FieldBill) -> List<List<Place>> {
-  billed.missed_patches.map(patch => {
-    patch.spans.flat_map(
-      span => List.filled_by(span.to - span.from, at => (span.row, span.from + at))
-    )
-  })
+  billed.missed_patches.map(patch => places_of(patch))
+}
+
+fn cents_for(job: Job, cells: Int) -> Int {
+  area = cells * job.cell_size * job.cell_size
+  (area * job.price_per_hectare.units + 5_000_000_000) / 10_000_000_000
+}
+
+// Tries a block with its south-west corner at each missed cell.
+fn strips_of(job: Job, rules: ReturnRules, missed: [Place]) -> List<List<Place>> {
+  var side = 1
+  while side * job.cell_size < rules.least_width { side += 1 }
+
+  all_missed = Set.of(missed)
+  var in_blocks = Set<Place>()
+  for (row, column) in missed {
+    block = List.filled_by(side * side, at => (row + at / side, column + at % side))
+    if block.all(place => all_missed.has(place)) { in_blocks.extend(block) }
+  }
+
+  patches_of(missed.filter(place => in_blocks.has(place)))
+    .filter(group => group.size * job.cell_size * job.cell_size >= rules.least_area * 1_000_000)
+}
+
+// Tries every pair in order, and keeps the first of those that are furthest apart.
+fn ends_of(job: Job, places: [Place]) -> Ends {
+  var best = (places[0], places[0]), most = 0
+  for index, a in places {
+    for b in places[index..] {
+      squared = (b.0 - a.0) * (b.0 - a.0) + (b.1 - a.1) * (b.1 - a.1)
+      if squared > most { (best, most) = ((a, b), squared) }
+    }
+  }
+
+  Ends { first: south_west_of(job, best.0), second: south_west_of(job, best.1) }
+}
+
+fn check_return_list(
+  job: Job,
+  worked: Int,
+  missed: [Place],
+  unknown: Set<Place>,
+  list: ReturnList,
+) {
+  rules = job.return_list else panic("only a job that asks gets a list")
+  (expected, patches) = (strips_of(job, rules, missed), patches_of(missed))
+  expect list.strips.map(found => places_of(found.ground)) == expected
+  for index, places in expected {
+    found = list.strips[index]
+    expect found.ground.cells == places.size
+    expect found.ground.unknown == places.count(place => unknown.has(place))
+    expect (found.ground.south_west, found.ground.north_east) == box_of(job, places)
+    expect Set.of(patches[found.patch]).has_all(Set.of(places))
+    expect found.ends == ends_of(job, places)
+    expect found.length == rounded(length(found.ends.first, found.ends.second))
+  }
+
+  in_strips = expected.sum(places => places.size)
+  expect list.scraps == missed.size - in_strips
+  expect list.cost_to_finish.units == cents_for(job, worked + in_strips) - cents_for(job, worked)
 }
 
 fn check_field(job: Job, field: Field, places: [Place], billed: FieldBill) {
@@ -222,10 +286,11 @@ fn check_field(job: Job, field: Field, places: [Place], billed: FieldBill) {
   expect billed.missed_patches.map(patch => (patch.south_west, patch.north_east))
     == patches.map(patch => box_of(job, patch))
 
-  area = worked * job.cell_size * job.cell_size
-  expect billed.worked_area.units == area
-  expect billed.charge.units
-    == (area * job.price_per_hectare.units + 5_000_000_000) / 10_000_000_000
+  expect billed.worked_area.units == worked * job.cell_size * job.cell_size
+  expect billed.charge.units == cents_for(job, worked)
+
+  expect (billed.return_list is none) == (job.return_list is none)
+  if billed.return_list is some(list) { check_return_list(job, worked, missed, unknown, list) }
 }
 
 fn members_of(field_bills: [FieldBill]) -> List<MemberBill> {
@@ -233,7 +298,12 @@ fn members_of(field_bills: [FieldBill]) -> List<MemberBill> {
   for billed in field_bills { members.push_unique(billed.member) }
   members.map(member => {
     theirs = field_bills.filter(billed => billed.member == member)
-    MemberBill { member, charge: Money.units(theirs.sum(billed => billed.charge.units)) }
+    quotes = theirs.filter_map(billed => billed.return_list.map(list => list.cost_to_finish.units))
+    MemberBill {
+      member,
+      charge: Money.units(theirs.sum(billed => billed.charge.units)),
+      cost_to_finish: if quotes.is_empty() { none } else { Money.units(quotes.sum()) },
+    }
   })
 }
 
@@ -300,4 +370,8 @@ test "a bill agrees with asking each cell about each shape" (seed: Int) {
 
 test "so does a bill for neighbours whose boundaries lie over each other" (seed: Int) {
   check_job(crowded_job_from(seed))
+}
+
+test "so does a bill with a return list" (seed: Int) {
+  check_job(with_return_list(each(job_from(seed), crowded_job_from(seed)), seed))
 }
