@@ -1,7 +1,7 @@
 //! Stands in for the network's records and the drill's logger. Lengths here are in metres.
 
 use std::time::{Duration, SystemTime};
-use stet_fieldbill::{Field, Fix, Job, Money, Point};
+use stet_fieldbill::{Field, Fix, Job, Money, Point, ReturnRules};
 
 /// Places a point near 52° N on a UTM grid, in the millimetres that the library takes.
 pub fn at(east: f64, north: f64) -> Point {
@@ -69,7 +69,8 @@ impl Tractor {
     }
 }
 
-/// A morning's work with a drill that's six metres wide, at 45.00 a hectare.
+/// A morning's work with a drill that's six metres wide, at 45.00 a hectare. It asks for a return
+/// list.
 pub fn morning() -> Job {
     let mut tractor = Tractor::new(-40.0, -10.0);
     tractor.drive_to(0.0, -10.0);
@@ -104,5 +105,8 @@ pub fn morning() -> Job {
     };
     let corner = ring(&[(140.0, 0.0), (170.0, 0.0), (164.0, 60.0), (140.0, 60.0)]);
     let fields = vec![meadow, Field::with_defaults("Long Acre".into(), "Ben".into(), corner)];
-    Job::with_defaults(fields, 6000, tractor.track, Money::from_units(4500))
+    Job {
+        return_list: Some(ReturnRules::with_defaults()),
+        ..Job::with_defaults(fields, 6000, tractor.track, Money::from_units(4500))
+    }
 }

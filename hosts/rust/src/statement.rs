@@ -1,7 +1,7 @@
 //! Writes a bill out for the members to read.
 
 use std::fmt::{self, Display, Formatter};
-use stet_fieldbill::{Bill, Job};
+use stet_fieldbill::{Bill, Job, Point};
 
 pub struct Statement<'a>(pub &'a Job, pub &'a Bill);
 
@@ -26,13 +26,33 @@ impl Display for Statement<'_> {
                 area(cells.missed),
                 area(cells.unknown)
             )?;
-            for patch in &field.missed_patches {
-                let (x, y) = (patch.south_west.x / 1000, patch.south_west.y / 1000);
-                writeln!(out, "    {:.2} m² from {x} E, {y} N", area(patch.cells))?;
+            if let Some(list) = &field.return_list {
+                for (number, strip) in (1..).zip(&list.strips) {
+                    let ground = &strip.ground;
+                    let may_be_drilled = ground.unknown >= ground.cells - ground.unknown;
+                    writeln!(
+                        out,
+                        "    strip {number}: {:.2} m², {:.3} m from {} to {}{}",
+                        area(ground.cells),
+                        strip.length as f64 / 1000.0,
+                        place(strip.ends.first),
+                        place(strip.ends.second),
+                        if may_be_drilled { ", look first" } else { "" }
+                    )?;
+                }
+                writeln!(out, "    {:.2} m² of scraps", area(list.scraps))?;
+            } else {
+                for patch in &field.missed_patches {
+                    let (x, y) = (patch.south_west.x / 1000, patch.south_west.y / 1000);
+                    writeln!(out, "    {:.2} m² from {x} E, {y} N", area(patch.cells))?;
+                }
             }
             if field.shared_cells > 0 {
                 let shared = area(field.shared_cells);
                 writeln!(out, "  shared {shared:.2} m² more with other fields, not charged")?;
+            }
+            if let Some(list) = &field.return_list {
+                writeln!(out, "  cost to finish {}, not charged", list.cost_to_finish)?;
             }
         }
 
@@ -41,10 +61,8 @@ impl Display for Statement<'_> {
                 let field = &bill.fields[index as usize];
                 format!("{} ({})", field.name, field.member)
             });
-            // A sliver may be one cell, so its place is given to the millimetre.
-            let (x, y) = (pair.place.x as f64 / 1000.0, pair.place.y as f64 / 1000.0);
             let shared = area(pair.cells);
-            writeln!(out, "{first} and {second} share {shared:.2} m² from {x:.3} E, {y:.3} N")?;
+            writeln!(out, "{first} and {second} share {shared:.2} m² from {}", place(pair.place))?;
         }
 
         writeln!(
@@ -67,7 +85,17 @@ impl Display for Statement<'_> {
         for owed in &bill.members {
             writeln!(out, "{} owes {}", owed.member, owed.charge)?;
         }
+        for owed in &bill.members {
+            if let Some(cost) = owed.cost_to_finish {
+                writeln!(out, "Cost to finish for {}: {cost} (a quote, not owed)", owed.member)?;
+            }
+        }
 
         Ok(())
     }
+}
+
+/// A sliver or a strip may be one cell, so its place is given to the millimetre.
+fn place(point: Point) -> String {
+    format!("{:.3} E, {:.3} N", point.x as f64 / 1000.0, point.y as f64 / 1000.0)
 }

@@ -45,12 +45,15 @@ fn a_refusal_arrives_as_its_own_type() {
 
 #[test]
 fn a_number_outside_its_range_is_rejected() {
-    let mistakes: [fn(&mut Job); 5] = [
+    let mistakes: [fn(&mut Job); 8] = [
         |job| job.width = 0,
         |job| job.cell_size = -100,
         |job| job.price_per_hectare = Money::from_units(-1),
         |job| job.track[7].position.x = i64::MAX,
         |job| job.fields[0].holes[0][1].y = i64::MIN,
+        |job| job.return_list.as_mut().unwrap().least_width = 0,
+        |job| job.return_list.as_mut().unwrap().least_width = 1_000_001,
+        |job| job.return_list.as_mut().unwrap().least_area = -1,
     ];
     for make in mistakes {
         let mut job = sample::morning();

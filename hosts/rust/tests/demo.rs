@@ -1,10 +1,35 @@
 //! Runs the built caller, and reads its statements.
 
 use drill_ring::{bill, sample, statement::Statement};
+use std::time::{Duration, SystemTime};
 use std::{fs, path::Path, process::Command};
-use stet_fieldbill::Field;
+use stet_fieldbill::{Field, Fix, Job, Money, ReturnRules};
 
 const STATEMENT: &str = "\
+Mill Meadow (Ann), 4200.00 m²
+  worked 4080.00 m² at 45.00 a hectare: 18.36
+  overlaps 120.00 m², not charged again
+  missed 120.00 m², of which 0.00 m² unknown
+    strip 1: 120.00 m², 119.903 m from 500000.000 E, 5800012.000 N to 500119.900 E, 5800012.900 N
+    0.00 m² of scraps
+  cost to finish 0.54, not charged
+Long Acre (Ben), 1620.00 m²
+  worked 1260.00 m² at 45.00 a hectare: 5.67
+  overlaps 0.00 m², not charged again
+  missed 360.00 m², of which 180.00 m² unknown
+    strip 1: 180.00 m², 30.477 m from 500140.000 E, 5800015.000 N to 500145.900 E, 5800044.900 N, look first
+    strip 2: 175.45 m², 50.733 m from 500169.800 E, 5800000.000 N to 500164.000 E, 5800050.400 N
+    4.55 m² of scraps
+  cost to finish 1.60, not charged
+Travel: 154 m on the road, 122 m raised in fields, 0 m lowered outside them
+Gap of 13s after fix 344 (Silence), not charged
+Ann owes 18.36
+Ben owes 5.67
+Cost to finish for Ann: 0.54 (a quote, not owed)
+Cost to finish for Ben: 1.60 (a quote, not owed)
+";
+
+const STATEMENT_WITHOUT_A_LIST: &str = "\
 Mill Meadow (Ann), 4200.00 m²
   worked 4080.00 m² at 45.00 a hectare: 18.36
   overlaps 120.00 m², not charged again
@@ -31,6 +56,42 @@ fn it_prints_the_statement_and_draws_each_patch_and_gap() {
 
     let map = fs::read_to_string(file).unwrap();
     assert_eq!((map.matches("tomato").count(), map.matches("royalblue").count()), (3, 1));
+}
+
+#[test]
+fn without_a_return_list_it_prints_the_patches() {
+    let job = Job { return_list: None, ..sample::morning() };
+    assert_eq!(Statement(&job, &bill(&job).unwrap()).to_string(), STATEMENT_WITHOUT_A_LIST);
+}
+
+/// Says which strips are marked when one pass along a field that's six metres wide only has fixes
+/// at these eastings.
+fn marks(boundary: &[(f64, f64)], eastings: impl Iterator<Item = u64>) -> Vec<bool> {
+    let track = eastings.map(|east| Fix {
+        time: SystemTime::UNIX_EPOCH + Duration::from_secs(east / 2),
+        position: sample::at(east as f64, 3.0),
+        is_lowered: true,
+    });
+    let field = Field::with_defaults("Mill Meadow".into(), "Ann".into(), sample::ring(boundary));
+    let job = Job {
+        return_list: Some(ReturnRules::with_defaults()),
+        ..Job::with_defaults(vec![field], 6000, track.collect(), Money::from_units(4500))
+    };
+
+    let statement = Statement(&job, &bill(&job).unwrap()).to_string();
+    let strips = statement.lines().filter(|line| line.starts_with("    strip "));
+    strips.map(|line| line.ends_with(", look first")).collect()
+}
+
+#[test]
+fn a_strip_is_marked_if_it_is_at_least_half_unknown() {
+    let up_to = |east| [(0.0, 0.0), (east, 0.0), (east, 6.0), (0.0, 6.0)];
+    let with_gap = |end| (0..=20).step_by(2).chain((40..=end).step_by(2));
+    assert_eq!(marks(&up_to(100.0), with_gap(80)), [true, false]);
+
+    // The track ends with the gap, so its twenty metres are joined to the rest of the field.
+    assert_eq!(marks(&up_to(60.0), with_gap(40)), [true]);
+    assert_eq!(marks(&up_to(60.1), with_gap(40)), [false]);
 }
 
 #[test]
