@@ -69,8 +69,7 @@ The rest were left to the program:
 - Money has two decimal places. Each field's charge is rounded by itself, with half a cent going up.
 - A job that asks for a return list is refused if a field's worked area or charge wouldn't fit with
   its strips worked too, or a member's cost to finish doesn't. It can still be billed without one.
-- A strip's number is drawn on the middle one of its cells, counted in order, so that it's on the
-  strip even if that's bent.
+- On the map, a strip's number is centred on its own cells, even if it's bent.
 - Members are told apart by the exact spelling of their names.
 - So that the arithmetic is exact, a coordinate is within 100,000 km of the origin, a width or a
   cell is at most 1 km, and a speed limit is at most 1,000 km/h.

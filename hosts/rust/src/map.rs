@@ -1,8 +1,8 @@
 //! Draws a bill as SVG: worked ground in green, missed patches in red, the track in grey, and its
-//! gaps in blue.
+//! gaps in blue. A return list's strips are gold, and have their numbers from the statement.
 
 use std::fmt::{self, Display, Formatter};
-use stet_fieldbill::{stet, Bill, BillFailure, Job, Point};
+use stet_fieldbill::{stet, Bill, BillFailure, Job, Patch, Point};
 
 pub struct Map<'a> {
     job: &'a Job,
@@ -46,17 +46,24 @@ impl Display for Map<'_> {
 
         let corner =
             |row: i64, column: i64| Point { x: column * job.cell_size, y: row * job.cell_size };
+        let fill = |out: &mut Formatter, patch: &Patch, colour: &str| {
+            write!(out, r#"<path fill="{colour}" d=""#)?;
+            for span in &patch.spans {
+                let (low, high) = (span.row, span.row + 1);
+                let sides = [(low, span.from), (low, span.to), (high, span.to), (high, span.from)];
+                write!(out, "{}Z", path(&sides.map(|(row, column)| corner(row, column))))?;
+            }
+            writeln!(out, r#""/>"#)
+        };
         for (layer, colour) in [(untouched, "darkseagreen"), (bill, "tomato")] {
             for patch in layer.fields.iter().flat_map(|field| &field.missed_patches) {
-                write!(out, r#"<path fill="{colour}" d=""#)?;
-                for span in &patch.spans {
-                    let (low, high) = (span.row, span.row + 1);
-                    let sides =
-                        [(low, span.from), (low, span.to), (high, span.to), (high, span.from)];
-                    write!(out, "{}Z", path(&sides.map(|(row, column)| corner(row, column))))?;
-                }
-                writeln!(out, r#""/>"#)?;
+                fill(out, patch, colour)?;
             }
+        }
+
+        let lists = || bill.fields.iter().flat_map(|field| &field.return_list);
+        for strip in lists().flat_map(|list| &list.strips) {
+            fill(out, &strip.ground, "gold")?;
         }
 
         let track: Vec<Point> = job.track.iter().map(|fix| fix.position).collect();
@@ -66,6 +73,20 @@ impl Display for Map<'_> {
             writeln!(out, r#"<path d="{line}" stroke="royalblue" stroke-width="5"/>"#)?;
         }
 
+        // The numbers come last, so that the track doesn't hide them.
+        let style = r#"font-family="sans-serif" font-size="16" text-anchor="middle" dy="0.35em""#;
+        for (number, strip) in lists().flat_map(|list| (1..).zip(&list.strips)) {
+            let middle = middle_of(&strip.ground, job.cell_size);
+            let (x, y) = (scale(middle.x - west), scale(north - middle.y));
+            writeln!(out, r#"<text x="{x:.2}" y="{y:.2}" {style}>{number}</text>"#)?;
+        }
+
         writeln!(out, "</svg>")
     }
+}
+
+/// Returns the middle of a patch's middle span, since the middle of its box may be off it.
+fn middle_of(patch: &Patch, cell_size: i64) -> Point {
+    let span = &patch.spans[patch.spans.len() / 2];
+    Point { x: (span.from + span.to) * cell_size / 2, y: span.row * cell_size + cell_size / 2 }
 }

@@ -56,6 +56,7 @@ fn it_prints_the_statement_and_draws_each_patch_and_gap() {
 
     let map = fs::read_to_string(file).unwrap();
     assert_eq!((map.matches("tomato").count(), map.matches("royalblue").count()), (3, 1));
+    assert_eq!(map.matches("gold").count(), 3);
 }
 
 #[test]

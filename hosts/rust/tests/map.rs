@@ -1,13 +1,14 @@
 //! Reads the colours back from a drawn map.
 
 use drill_ring::{bill, map::Map, sample};
-use stet_fieldbill::{Field, Job, Money, Point};
+use stet_fieldbill::{Field, Job, Money, Point, ReturnRules};
 
 type Ring = Vec<(f64, f64)>;
 
-/// The filled paths of a job's map, in the order in which they're painted.
+/// The filled paths of a job's map, in the order in which they're painted, and its numbers.
 struct Picture {
     paths: Vec<(String, Vec<Ring>)>,
+    numbers: Vec<(usize, f64, f64)>,
     north_west: Point,
     scale: f64,
 }
@@ -16,9 +17,12 @@ impl Picture {
     fn of(job: &Job) -> Self {
         let svg = Map::new(job, &bill(job).unwrap()).unwrap().to_string();
         let paths = svg.lines().filter(|line| line.starts_with("<path")).filter_map(|line| {
-            let attribute = |name| line.split_once(&format!(" {name}=\""))?.1.split('"').next();
-            let fill = attribute("fill").filter(|&fill| fill != "none")?;
-            Some((fill.into(), attribute("d")?.split_terminator('Z').map(ring).collect()))
+            let fill = attribute(line, "fill").filter(|&fill| fill != "none")?;
+            Some((fill.into(), attribute(line, "d")?.split_terminator('Z').map(ring).collect()))
+        });
+        let numbers = svg.lines().filter_map(|line| line.strip_suffix("</text>")).map(|line| {
+            let [x, y] = ["x", "y"].map(|name| attribute(line, name).unwrap().parse().unwrap());
+            (line.split_once('>').unwrap().1.parse().unwrap(), x, y)
         });
 
         // The map is 1000 wide, and has a margin of 15 metres.
@@ -28,6 +32,7 @@ impl Picture {
         let north = corners().map(|corner| corner.y).max().unwrap() + 15_000;
         Picture {
             paths: paths.collect(),
+            numbers: numbers.collect(),
             north_west: Point { x: west, y: north },
             scale: 1000.0 / (east - west) as f64,
         }
@@ -39,6 +44,26 @@ impl Picture {
         let is_filled = |rings: &[Ring]| rings.iter().map(|r| winding(r, x, y)).sum::<i32>() != 0;
         self.paths.iter().rfind(|(_, rings)| is_filled(rings)).map_or("white", |(fill, _)| fill)
     }
+
+    /// How many of the square metres up to 30 east and 30 north have a colour.
+    fn count(&self, colour: &str) -> i64 {
+        let centre = |at: i32| sample::at(f64::from(at % 30) + 0.5, f64::from(at / 30) + 0.5);
+        (0..900).filter(|&at| self.colour_at(centre(at)) == colour).count() as i64
+    }
+
+    /// Each number, with the row and the column of the cell that it's centred on.
+    fn numbered_cells(&self, cell_size: i64) -> Vec<(usize, i64, i64)> {
+        let index = |edge: i64, offset: f64| (edge + (offset / self.scale) as i64) / cell_size;
+        let Point { x: west, y: north } = self.north_west;
+        self.numbers
+            .iter()
+            .map(|&(number, x, y)| (number, index(north, -y), index(west, x)))
+            .collect()
+    }
+}
+
+fn attribute<'a>(line: &'a str, name: &str) -> Option<&'a str> {
+    line.split_once(&format!(" {name}=\""))?.1.split('"').next()
 }
 
 fn ring(path: &str) -> Ring {
@@ -92,8 +117,7 @@ fn shared_cells_are_drawn_like_a_hole() {
     assert_eq!(colours, ["darkseagreen", "white", "white", "tomato"]);
 }
 
-#[test]
-fn the_map_shows_as_many_worked_and_missed_cells_as_the_bill() {
+fn random_jobs() -> Vec<Job> {
     let mut state = 1u64;
     let mut metres = || {
         state = state.wrapping_mul(6364136223846793005).wrapping_add(1442695040888963407);
@@ -102,21 +126,54 @@ fn the_map_shows_as_many_worked_and_missed_cells_as_the_bill() {
 
     // Such rings often cross themselves, and a hole may well lie over the other field.
     let mut ring = |corners| (0..corners).map(|_| sample::at(metres(), metres())).collect();
-    let jobs = (0..400)
-        .map(|_| job_in(vec![field(ring(6), vec![ring(4)]), field(ring(3), vec![ring(3)])]));
+    (0..400)
+        .map(|_| job_in(vec![field(ring(6), vec![ring(4)]), field(ring(3), vec![ring(3)])]))
+        .collect()
+}
 
+#[test]
+fn the_map_shows_as_many_worked_and_missed_cells_as_the_bill() {
+    let jobs = random_jobs().into_iter();
     let mut checked = 0;
     for (job, billed) in jobs.filter_map(|job| bill(&job).ok().map(|billed| (job, billed))) {
         let picture = Picture::of(&job);
-        let centre = |at: i32| sample::at(f64::from(at % 30) + 0.5, f64::from(at / 30) + 0.5);
-        let colours: Vec<_> = (0..900).map(|at| picture.colour_at(centre(at))).collect();
-        let count = |wanted| colours.iter().filter(|&&colour| colour == wanted).count() as i64;
-
         let cells = || billed.fields.iter().map(|field| &field.cells);
-        assert_eq!(count("darkseagreen"), cells().map(|cells| cells.worked).sum(), "{job:?}");
-        assert_eq!(count("tomato"), cells().map(|cells| cells.missed).sum(), "{job:?}");
+        assert_eq!(
+            picture.count("darkseagreen"),
+            cells().map(|cells| cells.worked).sum(),
+            "{job:?}"
+        );
+        assert_eq!(picture.count("tomato"), cells().map(|cells| cells.missed).sum(), "{job:?}");
+        assert_eq!((picture.count("gold"), picture.numbers.len()), (0, 0), "{job:?}");
         checked += 1;
     }
 
     assert!(checked > 50, "the fields of only {checked} jobs were accepted");
+}
+
+#[test]
+fn strips_are_gold_and_have_their_numbers_on_them_and_scraps_stay_red() {
+    let mut checked = 0;
+    for mut job in random_jobs() {
+        job.return_list = Some(ReturnRules { least_width: 2000, least_area: 5 });
+        let Ok(billed) = bill(&job) else { continue };
+        let lists = || billed.fields.iter().map(|field| field.return_list.as_ref().unwrap());
+        let strips: Vec<_> = lists().flat_map(|list| list.strips.iter().enumerate()).collect();
+
+        let picture = Picture::of(&job);
+        let in_strips = strips.iter().map(|(_, strip)| strip.ground.cells).sum();
+        assert_eq!(picture.count("gold"), in_strips, "{job:?}");
+        assert_eq!(picture.count("tomato"), lists().map(|list| list.scraps).sum(), "{job:?}");
+
+        let numbered = picture.numbered_cells(job.cell_size);
+        assert_eq!(numbered.len(), strips.len());
+        for ((number, row, column), (index, strip)) in numbered.into_iter().zip(strips) {
+            assert_eq!(number, index + 1);
+            let mut spans = strip.ground.spans.iter();
+            assert!(spans.any(|span| span.row == row && (span.from..span.to).contains(&column)));
+            checked += 1;
+        }
+    }
+
+    assert!(checked > 50, "there were only {checked} strips");
 }
