@@ -4,7 +4,7 @@ part src/proofs/bill
 
 import ./src/coverage { Cells, Coverage }
 import ./src/fields { BadFields, Field, Layout }
-import ./src/grid { Grid, Length }
+import ./src/grid { Grid, Length, Span }
 import ./src/ground
 import ./src/overlaps { SharedGround }
 import ./src/patches { Patch }
@@ -273,9 +273,16 @@ export fn bill(job: Job) -> Bill fails GridTooCoarse | OutOfOrder | BadFields | 
         layout.shared_cells[index],
         layout.grid,
         job.price_per_hectare,
-        job.return_list,
       )
     )
+  }
+
+  if job.return_list is some(rules) {
+    along_gaps = coverage.along_gaps(layout, shapes)
+    for edit billed in field_bills {
+      billed.return_list =
+        return_list_for(billed, along_gaps, layout.grid, job.price_per_hectare, rules)
+    }
   }
 
   Bill {
@@ -387,35 +394,35 @@ fn bill_field(
   shared_cells: Int,
   cell_grid: Grid,
   per_hectare: Price,
-  return_rules: ReturnRules?,
 ) -> FieldBill {
   proved require coverage.go_north_to(covered.missed, Int.max_value())
 
   worked_area = price.area_of(covered.cells.worked, cell_grid)
-  charge = price.charge_for(worked_area, per_hectare)
-  missed_patches = patches.find(cell_grid, covered.missed)
-
-  var return_list: ReturnList? = none
-  if return_rules is some(rules) {
-    found = strips.find(cell_grid, covered, missed_patches, rules)
-    in_strips = found.sum(strip => strip.ground.cells)
-    finished_area = price.area_of(covered.cells.worked + in_strips, cell_grid)
-    return_list = ReturnList {
-      strips: found,
-      scraps: covered.cells.missed - in_strips,
-      cost_to_finish: price.charge_for(finished_area, per_hectare) - charge,
-    }
-  }
-
   FieldBill {
     name: field.name,
     member: field.member,
     cells: covered.cells,
     shared_cells,
     worked_area,
-    charge,
-    missed_patches,
-    return_list,
+    charge: price.charge_for(worked_area, per_hectare),
+    missed_patches: patches.find(cell_grid, covered.missed),
+  }
+}
+
+fn return_list_for(
+  billed: FieldBill,
+  along_gaps: [Span],
+  cell_grid: Grid,
+  per_hectare: Price,
+  rules: ReturnRules,
+) -> ReturnList {
+  found = strips.find(cell_grid, billed.missed_patches, along_gaps, rules)
+  in_strips = found.sum(strip => strip.ground.cells)
+  finished_area = price.area_of(billed.cells.worked + in_strips, cell_grid)
+  ReturnList {
+    strips: found,
+    scraps: billed.cells.missed - in_strips,
+    cost_to_finish: price.charge_for(finished_area, per_hectare) - billed.charge,
   }
 }
 

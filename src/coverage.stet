@@ -23,24 +23,8 @@ pub data Cells {
 // Missed cells that are side by side, and how many of them are unknown.
 pub data MissedRun { span: Span, unknown: Int }
 
-// What happened in one field. Each list goes from south to north and then from west to east.
-pub data Coverage {
-  cells: Cells = Cells {},
-  missed: List<MissedRun> = [],
-  // Which of the missed cells are unknown.
-  unknown: List<Span> = [],
-}
-
-// Returns how many of a span's cells are unknown.
-pub fn Coverage.unknown_in(self, span: Span) -> Int {
-  var count = 0
-  for other in @unknown[@unknown.partition_point(one => one.is_before(span))..] {
-    if span.is_before(other) { break }
-    count += min(span.to, other.to) - max(span.from, other.from)
-  }
-
-  count
-}
+// What happened in one field. The runs go from south to north and then from west to east.
+pub data Coverage { cells: Cells = Cells {}, missed: List<MissedRun> = [] }
 
 pub spec fn Cells.add_up(self) -> Bool {
   @worked + @missed == @total and 0 <= @repeated <= @worked and 0 <= @unknown <= @missed
@@ -178,6 +162,23 @@ pub fn measure(layout: Layout, shapes: [Shape], width: Length) -> List<Coverage>
   }
 
   coverages
+}
+
+// Returns the cells that lie along a gap, in order, in the rows that have fields. Those of them
+// that are missed are unknown.
+pub fn along_gaps(layout: Layout, shapes: [Shape]) -> List<Span> {
+  gaps = shapes.filter(shape => shape.mark is :gap)
+  var scan = Scan(gaps), spans = List<Span>()
+  for plot in layout.plots {
+    if plot.span.row <= scan.row { continue }
+    var strokes = scan.strokes_in(layout.grid, gaps, plot.span.row)
+    strokes.sort_by(stroke => stroke.span.from)
+    for stroke in strokes {
+      if stroke.span.from < stroke.span.to { add_span(edit spans, stroke.span) }
+    }
+  }
+
+  spans
 }
 
 // One shape's cells in one row.
@@ -359,9 +360,7 @@ fn Coverage.add(edit self, span: Span, reached: Span, cells: [Cell], width: Leng
       @cells.repeated += Int(cell.is_repeated(width))
     } else {
       column = reached.from + offset
-      missed = Span { ..span, from: column, to: column + 1 }
-      @add_missed(missed, Int(cell is :unknown))
-      if cell is :unknown { add_span(edit @unknown, missed) }
+      @add_missed(Span { ..span, from: column, to: column + 1 }, Int(cell is :unknown))
     }
   }
 

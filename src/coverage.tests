@@ -1,5 +1,5 @@
 import ./grid { Position }
-import ./samples { at, drill, field, lowered, metre_grid, raised, rectangle }
+import ./samples { at, drill, field, lowered, metre_grid, raised, rectangle, spans_in }
 import ./swath
 import ./track { Fix, TrackRules }
 
@@ -46,15 +46,16 @@ test "a gap's cells are unknown, and stay missed unless another pass works them"
   expect cells_of_meadow(fixes) == Cells { total: 60, worked: 12, missed: 48, unknown: 16 }
 }
 
-test "the unknown cells can be counted in any part of a row" {
-  var fixes: List<Fix> = [lowered(0, at(1, 1)), raised(60, at(9, 1))]
-  drill(edit fixes, [at(5, 0), at(5, 6)])
-  meadow = covered([rectangle(0, 0, 10, 6)], fixes)[0]
+test "the cells along gaps that cross are each counted once, in any part of a row" {
+  fixes = [raised(0, at(8, 1)), raised(60, at(2, 1)), raised(120, at(2, 100_000_000))]
+  shapes = swath.shapes(metre_grid, fixes, track.moves(fixes, TrackRules {}), 2000)
+  spans = along_gaps(Layout(metre_grid, [field(rectangle(0, -1, 10, 3))]), shapes)
+  picture: List<Text> = [" ??       ", " ???????  ", "  ??????  "]
+  expect spans == spans_in(picture)
 
-  from = each(0..10)
+  (row, from) = (each(0..3), each(0..10))
   to = each(from + 1..=10)
-  expect meadow.unknown_in(Span { row: each(0, 1), from, to }) == "#???  ???#"[from..to].count("?")
-  expect meadow.unknown_in(Span { row: 2, from, to }) == 0
+  expect Span { row, from, to }.cells_among(spans) == picture[2 - row][from..to].count("?")
 }
 
 test "a pass across a boundary is shared out, and ground outside the fields isn't counted" {

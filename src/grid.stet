@@ -76,6 +76,17 @@ pub fn add_span(edit spans: List<Span>, span: Span) {
   }
 }
 
+// Returns how many of a span's cells are in some others, which have to be in order.
+pub fn Span.cells_among(self, spans: [Span]) -> Int {
+  var count = 0
+  for other in spans[spans.partition_point(one => one.is_before(self))..] {
+    if @is_before(other) { break }
+    count += min(@to, other.to) - max(@from, other.from)
+  }
+
+  count
+}
+
 pub data Grid { cell_size: Length }
 
 // Returns the first row or column whose centre is at or beyond a coordinate.

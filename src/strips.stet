@@ -1,9 +1,9 @@
 // Picks out the missed ground that's wide enough and large enough to go back for.
 
 import ./blocks
-import ./coverage { Coverage, MissedRun }
+import ./coverage { MissedRun }
 import ./ends { Ends, furthest_apart }
-import ./grid { Grid, Length }
+import ./grid { Grid, Length, Span }
 import ./patches { Patch }
 
 pub type SquareMetres = Int where it >= 0
@@ -28,10 +28,10 @@ pub data Strip {
 }
 
 // Returns the strips in a field's missed patches, largest first, and then by their first cells.
-pub fn find(grid: Grid, covered: Coverage, missed: [Patch], rules: ReturnRules) -> List<Strip> {
+pub fn find(grid: Grid, missed: [Patch], along_gaps: [Span], rules: ReturnRules) -> List<Strip> {
   var strips = List<Strip>()
   for index, patch in missed {
-    for ground in worth_returning_to(grid, covered, patch, rules) {
+    for ground in worth_returning_to(grid, patch, along_gaps, rules) {
       ends = furthest_apart(grid, ground.spans)
       strips.push(Strip { ground, patch: index, ends, length: ends.length() })
     }
@@ -48,12 +48,12 @@ pub fn find(grid: Grid, covered: Coverage, missed: [Patch], rules: ReturnRules) 
 // A block's cells are joined by their sides, so each patch can be searched by itself.
 fn worth_returning_to(
   grid: Grid,
-  covered: Coverage,
   patch: Patch,
+  along_gaps: [Span],
   rules: ReturnRules,
 ) -> List<Patch> {
   wide = blocks.cells_in_blocks(patch.spans, rules.least_width.ceil_div(grid.cell_size))
-  runs = wide.map(span => MissedRun { span, unknown: covered.unknown_in(span) })
+  runs = wide.map(span => MissedRun { span, unknown: span.cells_among(along_gaps) })
   var groups = patches.find(grid, runs)
   groups.retain(group => rules.is_large_enough(group.cells, grid))
   groups
