@@ -2,7 +2,7 @@
 
 use drill_ring::{bill, sample};
 use std::time::{Duration, Instant, SystemTime};
-use stet_fieldbill::{stet, Field, Fix, Job, Money, Point};
+use stet_fieldbill::{stet, Bill, Field, Fix, Job, Money, Point, ReturnRules};
 
 /// Sixteen fields that make up a square kilometre, drilled straight across in passes of three
 /// metres. There are ten fixes a second, each up to two centimetres out.
@@ -54,6 +54,57 @@ fn a_hundred_million_cells_and_over_a_million_fixes() {
                 cells.missed
             );
         }
+    }
+}
+
+fn timed(job: &Job) -> (Bill, Duration) {
+    let start = Instant::now();
+    (bill(job).unwrap(), start.elapsed())
+}
+
+fn asking(job: &Job, least_width: i64) -> Job {
+    Job { return_list: Some(ReturnRules { least_width, least_area: 10 }), ..job.clone() }
+}
+
+#[test]
+fn a_return_list_picks_one_skipped_pass_out_of_all_the_slivers() {
+    let mut job = hundred_hectares(37.0);
+    let fixes_per_pass = job.track.len() / 334;
+    for fix in &mut job.track[40 * fixes_per_pass..41 * fixes_per_pass] {
+        fix.is_lowered = false;
+    }
+
+    let (plain, time) = timed(&job);
+    println!("with no list: {time:?}");
+    assert!(plain.fields.iter().all(|field| field.missed_patches.len() > 5000));
+
+    // The pass is 3 m wide, and crosses the first four fields for 250 m each.
+    for (least_width, fields_with_a_strip) in [(1000, 4), (24_000, 0)] {
+        let (billed, time) = timed(&asking(&job, least_width));
+        println!("with a least width of {least_width} mm: {time:?}");
+        for (index, field) in billed.fields.iter().enumerate() {
+            assert!(field.missed_patches == plain.fields[index].missed_patches);
+            let strips = &field.return_list.as_ref().unwrap().strips;
+            assert_eq!(strips.len(), usize::from(index < fields_with_a_strip));
+            for strip in strips {
+                assert!((strip.ground.cells - 75_000).abs() < 750, "{}", strip.ground.cells);
+                assert!((strip.length - 250_000).abs() < 500, "{}", strip.length);
+            }
+        }
+    }
+}
+
+/// It has ten billion cells, which would be too many if a list's cost grew with the area.
+#[test]
+fn a_vast_unvisited_field_is_one_strip_at_any_width() {
+    let boundary = sample::ring(&[(0.0, 0.0), (1e4, 0.0), (1e4, 1e4), (0.0, 1e4)]);
+    let field = Field::with_defaults("The Moor".into(), "Ann".into(), boundary);
+    let job = Job::with_defaults(vec![field], 3000, vec![], Money::from_units(4500));
+    for least_width in [1, 1000, 24_000, 1_000_000] {
+        let list = bill(&asking(&job, least_width)).unwrap().fields.remove(0).return_list.unwrap();
+        let strips: Vec<_> = list.strips.iter().map(|one| (one.ground.cells, one.length)).collect();
+        assert_eq!((strips, list.scraps), (vec![(10_000_000_000, 14_141_994)], 0));
+        assert_eq!(list.cost_to_finish.to_string(), "450000.00");
     }
 }
 
