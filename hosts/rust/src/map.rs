@@ -73,12 +73,13 @@ impl Display for Map<'_> {
             writeln!(out, r#"<path d="{line}" stroke="royalblue" stroke-width="5"/>"#)?;
         }
 
-        // The numbers come last, so that the track doesn't hide them.
+        // The numbers come last, and have a white outline, since one often lies on a gap's line.
         let style = r#"font-family="sans-serif" font-size="16" text-anchor="middle" dy="0.35em""#;
+        let outline = r#"stroke="white" stroke-width="3" paint-order="stroke""#;
         for (number, strip) in lists().flat_map(|list| (1..).zip(&list.strips)) {
             let middle = middle_of(&strip.ground, job.cell_size);
             let (x, y) = (scale(middle.x - west), scale(north - middle.y));
-            writeln!(out, r#"<text x="{x:.2}" y="{y:.2}" {style}>{number}</text>"#)?;
+            writeln!(out, r#"<text x="{x:.2}" y="{y:.2}" {style} {outline}>{number}</text>"#)?;
         }
 
         writeln!(out, "</svg>")
