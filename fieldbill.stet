@@ -395,7 +395,7 @@ fn bill_field(
   cell_grid: Grid,
   per_hectare: Price,
 ) -> FieldBill {
-  proved require coverage.go_north_to(covered.missed, Int.max_value())
+  proved require coverage.runs_are_separate(covered.missed)
 
   worked_area = price.area_of(covered.cells.worked, cell_grid)
   FieldBill {
@@ -416,6 +416,8 @@ fn return_list_for(
   per_hectare: Price,
   rules: ReturnRules,
 ) -> ReturnList {
+  proved require every patch in billed.missed_patches { grid.are_separate(patch.spans) }
+
   found = strips.find(cell_grid, billed.missed_patches, along_gaps, rules)
   in_strips = found.sum(strip => strip.ground.cells)
   finished_area = price.area_of(billed.cells.worked + in_strips, cell_grid)

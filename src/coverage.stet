@@ -4,7 +4,7 @@
 part proofs/coverage
 
 import ./fields { Layout, Plot, cells_in_field, is_in_plots }
-import ./grid { Grid, Length, Span, add_span }
+import ./grid { Grid, Length, Span, add_span, are_separate, start_by }
 import ./swath { Mark, Shape }
 
 // A field's cells, by what happened to them.
@@ -83,12 +83,18 @@ pub spec fn lists_missed(
   }
 }
 
-// Whether each run has some cells, and they go from south to north, as far as a row.
-pub spec fn go_north_to(runs: [MissedRun], row: Int) -> Bool {
-  (every run in runs { run.span.from < run.span.to and run.span.row <= row })
-    and every j in 0..runs.size {
-      every i in 0..j { runs[i].span.row <= runs[j].span.row }
-    }
+// Whether each run has some cells, they're in order, and no two could be joined into one.
+pub spec fn runs_are_separate(runs: [MissedRun]) -> Bool {
+  (every run in runs { run.span.from < run.span.to }) and every j in 0..runs.size {
+    every i in 0..j { runs[i].span.stops_short_of(runs[j].span) }
+  }
+}
+
+// Whether they're separate, and all come before a cell.
+spec fn lead_up_to(runs: [MissedRun], row: Int, column: Int) -> Bool {
+  runs_are_separate(runs) and every run in runs {
+    run.span.row < row or (run.span.row == row and run.span.to <= column)
+  }
 }
 
 pub proof fn no_work_covers_nothing(grid: Grid, shapes: [Shape], plots: [Plot], field: Int) {
@@ -109,7 +115,7 @@ pub fn measure(layout: Layout, shapes: [Shape], width: Length) -> List<Coverage>
 
   claim every field, covered in result {
     lists_missed(covered.missed, layout.grid, shapes, layout.plots, field)
-      and go_north_to(covered.missed, Int.max_value())
+      and runs_are_separate(covered.missed)
   }
 
   var coverages = List.filled(layout.field_count, Coverage {})
@@ -132,7 +138,13 @@ pub fn measure(layout: Layout, shapes: [Shape], width: Length) -> List<Coverage>
       lists_missed(covered.missed, layout.grid, shapes, layout.plots[..index], field)
     }
 
-    invariant every covered in coverages { go_north_to(covered.missed, scan.row) }
+    invariant every covered in coverages {
+      if layout.plots.get(index) is some(next) {
+        lead_up_to(covered.missed, next.span.row, next.span.from)
+      } else {
+        runs_are_separate(covered.missed)
+      }
+    }
 
     if index == 0 or plot.span.row != layout.plots[index - 1].span.row {
       strokes = scan.strokes_in(layout.grid, shapes, plot.span.row)
@@ -170,10 +182,17 @@ pub fn along_gaps(layout: Layout, shapes: [Shape]) -> List<Span> {
   gaps = shapes.filter(shape => shape.mark is :gap)
   var scan = Scan(gaps), spans = List<Span>()
   for plot in layout.plots {
+    invariant scan.is_in_step(gaps) and are_separate(spans)
+    invariant every span in spans { span.row <= scan.row }
+
     if plot.span.row <= scan.row { continue }
     var strokes = scan.strokes_in(layout.grid, gaps, plot.span.row)
     strokes.sort_by(stroke => stroke.span.from)
-    for stroke in strokes {
+    for at, stroke in strokes {
+      invariant are_separate(spans)
+      invariant every span in spans { span.row <= scan.row }
+      invariant at == strokes.size or start_by(spans, scan.row, strokes[at].span.from)
+
       if stroke.span.from < stroke.span.to { add_span(edit spans, stroke.span) }
     }
   }
@@ -241,7 +260,7 @@ fn Scan.new(shapes: [Shape]) -> Scan {
 fn Scan.strokes_in(edit self, grid: Grid, shapes: [Shape], row: Int) -> List<Stroke> {
   proved require @is_in_step(shapes), row >= @row
   claim @is_in_step(shapes) and @row == row
-  claim shows_row(result, grid, shapes, row)
+  claim shows_row(result, grid, shapes, row) and every stroke in result { stroke.span.row == row }
 
   @row = row
   while @next < @by_first_row.size and shapes[@by_first_row[@next]].first_row <= row {
@@ -336,8 +355,9 @@ fn paint(span: Span, strokes: [Stroke]) -> List<Cell> {
 // Adds a span, given the cells of the part of it that was reached.
 fn Coverage.add(edit self, span: Span, reached: Span, cells: [Cell], width: Length) {
   proved require reached.is_part_of(span), cells.size == reached.to - reached.from, @cells.add_up()
-  proved require go_north_to(@missed, span.row)
-  claim go_north_to(@missed, span.row) and gains_missed(old @missed, @missed, span, reached, cells)
+  proved require lead_up_to(@missed, span.row, span.from)
+  claim lead_up_to(@missed, span.row, span.to)
+  claim gains_missed(old @missed, @missed, span, reached, cells)
   claim @cells.add_up() and @cells.total == old @cells.total + span.to - span.from
   claim @cells.missed - cells_in_runs(@missed) == old @cells.missed - cells_in_runs(old @missed)
   claim @cells.worked == old @cells.worked + cells.count(cell => cell is :worked(_, _))
@@ -347,6 +367,7 @@ fn Coverage.add(edit self, span: Span, reached: Span, cells: [Cell], width: Leng
   if span.from < reached.from { @add_missed(Span { ..span, to: reached.from }, 0) }
   for offset, cell in cells {
     invariant @cells.worked + @cells.missed == old @cells.total + reached.from + offset - span.from
+    invariant lead_up_to(@missed, span.row, reached.from + offset)
     invariant gains_missed(
       old @missed,
       @missed,
@@ -368,7 +389,8 @@ fn Coverage.add(edit self, span: Span, reached: Span, cells: [Cell], width: Leng
 }
 
 fn Coverage.add_missed(edit self, span: Span, unknown: Int) {
-  proved require span.from < span.to, go_north_to(@missed, span.row)
+  proved require span.from < span.to, lead_up_to(@missed, span.row, span.from)
+  claim lead_up_to(@missed, span.row, span.to)
   claim every row: Int {
     every column: Int {
       times_in_runs(@missed, row, column)

@@ -67,8 +67,32 @@ pub spec fn are_in_order(spans: [Span]) -> Bool {
   }
 }
 
+// Whether this span comes before the other, and they aren't side by side.
+pub spec fn Span.stops_short_of(self, other: Span) -> Bool {
+  @row < other.row or (@row == other.row and @to < other.from)
+}
+
+// Whether the spans are in order, and no two of them could be joined into one.
+pub spec fn are_separate(spans: [Span]) -> Bool {
+  (every span in spans { span.from < span.to }) and every j in 0..spans.size {
+    every i in 0..j { spans[i].stops_short_of(spans[j]) }
+  }
+}
+
+pub spec fn start_by(spans: [Span], row: Int, column: Int) -> Bool {
+  every span in spans { span.row < row or (span.row == row and span.from <= column) }
+}
+
 // Adds a span that starts no earlier than the others, and joins it to the last if they meet.
 pub fn add_span(edit spans: List<Span>, span: Span) {
+  proved require span.from < span.to, are_separate(spans), start_by(spans, span.row, span.from)
+  claim are_separate(spans) and start_by(spans, span.row, span.from)
+  claim every row: Int {
+    every column: Int {
+      has_cell(spans, row, column) == (has_cell(old spans, row, column) or span.has(row, column))
+    }
+  }
+
   if edit spans.last() is some(last) and last.row == span.row and span.from <= last.to {
     last.to = max(last.to, span.to)
   } else {

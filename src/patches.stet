@@ -1,7 +1,7 @@
 // Joins a field's missed cells into patches that someone could go back and drill.
 
 import ./coverage { MissedRun, times_in_runs }
-import ./grid { Grid, Point, Span }
+import ./grid { Grid, Point, Span, are_separate }
 
 // Missed cells of one field that are joined by their sides.
 pub data Patch {
@@ -38,12 +38,14 @@ spec fn have_same_cells(patches: [Patch], runs: [MissedRun]) -> Bool {
   }
 }
 
-// Returns the patches, largest first. The runs have to be in order, and not touch within a row.
+// Returns the patches, largest first.
 pub fn find(grid: Grid, runs: [MissedRun]) -> List<Patch> {
-  proved require coverage.go_north_to(runs, Int.max_value())
+  proved require coverage.runs_are_separate(runs)
   claim result.sum(patch => patch.cells) == coverage.cells_in_runs(runs)
   claim have_same_cells(result, runs)
-  claim every patch in result { patch.is_true_to_its_spans(grid) }
+  claim every patch in result {
+    patch.is_true_to_its_spans(grid) and are_separate(patch.spans)
+  }
 
   var groups = group_touching(runs)
   var patches = List<Patch>(), patch_of_group = Map<Size, Size>()
@@ -55,6 +57,12 @@ pub fn find(grid: Grid, runs: [MissedRun]) -> List<Patch> {
       index > 0
         and patch.south_west.y <= runs[index - 1].span.row * grid.cell_size
         and every span in patch.spans { span.row <= runs[index - 1].span.row }
+    }
+
+    invariant every patch in patches {
+      are_separate(patch.spans)
+        and (index == runs.size
+          or every span in patch.spans { span.stops_short_of(runs[index].span) })
     }
 
     at = patch_of_group.get_or_insert(groups.leader(index), patches.size)

@@ -3,7 +3,7 @@
 import ./blocks
 import ./coverage { MissedRun }
 import ./ends { Ends, furthest_apart }
-import ./grid { Grid, Length, Span }
+import ./grid { Grid, Length, Span, are_separate }
 import ./patches { Patch }
 
 pub type SquareMetres = Int where it >= 0
@@ -29,6 +29,8 @@ pub data Strip {
 
 // Returns the strips in a field's missed patches, largest first, and then by their first cells.
 pub fn find(grid: Grid, missed: [Patch], along_gaps: [Span], rules: ReturnRules) -> List<Strip> {
+  proved require every patch in missed { are_separate(patch.spans) }
+
   var strips = List<Strip>()
   for index, patch in missed {
     for ground in worth_returning_to(grid, patch, along_gaps, rules) {
@@ -52,6 +54,8 @@ fn worth_returning_to(
   along_gaps: [Span],
   rules: ReturnRules,
 ) -> List<Patch> {
+  proved require are_separate(patch.spans)
+
   wide = blocks.cells_in_blocks(patch.spans, rules.least_width.ceil_div(grid.cell_size))
   runs = wide.map(span => MissedRun { span, unknown: span.cells_among(along_gaps) })
   var groups = patches.find(grid, runs)

@@ -87,6 +87,7 @@ pub spec fn Shape.sweeps(self, grid: Grid, from: Point, to: Point, width: Int) -
 
 // Returns the shape's cells in one of its rows.
 pub fn Shape.span(self, grid: Grid, row: Int) -> Span {
+  claim result.row == row
   require @first_row <= row < @end_row
   claim every column: Int {
     (result.from <= column < result.to) == @covers(grid, row, column)
