@@ -119,11 +119,11 @@ pub fn measure(layout: Layout, shapes: [Shape], width: Length) -> List<Coverage>
   }
 
   var coverages = List.filled(layout.field_count, Coverage {})
-  var scan = Scan(shapes), strokes = List<Stroke>()
+  var scan = Scan(shapes), bands = List<Band>()
   for index, plot in layout.plots {
     invariant scan.row
       == if index == 0 { Int.min_value() } else { layout.plots[index - 1].span.row }
-    invariant index == 0 or shows_row(strokes, layout.grid, shapes, scan.row)
+    invariant index == 0 or shows_row(bands, layout.grid, shapes, scan.row)
     invariant every field, covered in coverages {
       covered.cells.add_up()
         and covered.cells.missed == cells_in_runs(covered.missed)
@@ -147,11 +147,11 @@ pub fn measure(layout: Layout, shapes: [Shape], width: Length) -> List<Coverage>
     }
 
     if index == 0 or plot.span.row != layout.plots[index - 1].span.row {
-      strokes = scan.strokes_in(layout.grid, shapes, plot.span.row)
+      bands = scan.bands_in(layout.grid, shapes, plot.span.row)
     }
 
-    reached = part_reached(plot.span, strokes)
-    cells = paint(reached, strokes)
+    reached = part_reached(plot.span, bands)
+    cells = paint(reached, bands)
     proof counts_work(cells, layout.grid, shapes, reached)
     proof counts_unknown(cells, layout.grid, shapes, reached)
     proof the_rest_counts_nothing(layout.grid, shapes, plot.span, reached)
@@ -186,14 +186,14 @@ pub fn along_gaps(layout: Layout, shapes: [Shape]) -> List<Span> {
     invariant every span in spans { span.row <= scan.row }
 
     if plot.span.row <= scan.row { continue }
-    var strokes = scan.strokes_in(layout.grid, gaps, plot.span.row)
-    strokes.sort_by(stroke => stroke.span.from)
-    for at, stroke in strokes {
+    var bands = scan.bands_in(layout.grid, gaps, plot.span.row)
+    bands.sort_by(band => band.span.from)
+    for at, band in bands {
       invariant are_separate(spans)
       invariant every span in spans { span.row <= scan.row }
-      invariant at == strokes.size or start_by(spans, scan.row, strokes[at].span.from)
+      invariant at == bands.size or start_by(spans, scan.row, bands[at].span.from)
 
-      if stroke.span.from < stroke.span.to { add_span(edit spans, stroke.span) }
+      if band.span.from < band.span.to { add_span(edit spans, band.span) }
     }
   }
 
@@ -201,24 +201,24 @@ pub fn along_gaps(layout: Layout, shapes: [Shape]) -> List<Span> {
 }
 
 // One shape's cells in one row.
-type Stroke { span: Span, mark: Mark }
+type Band { span: Span, mark: Mark }
 
-spec fn has_work(strokes: [Stroke], column: Int) -> Bool {
-  any stroke in strokes {
-    stroke.mark is :work(_) and stroke.span.from <= column < stroke.span.to
+spec fn has_work(bands: [Band], column: Int) -> Bool {
+  any band in bands {
+    band.mark is :work(_) and band.span.from <= column < band.span.to
   }
 }
 
-spec fn has_gap(strokes: [Stroke], column: Int) -> Bool {
-  any stroke in strokes {
-    stroke.mark is :gap and stroke.span.from <= column < stroke.span.to
+spec fn has_gap(bands: [Band], column: Int) -> Bool {
+  any band in bands {
+    band.mark is :gap and band.span.from <= column < band.span.to
   }
 }
 
-spec fn shows_row(strokes: [Stroke], grid: Grid, shapes: [Shape], row: Int) -> Bool {
+spec fn shows_row(bands: [Band], grid: Grid, shapes: [Shape], row: Int) -> Bool {
   every column: Int {
-    has_work(strokes, column) == is_worked(grid, shapes, row, column)
-      and has_gap(strokes, column) == is_along_a_gap(grid, shapes, row, column)
+    has_work(bands, column) == is_worked(grid, shapes, row, column)
+      and has_gap(bands, column) == is_along_a_gap(grid, shapes, row, column)
   }
 }
 
@@ -257,10 +257,10 @@ fn Scan.new(shapes: [Shape]) -> Scan {
   Scan { by_first_row }
 }
 
-fn Scan.strokes_in(edit self, grid: Grid, shapes: [Shape], row: Int) -> List<Stroke> {
+fn Scan.bands_in(edit self, grid: Grid, shapes: [Shape], row: Int) -> List<Band> {
   proved require @is_in_step(shapes), row >= @row
   claim @is_in_step(shapes) and @row == row
-  claim shows_row(result, grid, shapes, row) and every stroke in result { stroke.span.row == row }
+  claim shows_row(result, grid, shapes, row) and every band in result { band.span.row == row }
 
   @row = row
   while @next < @by_first_row.size and shapes[@by_first_row[@next]].first_row <= row {
@@ -276,23 +276,23 @@ fn Scan.strokes_in(edit self, grid: Grid, shapes: [Shape], row: Int) -> List<Str
     if shape.first_row <= row < shape.end_row { @active.has(index) }
   }
 
-  strokes =
-    @active.map(index => Stroke { span: shapes[index].span(grid, row), mark: shapes[index].mark })
-  prove every at, stroke in strokes {
+  bands =
+    @active.map(index => Band { span: shapes[index].span(grid, row), mark: shapes[index].mark })
+  prove every at, band in bands {
     every column: Int {
-      (stroke.span.from <= column < stroke.span.to) == shapes[@active[at]].covers(grid, row, column)
+      (band.span.from <= column < band.span.to) == shapes[@active[at]].covers(grid, row, column)
     }
   }
 
   prove every column: Int {
-    if is_worked(grid, shapes, row, column) { has_work(strokes, column) }
+    if is_worked(grid, shapes, row, column) { has_work(bands, column) }
   }
 
   prove every column: Int {
-    if is_along_a_gap(grid, shapes, row, column) { has_gap(strokes, column) }
+    if is_along_a_gap(grid, shapes, row, column) { has_gap(bands, column) }
   }
 
-  strokes
+  bands
 }
 
 // A worked cell keeps the odometer's reading when the machine first left it, and when it last
@@ -315,37 +315,37 @@ fn Cell.is_repeated(self, width: Length) -> Bool {
   self is :worked(first_left, last_reached) and last_reached - first_left > width
 }
 
-// Returns a part of a span that holds all of its cells that are in a stroke. It may be empty.
-fn part_reached(span: Span, strokes: [Stroke]) -> Span {
+// Returns a part of a span that holds all of its cells that are in a band. It may be empty.
+fn part_reached(span: Span, bands: [Band]) -> Span {
   proved require span.from <= span.to
   claim result.is_part_of(span)
   claim every column in span.from..span.to {
-    if has_work(strokes, column) or has_gap(strokes, column) { result.from <= column < result.to }
+    if has_work(bands, column) or has_gap(bands, column) { result.from <= column < result.to }
   }
 
   var from = span.to, to = span.from
-  for stroke in strokes {
-    if stroke.span.from < span.to and span.from < stroke.span.to {
-      from = min(from, max(stroke.span.from, span.from))
-      to = max(to, min(stroke.span.to, span.to))
+  for band in bands {
+    if band.span.from < span.to and span.from < band.span.to {
+      from = min(from, max(band.span.from, span.from))
+      to = max(to, min(band.span.to, span.to))
     }
   }
 
   Span { ..span, from, to: max(from, to) }
 }
 
-fn paint(span: Span, strokes: [Stroke]) -> List<Cell> {
+fn paint(span: Span, bands: [Band]) -> List<Cell> {
   claim result.size == span.to - span.from
   claim every offset, cell in result {
-    (cell is :worked(_, _)) == has_work(strokes, span.from + offset)
+    (cell is :worked(_, _)) == has_work(bands, span.from + offset)
       and (cell is :untouched)
-        == not (has_work(strokes, span.from + offset) or has_gap(strokes, span.from + offset))
+        == not (has_work(bands, span.from + offset) or has_gap(bands, span.from + offset))
   }
 
   var cells = List.filled(span.size(), Cell.untouched)
-  for stroke in strokes {
-    for column in max(span.from, stroke.span.from)..min(span.to, stroke.span.to) {
-      cells[column - span.from] = cells[column - span.from].marked(stroke.mark)
+  for band in bands {
+    for column in max(span.from, band.span.from)..min(span.to, band.span.to) {
+      cells[column - span.from] = cells[column - span.from].marked(band.mark)
     }
   }
 
