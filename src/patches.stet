@@ -1,7 +1,9 @@
 // Joins a field's missed cells into patches that someone could go back and drill.
 
+part proofs/patches
+
 import ./coverage { MissedRun, times_in_runs }
-import ./grid { Grid, Point, Span, are_separate }
+import ./grid { Grid, Point, Span, are_separate, has_cell }
 
 // Missed cells of one field that are joined by their sides.
 pub data Patch {
@@ -30,6 +32,28 @@ pub spec fn times_in_patches(patches: [Patch], row: Int, column: Int) -> Int {
   patches.sum(patch => patch.spans.count(span => span.has(row, column)))
 }
 
+// Whether a cell shares a side with one of the patch's.
+pub spec fn Patch.is_beside(self, row: Int, column: Int) -> Bool {
+  has_cell(@spans, row - 1, column)
+    or has_cell(@spans, row + 1, column)
+    or has_cell(@spans, row, column - 1)
+    or has_cell(@spans, row, column + 1)
+}
+
+// Whether any two of the patches' cells that share a side are in the same patch.
+pub spec fn are_whole(patches: [Patch]) -> Bool {
+  opaque
+  every patch in patches {
+    every row: Int {
+      every column: Int {
+        if patch.is_beside(row, column) and times_in_patches(patches, row, column) > 0 {
+          has_cell(patch.spans, row, column)
+        }
+      }
+    }
+  }
+}
+
 spec fn have_same_cells(patches: [Patch], runs: [MissedRun]) -> Bool {
   every row: Int {
     every column: Int {
@@ -42,12 +66,13 @@ spec fn have_same_cells(patches: [Patch], runs: [MissedRun]) -> Bool {
 pub fn find(grid: Grid, runs: [MissedRun]) -> List<Patch> {
   proved require coverage.runs_are_separate(runs)
   claim result.sum(patch => patch.cells) == coverage.cells_in_runs(runs)
-  claim have_same_cells(result, runs)
+  claim have_same_cells(result, runs) and are_whole(result)
   claim every patch in result {
     patch.is_true_to_its_spans(grid) and are_separate(patch.spans)
   }
 
   var groups = group_touching(runs)
+  spec joined = groups
   var patches = List<Patch>(), patch_of_group = Map<Size, Size>()
   for index, run in runs {
     invariant patches.sum(patch => patch.cells) == coverage.cells_in_runs(runs[..index])
@@ -65,6 +90,9 @@ pub fn find(grid: Grid, runs: [MissedRun]) -> List<Patch> {
           or every span in patch.spans { span.stops_short_of(runs[index].span) })
     }
 
+    invariant groups.is_ordered() and groups.is_grouped_as(joined)
+    invariant are_filed(patches, patch_of_group, joined, runs, index)
+
     at = patch_of_group.get_or_insert(groups.leader(index), patches.size)
     if at == patches.size {
       corner = grid.corner(run.span.row, run.span.from)
@@ -80,7 +108,9 @@ pub fn find(grid: Grid, runs: [MissedRun]) -> List<Patch> {
     patches[at].add(grid, run)
   }
 
+  proof filed_patches_are_closed(patches, patch_of_group, joined, runs)
   patches.sort_by(patch => -patch.cells)
+  proof closed_patches_are_whole(patches, runs)
   patches
 }
 
@@ -97,14 +127,28 @@ fn Patch.add(edit self, grid: Grid, run: MissedRun) {
 }
 
 fn group_touching(runs: [MissedRun]) -> Groups {
+  proved require coverage.runs_are_separate(runs)
+  claim result.is_ordered() and result.joins(runs, runs.size)
+
   var groups = Groups { parents: List.filled_by(runs.size, index => index) }
 
   // The first run that may lie just south of the current one, or of a later one.
   var first_below = 0
   for index, run in runs {
+    invariant groups.is_ordered() and groups.joins(runs, index) and 0 <= first_below <= index
+    invariant are_passed(runs, first_below, index)
+
     below = Span { ..run.span, row: run.span.row - 1 }
-    while runs[first_below].span.is_before(below) { first_below += 1 }
+    while runs[first_below].span.is_before(below) {
+      invariant 0 <= first_below <= index and are_passed(runs, first_below, index)
+
+      first_below += 1
+    }
+
     for other in first_below..index {
+      invariant groups.is_ordered() and groups.joins(runs, index)
+      invariant groups.joins_below(runs, index, other)
+
       if below.is_before(runs[other].span) { break }
       groups.join(index, other)
     }
@@ -117,9 +161,20 @@ fn group_touching(runs: [MissedRun]) -> Groups {
 type Groups { parents: List<Size> }
 
 fn Groups.leader(edit self, member: Size) -> Size {
+  proved require @is_ordered()
+  claim @is_ordered() and @is_grouped_as(old self) and result == @root(member)
+  claim result < @parents.size and @parents[result] == result
+
   var at = member
   while @parents[at] != at {
+    invariant @is_ordered() and @is_grouped_as(old self) and @root(at) == @root(member)
+
+    spec before = self
     @parents[at] = @parents[@parents[at]]
+    prove every one: Size { @root(one) == before.root(one) } by {
+      shortcut_keeps_root(before, self, at, one)
+    }
+
     at = @parents[at]
   }
 
@@ -127,7 +182,17 @@ fn Groups.leader(edit self, member: Size) -> Size {
 }
 
 fn Groups.join(edit self, a: Size, b: Size) {
+  proved require @is_ordered()
+  claim @is_ordered()
+  claim every one: Size {
+    @root(one) == merged((old self).root(one), (old self).root(a), (old self).root(b))
+  }
+
   first = @leader(a)
   second = @leader(b)
+  spec before = self
   @parents[max(first, second)] = min(first, second)
+  prove every one: Size { @root(one) == merged(before.root(one), first, second) } by {
+    link_moves_root(before, self, first, second, one)
+  }
 }
