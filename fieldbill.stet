@@ -417,6 +417,7 @@ fn return_list_for(
   rules: ReturnRules,
 ) -> ReturnList {
   proved require every patch in billed.missed_patches { grid.are_separate(patch.spans) }
+  proved require patches.are_whole(billed.missed_patches)
 
   found = strips.find(cell_grid, billed.missed_patches, along_gaps, rules)
   in_strips = found.sum(strip => strip.ground.cells)
