@@ -180,6 +180,31 @@ export fn bill(job: Job) -> Bill fails GridTooCoarse | OutOfOrder | BadFields | 
     result.members.sum(owed => owed.charge.units) == result.fields.sum(one => one.charge.units)
   }
 
+  // **Return list.** Each field has one just if the job asks, and it's right for its missed cells.
+  claim if succeeds {
+    every billed in result.fields {
+      match (job.return_list, billed.return_list) {
+        (some(rules), some(list)) => list.is_right_for(
+          billed.cells, billed.missed_patches, cell_grid, rules,
+        ) and list.is_priced(billed.cells, billed.charge, cell_grid, job.price_per_hectare)
+        (none, none) => true
+        else => false
+      }
+    }
+  }
+
+  claim if succeeds {
+    every owed in result.members { owed.is_quoted_for(result.fields) }
+  }
+
+  // A field's cells and patches come from its coverage, which knows nothing of a return list.
+  claim if succeeds {
+    every index, covered in coverage.measure(layout_of(job), shapes_of(job), job.width) {
+      result.fields[index].cells == covered.cells
+        and result.fields[index].missed_patches == patches.find(cell_grid, covered.missed)
+    }
+  }
+
   // **Gaps.** They're reported, and a track of only silences, jumps and raised driving is free.
   claim if succeeds { result.gaps == track.gaps(job.track, job.rules) }
   claim if succeeds and shows_no_work(job) {
@@ -279,10 +304,7 @@ export fn bill(job: Job) -> Bill fails GridTooCoarse | OutOfOrder | BadFields | 
 
   if job.return_list is some(rules) {
     along_gaps = coverage.along_gaps(layout, shapes)
-    for edit billed in field_bills {
-      billed.return_list =
-        return_list_for(billed, along_gaps, layout.grid, job.price_per_hectare, rules)
-    }
+    add_return_lists(edit field_bills, along_gaps, layout.grid, job.price_per_hectare, rules)
   }
 
   Bill {
@@ -291,6 +313,23 @@ export fn bill(job: Job) -> Bill fails GridTooCoarse | OutOfOrder | BadFields | 
     shared_ground: layout.shared_ground,
     travel: travel.measure(layout, job.track, moves),
     gaps,
+  }
+}
+
+// **Asking is free.** It changes nobody's cells, patches or charge.
+pub proof fn asking_changes_nothing(job: Job) {
+  spec not_asking = Job { ..job, return_list: none }
+
+  claim if bill(job) returns asked
+      and bill(not_asking) returns plain
+      and coverage.measure(layout_of(job), shapes_of(job), job.width) returns _
+      and coverage.measure(layout_of(not_asking), shapes_of(not_asking), job.width) returns _ {
+    every index, billed in asked.fields {
+      billed.cells == plain.fields[index].cells
+        and billed.shared_cells == plain.fields[index].shared_cells
+        and billed.missed_patches == plain.fields[index].missed_patches
+        and billed.charge == plain.fields[index].charge
+    }
   }
 }
 
@@ -409,6 +448,61 @@ fn bill_field(
   }
 }
 
+spec fn ReturnList.is_right_for(
+  self,
+  cells: Cells,
+  missed: [Patch],
+  cell_grid: Grid,
+  rules: ReturnRules,
+) -> Bool {
+  opaque
+  strips.are_taken_from(@strips, missed)
+    and strips.are_worth_listing(@strips, missed, cell_grid, rules)
+    and strips.leave_nothing_off(@strips, missed, cell_grid, rules)
+    and @strips.sum(strip => strip.ground.cells) + @scraps == cells.missed
+}
+
+// Whether a charge and the cost to finish add up to the price of the worked cells and the strips,
+// to the nearest cent, with half a cent rounded up.
+spec fn ReturnList.is_priced(
+  self,
+  cells: Cells,
+  charge: Money,
+  cell_grid: Grid,
+  per_hectare: Price,
+) -> Bool {
+  opaque
+  finished = cells.worked + @strips.sum(strip => strip.ground.cells)
+  exact = finished * cell_grid.cell_size * cell_grid.cell_size * per_hectare.units
+  -5_000_000_000 < (charge.units + @cost_to_finish.units) * 10_000_000_000 - exact <= 5_000_000_000
+}
+
+fn add_return_lists(
+  edit field_bills: [FieldBill],
+  along_gaps: [Span],
+  cell_grid: Grid,
+  per_hectare: Price,
+  rules: ReturnRules,
+) {
+  proved require every billed in field_bills {
+    patches.are_whole(billed.missed_patches)
+      and every patch in billed.missed_patches { grid.are_separate(patch.spans) }
+  }
+
+  claim if succeeds {
+    every index, billed in field_bills {
+      billed == FieldBill { ..(old field_bills)[index], return_list: billed.return_list }
+        and billed.return_list is some(list)
+        and list.is_right_for(billed.cells, billed.missed_patches, cell_grid, rules)
+        and list.is_priced(billed.cells, billed.charge, cell_grid, per_hectare)
+    }
+  }
+
+  for edit billed in field_bills {
+    billed.return_list = return_list_for(billed, along_gaps, cell_grid, per_hectare, rules)
+  }
+}
+
 fn return_list_for(
   billed: FieldBill,
   along_gaps: [Span],
@@ -418,6 +512,10 @@ fn return_list_for(
 ) -> ReturnList {
   proved require every patch in billed.missed_patches { grid.are_separate(patch.spans) }
   proved require patches.are_whole(billed.missed_patches)
+  claim if succeeds {
+    result.is_right_for(billed.cells, billed.missed_patches, cell_grid, rules)
+      and result.is_priced(billed.cells, billed.charge, cell_grid, per_hectare)
+  }
 
   found = strips.find(cell_grid, billed.missed_patches, along_gaps, rules)
   in_strips = found.sum(strip => strip.ground.cells)
@@ -431,6 +529,27 @@ fn return_list_for(
 
 spec fn charged_to(member: Str, field_bills: [FieldBill]) -> Int {
   field_bills.sum(billed => if billed.member == member { billed.charge.units } else { 0 })
+}
+
+spec fn quoted_to(member: Str, field_bills: [FieldBill]) -> Int {
+  field_bills.sum(billed => {
+    if billed.member == member and billed.return_list is some(list) {
+      list.cost_to_finish.units
+    } else {
+      0
+    }
+  })
+}
+
+spec fn has_a_list(member: Str, field_bills: [FieldBill]) -> Bool {
+  any billed in field_bills { billed.member == member and billed.return_list is not none }
+}
+
+// Whether a member gets the sum of their fields' costs to finish, or none if those have no lists.
+spec fn MemberBill.is_quoted_for(self, field_bills: [FieldBill]) -> Bool {
+  opaque
+  (@cost_to_finish is not none) == has_a_list(@member, field_bills)
+    and (@cost_to_finish else 0).units == quoted_to(@member, field_bills)
 }
 
 spec fn lists_each_member_once(members: [MemberBill], field_bills: [FieldBill]) -> Bool {
@@ -455,6 +574,10 @@ fn bill_members(field_bills: [FieldBill]) -> List<MemberBill> fails TooLarge {
     every owed in result { owed.charge.units == charged_to(owed.member, field_bills) }
   }
 
+  claim if succeeds {
+    every owed in result { owed.is_quoted_for(field_bills) }
+  }
+
   var totals = Map<Text, Money>()
   for index, billed in field_bills {
     invariant every member: Text {
@@ -476,10 +599,21 @@ fn bill_members(field_bills: [FieldBill]) -> List<MemberBill> fails TooLarge {
   totals.map((member, charge) => MemberBill { member, charge, cost_to_finish: quotes.get(member) })
 }
 
+spec fn are_quotes(totals: Map<Text, Money>, field_bills: [FieldBill]) -> Bool {
+  every member: Text {
+    totals.has(member) == has_a_list(member, field_bills)
+      and (totals.get(member) else 0).units == quoted_to(member, field_bills)
+  }
+}
+
 // Returns the total for each member whose fields have return lists.
 fn costs_to_finish(field_bills: [FieldBill]) -> Map<Text, Money> fails TooLarge {
+  claim if succeeds { are_quotes(result, field_bills) }
+
   var totals = Map<Text, Money>()
-  for billed in field_bills {
+  for index, billed in field_bills {
+    invariant are_quotes(totals, field_bills[..index])
+
     list = billed.return_list else continue
     edit total = totals.get_or_insert(billed.member, 0)
     total = total.checked_add(list.cost_to_finish) else fail TooLarge {}

@@ -50,13 +50,28 @@ fn Ends.rank(self) -> (i128, Int, Int, Int, Int) {
   (-@first.squared_distance(@second), @first.y, @first.x, @second.y, @second.x)
 }
 
+// Whether their distance is within half a millimetre of a length.
+pub spec fn Ends.are_apart_by(self, length: Int) -> Bool {
+  opaque
+  (east, north) = (2 * (@second.x - @first.x), 2 * (@second.y - @first.y))
+  (least, most) = (max(2 * length - 1, 0), 2 * length + 1)
+  length >= 0 and least * least <= east * east + north * north <= most * most
+}
+
 // Returns their distance to the nearest millimetre.
 pub fn Ends.length(self) -> Int {
+  claim @are_apart_by(result)
+
   squared = @first.squared_distance(@second)
 
   // Beyond 30 km or so, a float's square root may round the wrong way.
-  var length = @first.distance(@second)
+  var length: Size = @first.distance(@second)
   while length > 0 and i128(length) * (length - 1) >= squared { length -= 1 }
-  while i128(length) * (length + 1) < squared { length += 1 }
+  while i128(length) * (length + 1) < squared {
+    invariant length == 0 or length * (length - 1) < squared
+
+    length += 1
+  }
+
   length
 }
