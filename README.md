@@ -12,6 +12,7 @@ returns:
 - the cells that neighbours share, which nobody pays for
 - the distance travelled on the road, and in the fields with the machine raised
 - each gap in the track
+- if you ask, a return list of the strips that are worth going back for, and the cost to finish
 
 ## Try it
 
@@ -57,6 +58,7 @@ fn main() -> Result<(), Box<dyn std::error::Error>> {
 | `rules.max_work_speed` | 30 km/h | A faster leg, lowered at both ends, is a gap |
 | `rules.max_travel_speed` | 100 km/h | Any other leg that's faster is a gap |
 | `rules.min_move` | 500 mm | A fix that's nearer than this to the last one used is passed over |
+| `return_list` | `None` | Asks for a return list, as described below |
 
 **Standing still is only free while the fixes wander by less than `min_move`.** Any further, and the
 machine seems to move and turn, so a circle about as wide as itself may be billed. A 6 m drill,
@@ -89,6 +91,42 @@ the finer rules.
 A hundred hectares with 1.3 million fixes take about 3 seconds and 400 MB. Fields that the machine
 never visited add little time. The library doesn't limit a job's size, so limit its memory as
 hosts/rust/src/lib.rs does. A mistyped corner isn't refused, so check each field's total area.
+
+## The return list
+
+A real track leaves thousands of tiny missed patches. To find the ground that's worth going back
+for, set the job's `return_list` to `Some(ReturnRules::with_defaults())`.
+
+| Setting | Default | What it may be |
+|-|-|-|
+| `least_width` | 1,000 mm | 1 mm to 1 km |
+| `least_area` | 10 m² | Whole square metres, 0 or more |
+
+A *block* is a square of cells that are all missed in one field, with a side of `least_width`
+rounded up to whole cells. The cells that lie in some block are grouped by their sides, and a group
+of `least_area` or more is a *strip*. All other missed cells are *scraps*. Each field's
+`return_list` has:
+
+- `strips`, largest first. Ties go by first cell, which is the southern, or in one row the western.
+  A strip's `ground` is a `Patch` of its own cells, and `patch` is the index of the missed patch
+  that holds it. Its `ends` are the south-west corners of its two cells that are furthest apart, and
+  its `length` is their distance in millimetres. Of pairs that tie, the first is taken.
+- `scraps`, as a count of cells.
+- `cost_to_finish`, which is what the charge would be with the strips worked too, less the charge
+  now. Each member gets the sum of theirs. It's a quote, and nobody owes it.
+
+The caller's statement then prints strips in place of patches, and says "look first" of one that's
+at least half unknown, since it may have been drilled. Its map shows them in gold, with their
+numbers.
+
+**Blocks are square to the grid,** so a slanting miss must be up to about 1.4 times as wide to hold
+one. At 45°, a miss that's 1.25 m wide is all scraps by default, however long it is.
+
+**The line between a bent strip's ends may leave it,** so look at the map before you drive it.
+
+On a hundred drilled hectares, asking adds a few percent to the time, with a least width of 1 m or
+of 24 m, and about a fifth if every pass leaves a strip. A thousand unvisited hectares add about a
+tenth of a second more.
 
 ## What's proved
 
@@ -123,11 +161,23 @@ These hold for every bill that's returned. Most are claims on `bill`, in fieldbi
 - **Checkable.** A charge is worked cells × a cell's area × the price, to the nearest cent, under
   the names of the field and its member. Each member who has a field is listed exactly once, with
   the sum of their charges, and nobody else is.
+- **Strips are my own missed ground.** Each field has a return list just if the job asks. Each cell
+  of a strip is a missed cell of that field, is in the patch that the strip names, and is in no
+  other strip. A strip's count is that of its cells, and its box holds them. Strips and scraps add
+  up to the missed cells.
+- **Worth going back for.** Each cell of a strip lies in a block, and each strip has the least area
+  or more. A cell that lies in a block is in a strip, unless its whole group is too small. Two such
+  cells that share a side are never in different strips. It's only tested that a strip is all one
+  piece.
+- **The cost to finish** and the charge add up to the price of the worked cells and the strips, to
+  the nearest cent. Each member gets the sum of their fields'.
+- **Asking is free.** A job that's billed with and without a list has the same cells, patches and
+  charge for each field.
 
 It's also proved that a job which is refused for its grid, its track's order or its fields really
 has that fault. A refusal for an overlap names two fields and a place that they share, and one of
 them is the first that would give up more than a twentieth. The functions for an area and a charge
-only refuse one that doesn't fit.
+only refuse one that doesn't fit, and the one for a strip's length gives the nearest millimetre.
 
 ## What's only tested
 
@@ -137,20 +187,21 @@ each cell about each shape. That and the examples are all that check:
 - the cells between the two limits above, which are those in the margins, beyond a pass's square
   end, beside a fix that was passed over, and on the outside of a bend
 - which cells are repeated, and that no cell away from a gap is called unknown
-- which missed cells share a patch, a patch's count of unknown cells, and that its box is the
-  smallest
+- which missed cells share a patch, and that a strip is all one piece
+- a patch's or a strip's count of unknown cells, and that its box is the smallest
+- a strip's ends, and that its length is theirs
 - the travel distances
 - how many cells a pair of fields share, that its place is the first of them, and which neighbour a
   refusal names
-- the order of the patches, the members, the pairs and the gaps, and that no pair or gap is listed
-  twice
+- the order of the patches, the strips, the members, the pairs and the gaps, and that no pair or gap
+  is listed twice
 
 Random jobs are also billed with their fields in another order, which has to change no field's bill,
 nor whether the job is refused.
 
 Examples alone check the default settings, the refusals' messages, the refusal of a member's total
-that doesn't fit, the cost of poor fixes, and the Rust caller's statement. Its map is also tested on
-random fields.
+or a cost to finish that doesn't fit, the cost of poor fixes, and the Rust caller's statement. Its
+map is also tested on random fields.
 
 Numbers' ranges are checked on each call. It isn't proved that a call ends or never panics, and a
 panic reaches Rust as an error. Nothing can tell a wrong fix from a true one if its speed is
