@@ -32,9 +32,9 @@ pub fn cells_in_blocks(spans: [Span], side: Int) -> List<Span> {
 
   var cells = bases(spans, side), height = 1
   spec lowest = cells
-  proof reach_themselves(lowest)
   while height < side {
-    invariant 1 <= height <= side and are_separate(cells) and reach_north(cells, lowest, height)
+    // These are the southern `height` rows of every block.
+    invariant 1 <= height <= side and reach_north(cells, lowest, height)
 
     step = min(height, side - height)
     taller = spread_north(cells, step)
@@ -58,13 +58,10 @@ fn bases(spans: [Span], side: Int) -> List<Span> {
   proved require are_separate(spans), side > 0
   claim are_wide(result, side) and are_bases(result, spans, side, side)
 
-  // These are the southern rows of the rectangles that are `side` wide and `height` high.
   var found = spans.filter(span => span.size() >= side), height = 1
-  proof wide_spans_are_bases(found, spans, side)
   while height < side {
-    invariant 1 <= height <= side
-      and are_wide(found, side)
-      and are_bases(found, spans, side, height)
+    // These are the southern rows of the rectangles that are `side` wide and `height` high.
+    invariant 1 <= height <= side and are_bases(found, spans, side, height)
 
     step = min(height, side - height)
     taller = repeated_north(found, step, side)
@@ -82,7 +79,6 @@ fn repeated_north(spans: [Span], step: Int, side: Int) -> List<Span> {
 
   var found = List<Span>(), south = 0, north = 0
   while south < spans.size and north < spans.size {
-    invariant 0 <= south <= spans.size and 0 <= north <= spans.size and are_wide(found, side)
     invariant south == spans.size or north == spans.size or every span in found {
       span.stops_short_of(spans[south])
         or span.row + step < spans[north].row
@@ -114,8 +110,6 @@ fn spread_north(spans: [Span], step: Int) -> List<Span> {
 
   var cells = List<Span>(), next = 0
   for index, span in spans {
-    invariant 0 <= index <= next <= spans.size and are_separate(cells)
-    invariant are_merged(cells, spans[..next], spans[..index], step)
     invariant next == spans.size or start_by(cells, spans[next].row, spans[next].from)
     invariant index == spans.size or start_by(cells, spans[index].row + step, spans[index].from)
 
@@ -124,7 +118,6 @@ fn spread_north(spans: [Span], step: Int) -> List<Span> {
       invariant index <= next <= spans.size and are_separate(cells)
       invariant are_merged(cells, spans[..next], spans[..index], step)
       invariant next == spans.size or start_by(cells, spans[next].row, spans[next].from)
-      invariant start_by(cells, moved.row, moved.from)
 
       add_span(edit cells, spans[next])
       next += 1

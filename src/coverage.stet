@@ -182,15 +182,12 @@ pub fn along_gaps(layout: Layout, shapes: [Shape]) -> List<Span> {
   gaps = shapes.filter(shape => shape.mark is :gap)
   var scan = Scan(gaps), spans = List<Span>()
   for plot in layout.plots {
-    invariant scan.is_in_step(gaps) and are_separate(spans)
     invariant every span in spans { span.row <= scan.row }
 
     if plot.span.row <= scan.row { continue }
     var bands = scan.bands_in(layout.grid, gaps, plot.span.row)
     bands.sort_by(band => band.span.from)
     for at, band in bands {
-      invariant are_separate(spans)
-      invariant every span in spans { span.row <= scan.row }
       invariant at == bands.size or start_by(spans, scan.row, bands[at].span.from)
 
       if band.span.from < band.span.to { add_span(edit spans, band.span) }

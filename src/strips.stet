@@ -135,8 +135,6 @@ pub fn find(grid: Grid, missed: [Patch], along_gaps: [Span], rules: ReturnRules)
 
   var strips = List<Strip>()
   for index, patch in missed {
-    invariant are_taken_from(strips, missed[..index])
-    invariant are_worth_listing(strips, missed, grid, rules)
     invariant account_for(strips, missed, index, grid, rules)
 
     groups = groups_in(grid, patch, along_gaps, rules)

@@ -35,12 +35,6 @@ spec fn are_repeats(found: [Span], spans: [Span], side: Int, step: Int) -> Bool 
   }
 }
 
-proof fn wide_spans_are_bases(found: [Span], spans: [Span], side: Int) {
-  require every span in found { spans.has(span) }
-  require every span in spans { span.to - span.from < side or found.has(span) }
-  claim are_bases(found, spans, side, 1)
-}
-
 proof fn bases_get_taller(
   found: [Span],
   taller: [Span],
@@ -80,8 +74,6 @@ spec fn reach_north(cells: [Span], lowest: [Span], height: Int) -> Bool {
   }
 }
 
-proof fn reach_themselves(lowest: [Span]) { claim reach_north(lowest, lowest, 1) }
-
 proof fn reach_further(cells: [Span], taller: [Span], lowest: [Span], height: Int, step: Int) {
   require 0 < step <= height,
     reach_north(cells, lowest, height),
@@ -94,8 +86,6 @@ proof fn cells_make_a_run(spans: [Span], side: Int, row: Int, west: Int) {
   require are_separate(spans), side > 0
   require every column in west..west + side { has_cell(spans, row, column) }
   claim has_run(spans, side, row, west)
-
-  prove has_cell(spans, row, west)
 
   if spans.first_where(span => span.has(row, west)) is some(span) {
     prove not has_cell(spans, row, span.to)
@@ -113,7 +103,6 @@ proof fn blocks_rise_from_bases(spans: [Span], lowest: [Span], side: Int, row: I
       is some(base) {
     spec west = min(column, base.to - side)
     prove has_run(lowest, side, base.row, west)
-    prove has_rectangle(spans, side, side, base.row, west)
     prove has_block(spans, side, base.row, west)
   } else {
     prove every south in row - side + 1..=row {
@@ -124,9 +113,6 @@ proof fn blocks_rise_from_bases(spans: [Span], lowest: [Span], side: Int, row: I
       prove every at in south..south + side { has_run(spans, side, at, west) } by {
         cells_make_a_run(spans, side, at, west)
       }
-
-      prove has_run(spans, side, south, west)
-      prove has_rectangle(spans, side, side, south, west)
     }
   }
 }

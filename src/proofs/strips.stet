@@ -81,7 +81,6 @@ proof fn block_is_in_one_patch(missed: [Patch], index: Size, side: Int, row: Int
         if has_cell(spans, y, x) { has_cell(all, y, x) } else { not is_reached }
       }
     } by {
-      is_in_some_patch(missed, y, x)
       if is_reached {
         walk_in_block(missed, index, side, (south, west), (row, column), (y, x))
       }
@@ -122,9 +121,6 @@ proof fn groups_are_the_fields(
     } by {
       prove missed[index].is_beside(row, column)
       is_in_some_patch(missed, row, column)
-      prove times_in_patches(missed, row, column) > 0
-      block_is_in_one_patch(missed, index, side, row, column)
-      prove times_in_patches(groups, row, column) > 0
     }
   }
 }
@@ -200,9 +196,6 @@ proof fn one_more_patch(
           == (any group in groups { has_cell(group.spans, row, column) })
         and times_in_patches(groups, row, column) <= Int(has_cell(missed[index].spans, row, column))
     }
-  } by {
-    is_in_some_patch(groups, row, column)
-    block_is_in_one_patch(missed, index, side_of(grid, rules), row, column)
   }
 }
 
@@ -218,7 +211,6 @@ proof fn all_patches_are_done(strips: [Strip], missed: [Patch], grid: Grid, rule
       }
     }
   } by {
-    is_in_some_patch(missed, row, column)
     if missed.find_where(patch => has_cell(patch.spans, row, column)) is some(index) {
       block_is_in_one_patch(missed, index, side, row, column)
     }
