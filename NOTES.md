@@ -1,14 +1,22 @@
 # Notes
 
 ## Open questions about the spec
-None.
+- **Should spreading shared stamps be able to hide a silence?** By the ticket's times alone, five
+  fixes stamped 0 and then one stamped 20 are five legs of 4 s, so a signal that was lost for 19 s
+  could be billed as work. That breaks rule 3, so a leg whose stamps are more than `max_interval`
+  apart is still a silence. The cost is that a logger whose stamps step by more than `max_interval`
+  gets a gap at each step, until the job raises that limit.
+- **Should the fixes before a long pause be spread over all of it?** They are, as the ticket says.
+  So five fixes before a minute's pause are five silences and not one, and the ground between them
+  is unknown. Before a shorter pause, they're allowed to be further apart than usual.
 
 ## Rules that must always hold
 1. Nobody pays twice for the same ground: a cell is billed at most once per job, however often it
    was crossed. Nobody pays for ground that another field in the job also claims.
 2. My worked and missed cells add up to my field's total. That total and my shared cells add up to
    what my field has when it's alone in a job.
-3. A gap in the track is reported as unknown, and is never billed as work.
+3. A gap in the track is reported as unknown, and is never billed as work. Spreading shared stamps
+   never hides a silence in my log.
 4. I only pay for ground in my own field that the machine covered while it was lowered.
 5. I can check my charge: it is my worked cells, times a cell's area, times the price, rounded once.
 6. Every missed cell is in exactly one of my missed patches, so that I can go and find it.
@@ -19,6 +27,7 @@ None.
 9. No missed ground that's wide enough and large enough is left off my return list, and nothing
    narrower or smaller is on it.
 10. Asking for a return list changes nobody's cells, patches or charge.
+11. If no two of my fixes share a stamp, asking to spread shared stamps changes nothing in my bill.
 
 ## Other rules
 The owner has decided these:
@@ -32,6 +41,8 @@ The owner has decided these:
 - Unknown cells are missed cells, so that worked and missed cells add up to the field.
 - A gap is two neighbouring fixes that are too far apart in time, or too far apart on the ground for
   the time between them.
+- Shared stamps are only spread if the job asks. Every fix counts in the spreading, even if it's
+  raised or repeats a position, and the bill gives each fix as it was logged.
 - A neighbour whose field is in the job pays for the cells that the drill overhangs. To avoid that,
   pass only the fields that were booked.
 - Coordinates are whole millimetres on a flat map grid, and the caller does the projection.
@@ -50,7 +61,8 @@ The rest were left to the program:
 - A field with no cells even alone is refused before any overlap is.
 - A leg is work only if the machine was lowered at both of its ends. To mark the exact place where
   it was lowered or lifted, send two fixes with the same time and position.
-- Two fixes with the same time and different positions are a gap.
+- Two fixes with the same time and different positions are a gap, unless spreading gives them
+  enough time.
 - A pause in the log is a gap even if the machine didn't move. The time before the first fix and
   after the last isn't one.
 - The machine is a straight bar, centred on the fixes and square to its way. If the aerial is
