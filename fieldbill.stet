@@ -9,6 +9,7 @@ import ./src/ground
 import ./src/overlaps { SharedGround }
 import ./src/patches { Patch }
 import ./src/price { Hectares, Money, Price, TooLarge }
+import ./src/stamps { Timing }
 import ./src/strips { ReturnRules, Strip }
 import ./src/swath
 import ./src/track { Fix, Gap, OutOfOrder, TrackRules }
@@ -27,6 +28,8 @@ pub data Job {
   rules: TrackRules = TrackRules {},
   // Asks for each field's return list.
   return_list: ReturnRules? = none,
+  // Takes fixes that share a time stamp as spread evenly over the time up to the next stamp.
+  spread_shared_stamps: Bool = false,
 }
 
 // The missed ground in one field that's worth going back for.
@@ -146,7 +149,7 @@ export fn bill(job: Job) -> Bill fails GridTooCoarse | OutOfOrder | BadFields | 
 
   // And the other way round: each cell that a move of work passes well over counts as worked.
   claim if succeeds {
-    every move in track.moves(job.track, job.rules) {
+    every move in track.moves(job.track, timing_of(job), job.rules) {
       if move.activity is :work { is_all_worked(job, move, shapes_of(job)) }
     }
   }
@@ -206,7 +209,10 @@ export fn bill(job: Job) -> Bill fails GridTooCoarse | OutOfOrder | BadFields | 
   }
 
   // **Gaps.** They're reported, and a track of only silences, jumps and raised driving is free.
-  claim if succeeds { result.gaps == track.gaps(job.track, job.rules) }
+  claim if succeeds {
+    result.gaps == track.gaps(job.track, timing_of(job), job.rules)
+  }
+
   claim if succeeds and shows_no_work(job) {
     every billed in result.fields { billed.charge == 0 }
   }
@@ -250,7 +256,8 @@ export fn bill(job: Job) -> Bill fails GridTooCoarse | OutOfOrder | BadFields | 
   track.check_order(job.track)
   layout = layout_of(job)
 
-  moves = track.moves(job.track, job.rules)
+  timing = timing_of(job)
+  moves = track.moves(job.track, timing, job.rules)
   shapes = swath.shapes(layout.grid, job.track, moves, job.width)
 
   prove every row: Int {
@@ -284,7 +291,7 @@ export fn bill(job: Job) -> Bill fails GridTooCoarse | OutOfOrder | BadFields | 
     }
   }
 
-  gaps = track.gaps(job.track, job.rules)
+  gaps = track.gaps(job.track, timing, job.rules)
   prove every gap in gaps { is_all_along_a_gap(job, gap, shapes) } by {
     swept_gap_is_marked(job, gap, shapes)
   }
@@ -337,12 +344,16 @@ fn layout_of(job: Job) -> Layout fails BadFields {
   Layout(Grid { cell_size: job.cell_size }, job.fields)
 }
 
+fn timing_of(job: Job) -> Timing {
+  if job.spread_shared_stamps { stamps.spread(job.track) } else { Timing {} }
+}
+
 // The shapes that `bill` sweeps, for its claims to name.
 fn shapes_of(job: Job) -> List<swath.Shape> {
   swath.shapes(
     Grid { cell_size: job.cell_size },
     job.track,
-    track.moves(job.track, job.rules),
+    track.moves(job.track, timing_of(job), job.rules),
     job.width,
   )
 }
@@ -369,11 +380,13 @@ spec fn was_reached(job: Job, leg: Int, row: Int, column: Int) -> Bool {
   opaque
   if leg < 0 or leg >= job.track.size - 1 { return false }
   (from, to) = (job.track[leg], job.track[leg + 1])
+  elapsed = timing_of(job).elapsed(job.track, leg)
   reach = job.width + 2 * (job.rules.min_move + 1)
   from.is_lowered
     and to.is_lowered
     and to.time - from.time <= job.rules.max_interval
-    and not track.is_faster_than(job.rules.max_work_speed, from, to)
+    and elapsed <= job.rules.max_interval
+    and not track.is_faster_than(job.rules.max_work_speed, from, to, elapsed)
     and ground.is_within_reach(
       Grid { cell_size: job.cell_size },
       row,
@@ -412,10 +425,12 @@ spec fn is_all_along_a_gap(job: Job, gap: Gap, shapes: [swath.Shape]) -> Bool {
 
 spec fn shows_no_work(job: Job) -> Bool {
   every i in 1..job.track.size {
+    elapsed = timing_of(job).elapsed(job.track, i - 1)
     not job.track[i - 1].is_lowered
       or not job.track[i].is_lowered
       or job.track[i].time - job.track[i - 1].time > job.rules.max_interval
-      or track.is_faster_than(job.rules.max_work_speed, job.track[i - 1], job.track[i])
+      or elapsed > job.rules.max_interval
+      or track.is_faster_than(job.rules.max_work_speed, job.track[i - 1], job.track[i], elapsed)
   }
 }
 

@@ -1,12 +1,13 @@
 import ./grid { Position }
 import ./samples { at, drill, field, lowered, metre_grid, raised, rectangle, spans_in }
 import ./swath
+import ./stamps { Timing }
 import ./track { Fix, TrackRules }
 
 // Measures what a machine that's two metres wide did.
 fn covered(boundaries: [List<Position>], fixes: [Fix]) -> List<Coverage> {
   layout = Layout(metre_grid, boundaries.map(boundary => field(boundary)))
-  shapes = swath.shapes(metre_grid, fixes, track.moves(fixes, TrackRules {}), 2000)
+  shapes = swath.shapes(metre_grid, fixes, track.moves(fixes, Timing {}, TrackRules {}), 2000)
   measure(layout, shapes, 2000)
 }
 
@@ -48,7 +49,7 @@ test "a gap's cells are unknown, and stay missed unless another pass works them"
 
 test "the cells along gaps that cross are each counted once, in any part of a row" {
   fixes = [raised(0, at(8, 1)), raised(60, at(2, 1)), raised(120, at(2, 100_000_000))]
-  shapes = swath.shapes(metre_grid, fixes, track.moves(fixes, TrackRules {}), 2000)
+  shapes = swath.shapes(metre_grid, fixes, track.moves(fixes, Timing {}, TrackRules {}), 2000)
   spans = along_gaps(Layout(metre_grid, [field(rectangle(0, -1, 10, 3))]), shapes)
   picture: List<Text> = [" ??       ", " ???????  ", "  ??????  "]
   expect spans == spans_in(picture)

@@ -1,8 +1,9 @@
 import ./samples { at, lowered, metre_grid, raised }
+import ./stamps { Timing }
 import ./track { TrackRules }
 
 fn swept(fixes: [Fix], width: Length) -> List<Shape> {
-  shapes(metre_grid, fixes, track.moves(fixes, TrackRules {}), width)
+  shapes(metre_grid, fixes, track.moves(fixes, Timing {}, TrackRules {}), width)
 }
 
 // Draws how many shapes hold each cell, with the origin at the bottom left.

@@ -1,6 +1,7 @@
 // Reads a track as work, travel and gaps. A leg is the way from one fix to the next.
 
 import ./grid { Length, Position }
+import ./stamps { Timing }
 
 // Where the middle of the machine was at one moment, and whether it was lowered.
 pub data Fix { time: Moment, position: Position, is_lowered: Bool }
@@ -24,7 +25,8 @@ pub data TrackRules {
 // Why a leg isn't trusted: it took too long, or it went too far for the time that it took.
 pub type GapReason = silence | jump
 
-// A leg on which nobody knows what the machine did. It starts at the fix with this index.
+// A leg on which nobody knows what the machine did. It starts at the fix with this index. Its fixes
+// are as they were logged, even if the job spreads shared stamps.
 pub data Gap { index: Size, from: Fix, to: Fix, reason: GapReason }
 
 // The fix with this index is earlier than the one before it.
@@ -60,25 +62,26 @@ pub spec fn squared_length(from: Fix, to: Fix) -> Int {
 }
 
 // Whether a leg's speed is over so many kilometres an hour, with nothing rounded.
-pub spec fn is_faster_than(speed: Int, from: Fix, to: Fix) -> Bool {
+pub spec fn is_faster_than(speed: Int, from: Fix, to: Fix, elapsed: Duration) -> Bool {
   (micros_per_hour, millimetres) = (3_600_000_000, speed * 1_000_000)
-  allowed = millimetres * (to.time - from.time).micros()
+  allowed = millimetres * elapsed.micros()
   squared_length(from, to) * micros_per_hour * micros_per_hour > allowed * allowed
 }
 
-pub fn TrackRules.gap_reason(self, from: Fix, to: Fix) -> GapReason? {
+// Judges a leg that's taken to have lasted `elapsed`, which may not be the time between its stamps.
+pub fn TrackRules.gap_reason(self, from: Fix, to: Fix, elapsed: Duration) -> GapReason? {
   spec limit = if from.is_lowered and to.is_lowered { @max_work_speed } else { @max_travel_speed }
-  spec whole_millimetres = limit * 1_000_000 * (to.time - from.time).micros() / 3_600_000_000
+  spec whole_millimetres = limit * 1_000_000 * elapsed.micros() / 3_600_000_000
 
-  claim (result == :silence) == (to.time - from.time > @max_interval)
+  claim (result == :silence) == (elapsed > @max_interval or to.time - from.time > @max_interval)
   claim (result == :jump)
     == (result != :silence and squared_length(from, to) > whole_millimetres * whole_millimetres)
 
   // **Gaps.** The rounding never lets a leg that's too fast be trusted.
-  claim if is_faster_than(limit, from, to) { result is not none }
+  claim if is_faster_than(limit, from, to, elapsed) { result is not none }
 
-  elapsed = to.time - from.time
-  if elapsed > @max_interval { return :silence }
+  // The stamps count too, or a lost signal could be shared among the legs before it, and billed.
+  if elapsed > @max_interval or to.time - from.time > @max_interval { return :silence }
 
   speed = if from.is_lowered and to.is_lowered { @max_work_speed } else { @max_travel_speed }
   reach = i128(speed) * elapsed.micros() / micros_per_millimetre
@@ -92,18 +95,22 @@ proof fn rounding_shortens(whole: Int, exact: Int) {
 }
 
 // Nobody knows where on a leg the machine was lowered or lifted, so such a leg isn't work.
-pub fn TrackRules.activity(self, from: Fix, to: Fix) -> Activity {
-  claim (result is :unknown) == (@gap_reason(from, to) is not none)
+pub fn TrackRules.activity(self, from: Fix, to: Fix, elapsed: Duration) -> Activity {
+  claim (result is :unknown) == (@gap_reason(from, to, elapsed) is not none)
   claim (result is :work) == (result is not :unknown and from.is_lowered and to.is_lowered)
 
-  if @gap_reason(from, to) is not none { return :unknown }
+  if @gap_reason(from, to, elapsed) is not none { return :unknown }
   if from.is_lowered and to.is_lowered { :work } else { :travel }
 }
 
-pub fn gaps(track: [Fix], rules: TrackRules) -> List<Gap> {
+pub fn activity_on(leg: Int, track: [Fix], timing: Timing, rules: TrackRules) -> Activity {
+  rules.activity(track[leg], track[leg + 1], timing.elapsed(track, leg))
+}
+
+pub fn gaps(track: [Fix], timing: Timing, rules: TrackRules) -> List<Gap> {
   // **Gaps.** Every gap is reported, and nothing else is.
   claim every leg in 0..track.size - 1 {
-    if rules.gap_reason(track[leg], track[leg + 1]) is not none {
+    if rules.gap_reason(track[leg], track[leg + 1], timing.elapsed(track, leg)) is not none {
       any gap in result { gap.index == leg }
     }
   }
@@ -112,13 +119,15 @@ pub fn gaps(track: [Fix], rules: TrackRules) -> List<Gap> {
     gap.index < track.size - 1
       and gap.from == track[gap.index]
       and gap.to == track[gap.index + 1]
-      and rules.gap_reason(gap.from, gap.to) == gap.reason
+      and rules.gap_reason(gap.from, gap.to, timing.elapsed(track, gap.index)) == gap.reason
   }
 
   var found = List<Gap>()
   for index in 0..track.size - 1 {
     (from, to) = (track[index], track[index + 1])
-    if rules.gap_reason(from, to) is some(reason) { found.push(Gap { index, from, to, reason }) }
+    if rules.gap_reason(from, to, timing.elapsed(track, index)) is some(reason) {
+      found.push(Gap { index, from, to, reason })
+    }
   }
 
   found
@@ -144,20 +153,20 @@ spec fn is_in_a_move(leg: Int, moves: [Move]) -> Bool {
 }
 
 // Whether the activity changes at a fix, or the track starts or ends there.
-spec fn is_a_break(track: [Fix], rules: TrackRules, at: Int) -> Bool {
+spec fn is_a_break(track: [Fix], timing: Timing, rules: TrackRules, at: Int) -> Bool {
   at <= 0
     or at >= track.size - 1
-    or rules.activity(track[at - 1], track[at]) != rules.activity(track[at], track[at + 1])
+    or activity_on(at - 1, track, timing, rules) != activity_on(at, track, timing, rules)
 }
 
 // Whether a leg is in a whole stretch of work or travel that never gets away from where it began.
-spec fn is_idle(leg: Int, track: [Fix], rules: TrackRules) -> Bool {
+spec fn is_idle(leg: Int, track: [Fix], timing: Timing, rules: TrackRules) -> Bool {
   opaque
   any from in 0..=leg {
     any to in leg + 1..track.size {
-      is_a_break(track, rules, from)
-        and is_a_break(track, rules, to)
-        and (every at in from + 1..to { not is_a_break(track, rules, at) })
+      is_a_break(track, timing, rules, from)
+        and is_a_break(track, timing, rules, to)
+        and (every at in from + 1..to { not is_a_break(track, timing, rules, at) })
         and stays_put(track, rules, from, to)
     }
   }
@@ -172,20 +181,32 @@ spec fn Move.falls_short_of(self, fix: Fix, track: [Fix]) -> Bool {
 
 // Whether a leg comes after the last move of its stretch, which stays put from there on and ends no
 // further ahead.
-spec fn is_left_over(leg: Int, move: Move, track: [Fix], rules: TrackRules) -> Bool {
+spec fn is_left_over(
+  leg: Int,
+  move: Move,
+  track: [Fix],
+  timing: Timing,
+  rules: TrackRules,
+) -> Bool {
   opaque
   move.to <= leg and any to in leg + 1..track.size {
-    is_a_break(track, rules, to)
-      and (every at in move.to..to { not is_a_break(track, rules, at) })
+    is_a_break(track, timing, rules, to)
+      and (every at in move.to..to { not is_a_break(track, timing, rules, at) })
       and stays_put(track, rules, move.to, to)
       and not move.falls_short_of(track[to], track)
   }
 }
 
-spec fn is_accounted_for(leg: Int, moves: [Move], track: [Fix], rules: TrackRules) -> Bool {
+spec fn is_accounted_for(
+  leg: Int,
+  moves: [Move],
+  track: [Fix],
+  timing: Timing,
+  rules: TrackRules,
+) -> Bool {
   is_in_a_move(leg, moves)
-    or is_idle(leg, track, rules)
-    or any move in moves { is_left_over(leg, move, track, rules) }
+    or is_idle(leg, track, timing, rules)
+    or any move in moves { is_left_over(leg, move, track, timing, rules) }
 }
 
 // Whether going on to `next` would take the machine further along the way from `from` to `to`.
@@ -196,11 +217,11 @@ fn is_ahead(from: Fix, to: Fix, next: Fix) -> Bool {
 }
 
 // Joins short legs into moves that are long enough to have a direction. Each gap is one move.
-pub fn moves(track: [Fix], rules: TrackRules) -> List<Move> {
+pub fn moves(track: [Fix], timing: Timing, rules: TrackRules) -> List<Move> {
   // **Gaps.** No move of work takes in a gap, or a leg on which the machine was raised.
   claim every move in result {
     move.from < move.to < track.size and every leg in move.from..move.to {
-      rules.activity(track[leg], track[leg + 1]) == move.activity
+      activity_on(leg, track, timing, rules) == move.activity
     }
   }
 
@@ -217,10 +238,10 @@ pub fn moves(track: [Fix], rules: TrackRules) -> List<Move> {
 
   // No leg is left out unless it's idle or left over, and none is in two moves.
   claim every leg in 0..track.size - 1 {
-    if rules.activity(track[leg], track[leg + 1]) is :unknown {
+    if activity_on(leg, track, timing, rules) is :unknown {
       any move in result { move.from == leg and move.to == leg + 1 }
     } else {
-      is_accounted_for(leg, result, track, rules)
+      is_accounted_for(leg, result, track, timing, rules)
     }
   }
 
@@ -230,49 +251,49 @@ pub fn moves(track: [Fix], rules: TrackRules) -> List<Move> {
   for to in 1..track.size {
     invariant 0 <= from < to
     invariant every leg in from..to - 1 {
-      rules.activity(track[leg], track[leg + 1]) == rules.activity(track[to - 1], track[to])
+      activity_on(leg, track, timing, rules) == activity_on(to - 1, track, timing, rules)
     }
 
     invariant track.is_empty() or stays_put(track, rules, from, to - 1)
     invariant from == to - 1
-      or (to < track.size and rules.activity(track[to - 1], track[to]) is not :unknown)
+      or (to < track.size and activity_on(to - 1, track, timing, rules) is not :unknown)
     invariant every move in found {
       move.from < move.to <= from and every leg in move.from..move.to {
-        rules.activity(track[leg], track[leg + 1]) == move.activity
+        activity_on(leg, track, timing, rules) == move.activity
       }
     }
 
     invariant every leg in 0..from {
-      if rules.activity(track[leg], track[leg + 1]) is :unknown {
+      if activity_on(leg, track, timing, rules) is :unknown {
         any move in found { move.from == leg and move.to == leg + 1 }
       } else {
-        is_accounted_for(leg, found, track, rules)
+        is_accounted_for(leg, found, track, timing, rules)
       }
     }
 
-    invariant is_a_break(track, rules, from)
+    invariant is_a_break(track, timing, rules, from)
       or (found.last() is some(last)
         and last.to == from
         and last.follows_leg(from - 1, track, rules))
 
-    activity = rules.activity(track[to - 1], track[to])
+    activity = activity_on(to - 1, track, timing, rules)
     has_moved =
       track[from].position.squared_distance(track[to].position) >= rules.min_move * rules.min_move
     if has_moved or activity is :unknown {
       prove Move { activity, from, to }.follows_leg(to - 1, track, rules)
       found.push(Move { activity, from, to })
       from = to
-    } else if to == track.size - 1 or rules.activity(track[to], track[to + 1]) != activity {
+    } else if to == track.size - 1 or activity_on(to, track, timing, rules) != activity {
       // The activity ends here. Its last move, if it had one, takes what's left over if that goes
       // on ahead. Going back would undo work, and could leave a move too short to have a direction.
       if edit found.last() is some(last) and last.to == from and last.activity == activity {
         if is_ahead(track[last.from], track[from], track[to]) {
           last.to = to
         } else {
-          prove every leg in from..to { is_left_over(leg, last, track, rules) }
+          prove every leg in from..to { is_left_over(leg, last, track, timing, rules) }
         }
       } else {
-        prove every leg in from..to { is_idle(leg, track, rules) }
+        prove every leg in from..to { is_idle(leg, track, timing, rules) }
       }
 
       from = to

@@ -1,9 +1,10 @@
 import ./samples { at, field, lowered, metre_grid, raised, rectangle }
+import ./stamps { Timing }
 import ./track { TrackRules }
 
 fn travelled(fixes: [Fix]) -> Travel {
   layout = Layout(metre_grid, [field(rectangle(0, 0, 20, 20))])
-  measure(layout, fixes, track.moves(fixes, TrackRules {}))
+  measure(layout, fixes, track.moves(fixes, Timing {}, TrackRules {}))
 }
 
 test "raised driving is split between the road and the fields" {

@@ -21,7 +21,7 @@ proof fn work_was_reached(
   require every move in moves {
     move.from < move.to < job.track.size and any leg in move.from..move.to {
       move.follows_leg(leg, job.track, job.rules)
-        and job.rules.activity(job.track[leg], job.track[leg + 1]) == move.activity
+        and track.activity_on(leg, job.track, timing_of(job), job.rules) == move.activity
     }
   }
 
@@ -39,7 +39,7 @@ proof fn work_was_reached(
               job.width + 2,
             )
             and move.follows_leg(leg, job.track, job.rules)
-            and job.rules.activity(job.track[leg], job.track[leg + 1]) is :work {
+            and track.activity_on(leg, job.track, timing_of(job), job.rules) is :work {
           was_reached(job, leg, row, column)
         }
       }

@@ -1,0 +1,124 @@
+// Bills logs whose fixes share their time stamps. Lengths here are in millimetres.
+
+import /fieldbill { Bill, Job, bill }
+import /src/grid { Point }
+import /src/samples { lowered, raised }
+import /src/track { Fix, Gap, GapReason, OutOfOrder, TrackRules }
+import ./neighbours { rectangle }
+
+fn asking(track: [Fix]) -> Job {
+  fields = [rectangle("Ann", 0, 0, 100_000, 6000)]
+  Job { fields, width: 6000, track, price_per_hectare: 45, spread_shared_stamps: true }
+}
+
+fn not_asking(track: [Fix]) -> Job { Job { ..asking(track), spread_shared_stamps: false } }
+
+// Drills east along the middle of the field.
+fn pass(eastings: [Int], stamps: [Int]) -> List<Fix> {
+  List.filled_by(eastings.size, at => lowered(stamps[at], Point { x: eastings[at], y: 3000 }))
+}
+
+// Drills the whole field, with a fix each half metre. `stamp` is given each fix's index.
+fn whole_pass(stamp: fn(Int) -> Int) -> List<Fix> {
+  pass(List.filled_by(201, index => 500 * index), List.filled_by(201, stamp))
+}
+
+fn gaps_in(billed: Bill) -> List<(Int, GapReason)> {
+  billed.gaps.map(gap => (Int(gap.index), gap.reason))
+}
+
+fn worked_and_unknown(billed: Bill) -> (Int, Int) {
+  (billed.fields[0].cells.worked, billed.fields[0].cells.unknown)
+}
+
+test "five fixes to a stamp are billed in full if the job asks, and as jumps if it doesn't" {
+  track = whole_pass(index => index / 5)
+  spread = bill(asking(track))
+  expect spread.gaps.is_empty() and worked_and_unknown(spread) == (60_000, 0)
+  expect spread.members[0].charge == 2.70
+
+  plain = bill(Job { fields: asking(track).fields, width: 6000, track, price_per_hectare: 45 })
+  expect plain.gaps.size == 160 and worked_and_unknown(plain) == (12_000, 48_000)
+  expect plain.members[0].charge == 0.54
+}
+
+test "a spread leg may be as fast as its limit, and no faster" {
+  stamps = [0, 0, 0, 0, 1]
+  within = bill(asking(pass([0, 2083, 4166, 6249, 8332], stamps)))
+  expect within.gaps.is_empty() and worked_and_unknown(within) == (4980, 0)
+  expect within.members[0].charge == 0.22
+
+  over = bill(asking(pass([0, 2083, 4167, 6249, 8332], stamps)))
+  expect gaps_in(over) == [(1, :jump)] and worked_and_unknown(over) == (3720, 1260)
+  expect over.members[0].charge == 0.17
+}
+
+test "stamps may be coarser than a second" {
+  billed = bill(asking(pass([0, 8000, 16_000, 24_000, 32_000], [0, 0, 2, 2, 4])))
+  expect billed.gaps.is_empty() and worked_and_unknown(billed) == (19_200, 0)
+  expect billed.members[0].charge == 0.86
+}
+
+test "the fixes with the last stamp are spread over one second" {
+  within = bill(asking(pass([0, 4000, 8000], [0, 1, 1])))
+  expect within.gaps.is_empty() and within.fields[0].cells.worked == 4800
+
+  over = bill(asking(pass([0, 4000, 8200], [0, 1, 1])))
+  expect gaps_in(over) == [(1, :jump)] and over.fields[0].cells.worked == 2400
+
+  one_stamp = bill(asking(pass([0, 4000], [0, 0])))
+  expect one_stamp.gaps.is_empty() and one_stamp.fields[0].cells.worked == 2400
+}
+
+test "a wild fix is still two jumps, which give their fixes as they were logged" {
+  var track = whole_pass(index => index / 5)
+  track[102].position = Point { x: 51_000, y: 53_000 }
+  billed = bill(asking(track))
+  expect billed.gaps == [
+    Gap { index: 101, from: track[101], to: track[102], reason: :jump },
+    Gap { index: 102, from: track[102], to: track[103], reason: :jump },
+  ]
+  expect billed.gaps.all(gap => gap.from.time == Moment.from_seconds(20) == gap.to.time)
+  expect billed.fields[0].cells.worked == 59_400 and billed.members[0].charge == 2.67
+}
+
+test "travel is spread too" {
+  track = List.filled_by(51, index => raised(index / 5, Point { x: 2000 * index, y: -10_000 }))
+  spread = bill(asking(track))
+  expect spread.gaps.is_empty() and spread.travel.road == 100_000 and spread.members[0].charge == 0
+
+  plain = bill(not_asking(track))
+  expect plain.gaps.size == 40 and plain.travel.road == 20_000
+}
+
+test "stamps that run backwards are refused, and the same fix is named" {
+  track = pass([0, 1000, 2000, 3000], [0, 0, 2, 1])
+  expect bill(each(asking(track), not_asking(track))) fails OutOfOrder { index: 3 }
+}
+
+test "a lost signal isn't hidden by spreading the fixes before it" {
+  // At a metre a second, the last leg would pass as 19.2 m in 4 s.
+  billed = bill(asking(pass([0, 200, 400, 600, 800, 20_000], [0, 0, 0, 0, 0, 20])))
+  expect gaps_in(billed) == [(4, :silence)] and worked_and_unknown(billed) == (480, 11_520)
+}
+
+test "stamps that step by more than max_interval need a longer one" {
+  job = asking(whole_pass(index => index / 50 * 10))
+  expect gaps_in(bill(job)) == [(49, :silence), (99, :silence), (149, :silence), (199, :silence)]
+
+  patient = bill(Job { ..job, rules: TrackRules { max_interval: 10s } })
+  expect patient.gaps.is_empty() and worked_and_unknown(patient) == (60_000, 0)
+}
+
+test "the fixes before a long pause are spread over it, so each of their legs is a silence" {
+  billed = bill(asking(whole_pass(index => index / 5 + if index < 100 { 0 } else { 60 })))
+  expect gaps_in(billed) == List.filled_by(5, leg => (95 + leg, GapReason.silence))
+  expect worked_and_unknown(billed) == (58_500, 1500)
+}
+
+test "two fixes that mark a lowering are spread too, which halves the next leg's time" {
+  var track = pass([0, 8000, 8000, 16_000], [0, 1, 1, 2])
+  track[1].is_lowered = false
+  expect bill(not_asking(track)).gaps.is_empty()
+  expect gaps_in(bill(asking(track))) == [(2, :jump)]
+}
