@@ -6,7 +6,7 @@ import /src/fields { BadFields, Field }
 import /src/grid { Point, Position }
 import /src/samples
 import /src/track { Fix }
-import ./jobs { crowded_job_from, job_from, with_return_list }
+import ./jobs { crowded_job_from, job_from, with_coarse_stamps, with_return_list }
 import ./model { own_places, places_by_patch, places_in }
 
 // The model's test checks which fields are refused.
@@ -144,6 +144,20 @@ test "asking for a return list changes nothing else in the bill" (seed: Int) {
   expect without_lists == bill_if_laid_out(job)
 }
 
+test "if no two fixes share a stamp, asking to spread them changes nothing" (seed: Int) {
+  var job = with_return_list(each(job_from(seed), crowded_job_from(seed)), seed)
+  job.track.dedup_by(fix => fix.time)
+  expect bill_if_laid_out(Job { ..job, spread_shared_stamps: true }) == bill_if_laid_out(job)
+}
+
+test "spreading shared stamps hides none of the log's silences" (seed: Int) {
+  job = with_coarse_stamps(job_from(seed), seed)
+  spread = bill_if_laid_out(job) else return
+  for gap in bill(Job { ..job, spread_shared_stamps: false }).gaps {
+    if gap.reason is :silence { expect spread.gaps.has(gap) }
+  }
+}
+
 fn shifted(point: Position, distance: Int) -> Position {
   Point { x: point.x + distance, y: point.y - distance }
 }
@@ -203,4 +217,20 @@ test "enough of the random return lists have split patches, scraps and partly un
   expect lists.count(list => list.strips.size > 0 and list.scraps > 0) > 100
   expect lists.count(list => Set.of(list.strips.map(one => one.patch)).size < list.strips.size) > 5
   expect lists.count(list => list.strips.any(one => 0 < one.ground.unknown < one.ground.cells)) > 40
+}
+
+test "enough of the coarse logs have jumps that spreading clears, and gaps that it doesn't" {
+  var cleared = 0, jumps = 0, silences = 0
+  for seed in 0..200 {
+    job = with_coarse_stamps(job_from(seed), seed)
+    spread = bill_if_laid_out(job) else continue
+    plain = bill(Job { ..job, spread_shared_stamps: false })
+    if plain.gaps.any(gap => spread.gaps.all(left => left.index != gap.index)) { cleared += 1 }
+
+    within_a_stamp = spread.gaps.filter(gap => gap.from.time == gap.to.time)
+    if within_a_stamp.any(gap => gap.reason is :jump) { jumps += 1 }
+    if within_a_stamp.any(gap => gap.reason is :silence) { silences += 1 }
+  }
+
+  expect cleared > 60 and jumps > 60 and silences > 20
 }

@@ -118,3 +118,18 @@ pub fn with_return_list(job: Job, seed: Int) -> Job {
 
   Job { ..job, return_list: rules }
 }
+
+// Returns the same job, but with most fixes sharing a stamp, and asking to spread them.
+pub fn with_coarse_stamps(job: Job, seed: Int) -> Job {
+  var dice = Dice { rng: random.new(seed +% 2), step: 1 }
+  var track = copy job.track, time = Moment.from_seconds(-20)
+  for edit fix in track {
+    if dice.rng.below(5) < 2 {
+      time += dice.one_of([1, 1000, 2000, 3000, 4000, 5000, 5000, 5001, 12_000, 60_000]) * 1ms
+    }
+
+    fix.time = time
+  }
+
+  Job { ..job, track, spread_shared_stamps: true }
+}

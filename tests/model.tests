@@ -10,9 +10,9 @@ import /src/overlaps { SharedGround }
 import /src/patches { Patch }
 import /src/price { Money }
 import /src/strips { ReturnRules }
-import /src/track { Fix, Gap }
+import /src/track { Gap, GapReason }
 import /src/travel { Travel }
-import ./jobs { crowded_job_from, job_from, with_return_list }
+import ./jobs { crowded_job_from, job_from, with_coarse_stamps, with_return_list }
 
 type Kind = work | travel | gap
 type Place = (Int, Int)  // A row and a column.
@@ -20,13 +20,29 @@ type Place = (Int, Int)  // A row and a column.
 fn length(a: Point, b: Point) -> F64 { F64(b.x - a.x).hypot(F64(b.y - a.y)) }
 fn rounded(number: F64) -> Int { number.round().to_int() else panic("it's a small number") }
 
-fn kind_of(job: Job, a: Fix, b: Fix) -> Kind {
+// Returns when a fix is taken, in microseconds. The track is in order, so those that share its
+// stamp are all in a row.
+fn time_of(job: Job, index: Int) -> Int {
+  t = job.track[index].time.micros()
+  if not job.spread_shared_stamps { return t }
+
+  stamps = job.track.map(fix => fix.time.micros())
+  u = stamps.first_where(stamp => stamp > t) else (t + 1_000_000)
+  (k, n) = (stamps[..index].count(stamp => stamp == t), stamps.count(stamp => stamp == t))
+  t + k * (u - t) / n
+}
+
+fn is_late(job: Job, leg: Int) -> Bool {
+  time_of(job, leg + 1) - time_of(job, leg) > job.rules.max_interval.micros()
+    or job.track[leg + 1].time - job.track[leg].time > job.rules.max_interval
+}
+
+fn kind_of(job: Job, leg: Int) -> Kind {
+  (a, b) = (job.track[leg], job.track[leg + 1])
   is_down = a.is_lowered and b.is_lowered
   speed = if is_down { job.rules.max_work_speed } else { job.rules.max_travel_speed }
-  reach = speed * 1_000_000 * (b.time - a.time).ms() / 3_600_000
-  if b.time - a.time > job.rules.max_interval or length(a.position, b.position) > F64(reach) {
-    return :gap
-  }
+  reach = speed * 1_000_000 * (time_of(job, leg + 1) - time_of(job, leg)) / 3_600_000_000
+  if is_late(job, leg) or length(a.position, b.position) > F64(reach) { return :gap }
 
   if is_down { :work } else { :travel }
 }
@@ -36,7 +52,7 @@ fn kind_of(job: Job, a: Fix, b: Fix) -> Kind {
 fn lines_of(job: Job, kind: Kind) -> List<List<Point>> {
   var stretches = List<List<Point>>()
   for index, fix in job.track {
-    if index == 0 or kind_of(job, job.track[index - 1], fix) != kind { stretches.push([]) }
+    if index == 0 or kind_of(job, index - 1) != kind { stretches.push([]) }
     stretches[stretches.size - 1].push(fix.position)
   }
 
@@ -97,9 +113,9 @@ fn gaps_of(job: Job) -> List<Gap> {
   var gaps = List<Gap>()
   for index in 1..job.track.size {
     (from, to) = (job.track[index - 1], job.track[index])
-    if kind_of(job, from, to) != :gap { continue }
-    is_late = to.time - from.time > job.rules.max_interval
-    gaps.push(Gap { index: index - 1, from, to, reason: if is_late { :silence } else { :jump } })
+    if kind_of(job, index - 1) != :gap { continue }
+    reason: GapReason = if is_late(job, index - 1) { :silence } else { :jump }
+    gaps.push(Gap { index: index - 1, from, to, reason })
   }
 
   gaps
@@ -374,4 +390,9 @@ test "so does a bill for neighbours whose boundaries lie over each other" (seed:
 
 test "so does a bill with a return list" (seed: Int) {
   check_job(with_return_list(each(job_from(seed), crowded_job_from(seed)), seed))
+}
+
+test "so does a bill for a log with shared stamps, whether or not they're spread" (seed: Int) {
+  job = with_coarse_stamps(with_return_list(job_from(seed), seed), seed)
+  check_job(Job { ..job, spread_shared_stamps: each(true, false) })
 }
