@@ -65,6 +65,19 @@ fn without_a_return_list_it_prints_the_patches() {
     assert_eq!(Statement(&job, &bill(&job).unwrap()).to_string(), STATEMENT_WITHOUT_A_LIST);
 }
 
+#[test]
+fn a_gap_in_a_spread_log_is_timed_by_its_stamps() {
+    let mut job = sample::morning();
+    assert!(!job.spread_shared_stamps);
+
+    let fix = |north| Fix { position: sample::at(3.0, north), is_lowered: true, ..job.track[0] };
+    job.track = vec![fix(0.0), fix(2.0), fix(30.0)];
+    job.spread_shared_stamps = true;
+    let statement = Statement(&job, &bill(&job).unwrap()).to_string();
+    let gaps: Vec<_> = statement.lines().filter(|line| line.starts_with("Gap")).collect();
+    assert_eq!(gaps, ["Gap of 0ns after fix 1 (Jump), not charged"]);
+}
+
 /// Says which strips are marked when one pass along a field that's six metres wide only has fixes
 /// at these eastings.
 fn marks(boundary: &[(f64, f64)], eastings: impl Iterator<Item = u64>) -> Vec<bool> {

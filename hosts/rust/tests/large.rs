@@ -94,6 +94,21 @@ fn a_return_list_picks_one_skipped_pass_out_of_all_the_slivers() {
     }
 }
 
+#[test]
+fn a_million_fixes_stamped_in_whole_seconds_are_billed_as_by_their_true_times() {
+    let mut job = hundred_hectares(37.0);
+    let (exact, time) = timed(&job);
+    println!("with true times: {time:?}");
+
+    for fix in &mut job.track {
+        let seconds = fix.time.duration_since(SystemTime::UNIX_EPOCH).unwrap().as_secs();
+        fix.time = SystemTime::UNIX_EPOCH + Duration::from_secs(seconds);
+    }
+    let (spread, time) = timed(&Job { spread_shared_stamps: true, ..job });
+    println!("with shared stamps spread: {time:?}");
+    assert!(spread == exact);
+}
+
 /// It has ten billion cells, which would be too many if a list's cost grew with the area.
 #[test]
 fn a_vast_unvisited_field_is_one_strip_at_any_width() {
