@@ -10,7 +10,8 @@ pub fn Timing.delay(self, index: Int) -> Duration { @delays.get(index) else 0s }
 
 // Returns how long the leg from the fix with this index to the next is taken to have lasted.
 pub fn Timing.elapsed(self, fixes: [Fix], leg: Int) -> Duration {
-  fixes[leg + 1].time - fixes[leg].time - @delay(leg) + @delay(leg + 1)
+  stamped = fixes[leg + 1].time - fixes[leg].time
+  if @delays.is_empty() { stamped } else { stamped - @delay(leg) + @delay(leg + 1) }
 }
 
 // Spreads each run of fixes that share a stamp evenly over the time up to the next stamp, and the
