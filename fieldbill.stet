@@ -217,6 +217,25 @@ export fn bill(job: Job) -> Bill fails GridTooCoarse | OutOfOrder | BadFields | 
     every billed in result.fields { billed.charge == 0 }
   }
 
+  // Spreading shared stamps never hides a silence in the log.
+  claim if succeeds {
+    every leg in 0..job.track.size - 1 {
+      if job.track[leg + 1].time - job.track[leg].time > job.rules.max_interval {
+        any gap in result.gaps { gap.index == leg and gap.reason is :silence }
+      }
+    }
+  }
+
+  // **Shared stamps.** Fixes are taken at their stamps, or are spread evenly if the job asks.
+  claim if succeeds {
+    timing_of(job).times_each_leg(job.track)
+      and if job.spread_shared_stamps {
+        timing_of(job).spreads(job.track)
+      } else {
+        timing_of(job).delays.is_empty()
+      }
+  }
+
   // The cells along a gap are counted as unknown, unless another pass worked them.
   claim if succeeds {
     every gap in result.gaps { is_all_along_a_gap(job, gap, shapes_of(job)) }
@@ -334,6 +353,24 @@ pub proof fn asking_changes_nothing(job: Job) {
     every index, billed in asked.fields {
       billed.cells == plain.fields[index].cells
         and billed.shared_cells == plain.fields[index].shared_cells
+        and billed.missed_patches == plain.fields[index].missed_patches
+        and billed.charge == plain.fields[index].charge
+    }
+  }
+}
+
+// **Stamps of their own.** If no two fixes share a stamp, asking to spread them changes nothing.
+pub proof fn spreading_changes_nothing(job: Job) {
+  require every i in 1..job.track.size { job.track[i - 1].time < job.track[i].time }
+
+  spec not_asking = Job { ..job, spread_shared_stamps: false }
+
+  claim if bill(job) returns asked
+      and bill(not_asking) returns plain
+      and coverage.measure(layout_of(job), shapes_of(job), job.width) returns _
+      and coverage.measure(layout_of(not_asking), shapes_of(not_asking), job.width) returns _ {
+    asked.gaps == plain.gaps and every index, billed in asked.fields {
+      billed.cells == plain.fields[index].cells
         and billed.missed_patches == plain.fields[index].missed_patches
         and billed.charge == plain.fields[index].charge
     }

@@ -14,13 +14,86 @@ pub fn Timing.elapsed(self, fixes: [Fix], leg: Int) -> Duration {
   if @delays.is_empty() { stamped } else { stamped - @delay(leg) + @delay(leg + 1) }
 }
 
+// Whether the fixes in `first..end` share a stamp, and the ones on either side have others.
+spec fn is_a_run(fixes: [Fix], first: Int, end: Int) -> Bool {
+  0 <= first < end <= fixes.size
+    and (every index in first..end { fixes[index].time == fixes[first].time })
+    and (first == 0 or fixes[first - 1].time != fixes[first].time)
+    and (end == fixes.size or fixes[end].time != fixes[first].time)
+}
+
+// Whether the kth of n fixes that are stamped t, before one that's stamped u, is delayed by
+// k × (u − t) / n.
+spec fn spreads_run(timing: Timing, fixes: [Fix], first: Int, end: Int) -> Bool {
+  if not (0 <= first < end <= fixes.size) { return false }
+  t = fixes[first].time.micros()
+  u = if end == fixes.size { t + 1_000_000 } else { fixes[end].time.micros() }
+  every index in first..end {
+    timing.delay(index).micros() == (index - first) * (u - t) / (end - first)
+  }
+}
+
+pub spec fn Timing.spreads(self, fixes: [Fix]) -> Bool {
+  opaque
+  every first in 0..fixes.size {
+    every end in first + 1..=fixes.size {
+      if is_a_run(fixes, first, end) { spreads_run(self, fixes, first, end) }
+    }
+  }
+}
+
+// Whether each leg lasts exactly from one delayed stamp to the next, and none runs backwards.
+pub spec fn Timing.times_each_leg(self, fixes: [Fix]) -> Bool {
+  opaque
+  every leg in 0..fixes.size - 1 {
+    start = fixes[leg].time.micros() + @delay(leg).micros()
+    end = fixes[leg + 1].time.micros() + @delay(leg + 1).micros()
+    start <= end and @elapsed(fixes, leg).micros() == end - start
+  }
+}
+
+// Whether a fix is taken no earlier than its stamp or the fix before it, and no later than the next
+// stamp. The first fix with each stamp is taken at it.
+spec fn keeps_its_place(delays: [Duration], fixes: [Fix], at: Int) -> Bool {
+  if not (0 <= at < delays.size <= fixes.size) { return false }
+  is_first = at == 0 or fixes[at - 1].time != fixes[at].time
+  has_a_next_stamp = at + 1 < fixes.size and fixes[at].time != fixes[at + 1].time
+  (if is_first { delays[at] == 0s } else { 0s <= delays[at - 1] <= delays[at] })
+    and (not has_a_next_stamp or delays[at] <= fixes[at + 1].time - fixes[at].time)
+}
+
 // Spreads each run of fixes that share a stamp evenly over the time up to the next stamp, and the
 // last run over one second.
 pub fn spread(fixes: [Fix]) -> Timing {
+  spec is_in_order = every index in 1..fixes.size { fixes[index - 1].time <= fixes[index].time }
+
+  claim result.spreads(fixes)
+  claim if is_in_order { result.times_each_leg(fixes) }
+  claim if every index in 1..fixes.size { fixes[index - 1].time != fixes[index].time } {
+    result == Timing {}
+  }
+
   if not shares_a_stamp(fixes) { return Timing {} }
 
   var delays = List<Duration>()
   for index, fix in fixes {
+    invariant delays.size <= index
+    invariant every at in delays.size..index {
+      at + 1 < fixes.size and fixes[at].time == fixes[at + 1].time == fixes[delays.size].time
+    }
+
+    invariant not (0 < delays.size < fixes.size)
+      or fixes[delays.size - 1].time != fixes[delays.size].time
+    invariant every first in 0..delays.size {
+      every end in first + 1..=delays.size {
+        if is_a_run(fixes, first, end) { spreads_run(Timing { delays }, fixes, first, end) }
+      }
+    }
+
+    invariant if is_in_order {
+      every at in 0..delays.size { keeps_its_place(delays, fixes, at) }
+    }
+
     next = fixes.get(index + 1)
     if next?.time == fix.time { continue }
 
@@ -38,5 +111,9 @@ fn shares_a_stamp(fixes: [Fix]) -> Bool {
 
 // A Duration's own product would be clamped before it was divided.
 fn share_of(period: Duration, place: Int, count: Int) -> Duration {
+  require 0 <= place < count
+  claim result.micros() == place * period.micros() / count
+  claim if period >= 0s { 0s <= result <= period }
+
   Int(i128(period.micros()) * place / count) * 1us
 }
