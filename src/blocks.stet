@@ -110,6 +110,7 @@ fn spread_north(spans: [Span], step: Int) -> List<Span> {
 
   var cells = List<Span>(), next = 0
   for index, span in spans {
+    // Neither the next span that stays nor the next that's moved starts before those so far.
     invariant next == spans.size or start_by(cells, spans[next].row, spans[next].from)
     invariant index == spans.size or start_by(cells, spans[index].row + step, spans[index].from)
 

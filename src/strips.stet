@@ -135,6 +135,7 @@ pub fn find(grid: Grid, missed: [Patch], along_gaps: [Span], rules: ReturnRules)
 
   var strips = List<Strip>()
   for index, patch in missed {
+    // The strips so far are those of the patches so far.
     invariant account_for(strips, missed, index, grid, rules)
 
     groups = groups_in(grid, patch, along_gaps, rules)

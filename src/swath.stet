@@ -119,6 +119,8 @@ fn Stroke.new(from: Position, to: Position, width: Length) -> Stroke {
   proof exact_tip(way.x, way.y, width)
 
   left = Point { x: nearest(east), y: nearest(north) }
+
+  // A machine is at most a kilometre wide.
   prove east.abs() <= 500_001.0 and north.abs() <= 500_001.0
   proof rounding_keeps_the_width(east, north, left.x, left.y, width)
   proof rounding_keeps_it_square(east, north, left.x, left.y, way.x, way.y)
@@ -185,8 +187,8 @@ fn Stroke.bend_into(self, next: Stroke, grid: Grid, mark: Mark) -> Shape {
       every corner in corners { ground.is_near(corner, @to, width + 2) }
     }
   } by {
-    tip_is_near(self, width, corners[2], @to)
-    tip_is_near(next, width, corners[3], @to)
+    tip_is_near(self, width, corners[2], @to)  // The tip as the machine enters the bend.
+    tip_is_near(next, width, corners[3], @to)  // The same tip as it leaves.
   }
 
   Shape(grid, corners, mark)

@@ -93,7 +93,7 @@ proof fn covers_what_is_inside(
   claim shape.covers(grid, row, column)
 
   ground.side_decides(grid, row, column, a, b)
-  ground.side_decides(grid, row, column, b, c)
+  ground.side_decides(grid, row, column, b, c)  // Two of the sides cross the cell's row.
   ground.side_decides(grid, row, column, c, d)  // Any of the four may be one of the two.
   ground.side_decides(grid, row, column, d, a)
 }
