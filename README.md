@@ -59,6 +59,7 @@ fn main() -> Result<(), Box<dyn std::error::Error>> {
 | `rules.max_travel_speed` | 100 km/h | Any other leg that's faster is a gap |
 | `rules.min_move` | 500 mm | A fix that's nearer than this to the last one used is passed over |
 | `return_list` | `None` | Asks for a return list, as described below |
+| `spread_shared_stamps` | `false` | Spreads out fixes that share a time stamp, as described below |
 
 **Standing still is only free while the fixes wander by less than `min_move`.** Any further, and the
 machine seems to move and turn, so a circle about as wide as itself may be billed. A 6 m drill,
@@ -91,6 +92,28 @@ the finer rules.
 A hundred hectares with 1.3 million fixes take about 3 seconds and 400 MB. Fields that the machine
 never visited add little time. The library doesn't limit a job's size, so limit its memory as
 hosts/rust/src/lib.rs does. A mistyped corner isn't refused, so check each field's total area.
+
+## Logs whose fixes share their stamps
+
+Set `spread_shared_stamps` if your logger takes fixes more often than its stamps change, as when it
+takes five a second and stamps them in whole seconds. Otherwise each move between two fixes with one
+stamp is a jump, so the bill lists thousands of gaps and leaves out most of the work.
+
+If n fixes in a row are stamped t, and the next is stamped u, then the kth of them, counting from 0,
+is taken at t + k × (u − t) / n, rounded down to a microsecond. Those with the last stamp are spread
+over one second. Work and travel are then judged by those times, with the job's limits as they are.
+A gap still gives its fixes as they were logged, so the statement may show one of `0ns`.
+
+**Two stamps that are more than `max_interval` apart are still a silence,** since a lost signal
+looks just like a coarse stamp. If your logger's stamps go up in steps of more than five seconds,
+raise `max_interval` to that step too.
+
+**The fixes before a pause are spread over the whole pause.** With five fixes to a stamp, a pause of
+a minute is five silences, and the ground along them is unknown. Across a pause of a few seconds,
+the leg only gets a fifth of the time, so it may be a jump.
+
+**Every fix counts, even one that only marks a lift or a lowering.** Two such fixes with one stamp
+halve the next leg's time, which can make it a jump. So don't ask for a log whose times are exact.
 
 ## The return list
 
@@ -157,6 +180,11 @@ These hold for every bill that's returned. Most are claims on `bill`, in fieldbi
   Every gap is reported, with its reason, and nothing else is. The cells along it, with the same
   margins, are counted as unknown unless they were worked. A track of nothing but silences, legs
   that are too fast and raised driving costs nothing.
+- **Shared stamps.** If the job asks, each leg is timed by the rule above, and none runs backwards.
+  Otherwise it's timed by its stamps. Either way, two neighbouring stamps that are more than
+  `max_interval` apart are reported as a silence, and a gap gives its fixes as they were logged. If
+  no two fixes share a stamp, asking changes no gap, and no field's cells, patches or charge. That
+  it changes nothing else, such as the travel, is only tested.
 - **Standing still** costs nothing if no two of the track's fixes are as far apart as `min_move`.
 - **Checkable.** A charge is worked cells × a cell's area × the price, to the nearest cent, under
   the names of the field and its member. Each member who has a field is listed exactly once, with
@@ -197,7 +225,8 @@ each cell about each shape. That and the examples are all that check:
   is listed twice
 
 Random jobs are also billed with their fields in another order, which has to change no field's bill,
-nor whether the job is refused.
+nor whether the job is refused. Those with no shared stamp have to get the same whole bill when they
+ask for spreading.
 
 Examples alone check the default settings, the refusals' messages, the refusal of a member's total
 or a cost to finish that doesn't fit, the cost of poor fixes, and the Rust caller's statement. Its
