@@ -153,39 +153,45 @@ tenth of a second more.
 
 ## What's proved
 
-These hold for every bill that's returned. Most are claims on `bill`, in fieldbill.stet.
+These hold for every bill that's returned. Most are claims on `bill`, in fieldbill.stet. They're
+about the track that you pass in, with its stamps cut to whole microseconds, and not about where the
+machine really went.
+
+A *leg* is the way from one fix to the next. It's *work* if the machine was lowered at both ends and
+it isn't a gap. Short legs are joined into straight *moves*.
 
 - **My own field.** A field's cells are just those whose centres are inside its boundary and in none
   of its holes, and that no other field in the job would have.
 - **Billed once.** No cell belongs to two fields. A field's worked count is the number of its cells
   that were worked, however often each was crossed.
-- **Shared.** A field's shared count is the number of cells that it has alone and that some other
-  field would have too. It's at most a twentieth of those that it has alone, and its total is the
-  rest. Each pair of fields that share a cell is listed, with a place that they share, and no other
-  pair is.
-- **Only where it went.** A cell is only worked if the machine came near its centre on a leg that
-  was lowered at both ends, and neither late nor too fast. Near means within half the machine's
-  width, plus `min_move`, plus 1 mm, in any direction. That would allow a pass to run on a few
-  metres into a gap or past a lift, and it's only tested that it doesn't.
-- **Nothing left out.** Short legs are joined into straight moves. Each is at least `min_move` long,
-  and starts and ends within `min_move` of the ends of one of its legs. Each leg of work is in a
-  move, unless its whole stretch never gets `min_move` from where it began. The one other exception
-  is the tail of a stretch that stays within `min_move` of the last move's end, and finishes no
-  further ahead, as when the machine rolls back. A move works every cell whose centre it passes
-  over, apart from a margin of 2 mm at the machine's tips and 1 mm at the move's ends.
+- **Shared ground.** A field's shared count is the number of cells inside it that another field
+  would have too. It gives up just those, and they're at most a twentieth of it. Each pair of fields
+  that share a cell is listed, with a place that they share, and no other pair is.
+- **Only where it went.** A cell is only worked if its centre is near a leg of work. Near means
+  within half the machine's width, plus `min_move`, plus 1 mm, which is about 3.5 m for a 6 m drill.
+  That's in any direction, so it's only tested that a pass stops dead at a gap or a lift, and that
+  a short gap in the middle of a pass isn't billed.
+- **Nothing left out.** A move of work counts every cell whose centre it passes over, apart from a
+  margin of 2 mm at the machine's tips and 1 mm at the move's ends. It's at least `min_move` long,
+  and its ends are within `min_move` of those of one of its legs. Every leg of work is in a move,
+  with two exceptions:
+  - a whole stretch of work that never gets `min_move` from where it began
+  - a stretch's last few legs, if they stay within `min_move` of its last move's end and finish no
+    further ahead, as when the machine rolls back
 - **Adds up.** Worked and missed cells add up to the field's count.
 - **Findable.** Each missed cell is in exactly one of its field's patches, and no other cell is. A
   patch's count is that of its cells, and its box holds them.
 - **Gaps.** A leg is a gap just when it takes too long, or goes further than its speed limit allows.
-  Every gap is reported, with its reason, and nothing else is. The cells along it, with the same
-  margins, are counted as unknown unless they were worked. A track of nothing but silences, legs
-  that are too fast and raised driving costs nothing.
-- **Shared stamps.** If the job asks, each leg is timed by the rule above, and none runs backwards.
-  Otherwise it's timed by its stamps. Either way, two neighbouring stamps that are more than
-  `max_interval` apart are reported as a silence, and a gap gives its fixes as they were logged. If
-  no two fixes share a stamp, asking changes no gap, and no field's cells, patches or charge. That
-  it changes nothing else, such as the travel, is only tested.
-- **Standing still** costs nothing if no two of the track's fixes are as far apart as `min_move`.
+  Every gap is reported, with its reason and its two logged fixes, and nothing else is. A field's
+  cells that a straight drive across it would cover, with the margins above, are unknown unless they
+  were worked. A track of nothing but silences, legs that are too fast and raised driving is free.
+- **Shared stamps.** If the job asks, legs are timed as "Logs whose fixes share their stamps" says,
+  and otherwise by their stamps. Either way, two neighbouring stamps that are more than
+  `max_interval` apart are reported as a silence. But spread times are a guess, so coarse stamps can
+  still hide a lost signal, and a wild fix just before a pause can be billed as work. If no two
+  fixes share a stamp, asking changes no gap, and no field's cells, patches or charge.
+- **A machine that never moves** costs nothing, if all the fixes in the whole track are less than
+  `min_move` from each other. This says nothing about a stop partway through a job.
 - **Checkable.** A charge is worked cells × a cell's area × the price, to the nearest cent, under
   the names of the field and its member. Each member who has a field is listed exactly once, with
   the sum of their charges, and nobody else is.
@@ -198,21 +204,21 @@ These hold for every bill that's returned. Most are claims on `bill`, in fieldbi
   cells that share a side are never in different strips. It's only tested that a strip is all one
   piece.
 - **The cost to finish** and the charge add up to the price of the worked cells and the strips, to
-  the nearest cent. Each member gets the sum of their fields'.
-- **Asking is free.** A job that's billed with and without a list has the same cells, patches and
-  charge for each field.
+  the nearest cent. A member's cost to finish is the sum of their fields'.
+- **Asking is free.** If a job is billed both with and without a return list, each field has the
+  same cells, patches and charge.
 
 It's also proved that a job which is refused for its grid, its track's order or its fields really
 has that fault. A refusal for an overlap names two fields and a place that they share, and one of
-them is the first that would give up more than a twentieth. The functions for an area and a charge
-only refuse one that doesn't fit, and the one for a strip's length gives the nearest millimetre.
+them is the first that would give up more than a twentieth. But it's only tested that a sound job
+always gets a bill: no claim on `bill` says when it may refuse a figure as too large.
 
 ## What's only tested
 
 Random jobs compare each whole bill, and each refusal of the fields, with a slow model that asks
 each cell about each shape. That and the examples are all that check:
 
-- the cells between the two limits above, which are those in the margins, beyond a pass's square
+- whether the cells at the edge of the work are billed: those in the margins, beyond a pass's square
   end, beside a fix that was passed over, and on the outside of a bend
 - which cells are repeated, and that no cell away from a gap is called unknown
 - which missed cells share a patch, and that a strip is all one piece
