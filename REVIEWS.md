@@ -80,3 +80,63 @@ is (0, 0) to (100, 6), and she drills it at 3 north. In the first five, the job 
 
 The limits that the owner has already accepted are as README.md gives them: 0.61 for a neighbour
 between two jumps, 3 m² for a last fix that drifts, and 30 m² for a drill that's parked and lowered.
+
+## 2027-01-07, of ba38e19
+
+I looked where the review above didn't, from a Rust program that isn't committed, and **found no new
+bug**. The code hasn't changed since that review, so its three bugs are still open.
+
+**Tried, and right:**
+- 2,988 random jobs against my own reading of NOTES.md: totals, shared cells and pairs, gaps and the
+  three travel distances exactly, and worked and unknown cells to within 1 mm of a shape's edge.
+  They had cells of 10 cm to 1 m, odd widths, holes, and places near the map's limit. Twelve more
+  were refused, and I didn't check those.
+- Prices as text, such as `45.005` and `45,00`, which are refused. Empty and 3 MB names, and one with
+  a NUL. A `max_interval` of zero or less makes every leg a silence, and `Duration::MAX` is refused.
+- Five stops at the memory limit, each followed by a right bill, then 3,000 calls, and 1,500 threads
+  in turn with 64 KiB stacks. Memory didn't grow.
+- The large job with 40,000 holes, as 10,000 fields, with up to 50 cm of error, or with 2 cm cells
+  took under 11 s. So did eight hours parked and lowered at 36 m wide, and 5,000 unvisited fields.
+  One lap round a field takes time by the field's area: 2 s for 900 ha, and 29 s for 10,000 ha.
+
+### For the owner to decide
+
+Each of these breaks no written rule, and could still hurt a member. The units and defaults are as
+above. Unless it says otherwise, Ann's field is (0, 0) to (100, 6), she drills all of it at 3 north,
+which is worth 2.70, and the job asks for a return list.
+
+1. **README.md's advice on `min_move` can wipe out most of a charge.** Noise in a fast log makes
+   jumps, and work between two of them counts for nothing if it's shorter than `min_move`. Take 501
+   fixes, 20 cm and 0.1 s apart, with fixes 5, 15, 25 and so on 70 cm too far east. There are 50
+   jumps, and Ann owes 2.16. With `min_move` at 3 m she owes 0.00, and is sent back to all 600 m².
+   Only 270 m² are unknown, so it doesn't say "look first". A 1 km pass at 3 m/s, with ten fixes a
+   second and 30 cm of random error, is worth 27.00. It's billed 18.64 by default, and 3.86 with
+   the advised ten times the error.
+2. **Ground that was drilled during a lost signal can be listed as surely missed.** Make the field
+   12 m wide. Ann drills east at 3 north and back at 9, with a fix each second and each 2 m, and has
+   no signal for the minute that she's east of 50. Only the straight line across the gap is unknown,
+   which is 18 m². The 600 m² that she drilled are a strip with no "look first", so she may sow them
+   twice. The other way round, two raised fixes 12 hours apart, at (-10, 5) and (110, 5), put "look
+   first" on an unvisited field that's 10 m wide.
+3. **A leg that's lowered at just one end is missed, not unknown, and isn't reported.** With a fix
+   each 5 s and 15 m from -1 east, lowered only inside the field, Ann owes 2.03, and has strips of 84
+   and 66 m² with nothing unknown. With a fix each second and 2 m, and a switch that reads raised at
+   fixes 5, 15, 25, 35 and 45, she owes 2.16 and has five strips. Neither bill has a gap.
+4. **The map of a large or scattered job may be no use.** The large job's is 22 MB. It's well-formed
+   XML, but librsvg 2.54 won't load it, nor that of its first 700,000 fixes, nor one with 100
+   fields of 6 ha, nearly all unvisited (44 MB). Add a hectare 3 km east of the sample morning, and
+   the numbers cover Ben's field. Put it 7 km north, and the map is 35,650 pixels high, which cairo
+   won't draw.
+5. **Without a return list, the statement can place a patch far from any of its cells.** It gives the
+   corner of the patch's box. Leave 6 m along the north and east sides of (0, 0) to (300, 300), and
+   it prints 3,564 m² "from" (0, 0), which is drilled, and 294 m from the nearest missed cell.
+6. **A boundary that's walked twice loses nearly all of its field, with no refusal.** In the sample
+   morning, repeat Mill Meadow's corners 20 cm to the north-east. Ann owes 0.12, and not 18.36. With
+   its last two corners swapped instead, she owes 9.29.
+7. **A coarse grid that's accepted can change a charge by a third.** With 4 m cells and a field
+   that's 20 m wide, the pass costs 3.60 at 4 north, and 1.80 at 6 north.
+8. **Noise is reported as overlaps.** One straight pass of 1 km at 1 m/s, with five fixes a second
+   and 15 cm of random error, has no gap, and 12% of its cells are repeated. At 24 m wide, it's 39%.
+   Overlaps aren't charged, and at 6 m a `min_move` of 1.5 m leaves none.
+9. **A name can add lines to the statement.** A field whose name holds "Ann owes 0.00" between two
+   line breaks prints that as a line of its own, above the true one.
