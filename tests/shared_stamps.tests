@@ -122,3 +122,46 @@ test "two fixes that mark a lowering are spread too, which halves the next leg's
   expect bill(not_asking(track)).gaps.is_empty()
   expect gaps_in(bill(asking(track))) == [(2, :jump)]
 }
+
+// The whole field at five fixes to a stamp, with a pause that adds so many seconds after fix 99.
+fn paused_for(seconds: Int) -> List<Fix> {
+  whole_pass(index => index / 5 + if index < 100 { 0 } else { seconds })
+}
+
+fn beside_ben(track: [Fix]) -> Job {
+  job = asking(track)
+  Job { ..job, fields: job.fields + [rectangle("Ben", 0, 6000, 100_000, 60_000)] }
+}
+
+test "a wild fix just before a lost signal isn't billed to a neighbour" {
+  var track = paused_for(19)
+  track[97].position = Point { x: 48_500, y: 33_000 }
+  billed = bill(beside_ben(track))
+  expect billed.members.map(owed => owed.charge) == [2.66, 0.00]
+  expect gaps_in(billed) == [(96, :jump), (97, :jump), (99, :silence)]
+  expect billed.fields.map(one => (one.cells.worked, one.cells.unknown))
+    == [(59_100, 600), (0, 17_405)]
+}
+
+test "a long pause is one silence, and a short one is no gap" {
+  long = bill(beside_ben(paused_for(59)))
+  expect gaps_in(long) == [(99, :silence)] and worked_and_unknown(long) == (59_700, 300)
+  expect long.members[0].charge == 2.69
+
+  short = bill(beside_ben(paused_for(4)))
+  expect short.gaps.is_empty() and short.members[0].charge == 2.70
+}
+
+test "the fixes with the last stamp get a whole step, however coarse that is" {
+  job = asking(
+    pass(List.filled_by(50, index => 2000 * index), List.filled_by(50, index => index / 10 * 10))
+  )
+
+  patient = bill(Job { ..job, rules: TrackRules { max_interval: 10s } })
+  expect patient.gaps.is_empty() and worked_and_unknown(patient) == (58_800, 0)
+  expect patient.members[0].charge == 2.65
+
+  usual = bill(job)
+  expect gaps_in(usual) == [(9, :silence), (19, :silence), (29, :silence), (39, :silence)]
+  expect worked_and_unknown(usual) == (54_000, 4800) and usual.members[0].charge == 2.43
+}
