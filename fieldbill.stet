@@ -226,6 +226,12 @@ export fn bill(job: Job) -> Bill fails GridTooCoarse | OutOfOrder | BadFields | 
     }
   }
 
+  // Nor does a silence lend its time to the fixes before it, so that a wild one could pass for
+  // work.
+  claim if succeeds {
+    timing_of(job).borrows_from_no_silence(job.track, job.rules.max_interval)
+  }
+
   // **Shared stamps.** Fixes are taken at their stamps, or are spread evenly if the job asks.
   claim if succeeds {
     timing_of(job).times_each_leg(job.track)

@@ -52,6 +52,22 @@ pub spec fn Timing.times_each_leg(self, fixes: [Fix]) -> Bool {
   }
 }
 
+// Whether the fixes with the stamp just before a silence are all taken within less time than lies
+// between any two different stamps.
+pub spec fn Timing.borrows_from_no_silence(self, fixes: [Fix], max_interval: Duration) -> Bool {
+  opaque
+  every leg in 0..fixes.size - 1 {
+    every index in 0..=leg {
+      if fixes[leg + 1].time - fixes[leg].time > max_interval
+          and fixes[index].time == fixes[leg].time {
+        every a in fixes {
+          every b in fixes { a.time >= b.time or @delay(index) < b.time - a.time }
+        }
+      }
+    }
+  }
+}
+
 // Whether a fix is taken no earlier than its stamp or the fix before it, and no later than the next
 // stamp. The first fix with each stamp is taken at it.
 spec fn keeps_its_place(delays: [Duration], fixes: [Fix], at: Int) -> Bool {

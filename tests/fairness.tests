@@ -158,6 +158,23 @@ test "spreading shared stamps hides none of the log's silences" (seed: Int) {
   }
 }
 
+// The first two stamps are a second apart, so the log's step is never one of its silences.
+test "how long the signal was lost for changes nobody's bill" (seed: Int) {
+  var job = with_coarse_stamps(job_from(seed), seed)
+  first = job.track.first() else return
+  job.track.insert(0, Fix { ..first, time: first.time - 1s })
+  billed = bill_if_laid_out(job) else return
+
+  var longer = copy job.track
+  for leg in 0..job.track.size - 1 {
+    if job.track[leg + 1].time - job.track[leg].time <= job.rules.max_interval { continue }
+    for edit fix in longer[leg + 1..] { fix.time += 1h }
+  }
+
+  after = bill(Job { ..job, track: longer })
+  expect after.fields == billed.fields and after.travel == billed.travel
+}
+
 fn shifted(point: Position, distance: Int) -> Position {
   Point { x: point.x + distance, y: point.y - distance }
 }
