@@ -1,14 +1,7 @@
 # Notes
 
 ## Open questions about the spec
-- **Should spreading shared stamps be able to hide a silence?** By the ticket's times alone, five
-  fixes stamped 0 and then one stamped 20 are five legs of 4 s, so a signal that was lost for 19 s
-  could be billed as work. That breaks rule 3, so a leg whose stamps are more than `max_interval`
-  apart is still a silence. The cost is that a logger whose stamps step by more than `max_interval`
-  gets a gap at each step, until the job raises that limit.
-- **Should the fixes before a long pause be spread over all of it?** They are, as the ticket says.
-  So five fixes before a minute's pause are five silences and not one, and the ground between them
-  is unknown. Before a shorter pause, they're allowed to be further apart than usual.
+None.
 
 ## Rules that must always hold
 1. Nobody pays twice for the same ground: a cell is billed at most once per job, however often it
@@ -28,6 +21,7 @@
    narrower or smaller is on it.
 10. Asking for a return list changes nobody's cells, patches or charge.
 11. If no two of my fixes share a stamp, asking to spread shared stamps changes nothing in my bill.
+12. A silence never gives the fixes before it more time than my log's step.
 
 ## Other rules
 The owner has decided these:

@@ -100,17 +100,25 @@ takes five a second and stamps them in whole seconds. Otherwise each move betwee
 stamp is a jump, so the bill lists thousands of gaps and leaves out most of the work.
 
 If n fixes in a row are stamped t, and the next is stamped u, then the kth of them, counting from 0,
-is taken at t + k × (u − t) / n, rounded down to a microsecond. Those with the last stamp are spread
-over one second. Work and travel are then judged by those times, with the job's limits as they are.
-A gap still gives its fixes as they were logged, so the statement may show one of `0ns`.
+is taken at t + k × (u − t) / n, rounded down to a microsecond. Those with the last stamp, or with
+the stamp just before a silence, are spread over one *step*. That's the shortest time between two
+different stamps in the log, or one second if it has only one stamp. Work and travel are then judged
+by those times, with the job's limits as they are. A gap still gives its fixes as they were logged,
+so the statement may show one of `0ns`.
 
 **Two stamps that are more than `max_interval` apart are still a silence,** since a lost signal
 looks just like a coarse stamp. If your logger's stamps go up in steps of more than five seconds,
 raise `max_interval` to that step too.
 
-**The fixes before a pause are spread over the whole pause.** With five fixes to a stamp, a pause of
-a minute is five silences, and the ground along them is unknown. Across a pause of a few seconds,
-the leg only gets a fifth of the time, so it may be a jump.
+**The step is a guess, and can't tell how often the stamps really change.** If the shortest time is
+itself a lost signal, as in a log with just two stamps, the fixes before it are spread over all of
+it. Their legs may then be silences, or a wild fix may pass for work. The other way round, two
+stamps that are unusually close shorten the step for the whole log, so the legs before each silence
+and at the end may be jumps.
+
+**The fixes before a pause that's too short to be a silence are spread over all of it.** So a wild
+fix among them may be further out than usual, and still pass for work. With five fixes to a stamp,
+the leg across the pause only gets a fifth of the time, so it may be a jump.
 
 **Every fix counts, even one that only marks a lift or a lowering.** Two such fixes with one stamp
 halve the next leg's time, which can make it a jump. So don't ask for a log whose times are exact.
@@ -187,9 +195,10 @@ it isn't a gap. Short legs are joined into straight *moves*.
   were worked. A track of nothing but silences, legs that are too fast and raised driving is free.
 - **Shared stamps.** If the job asks, legs are timed as "Logs whose fixes share their stamps" says,
   and otherwise by their stamps. Either way, two neighbouring stamps that are more than
-  `max_interval` apart are reported as a silence. But spread times are a guess, so coarse stamps can
-  still hide a lost signal, and a wild fix just before a pause can be billed as work. If no two
-  fixes share a stamp, asking changes no gap, and no field's cells, patches or charge.
+  `max_interval` apart are reported as a silence, and the fixes before it get no more time than the
+  log's step. But spread times are a guess, so coarse stamps can still hide a lost signal, and a
+  wild fix just before a shorter pause can be billed as work. If no two fixes share a stamp, asking
+  changes no gap, and no field's cells, patches or charge.
 - **A machine that never moves** costs nothing, if all the fixes in the whole track are less than
   `min_move` from each other. This says nothing about a stop partway through a job.
 - **Checkable.** A charge is worked cells × a cell's area × the price, to the nearest cent, under
@@ -232,7 +241,7 @@ each cell about each shape. That and the examples are all that check:
 
 Random jobs are also billed with their fields in another order, which has to change no field's bill,
 nor whether the job is refused. Those with no shared stamp have to get the same whole bill when they
-ask for spreading.
+ask for spreading. In those with shared stamps, a longer silence has to change no field's bill.
 
 Examples alone check the default settings, the refusals' messages, the refusal of a member's total
 or a cost to finish that doesn't fit, the cost of poor fixes, and the Rust caller's statement. Its

@@ -28,7 +28,8 @@ pub data Job {
   rules: TrackRules = TrackRules {},
   // Asks for each field's return list.
   return_list: ReturnRules? = none,
-  // Takes fixes that share a time stamp as spread evenly over the time up to the next stamp.
+  // Takes fixes that share a time stamp as spread evenly over the time up to the next stamp, or
+  // over the log's step if there's none or a silence comes first.
   spread_shared_stamps: Bool = false,
 }
 
@@ -236,7 +237,9 @@ export fn bill(job: Job) -> Bill fails GridTooCoarse | OutOfOrder | BadFields | 
   claim if succeeds {
     timing_of(job).times_each_leg(job.track)
       and if job.spread_shared_stamps {
-        timing_of(job).spreads(job.track)
+        step = stamps.step_of(job.track)
+        stamps.is_the_step(step, job.track)
+          and timing_of(job).spreads(job.track, job.rules.max_interval, step)
       } else {
         timing_of(job).delays.is_empty()
       }
@@ -388,7 +391,11 @@ fn layout_of(job: Job) -> Layout fails BadFields {
 }
 
 fn timing_of(job: Job) -> Timing {
-  if job.spread_shared_stamps { stamps.spread(job.track) } else { Timing {} }
+  if job.spread_shared_stamps {
+    stamps.spread(job.track, job.rules.max_interval)
+  } else {
+    Timing {}
+  }
 }
 
 // The shapes that `bill` sweeps, for its claims to name.

@@ -22,24 +22,66 @@ spec fn is_a_run(fixes: [Fix], first: Int, end: Int) -> Bool {
     and (end == fixes.size or fixes[end].time != fixes[first].time)
 }
 
-// Whether the kth of n fixes that are stamped t, before one that's stamped u, is delayed by
-// k × (u − t) / n.
-spec fn spreads_run(timing: Timing, fixes: [Fix], first: Int, end: Int) -> Bool {
+// Whether a run shares out the time up to the next stamp, or just one step if there's no next stamp
+// or a silence comes first.
+spec fn spreads_run(
+  timing: Timing,
+  fixes: [Fix],
+  first: Int,
+  end: Int,
+  max_interval: Duration,
+  step: Duration,
+) -> Bool {
   if not (0 <= first < end <= fixes.size) { return false }
-  t = fixes[first].time.micros()
-  u = if end == fixes.size { t + 1_000_000 } else { fixes[end].time.micros() }
-  every index in first..end {
-    timing.delay(index).micros() == (index - first) * (u - t) / (end - first)
+  if end == fixes.size or fixes[end].time - fixes[first].time > max_interval {
+    shares_out(timing, first, end, step)
+  } else {
+    shares_out(timing, first, end, fixes[end].time - fixes[first].time)
   }
 }
 
-pub spec fn Timing.spreads(self, fixes: [Fix]) -> Bool {
+// Whether the kth of the n fixes in `first..end` is delayed by k × period / n.
+spec fn shares_out(timing: Timing, first: Size, end: Size, period: Duration) -> Bool {
+  every index in first..end {
+    timing.delay(index).micros() == (index - first) * period.micros() / (end - first)
+  }
+}
+
+pub spec fn Timing.spreads(self, fixes: [Fix], max_interval: Duration, step: Duration) -> Bool {
   opaque
   every first in 0..fixes.size {
     every end in first + 1..=fixes.size {
-      if is_a_run(fixes, first, end) { spreads_run(self, fixes, first, end) }
+      if is_a_run(fixes, first, end) { spreads_run(self, fixes, first, end, max_interval, step) }
     }
   }
+}
+
+spec fn is_in_order(fixes: [Fix]) -> Bool {
+  every index in 1..fixes.size { fixes[index - 1].time <= fixes[index].time }
+}
+
+proof fn order_holds_throughout(fixes: [Fix]) {
+  claim if is_in_order(fixes) {
+    every j in 0..fixes.size {
+      every i in 0..j { fixes[i].time <= fixes[j].time }
+    }
+  }
+
+  if fixes.size > 1 { order_holds_throughout(fixes[..fixes.size - 1]) }
+}
+
+// Whether a time is the shortest between two different stamps, or a second if there's only one.
+pub spec fn is_the_step(step: Duration, fixes: [Fix]) -> Bool {
+  if has_one_stamp(fixes) { return step == 1s }
+  step > 0s
+    and (any index in 1..fixes.size { fixes[index].time - fixes[index - 1].time == step })
+    and every a in fixes {
+      every b in fixes { a.time >= b.time or step <= b.time - a.time }
+    }
+}
+
+spec fn has_one_stamp(fixes: [Fix]) -> Bool {
+  every fix in fixes { fix.time == fixes[0].time }
 }
 
 // Whether each leg lasts exactly from one delayed stamp to the next, and none runs backwards.
@@ -78,19 +120,43 @@ spec fn keeps_its_place(delays: [Duration], fixes: [Fix], at: Int) -> Bool {
     and (not has_a_next_stamp or delays[at] <= fixes[at + 1].time - fixes[at].time)
 }
 
-// Spreads each run of fixes that share a stamp evenly over the time up to the next stamp, and the
-// last run over one second.
-pub fn spread(fixes: [Fix]) -> Timing {
-  spec is_in_order = every index in 1..fixes.size { fixes[index - 1].time <= fixes[index].time }
+pub fn step_of(fixes: [Fix]) -> Duration {
+  claim result > 0s
+  claim if is_in_order(fixes) { is_the_step(result, fixes) }
 
-  claim result.spreads(fixes)
-  claim if is_in_order { result.times_each_leg(fixes) }
+  var shortest: Duration? = none
+  for index in 1..fixes.size {
+    invariant if is_in_order(fixes) and not fixes.is_empty() {
+      if shortest is some(step) {
+        not has_one_stamp(fixes[..index]) and is_the_step(step, fixes[..index])
+      } else {
+        has_one_stamp(fixes[..index])
+      }
+    }
+
+    wait = fixes[index].time - fixes[index - 1].time
+    if wait > 0s { shortest = min(shortest else wait, wait) }
+  }
+
+  shortest else 1s
+}
+
+// Spreads each run of fixes that share a stamp evenly over the time up to the next stamp. The last
+// run, and one that a silence follows, only get the log's step.
+pub fn spread(fixes: [Fix], max_interval: Duration) -> Timing {
+  claim result.spreads(fixes, max_interval, step_of(fixes))
+  claim if is_in_order(fixes) {
+    result.times_each_leg(fixes) and result.borrows_from_no_silence(fixes, max_interval)
+  }
+
   claim if every index in 1..fixes.size { fixes[index - 1].time != fixes[index].time } {
     result == Timing {}
   }
 
   if not shares_a_stamp(fixes) { return Timing {} }
 
+  proof order_holds_throughout(fixes)
+  step = step_of(fixes)
   var delays = List<Duration>()
   for index, fix in fixes {
     invariant delays.size <= index
@@ -102,23 +168,53 @@ pub fn spread(fixes: [Fix]) -> Timing {
       or fixes[delays.size - 1].time != fixes[delays.size].time
     invariant every first in 0..delays.size {
       every end in first + 1..=delays.size {
-        if is_a_run(fixes, first, end) { spreads_run(Timing { delays }, fixes, first, end) }
+        if is_a_run(fixes, first, end) {
+          spreads_run(Timing { delays }, fixes, first, end, max_interval, step)
+        }
       }
     }
 
-    invariant if is_in_order {
+    invariant if is_in_order(fixes) {
       every at in 0..delays.size { keeps_its_place(delays, fixes, at) }
+    }
+
+    invariant if is_in_order(fixes) {
+      every leg in 0..min(delays.size, fixes.size - 1) {
+        if fixes[leg + 1].time - fixes[leg].time > max_interval {
+          every at in 0..=leg { fixes[at].time != fixes[leg].time or delays[at] < step }
+        }
+      }
     }
 
     next = fixes.get(index + 1)
     if next?.time == fix.time { continue }
 
-    period = if next is some(after) { after.time - fix.time } else { 1s }
-    count = index + 1 - delays.size
-    for place in 0..count { delays.push(share_of(period, place, count)) }
+    period = match next {
+      some(after) if after.time - fix.time <= max_interval => after.time - fix.time
+      else => step
+    }
+
+    add_run(edit delays, index + 1, period)
   }
 
   Timing { delays }
+}
+
+// Adds the delays of the fixes up to `end`, which share out a period.
+fn add_run(edit delays: List<Duration>, end: Size, period: Duration) {
+  spec first = old delays.size
+
+  proved require delays.size < end
+  claim delays.size == end and delays[..first] == old delays and delays[first] == 0s
+  claim shares_out(Timing { delays }, first, end, period)
+  claim if period > 0s {
+    every at in first..end {
+      0s <= delays[at] < period and (at == first or delays[at - 1] <= delays[at])
+    }
+  }
+
+  count = end - delays.size
+  for place in 0..count { delays.push(share_of(period, place, count)) }
 }
 
 fn shares_a_stamp(fixes: [Fix]) -> Bool {
@@ -129,7 +225,7 @@ fn shares_a_stamp(fixes: [Fix]) -> Bool {
 fn share_of(period: Duration, place: Int, count: Int) -> Duration {
   require 0 <= place < count
   claim result.micros() == place * period.micros() / count
-  claim if period >= 0s { 0s <= result <= period }
+  claim if period > 0s { 0s <= result < period }
 
   Int(i128(period.micros()) * place / count) * 1us
 }

@@ -123,11 +123,12 @@ pub fn with_return_list(job: Job, seed: Int) -> Job {
 pub fn with_coarse_stamps(job: Job, seed: Int) -> Job {
   var dice = Dice { rng: random.new(seed +% 2), step: 1 }
   var track = copy job.track, time = Moment.from_seconds(-20)
-  for edit fix in track {
-    if dice.rng.below(5) < 2 {
-      time += dice.one_of([1, 1000, 2000, 3000, 4000, 5000, 5000, 5001, 12_000, 60_000]) * 1ms
-    }
 
+  // In some logs every wait is a silence, so that even the step is one.
+  waits = [1, 1000, 2000, 3000, 4000, 5000, 5000, 5001, 12_000, 60_000]
+  shortest = dice.one_of([0, 0, 3, 8])
+  for edit fix in track {
+    if dice.rng.below(5) < 2 { time += dice.one_of(waits[shortest..]) * 1ms }
     fix.time = time
   }
 

@@ -20,6 +20,11 @@ type Place = (Int, Int)  // A row and a column.
 fn length(a: Point, b: Point) -> F64 { F64(b.x - a.x).hypot(F64(b.y - a.y)) }
 fn rounded(number: F64) -> Int { number.round().to_int() else panic("it's a small number") }
 
+fn step_of(stamps: [Int]) -> Int {
+  different = Set.of(stamps).keys()
+  different.flat_map(a => different.filter(b => b > a).map(b => b - a)).min() else 1_000_000
+}
+
 // Returns when a fix is taken, in microseconds. The track is in order, so those that share its
 // stamp are all in a row.
 fn time_of(job: Job, index: Int) -> Int {
@@ -27,7 +32,11 @@ fn time_of(job: Job, index: Int) -> Int {
   if not job.spread_shared_stamps { return t }
 
   stamps = job.track.map(fix => fix.time.micros())
-  u = stamps.first_where(stamp => stamp > t) else (t + 1_000_000)
+  u = match stamps.first_where(stamp => stamp > t) {
+    some(next) if next - t <= job.rules.max_interval.micros() => next
+    else => t + step_of(stamps)
+  }
+
   (k, n) = (stamps[..index].count(stamp => stamp == t), stamps.count(stamp => stamp == t))
   t + k * (u - t) / n
 }

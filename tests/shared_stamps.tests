@@ -59,7 +59,7 @@ test "stamps may be coarser than a second" {
   expect billed.members[0].charge == 0.86
 }
 
-test "the fixes with the last stamp are spread over one second" {
+test "the fixes with the last stamp are spread over the log's step, here a second" {
   within = bill(asking(pass([0, 4000, 8000], [0, 1, 1])))
   expect within.gaps.is_empty() and within.fields[0].cells.worked == 4800
 
@@ -110,10 +110,11 @@ test "stamps that step by more than max_interval need a longer one" {
   expect patient.gaps.is_empty() and worked_and_unknown(patient) == (60_000, 0)
 }
 
-test "the fixes before a long pause are spread over it, so each of their legs is a silence" {
-  billed = bill(asking(whole_pass(index => index / 5 + if index < 100 { 0 } else { 60 })))
-  expect gaps_in(billed) == List.filled_by(5, leg => (95 + leg, GapReason.silence))
-  expect worked_and_unknown(billed) == (58_500, 1500)
+test "if the shortest time between two stamps is a lost signal, it's still taken as the step" {
+  // README.md warns of this: the second fix is 30 m off, and has ten seconds to get there.
+  job = asking(pass([0, 30_000, 1000, 20_000], [0, 0, 0, 30]))
+  expect gaps_in(bill(job)) == [(0, :silence), (1, :silence), (2, :silence)]
+  expect gaps_in(bill(Job { ..job, rules: TrackRules { max_interval: 10s } })) == [(2, :silence)]
 }
 
 test "two fixes that mark a lowering are spread too, which halves the next leg's time" {
