@@ -78,6 +78,22 @@ fn a_gap_in_a_spread_log_is_timed_by_its_stamps() {
     assert_eq!(gaps, ["Gap of 0ns after fix 1 (Jump), not charged"]);
 }
 
+/// One field and a drill that's six metres wide, with a return list.
+fn asking(boundary: &[(f64, f64)], track: Vec<Fix>) -> Job {
+    let field = Field::with_defaults("Mill Meadow".into(), "Ann".into(), sample::ring(boundary));
+    Job {
+        return_list: Some(ReturnRules::with_defaults()),
+        ..Job::with_defaults(vec![field], 6000, track, Money::from_units(4500))
+    }
+}
+
+/// Says which of the statement's strips are marked "look first".
+fn marks_in(job: &Job) -> Vec<bool> {
+    let statement = Statement(job, &bill(job).unwrap()).to_string();
+    let strips = statement.lines().filter(|line| line.starts_with("    strip "));
+    strips.map(|line| line.ends_with(", look first")).collect()
+}
+
 /// Says which strips are marked when one pass along a field that's six metres wide only has fixes
 /// at these eastings.
 fn marks(boundary: &[(f64, f64)], eastings: impl Iterator<Item = u64>) -> Vec<bool> {
@@ -86,15 +102,7 @@ fn marks(boundary: &[(f64, f64)], eastings: impl Iterator<Item = u64>) -> Vec<bo
         position: sample::at(east as f64, 3.0),
         is_lowered: true,
     });
-    let field = Field::with_defaults("Mill Meadow".into(), "Ann".into(), sample::ring(boundary));
-    let job = Job {
-        return_list: Some(ReturnRules::with_defaults()),
-        ..Job::with_defaults(vec![field], 6000, track.collect(), Money::from_units(4500))
-    };
-
-    let statement = Statement(&job, &bill(&job).unwrap()).to_string();
-    let strips = statement.lines().filter(|line| line.starts_with("    strip "));
-    strips.map(|line| line.ends_with(", look first")).collect()
+    marks_in(&asking(boundary, track.collect()))
 }
 
 #[test]
@@ -106,6 +114,29 @@ fn a_strip_is_marked_if_it_is_at_least_half_unknown() {
     // The track ends with the gap, so its twenty metres are joined to the rest of the field.
     assert_eq!(marks(&up_to(60.0), with_gap(40)), [true]);
     assert_eq!(marks(&up_to(60.1), with_gap(40)), [false]);
+}
+
+#[test]
+fn a_strip_that_was_drilled_while_the_signal_was_lost_over_a_turn_is_marked() {
+    let fix = |second: u32, east: u32, north| Fix {
+        time: SystemTime::UNIX_EPOCH + Duration::from_secs(second.into()),
+        position: sample::at(east.into(), north),
+        is_lowered: true,
+    };
+    let out = (0..26).map(|index| fix(index, 2 * index, 3.0));
+    let back = (0..26).map(|index| fix(85 + index, 50 - 2 * index, 9.0));
+    let boundary = [(0.0, 0.0), (100.0, 0.0), (100.0, 12.0), (0.0, 12.0)];
+    let mut job = asking(&boundary, out.chain(back).collect());
+    let strips = |job: &Job| -> Vec<_> {
+        let list = bill(job).unwrap().fields.remove(0).return_list.unwrap();
+        list.strips.iter().map(|strip| (strip.ground.cells, strip.ground.unknown)).collect()
+    };
+
+    assert_eq!(bill(&job).unwrap().members[0].charge.to_string(), "2.70");
+    assert_eq!((strips(&job), marks_in(&job)), (vec![(60_000, 1800)], vec![true]));
+
+    job.track.truncate(26);
+    assert_eq!((strips(&job), marks_in(&job)), (vec![(90_000, 0)], vec![false]));
 }
 
 #[test]
