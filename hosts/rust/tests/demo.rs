@@ -3,7 +3,7 @@
 use drill_ring::{bill, sample, statement::Statement};
 use std::time::{Duration, SystemTime};
 use std::{fs, path::Path, process::Command};
-use stet_fieldbill::{Field, Fix, Job, Money, ReturnRules};
+use stet_fieldbill::{Field, Fix, Gap, Job, Money, Patch, ReturnRules};
 
 const STATEMENT: &str = "\
 Mill Meadow (Ann), 4200.00 m²
@@ -137,6 +137,56 @@ fn a_strip_that_was_drilled_while_the_signal_was_lost_over_a_turn_is_marked() {
 
     job.track.truncate(26);
     assert_eq!((strips(&job), marks_in(&job)), (vec![(90_000, 0)], vec![false]));
+}
+
+/// Whether a straight drive across a gap, made larger all round by so many millimetres, would cover
+/// one of some ground's cells.
+fn crosses(gap: &Gap, margin: f64, ground: &Patch) -> bool {
+    let (from, to) = (gap.from.position, gap.to.position);
+    let (east, north) = ((to.x - from.x) as f64, (to.y - from.y) as f64);
+    let length = east.hypot(north);
+    ground.spans.iter().any(|span| {
+        (span.from..span.to).any(|column| {
+            let x = (100 * column + 50 - from.x) as f64;
+            let y = (100 * span.row + 50 - from.y) as f64;
+            let (along, across) =
+                ((x * east + y * north) / length, (y * east - x * north) / length);
+            -margin < along && along < length + margin && across.abs() < 3000.0 + margin
+        })
+    })
+}
+
+#[test]
+fn on_random_drives_just_the_strips_that_a_gap_crosses_are_marked() {
+    let mut state = 1u64;
+    let mut below = |limit: u32| {
+        state = state.wrapping_mul(6364136223846793005).wrapping_add(1442695040888963407);
+        f64::from((state >> 33) as u32 % limit)
+    };
+    let mut seen = [0, 0];
+    for drive in 0..200 {
+        let mut tractor = sample::Tractor::new(0.0, 0.0);
+        tractor.set_lowered(true);
+        for _ in 0..8 {
+            tractor.has_signal = below(4) > 0.0;
+            tractor.drive_to(below(50) - 5.0, below(40) - 5.0);
+        }
+
+        let job = asking(&[(0.0, 0.0), (40.0, 0.0), (40.0, 30.0), (0.0, 30.0)], tractor.track);
+        let billed = bill(&job).unwrap();
+        let strips = &billed.fields[0].return_list.as_ref().unwrap().strips;
+        let marks = marks_in(&job);
+        assert_eq!(marks.len(), strips.len());
+        for (strip, is_marked) in strips.iter().zip(marks) {
+            // A cell within 2 mm of a drive's edge may go either way, since the tips are rounded.
+            let margin = if is_marked { 2.0 } else { -2.0 };
+            let is_crossed = billed.gaps.iter().any(|gap| crosses(gap, margin, &strip.ground));
+            assert_eq!(is_marked, is_crossed, "drive {drive}, {} cells", strip.ground.cells);
+            seen[usize::from(is_marked)] += 1;
+        }
+    }
+
+    assert!(seen[0] > 100 && seen[1] > 100, "{seen:?}");
 }
 
 #[test]
