@@ -22,6 +22,7 @@ None.
 10. Asking for a return list changes nobody's cells, patches or charge.
 11. If no two of my fixes share a stamp, asking to spread shared stamps changes nothing in my bill.
 12. A silence never gives the fixes before it more time than my log's step.
+13. No strip with an unknown cell is listed without "look first".
 
 ## Other rules
 The owner has decided these:

@@ -146,9 +146,12 @@ of `least_area` or more is a *strip*. All other missed cells are *scraps*. Each 
 - `cost_to_finish`, which is what the charge would be with the strips worked too, less the charge
   now. Each member gets the sum of theirs. It's a quote, and nobody owes it.
 
-The caller's statement then prints strips in place of patches, and says "look first" of one that's
-at least half unknown, since it may have been drilled. Its map shows them in gold, with their
+The caller's statement then prints strips in place of patches, and says "look first" of each that
+has any unknown cell, since it may have been drilled. Its map shows them in gold, with their
 numbers.
+
+**Only the straight line across a gap is unknown.** The machine may have gone anywhere in that time,
+so other strips may have been drilled during it too, though they don't say "look first".
 
 **Blocks are square to the grid,** so a slanting miss must be up to about 1.4 times as wide to hold
 one. At 45°, a miss that's 1.25 m wide is all scraps by default, however long it is.
@@ -245,7 +248,7 @@ ask for spreading. In those with shared stamps, a longer silence has to change n
 
 Examples alone check the default settings, the refusals' messages, the refusal of a member's total
 or a cost to finish that doesn't fit, the cost of poor fixes, and the Rust caller's statement. Its
-map is also tested on random fields.
+"look first" is also tested on random drives, and its map on random fields.
 
 Numbers' ranges are checked on each call. It isn't proved that a call ends or never panics, and a
 panic reaches Rust as an error. Nothing can tell a wrong fix from a true one if its speed is

@@ -29,7 +29,7 @@ impl Display for Statement<'_> {
             if let Some(list) = &field.return_list {
                 for (number, strip) in (1..).zip(&list.strips) {
                     let ground = &strip.ground;
-                    let may_be_drilled = ground.unknown >= ground.cells - ground.unknown;
+                    let may_be_drilled = ground.unknown > 0;
                     writeln!(
                         out,
                         "    strip {number}: {:.2} m², {:.3} m from {} to {}{}",

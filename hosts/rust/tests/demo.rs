@@ -106,14 +106,15 @@ fn marks(boundary: &[(f64, f64)], eastings: impl Iterator<Item = u64>) -> Vec<bo
 }
 
 #[test]
-fn a_strip_is_marked_if_it_is_at_least_half_unknown() {
+fn a_strip_is_marked_however_little_of_it_is_unknown() {
     let up_to = |east| [(0.0, 0.0), (east, 0.0), (east, 6.0), (0.0, 6.0)];
     let with_gap = |end| (0..=20).step_by(2).chain((40..=end).step_by(2));
     assert_eq!(marks(&up_to(100.0), with_gap(80)), [true, false]);
 
     // The track ends with the gap, so its twenty metres are joined to the rest of the field.
     assert_eq!(marks(&up_to(60.0), with_gap(40)), [true]);
-    assert_eq!(marks(&up_to(60.1), with_gap(40)), [false]);
+    assert_eq!(marks(&up_to(60.1), with_gap(40)), [true]);
+    assert_eq!(marks(&up_to(1000.0), with_gap(40)), [true]);
 }
 
 #[test]
