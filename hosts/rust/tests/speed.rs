@@ -70,3 +70,14 @@ fn a_receiver_that_logs_zeros_does_not_slow_the_bill() {
     );
     assert_eq!(billed.members[0].charge.to_string(), "4049.98");
 }
+
+/// Then all the gaps of one pass lie over each other, and none covers the next pass.
+#[test]
+fn nor_do_wild_fixes_that_are_in_line_with_the_passes() {
+    let _turn = take_turn();
+    for (degrees, east, north) in [(0.0, 5_000_000_000, 0), (90.0, 0, 5_000_000_000)] {
+        let job = hundred_hectares(degrees);
+        let wild = with_wild_fixes(&job, |point| Point { x: point.x + east, y: point.y + north });
+        Yardstick::new(with_wild_fixes(&job, twenty_metres_north)).bill_within(3, &wild, "in line");
+    }
+}
