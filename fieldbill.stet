@@ -203,7 +203,7 @@ export fn bill(job: Job) -> Bill fails GridTooCoarse | OutOfOrder | BadFields | 
 
   // A field's cells and patches come from its coverage, which knows nothing of a return list.
   claim if succeeds {
-    every index, covered in coverage.measure(layout_of(job), shapes_of(job), job.width) {
+    every index, covered in coverage.measure(layout_of(job), shapes_of(job), job.width).fields {
       result.fields[index].cells == covered.cells
         and result.fields[index].missed_patches == patches.find(cell_grid, covered.missed)
     }
@@ -324,8 +324,9 @@ export fn bill(job: Job) -> Bill fails GridTooCoarse | OutOfOrder | BadFields | 
     swept_gap_is_marked(job, gap, shapes)
   }
 
+  survey = coverage.measure(layout, shapes, job.width)
   var field_bills = List<FieldBill>()
-  for index, covered in coverage.measure(layout, shapes, job.width) {
+  for index, covered in survey.fields {
     field_bills.push(
       bill_field(
         job.fields[index],
@@ -338,8 +339,7 @@ export fn bill(job: Job) -> Bill fails GridTooCoarse | OutOfOrder | BadFields | 
   }
 
   if job.return_list is some(rules) {
-    along_gaps = coverage.along_gaps(layout, shapes)
-    add_return_lists(edit field_bills, along_gaps, layout.grid, job.price_per_hectare, rules)
+    add_return_lists(edit field_bills, survey.along_gaps, layout.grid, job.price_per_hectare, rules)
   }
 
   Bill {
@@ -549,6 +549,7 @@ fn add_return_lists(
   per_hectare: Price,
   rules: ReturnRules,
 ) {
+  proved require grid.are_separate(along_gaps)
   proved require every billed in field_bills {
     patches.are_whole(billed.missed_patches)
       and every patch in billed.missed_patches { grid.are_separate(patch.spans) }
@@ -576,7 +577,7 @@ fn return_list_for(
   rules: ReturnRules,
 ) -> ReturnList {
   proved require every patch in billed.missed_patches { grid.are_separate(patch.spans) }
-  proved require patches.are_whole(billed.missed_patches)
+  proved require patches.are_whole(billed.missed_patches), grid.are_separate(along_gaps)
   claim if succeeds {
     result.is_right_for(billed.cells, billed.missed_patches, cell_grid, rules)
       and result.is_priced(billed.cells, billed.charge, cell_grid, per_hectare)

@@ -4,8 +4,9 @@
 part proofs/coverage
 
 import ./fields { Layout, Plot, cells_in_field, is_in_plots }
-import ./grid { Grid, Length, Span, add_span, are_separate, start_by }
-import ./swath { Mark, Shape }
+import ./grid { Grid, Length, Span, are_separate, count_among, has_cell }
+import ./scan { Band, Scan, covered_beside, has_column }
+import ./swath { Shape }
 
 // A field's cells, by what happened to them.
 pub data Cells {
@@ -25,6 +26,13 @@ pub data MissedRun { span: Span, unknown: Int }
 
 // What happened in one field. The runs go from south to north and then from west to east.
 pub data Coverage { cells: Cells = Cells {}, missed: List<MissedRun> = [] }
+
+pub data Survey {
+  // One for each of the layout's fields.
+  fields: List<Coverage>,
+  // These hold the fields' cells that lie along a gap. Those of them that are missed are unknown.
+  along_gaps: List<Span>,
+}
 
 pub spec fn Cells.add_up(self) -> Bool {
   @worked + @missed == @total and 0 <= @repeated <= @worked and 0 <= @unknown <= @missed
@@ -102,10 +110,9 @@ pub proof fn no_work_covers_nothing(grid: Grid, shapes: [Shape], plots: [Plot], 
   claim worked_in_field(grid, shapes, plots, field) == 0
 }
 
-// Returns the coverage of each of the layout's fields.
-pub fn measure(layout: Layout, shapes: [Shape], width: Length) -> List<Coverage> {
-  claim result.size == layout.field_count
-  claim every field, covered in result {
+pub fn measure(layout: Layout, shapes: [Shape], width: Length) -> Survey {
+  claim result.fields.size == layout.field_count and are_separate(result.along_gaps)
+  claim every field, covered in result.fields {
     covered.cells.add_up()
       and covered.cells.missed == cells_in_runs(covered.missed)
       and covered.cells.total == cells_in_field(layout.plots, field)
@@ -113,17 +120,22 @@ pub fn measure(layout: Layout, shapes: [Shape], width: Length) -> List<Coverage>
       and covered.cells.unknown == unknown_in_field(layout.grid, shapes, layout.plots, field)
   }
 
-  claim every field, covered in result {
+  claim every field, covered in result.fields {
     lists_missed(covered.missed, layout.grid, shapes, layout.plots, field)
       and runs_are_separate(covered.missed)
   }
 
+  along_gaps = cells_along_gaps(layout, shapes)
   var coverages = List.filled(layout.field_count, Coverage {})
-  var scan = Scan(shapes), bands = List<Band>()
+  var scan = Scan(shapes, indexes_of(shapes, is_gap: false)), bands = List<Band>()
   for index, plot in layout.plots {
     invariant scan.row
       == if index == 0 { Int.min_value() } else { layout.plots[index - 1].span.row }
-    invariant index == 0 or shows_row(bands, layout.grid, shapes, scan.row)
+    invariant scan.is_in_step(shapes) and are_those(scan.chosen, shapes, false)
+    invariant index == 0 or every column: Int {
+      has_column(bands, column) == is_worked(layout.grid, shapes, scan.row, column)
+    }
+
     invariant every field, covered in coverages {
       covered.cells.add_up()
         and covered.cells.missed == cells_in_runs(covered.missed)
@@ -152,164 +164,103 @@ pub fn measure(layout: Layout, shapes: [Shape], width: Length) -> List<Coverage>
 
     reached = part_reached(plot.span, bands)
     cells = paint(reached, bands)
-    proof counts_work(cells, layout.grid, shapes, reached)
-    proof counts_unknown(cells, layout.grid, shapes, reached)
-    proof the_rest_counts_nothing(layout.grid, shapes, plot.span, reached)
     spec before = coverages
-    coverages[plot.field].add(plot.span, reached, cells, width)
+    coverages[plot.field].add(plot.span, reached, cells, layout.grid, shapes, along_gaps, width)
     prove every field, covered in coverages {
       lists_missed(covered.missed, layout.grid, shapes, layout.plots[..index + 1], field)
     } by {
-      lists_one_more_plot(
-        before[field].missed,
-        covered.missed,
-        layout,
-        shapes,
-        index,
-        field,
-        reached,
-        cells,
-      )
+      lists_one_more_plot(before[field].missed, covered.missed, layout, shapes, index, field)
     }
   }
 
-  coverages
+  Survey { fields: coverages, along_gaps }
 }
 
-// Returns the cells that lie along a gap, in order, in the rows that have fields. Those of them
-// that are missed are unknown.
-pub fn along_gaps(layout: Layout, shapes: [Shape]) -> List<Span> {
-  gaps = shapes.filter(shape => shape.mark is :gap)
-  var scan = Scan(gaps), spans = List<Span>()
-  for plot in layout.plots {
-    invariant every span in spans { span.row <= scan.row }
+// Whether the indexes are those of all the gaps' shapes, or else of all the shapes of work.
+spec fn are_those(chosen: [Size], shapes: [Shape], is_gap: Bool) -> Bool {
+  every index: Size {
+    chosen.has(index) == (index < shapes.size and (shapes[index].mark is :gap) == is_gap)
+  }
+}
 
-    if plot.span.row <= scan.row { continue }
-    var bands = scan.bands_in(layout.grid, gaps, plot.span.row)
-    bands.sort_by(band => band.span.from)
-    for at, band in bands {
-      invariant at == bands.size or start_by(spans, scan.row, bands[at].span.from)
+fn indexes_of(shapes: [Shape], is_gap: Bool) -> List<Size> {
+  claim are_those(result, shapes, is_gap)
 
-      if band.span.from < band.span.to { add_span(edit spans, band.span) }
+  var chosen = List<Size>()
+  for index, shape in shapes {
+    invariant are_those(chosen, shapes[..index], is_gap)
+
+    if (shape.mark is :gap) == is_gap { chosen.push(index) }
+  }
+
+  chosen
+}
+
+// Whether `along_gaps` has each of a span's cells that lies along a gap, and none of its others.
+spec fn shows_gaps(along_gaps: [Span], grid: Grid, shapes: [Shape], span: Span) -> Bool {
+  every column in span.from..span.to {
+    has_cell(along_gaps, span.row, column) == is_along_a_gap(grid, shapes, span.row, column)
+  }
+}
+
+fn cells_along_gaps(layout: Layout, shapes: [Shape]) -> List<Span> {
+  claim are_separate(result)
+  claim every plot in layout.plots { shows_gaps(result, layout.grid, shapes, plot.span) }
+
+  gaps = indexes_of(shapes, is_gap: true)
+  if gaps.is_empty() { return [] }
+
+  covered_beside(layout.grid, ground_of(layout), shapes, gaps)
+}
+
+// Plots with no more cells than this between them are searched as one. It only changes the time.
+const widest_hedge = 256
+
+// Returns spans that hold all the plots' cells, and are few even where the fields are many.
+fn ground_of(layout: Layout) -> List<Span> {
+  claim are_separate(result)
+  claim every plot in layout.plots {
+    every column in plot.span.from..plot.span.to { has_cell(result, plot.span.row, column) }
+  }
+
+  var spans = List<Span>()
+  for index, plot in layout.plots {
+    invariant are_separate(spans)
+    invariant index == layout.plots.size
+      or every span in spans { span.is_before(layout.plots[index].span) }
+    invariant every done in layout.plots[..index] {
+      every column in done.span.from..done.span.to { has_cell(spans, done.span.row, column) }
+    }
+
+    if edit spans.last() is some(last)
+        and last.row == plot.span.row
+        and plot.span.from - last.to <= widest_hedge {
+      last.to = plot.span.to
+    } else {
+      spans.push(plot.span)
     }
   }
 
   spans
 }
 
-// One shape's cells in one row.
-type Band { span: Span, mark: Mark }
+// The indexes of the first and the last shape of work that cover a cell. Until one does, they're
+// the wrong way round, so that painting needs no branch.
+type Cell { first: Int = Int.max_value(), last: Int = -1 }
 
-spec fn has_work(bands: [Band], column: Int) -> Bool {
-  any band in bands {
-    band.mark is :work(_) and band.span.from <= column < band.span.to
-  }
-}
+fn Cell.is_worked(self) -> Bool { @last >= 0 }
 
-spec fn has_gap(bands: [Band], column: Int) -> Bool {
-  any band in bands {
-    band.mark is :gap and band.span.from <= column < band.span.to
-  }
-}
-
-spec fn shows_row(bands: [Band], grid: Grid, shapes: [Shape], row: Int) -> Bool {
-  every column: Int {
-    has_work(bands, column) == is_worked(grid, shapes, row, column)
-      and has_gap(bands, column) == is_along_a_gap(grid, shapes, row, column)
-  }
-}
-
-// Keeps track of the shapes that reach the current row, so that the others cost nothing there. It
-// holds their indexes, since a long track's shapes are most of a job's memory.
-type Scan {
-  by_first_row: List<Size>,
-  next: Size = 0,
-  active: List<Size> = [],
-  row: Int = Int.min_value(),
-}
-
-spec fn is_by_first_row(order: [Size], shapes: [Shape]) -> Bool {
-  (every index in order { index < shapes.size })
-    and (every index in 0..shapes.size { order.has(index) })
-    and every j in 0..order.size {
-      every i in 0..j { shapes[order[i]].first_row <= shapes[order[j]].first_row }
-    }
-}
-
-// The active shapes have all begun, and include each one that's been reached and hasn't ended.
-spec fn Scan.is_in_step(self, shapes: [Shape]) -> Bool {
-  is_by_first_row(@by_first_row, shapes)
-    and @next <= @by_first_row.size
-    and (every index in @active { index < shapes.size and shapes[index].first_row <= @row })
-    and every at in 0..@next {
-      shapes[@by_first_row[at]].end_row <= @row or @active.has(@by_first_row[at])
-    }
-}
-
-fn Scan.new(shapes: [Shape]) -> Scan {
-  claim result.is_in_step(shapes) and result.row == Int.min_value()
-
-  var by_first_row = List<Size>.filled_by(shapes.size, index => index)
-  by_first_row.sort_by_int(index => shapes[index].first_row)
-  Scan { by_first_row }
-}
-
-fn Scan.bands_in(edit self, grid: Grid, shapes: [Shape], row: Int) -> List<Band> {
-  proved require @is_in_step(shapes), row >= @row
-  claim @is_in_step(shapes) and @row == row
-  claim shows_row(result, grid, shapes, row) and every band in result { band.span.row == row }
-
-  @row = row
-  while @next < @by_first_row.size and shapes[@by_first_row[@next]].first_row <= row {
-    invariant @is_in_step(shapes) and @row == row
-
-    @active.push(@by_first_row[@next])
-    @next += 1
-  }
-
-  @active.retain(index => row < shapes[index].end_row)
-
-  prove every index, shape in shapes {
-    if shape.first_row <= row < shape.end_row { @active.has(index) }
-  }
-
-  bands =
-    @active.map(index => Band { span: shapes[index].span(grid, row), mark: shapes[index].mark })
-  prove every at, band in bands {
-    every column: Int {
-      (band.span.from <= column < band.span.to) == shapes[@active[at]].covers(grid, row, column)
-    }
-  }
-
-  prove every column: Int {
-    if is_worked(grid, shapes, row, column) { has_work(bands, column) }
-  }
-
-  prove every column: Int {
-    if is_along_a_gap(grid, shapes, row, column) { has_gap(bands, column) }
-  }
-
-  bands
-}
-
-// A worked cell keeps the odometer's reading when the machine first left it, and when it last
-// came to it. Neither depends on the order in which the shapes are painted.
-type Cell = untouched | unknown | worked(first_left: Int, last_reached: Int)
-
-fn Cell.marked(self, mark: Mark) -> Cell {
-  match (self, mark) {
-    (:worked(first_left, last_reached), :work(reading)) =>
-      :worked(min(first_left, reading.end), max(last_reached, reading.start))
-    (_, :work(reading)) => :worked(reading.end, reading.start)
-    (:worked(_, _), :gap) => self
-    (_, :gap) => :unknown
-  }
+fn Cell.covered_by(self, shape: Size) -> Cell {
+  Cell { first: min(@first, shape), last: max(@last, shape) }
 }
 
 // Neighbouring moves overlap on the inside of a bend. That's one pass, unless the machine drove
 // further than its own width in between.
-fn Cell.is_repeated(self, width: Length) -> Bool {
-  self is :worked(first_left, last_reached) and last_reached - first_left > width
+fn Cell.is_repeated(self, shapes: [Shape], width: Length) -> Bool {
+  @first < @last
+    and shapes[@first].mark is :work(earlier)
+    and shapes[@last].mark is :work(later)
+    and later.start - earlier.end > width
 }
 
 // Returns a part of a span that holds all of its cells that are in a band. It may be empty.
@@ -317,7 +268,7 @@ fn part_reached(span: Span, bands: [Band]) -> Span {
   proved require span.from <= span.to
   claim result.is_part_of(span)
   claim every column in span.from..span.to {
-    if has_work(bands, column) or has_gap(bands, column) { result.from <= column < result.to }
+    if has_column(bands, column) { result.from <= column < result.to }
   }
 
   var from = span.to, to = span.from
@@ -333,16 +284,13 @@ fn part_reached(span: Span, bands: [Band]) -> Span {
 
 fn paint(span: Span, bands: [Band]) -> List<Cell> {
   claim result.size == span.to - span.from
-  claim every offset, cell in result {
-    (cell is :worked(_, _)) == has_work(bands, span.from + offset)
-      and (cell is :untouched)
-        == not (has_work(bands, span.from + offset) or has_gap(bands, span.from + offset))
-  }
+  claim every offset, cell in result { cell.is_worked() == has_column(bands, span.from + offset) }
 
-  var cells = List.filled(span.size(), Cell.untouched)
+  var cells = List.filled(span.size(), Cell {})
   for band in bands {
+    if band.span.to <= span.from or span.to <= band.span.from { continue }
     for column in max(span.from, band.span.from)..min(span.to, band.span.to) {
-      cells[column - span.from] = cells[column - span.from].marked(band.mark)
+      cells[column - span.from] = cells[column - span.from].covered_by(band.shape)
     }
   }
 
@@ -350,44 +298,71 @@ fn paint(span: Span, bands: [Band]) -> List<Cell> {
 }
 
 // Adds a span, given the cells of the part of it that was reached.
-fn Coverage.add(edit self, span: Span, reached: Span, cells: [Cell], width: Length) {
-  proved require reached.is_part_of(span), cells.size == reached.to - reached.from, @cells.add_up()
-  proved require lead_up_to(@missed, span.row, span.from)
+fn Coverage.add(
+  edit self,
+  span: Span,
+  reached: Span,
+  cells: [Cell],
+  grid: Grid,
+  shapes: [Shape],
+  along_gaps: [Span],
+  width: Length,
+) {
+  proved require @cells.add_up(), lead_up_to(@missed, span.row, span.from)
+  proved require shows_work(cells, reached, grid, shapes, span)
+  proved require are_separate(along_gaps), shows_gaps(along_gaps, grid, shapes, span)
   claim lead_up_to(@missed, span.row, span.to)
-  claim gains_missed(old @missed, @missed, span, reached, cells)
+  claim gains_missed(old @missed, @missed, grid, shapes, span)
   claim @cells.add_up() and @cells.total == old @cells.total + span.to - span.from
   claim @cells.missed - cells_in_runs(@missed) == old @cells.missed - cells_in_runs(old @missed)
-  claim @cells.worked == old @cells.worked + cells.count(cell => cell is :worked(_, _))
-  claim @cells.unknown == old @cells.unknown + cells.count(cell => cell is :unknown)
+  claim @cells.worked == old @cells.worked + worked_in_span(grid, shapes, span)
+  claim @cells.unknown == old @cells.unknown + unknown_in_span(grid, shapes, span)
 
   @cells.total += span.size()
-  if span.from < reached.from { @add_missed(Span { ..span, to: reached.from }, 0) }
-  for offset, cell in cells {
-    invariant @cells.worked + @cells.missed == old @cells.total + reached.from + offset - span.from
-    invariant lead_up_to(@missed, span.row, reached.from + offset)
-    invariant gains_missed(
-      old @missed,
-      @missed,
-      Span { ..span, to: reached.from + offset },
-      reached,
-      cells,
-    )
 
-    if cell is :worked(_, _) {
-      @cells.worked += 1
-      @cells.repeated += Int(cell.is_repeated(width))
-    } else {
-      column = reached.from + offset
-      @add_missed(Span { ..span, from: column, to: column + 1 }, Int(cell is :unknown))
-    }
+  // Each time round adds a run of missed cells, and then one of worked cells, which are
+  // `cells[start..at]`. Either may be empty.
+  var from = span.from, at = 0
+  while from < span.to {
+    invariant 0 <= at <= cells.size and span.from <= from <= span.to
+    invariant at == (from - reached.from).clamp(0, cells.size)
+    invariant @cells.worked + @cells.missed == old @cells.total + from - span.from
+    invariant @cells.worked
+      == old @cells.worked + worked_in_span(grid, shapes, Span { ..span, to: from })
+    invariant @cells.unknown
+      == old @cells.unknown + unknown_in_span(grid, shapes, Span { ..span, to: from })
+    invariant lead_up_to(@missed, span.row, from)
+    invariant gains_missed(old @missed, @missed, grid, shapes, Span { ..span, to: from })
+
+    start = end_of_run(cells, at, is_worked: false)
+    at = end_of_run(cells, start, is_worked: true)
+    to = if start < at { reached.from + start } else { span.to }
+    proof counts_two_runs(grid, shapes, along_gaps, span, from, to, to + at - start)
+    if from < to { @add_missed(Span { ..span, from, to }, along_gaps) }
+    @cells.worked += at - start
+    @cells.repeated += cells[start..at].count(cell => cell.is_repeated(shapes, width))
+    from = to + at - start
   }
-
-  if reached.to < span.to { @add_missed(Span { ..span, from: reached.to }, 0) }
 }
 
-fn Coverage.add_missed(edit self, span: Span, unknown: Int) {
-  proved require span.from < span.to, lead_up_to(@missed, span.row, span.from)
+// Returns where the cells that are all worked, or all not, end.
+fn end_of_run(cells: [Cell], start: Int, is_worked: Bool) -> Int {
+  proved require 0 <= start <= cells.size
+  claim start <= result <= cells.size
+  claim every at in start..result { cells[at].is_worked() == is_worked }
+  claim result == cells.size or cells[result].is_worked() != is_worked
+
+  var end = start
+  while end < cells.size and cells[end].is_worked() == is_worked { end += 1 }
+  end
+}
+
+fn Coverage.add_missed(edit self, span: Span, along_gaps: [Span]) {
+  proved require span.from < span.to,
+    lead_up_to(@missed, span.row, span.from),
+    are_separate(along_gaps)
   claim lead_up_to(@missed, span.row, span.to)
+  claim @cells.unknown == old @cells.unknown + count_among(along_gaps, span.row, span.from, span.to)
   claim every row: Int {
     every column: Int {
       times_in_runs(@missed, row, column)
@@ -395,6 +370,7 @@ fn Coverage.add_missed(edit self, span: Span, unknown: Int) {
     }
   }
 
+  unknown = span.cells_among(along_gaps)
   @cells.missed += span.size()
   @cells.unknown += unknown
   if edit @missed.last() is some(run) and run.span.row == span.row and run.span.to == span.from {

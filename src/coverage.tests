@@ -8,7 +8,7 @@ import ./track { Fix, TrackRules }
 fn covered(boundaries: [List<Position>], fixes: [Fix]) -> List<Coverage> {
   layout = Layout(metre_grid, boundaries.map(boundary => field(boundary)))
   shapes = swath.shapes(metre_grid, fixes, track.moves(fixes, Timing {}, TrackRules {}), 2000)
-  measure(layout, shapes, 2000)
+  measure(layout, shapes, 2000).fields
 }
 
 fn cells_of_meadow(fixes: [Fix]) -> Cells { covered([rectangle(0, 0, 10, 6)], fixes)[0].cells }
@@ -50,7 +50,7 @@ test "a gap's cells are unknown, and stay missed unless another pass works them"
 test "the cells along gaps that cross are each counted once, in any part of a row" {
   fixes = [raised(0, at(8, 1)), raised(60, at(2, 1)), raised(120, at(2, 100_000_000))]
   shapes = swath.shapes(metre_grid, fixes, track.moves(fixes, Timing {}, TrackRules {}), 2000)
-  spans = along_gaps(Layout(metre_grid, [field(rectangle(0, -1, 10, 3))]), shapes)
+  spans = cells_along_gaps(Layout(metre_grid, [field(rectangle(0, -1, 10, 3))]), shapes)
   picture: List<Text> = [" ??       ", " ???????  ", "  ??????  "]
   expect spans == spans_in(picture)
 

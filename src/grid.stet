@@ -100,15 +100,54 @@ pub fn add_span(edit spans: List<Span>, span: Span) {
   }
 }
 
-// Returns how many of a span's cells are in some others, which have to be in order.
-pub fn Span.cells_among(self, spans: [Span]) -> Int {
-  var count = 0
-  for other in spans[spans.partition_point(one => one.is_before(self))..] {
-    if @is_before(other) { break }
-    count += min(@to, other.to) - max(@from, other.from)
+// Returns those of some spans that share a cell with this one.
+pub fn Span.meeting(self, spans: [Span]) -> [Span] {
+  proved require @from < @to, are_separate(spans)
+  claim are_separate(result)
+  claim every one in result { one.row == @row and one.from < @to and @from < one.to }
+  claim every column in @from..@to {
+    has_cell(result, @row, column) == has_cell(spans, @row, column)
   }
 
+  rest = spans[spans.partition_point(one => one.is_before(self))..]
+  rest[..rest.find_where(one => @is_before(one)) else rest.size]
+}
+
+// How many of a row's cells in `from..to` some spans have.
+pub spec fn count_among(spans: [Span], row: Int, from: Int, to: Int) -> Int {
+  range_list(from, to).count(column => has_cell(spans, row, column))
+}
+
+// Returns how many of a span's cells are in some others.
+pub fn Span.cells_among(self, spans: [Span]) -> Int {
+  proved require @from < @to, are_separate(spans)
+  claim result == count_among(spans, @row, @from, @to)
+
+  var count = 0
+  spec var done = @from
+  meeting = @meeting(spans)
+  for at, other in meeting {
+    invariant done == if at == 0 { @from } else { min(@to, meeting[at - 1].to) }
+    invariant count == count_among(spans, @row, @from, done)
+
+    (from, to) = (max(@from, other.from), min(@to, other.to))
+    proof counts_on(spans, @row, @from, done, from, to)
+    count += to - from
+    spec done = to
+  }
+
+  proof counts_on(spans, @row, @from, done, @to, @to)
   count
+}
+
+// Past `done`, the spans have no cell until `from`, and then all of them up to `to`.
+proof fn counts_on(spans: [Span], row: Int, first: Int, done: Int, from: Int, to: Int) {
+  require first <= done <= from <= to
+  require every column in done..to { has_cell(spans, row, column) == (column >= from) }
+  claim count_among(spans, row, first, to) == count_among(spans, row, first, done) + to - from
+
+  range_list_join(first, done, from)
+  range_list_join(first, from, to)
 }
 
 pub data Grid { cell_size: Length }

@@ -128,7 +128,7 @@ pub spec fn are_taken_from(strips: [Strip], missed: [Patch]) -> Bool {
 // Returns the strips in a field's missed patches, largest first, and then by their first cells.
 pub fn find(grid: Grid, missed: [Patch], along_gaps: [Span], rules: ReturnRules) -> List<Strip> {
   proved require every patch in missed { are_separate(patch.spans) }
-  proved require patches.are_whole(missed)
+  proved require patches.are_whole(missed), are_separate(along_gaps)
   claim are_taken_from(result, missed)
   claim are_worth_listing(result, missed, grid, rules)
   claim leave_nothing_off(result, missed, grid, rules)
@@ -156,7 +156,7 @@ pub fn find(grid: Grid, missed: [Patch], along_gaps: [Span], rules: ReturnRules)
 
 // A block's cells are joined by their sides, so each patch can be searched by itself.
 fn groups_in(grid: Grid, patch: Patch, along_gaps: [Span], rules: ReturnRules) -> List<Patch> {
-  proved require are_separate(patch.spans)
+  proved require are_separate(patch.spans), are_separate(along_gaps)
   claim are_groups_of(result, patch, grid, side_of(grid, rules))
 
   wide = blocks.cells_in_blocks(patch.spans, rules.least_width.ceil_div(grid.cell_size))

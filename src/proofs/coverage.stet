@@ -2,63 +2,57 @@
 
 part of coverage
 
-proof fn counts_work(cells: [Cell], grid: Grid, shapes: [Shape], span: Span) {
-  require cells.size == span.to - span.from
-  require every offset, cell in cells {
-    (cell is :worked(_, _)) == is_worked(grid, shapes, span.row, span.from + offset)
-  }
-
-  claim cells.count(cell => cell is :worked(_, _)) == worked_in_span(grid, shapes, span)
-
-  if cells.size > 0 {
-    counts_work(cells[..cells.size - 1], grid, shapes, Span { ..span, to: span.to - 1 })
-  }
-}
-
-proof fn counts_unknown(cells: [Cell], grid: Grid, shapes: [Shape], span: Span) {
-  require cells.size == span.to - span.from
-  require every offset, cell in cells {
-    (cell is :unknown) == is_unknown(grid, shapes, span.row, span.from + offset)
-  }
-
-  claim cells.count(cell => cell is :unknown) == unknown_in_span(grid, shapes, span)
-
-  if cells.size > 0 {
-    counts_unknown(cells[..cells.size - 1], grid, shapes, Span { ..span, to: span.to - 1 })
-  }
-}
-
-proof fn the_rest_counts_nothing(grid: Grid, shapes: [Shape], span: Span, reached: Span) {
-  require reached.is_part_of(span)
-  require every column in span.from..span.to {
-    if is_worked(grid, shapes, span.row, column) or is_along_a_gap(grid, shapes, span.row, column) {
-      reached.from <= column < reached.to
+// Whether a span's worked cells are those that are painted so, in the part of it that was reached.
+spec fn shows_work(cells: [Cell], reached: Span, grid: Grid, shapes: [Shape], span: Span) -> Bool {
+  reached.is_part_of(span)
+    and cells.size == reached.to - reached.from
+    and every column in span.from..span.to {
+      is_worked(grid, shapes, span.row, column)
+        == (reached.from <= column < reached.to and cells[column - reached.from].is_worked())
     }
-  }
+}
 
-  claim worked_in_span(grid, shapes, span) == worked_in_span(grid, shapes, reached)
-  claim unknown_in_span(grid, shapes, span) == unknown_in_span(grid, shapes, reached)
+// What a run of missed cells in `from..to`, and then one of worked cells up to `end`, add to a
+// count.
+proof fn counts_two_runs(
+  grid: Grid,
+  shapes: [Shape],
+  along_gaps: [Span],
+  span: Span,
+  from: Int,
+  to: Int,
+  end: Int,
+) {
+  require span.from <= from <= to <= end <= span.to, shows_gaps(along_gaps, grid, shapes, span)
+  require every column in from..end { is_worked(grid, shapes, span.row, column) == (column >= to) }
 
-  range_list_join(span.from, reached.from, span.to)
-  range_list_join(reached.from, reached.to, span.to)
+  spec (before, after) = (Span { ..span, to: from }, Span { ..span, to: end })
+  claim worked_in_span(grid, shapes, after) == worked_in_span(grid, shapes, before) + end - to
+  claim unknown_in_span(grid, shapes, after)
+    == unknown_in_span(grid, shapes, before) + count_among(along_gaps, span.row, from, to)
+
+  range_list_join(span.from, from, to)
+  range_list_join(span.from, to, end)
+  count_same(
+    range_list(from, to),
+    column => is_unknown(grid, shapes, span.row, column),
+    column => has_cell(along_gaps, span.row, column),
+  )
 }
 
 // Whether the runs have gained each of a span's cells that isn't worked, once, and nothing else.
 spec fn gains_missed(
   before: [MissedRun],
   after: [MissedRun],
+  grid: Grid,
+  shapes: [Shape],
   span: Span,
-  reached: Span,
-  cells: [Cell],
 ) -> Bool {
   every row: Int {
     every column: Int {
       times_in_runs(after, row, column)
-        == times_in_runs(before, row, column) + Int(
-          span.has(row, column)
-            and not (0 <= column - reached.from < cells.size
-              and cells[column - reached.from] is :worked(_, _))
-        )
+        == times_in_runs(before, row, column)
+          + Int(span.has(row, column) and not is_worked(grid, shapes, row, column))
     }
   }
 }
@@ -70,8 +64,6 @@ proof fn lists_one_more_plot(
   shapes: [Shape],
   index: Int,
   field: Int,
-  reached: Span,
-  cells: [Cell],
 ) {
   require 0 <= index < layout.plots.size
 
@@ -79,15 +71,9 @@ proof fn lists_one_more_plot(
 
   require lists_missed(before, layout.grid, shapes, plots[..index], field)
   require if plots[index].field == field {
-    gains_missed(before, after, span, reached, cells)
+    gains_missed(before, after, layout.grid, shapes, span)
   } else {
     after == before
-  }
-
-  require reached.is_part_of(span), cells.size == reached.to - reached.from
-  require every column in span.from..span.to {
-    is_worked(layout.grid, shapes, span.row, column)
-      == (reached.from <= column < reached.to and cells[column - reached.from] is :worked(_, _))
   }
 
   claim lists_missed(after, layout.grid, shapes, plots[..index + 1], field)
