@@ -100,6 +100,73 @@ pub fn add_span(edit spans: List<Span>, span: Span) {
   }
 }
 
+// Returns those of the spans' cells that aren't in some others.
+pub fn without(spans: [Span], others: [Span]) -> List<Span> {
+  proved require are_separate(spans), are_separate(others)
+  claim are_separate(result)
+  claim every row: Int {
+    every column: Int {
+      has_cell(result, row, column)
+        == (has_cell(spans, row, column) and not has_cell(others, row, column))
+    }
+  }
+
+  var left = List<Span>()
+  for index, span in spans {
+    invariant are_separate(left)
+    invariant index == spans.size or every one in left { one.stops_short_of(spans[index]) }
+    invariant every row: Int {
+      every column: Int {
+        has_cell(left, row, column)
+          == (has_cell(spans[..index], row, column) and not has_cell(others, row, column))
+      }
+    }
+
+    add_uncovered(edit left, span, others)
+  }
+
+  left
+}
+
+fn add_uncovered(edit left: List<Span>, span: Span, others: [Span]) {
+  proved require span.from < span.to, are_separate(others), are_separate(left)
+  proved require every one in left { one.stops_short_of(span) }
+  claim are_separate(left)
+  claim every one in left {
+    one.row < span.row or (one.row == span.row and one.to <= span.to)
+  }
+
+  claim every row: Int {
+    every column: Int {
+      has_cell(left, row, column)
+        == (has_cell(old left, row, column)
+          or (span.has(row, column) and not has_cell(others, row, column)))
+    }
+  }
+
+  var from = span.from
+  meeting = span.meeting(others)
+  for at, other in meeting {
+    invariant from == if at == 0 { span.from } else { meeting[at - 1].to }
+    invariant are_separate(left) and every one in left {
+      one.stops_short_of(Span { ..span, from }) and (one.row < span.row or one.to <= span.to)
+    }
+
+    invariant every row: Int {
+      every column: Int {
+        has_cell(left, row, column)
+          == (has_cell(old left, row, column)
+            or (span.has(row, column) and column < from and not has_cell(meeting, row, column)))
+      }
+    }
+
+    if from < other.from { left.push(Span { ..span, from, to: other.from }) }
+    from = other.to
+  }
+
+  if from < span.to { left.push(Span { ..span, from }) }
+}
+
 // Returns those of some spans that share a cell with this one.
 pub fn Span.meeting(self, spans: [Span]) -> [Span] {
   proved require @from < @to, are_separate(spans)

@@ -104,6 +104,45 @@ pub fn Shape.span(self, grid: Grid, row: Int) -> Span {
   Span { row, from, to }
 }
 
+// Returns a span of row 0 that has the columns of all the shape's cells in some rows.
+pub fn Shape.columns_in(self, grid: Grid, first_row: Int, end_row: Int) -> Span {
+  claim result.row == 0
+  claim every row in first_row..end_row {
+    every column: Int {
+      if @covers(grid, row, column) { result.from <= column < result.to }
+    }
+  }
+
+  var from = Int.max_value(), to = Int.min_value()
+  for at, edge in @edges {
+    invariant every done in @edges[..at] {
+      every row in first_row..end_row {
+        every column: Int {
+          if done.crosses(row) {
+            if grid.is_east_of(done, row, column) { from <= column } else { column < to }
+          }
+        }
+      }
+    }
+
+    (south, north) = (max(first_row, edge.first_row), min(end_row, edge.end_row) - 1)
+    if south <= north {
+      (a, b) = (grid.crossing(edge, south), grid.crossing(edge, north))
+      prove every row in south..=north {
+        every column: Int {
+          if grid.is_east_of(edge, row, column) { min(a, b) <= column } else { column < max(a, b) }
+        }
+      } by {
+        sides_are_straight(grid, edge, south, row, north, column)
+      }
+
+      (from, to) = (min(from, min(a, b)), max(to, max(a, b)))
+    }
+  }
+
+  Span { row: 0, from, to }
+}
+
 // The machine's way along one move. `left` leads from its middle to its left tip.
 type Stroke { from: Point, to: Point, left: Point }
 
