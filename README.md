@@ -93,6 +93,11 @@ A hundred hectares with 1.3 million fixes take about 3 seconds and 400 MB. Field
 never visited add little time. The library doesn't limit a job's size, so limit its memory as
 hosts/rust/src/lib.rs does. A mistyped corner isn't refused, so check each field's total area.
 
+Wild fixes take about as long however far off they are, so a receiver may log (0, 0) when it has no
+position. They cost more in two cases. Their gaps may cross a great many fields, each with its own
+unknown cells to count. Or they may lie in line with slanting passes, to within a tenth of a degree,
+when each pass leaves a miss beside it. With every 20th fix wild, that takes about half a minute.
+
 ## Logs whose fixes share their stamps
 
 Set `spread_shared_stamps` if your logger takes fixes more often than its stamps change, as when it

@@ -5,7 +5,8 @@ part proofs/coverage
 
 import ./fields { Layout, Plot, cells_in_field, is_in_plots }
 import ./grid { Grid, Length, Span, are_separate, count_among, has_cell }
-import ./scan { Band, Scan, covered_beside, has_column }
+import ./scan { Band, Scan, has_column }
+import ./sieve
 import ./swath { Shape }
 
 // A field's cells, by what happened to them.
@@ -210,7 +211,7 @@ fn cells_along_gaps(layout: Layout, shapes: [Shape]) -> List<Span> {
   gaps = indexes_of(shapes, is_gap: true)
   if gaps.is_empty() { return [] }
 
-  covered_beside(layout.grid, ground_of(layout), shapes, gaps)
+  sieve.covered(layout.grid, ground_of(layout), shapes, gaps)
 }
 
 // Plots with no more cells than this between them are searched as one. It only changes the time.
