@@ -3,9 +3,10 @@
 mod common;
 
 use common::{hundred_hectares, timed};
+use drill_ring::sample;
 use std::sync::{Mutex, MutexGuard, PoisonError};
 use std::time::Duration;
-use stet_fieldbill::{Bill, Job, Point};
+use stet_fieldbill::{Bill, Field, Job, Point};
 
 /// Keeps these tests from running at the same time, and so slowing each other down.
 fn take_turn() -> MutexGuard<'static, ()> {
@@ -79,5 +80,30 @@ fn nor_do_wild_fixes_that_are_in_line_with_the_passes() {
         let job = hundred_hectares(degrees);
         let wild = with_wild_fixes(&job, |point| Point { x: point.x + east, y: point.y + north });
         Yardstick::new(with_wild_fixes(&job, twenty_metres_north)).bill_within(3, &wild, "in line");
+    }
+}
+
+/// Adds a thousand fields side by side, each 10 m wide and 1 km from south to north.
+fn with_more_fields(job: &Job, west: f64, south: f64) -> Job {
+    let mut job = job.clone();
+    job.fields.extend((0..1000).map(|index| {
+        let (x, north) = (west + 10.0 * f64::from(index), south + 1000.0);
+        let corners = [(x, south), (x + 10.0, south), (x + 10.0, north), (x, north)];
+        Field::with_defaults(format!("Strip {index}"), "Ben".into(), sample::ring(&corners))
+    }));
+    job
+}
+
+#[test]
+fn unvisited_fields_take_no_longer_due_east_or_west_of_the_work() {
+    let _turn = take_turn();
+    let job = hundred_hectares(0.0);
+    let mut yardstick = Yardstick::new(with_more_fields(&job, 1100.0, 1100.0));
+    for (name, west) in [("east", 1100.0), ("west", -10_100.0)] {
+        let billed = yardstick.bill_within(2, &with_more_fields(&job, west, 0.0), name);
+        assert_eq!(worked_and_unknown(&billed), (100_000_000, 0));
+        assert!(billed.fields[16..].iter().all(|field| field.cells.missed == 1_000_000));
+        let charges: Vec<_> = billed.members.iter().map(|owed| owed.charge.to_string()).collect();
+        assert_eq!(charges, ["4500.00", "0.00"]);
     }
 }
