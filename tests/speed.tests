@@ -49,3 +49,20 @@ test "wild fixes take no time, however far off and in whichever direction" (
   job = Job { fields, width: 3000, track, price_per_hectare: 45, return_list: ReturnRules {} }
   expect bill(job).fields[0].cells == bill(Job { ..job, fields: fields[..1] }).fields[0].cells
 }
+
+// Shunts to and fro along one line, four metres each way.
+fn shunting(east: Int, first_second: Int) -> List<Fix> {
+  List.filled_by(60_000, step => lowered(first_second + step, at(east + 4 * (step % 2), 0)))
+}
+
+// The fields are in one row, and two are visited. The rest are east, west or between, or all three.
+test "unvisited fields take no time, wherever they lie among the work" {
+  fields = List.filled_by(80_000, index => field(rectangle(5 * index, -1, 5 * index + 4, 1)))
+  last = fields.size - 1
+  (first, second) = each((0, 1), (last - 1, last), (0, last), (last / 3, 2 * last / 3))
+  track = shunting(5 * first, 0) + shunting(5 * second, 100_000)
+
+  job = Job { fields, width: 2000, cell_size: 500, track, price_per_hectare: 45 }
+  visited = bill(job).fields.filter(one => one.cells.worked > 0)
+  expect visited == bill(Job { ..job, fields: [fields[first], fields[second]] }).fields
+}
