@@ -90,8 +90,9 @@ backwards, the cells are wider than the machine, or a figure doesn't fit in 64 b
 the finer rules.
 
 A hundred hectares with 1.3 million fixes take about 3 seconds and 400 MB. Fields that the machine
-never visited add little time. The library doesn't limit a job's size, so limit its memory as
-hosts/rust/src/lib.rs does. A mistyped corner isn't refused, so check each field's total area.
+never visited add little time, wherever they lie. The library doesn't limit a job's size, so limit
+its memory as hosts/rust/src/lib.rs does. A mistyped corner isn't refused, so check each field's
+total area.
 
 Wild fixes take about as long however far off they are, so a receiver may log (0, 0) when it has no
 position. They cost more in two cases. Their gaps may cross a great many fields, each with its own

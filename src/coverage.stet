@@ -129,6 +129,9 @@ pub fn measure(layout: Layout, shapes: [Shape], width: Length) -> Survey {
   along_gaps = cells_along_gaps(layout, shapes)
   var coverages = List.filled(layout.field_count, Coverage {})
   var scan = Scan(shapes, indexes_of(shapes, is_gap: false)), bands = List<Band>()
+
+  // No band has a cell between the last plot and this column, so the plots there needn't look.
+  var clear_to = Int.min_value()
   for index, plot in layout.plots {
     invariant scan.row
       == if index == 0 { Int.min_value() } else { layout.plots[index - 1].span.row }
@@ -136,6 +139,9 @@ pub fn measure(layout: Layout, shapes: [Shape], width: Length) -> Survey {
     invariant index == 0 or every column: Int {
       has_column(bands, column) == is_worked(layout.grid, shapes, scan.row, column)
     }
+
+    invariant index == 0
+      or every column in layout.plots[index - 1].span.to..clear_to { not has_column(bands, column) }
 
     invariant every field, covered in coverages {
       covered.cells.add_up()
@@ -161,10 +167,15 @@ pub fn measure(layout: Layout, shapes: [Shape], width: Length) -> Survey {
 
     if index == 0 or plot.span.row != layout.plots[index - 1].span.row {
       bands = scan.bands_in(layout.grid, shapes, plot.span.row)
+      clear_to = Int.min_value()
     }
 
-    reached = part_reached(plot.span, bands)
-    cells = paint(reached, bands)
+    is_clear = plot.span.to <= clear_to
+    near = if is_clear { bands[..0] } else { bands[..] }
+    reached = part_reached(plot.span, near)
+    cells = paint(reached, near)
+    if cells.is_empty() and not is_clear { clear_to = next_column(bands, plot.span.to) }
+
     spec before = coverages
     coverages[plot.field].add(plot.span, reached, cells, layout.grid, shapes, along_gaps, width)
     prove every field, covered in coverages {
@@ -262,6 +273,18 @@ fn Cell.is_repeated(self, shapes: [Shape], width: Length) -> Bool {
     and shapes[@first].mark is :work(earlier)
     and shapes[@last].mark is :work(later)
     and later.start - earlier.end > width
+}
+
+// Returns the first column at or after `from` that's in a band, or else the largest Int.
+fn next_column(bands: [Band], from: Int) -> Int {
+  claim every column in from..result { not has_column(bands, column) }
+
+  var next = Int.max_value()
+  for band in bands {
+    if max(from, band.span.from) < band.span.to { next = min(next, max(from, band.span.from)) }
+  }
+
+  next
 }
 
 // Returns a part of a span that holds all of its cells that are in a band. It may be empty.
