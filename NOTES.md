@@ -38,6 +38,7 @@ The owner has decided these:
   the time between them.
 - Shared stamps are only spread if the job asks. Every fix counts in the spreading, even if it's
   raised or repeats a position, and the bill gives each fix as it was logged.
+- The machine's tips are rounded to whole millimetres, so an odd width may be swept 1 mm too wide.
 - A neighbour whose field is in the job pays for the cells that the drill overhangs. To avoid that,
   pass only the fields that were booked.
 - Coordinates are whole millimetres on a flat map grid, and the caller does the projection.
@@ -68,7 +69,8 @@ The rest were left to the program:
 - A stretch of work or travel ends at its last fix. But if that's within `min_move` of the last fix
   used, and no further ahead, as when the machine rolls back, it ends at the last fix used.
 - A cell is repeated if it's covered again after a lift, a gap or backing up, or after the machine
-  has driven on further than its own width. So the inside of a bend isn't a repeat.
+  has driven on further than its own width between its two passings over the cell's centre. There's
+  a margin of 2 mm for rounding, so that the inside of a bend isn't a repeat.
 - A cell along a gap is worked, and not unknown, if another pass covered it.
 - Cells that only meet at a corner are in different patches. Even a patch of one cell is listed.
 - Travel is on the road if it's outside all of the job's fields, so that includes yards, holes and

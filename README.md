@@ -78,6 +78,11 @@ fixes in a row are 100 m too far north, in Ben's. The jumps there and back are g
 between them are billed. At 45.00 a hectare, Ann owes 3.31 for 735 m², and Ben owes 0.61 for 135 m²
 that the drill never touched. So look into any work that lies between two gaps.
 
+**A worked cell is repeated** if it's covered again after a lift, a gap or backing up, or after the
+machine has driven further than its own width since it passed over that cell's centre. That holds
+however far apart the fixes are. A margin of 2 mm leaves out the cells that are covered again only
+just beyond the width, so that rounding can't make the inside of a bend a repeat.
+
 **A cell that two fields would each have is shared, and nobody pays for it,** whoever's fields they
 are. It's in neither field's total, in none of their other counts and in no patch. For travel and on
 the map, it's like a hole. Each field's `shared_cells` says how many it gave up. The bill's
@@ -251,6 +256,9 @@ each cell about each shape. That and the examples are all that check:
 Random jobs are also billed with their fields in another order, which has to change no field's bill,
 nor whether the job is refused. Those with no shared stamp have to get the same whole bill when they
 ask for spreading. In those with shared stamps, a longer silence has to change no field's bill.
+
+Random paths have to get the same cells with a fix at each corner as with one each half metre, and
+random bends have to get no repeats.
 
 Examples alone check the default settings, the refusals' messages, the refusal of a member's total
 or a cost to finish that doesn't fit, the cost of poor fixes, and the Rust caller's statement. Its

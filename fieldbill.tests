@@ -25,17 +25,18 @@ test "only new ground is charged for" {
   expect meadow.worked_area == 0.028 and meadow.charge == 2.80
 }
 
-// The machine loops back over its first straight, two metres plus `west` after leaving it.
-fn repeated_by_loop(west: Int) -> Int {
+// The machine drills east for 20 m, and comes back so many millimetres further north. It passes
+// over the cells k columns from the turn after 100 + 200 × k millimetres, and that distance north.
+fn repeated_by_turn(north: Int) -> Int {
   var fixes = List<Fix>()
-  x = 10_000 - west
-  drill(edit fixes, [at(0, 5), at(10, 5), at(10, 7), Point { x, y: 7000 }, Point { x, y: 5000 }])
+  y = 2000 + north
+  drill(edit fixes, [at(0, 2), at(20, 2), Point { x: 20_000, y }, Point { x: 0, y }])
   bill(meadow_job(fixes)).fields[0].cells.repeated
 }
 
-test "ground is only repeated once the machine has driven further than its own width" {
-  expect repeated_by_loop(2000) == 0
-  expect repeated_by_loop(2001) == 800
+test "ground is only repeated once the machine has driven further than its own width, and 2 mm" {
+  expect repeated_by_turn(2902) == 11 * 194
+  expect repeated_by_turn(2903) == 11 * 195
 }
 
 test "a gap in the middle of a pass is reported, and isn't charged for" {

@@ -266,13 +266,25 @@ fn Cell.covered_by(self, shape: Size) -> Cell {
   Cell { first: min(@first, shape), last: max(@last, shape) }
 }
 
-// Neighbouring moves overlap on the inside of a bend. That's one pass, unless the machine drove
-// further than its own width in between.
-fn Cell.is_repeated(self, shapes: [Shape], width: Length) -> Bool {
-  @first < @last
-    and shapes[@first].mark is :work(earlier)
-    and shapes[@last].mark is :work(later)
-    and later.start - earlier.end > width
+// Returns how many of a span's cells, which are all worked, were covered again on another pass.
+fn count_repeats(span: Span, cells: [Cell], grid: Grid, shapes: [Shape], width: Length) -> Int {
+  claim 0 <= result <= cells.size
+
+  var count = 0
+  for offset, cell in cells {
+    if cell.first < cell.last
+        and shapes[cell.first].is_repeated_by(
+          shapes[cell.last],
+          grid,
+          span.row,
+          span.from + offset,
+          width,
+        ) {
+      count += 1
+    }
+  }
+
+  count
 }
 
 // Returns the first column at or after `from` that's in a band, or else the largest Int.
@@ -361,11 +373,12 @@ fn Coverage.add(
     start = end_of_run(cells, at, is_worked: false)
     at = end_of_run(cells, start, is_worked: true)
     to = if start < at { reached.from + start } else { span.to }
-    proof counts_two_runs(grid, shapes, along_gaps, span, from, to, to + at - start)
+    worked = Span { ..span, from: to, to: to + at - start }
+    proof counts_two_runs(grid, shapes, along_gaps, span, from, to, worked.to)
     if from < to { @add_missed(Span { ..span, from, to }, along_gaps) }
-    @cells.worked += at - start
-    @cells.repeated += cells[start..at].count(cell => cell.is_repeated(shapes, width))
-    from = to + at - start
+    @cells.worked += worked.size()
+    @cells.repeated += count_repeats(worked, cells[start..at], grid, shapes, width)
+    from = worked.to
   }
 }
 

@@ -8,8 +8,12 @@ import ./ground
 import ./track { Fix, Move }
 
 // The part of the job in which a shape was swept, as two readings of an odometer in millimetres.
-// It jumps ahead by more than the machine's width whenever a new pass starts.
+// It jumps ahead by more than `longest_bend` whenever a new pass starts.
 pub data Reading { start: Int, end: Int }
+
+// On the inside of a bend, the machine drives at most its own width between passing over a cell
+// twice. Rounding its tips and the readings can make that seem 2 mm more.
+fn longest_bend(width: Length) -> Int { width + 2 }
 
 // What sweeping a shape says about its cells.
 pub type Mark = work(Reading) | gap
@@ -141,6 +145,40 @@ pub fn Shape.columns_in(self, grid: Grid, first_row: Int, end_row: Int) -> Span 
   }
 
   Span { row: 0, from, to }
+}
+
+// Whether a cell of this shape is covered on another pass by a later one, and not just on the
+// inside of a bend.
+pub fn Shape.is_repeated_by(
+  self,
+  later: Shape,
+  grid: Grid,
+  row: Int,
+  column: Int,
+  width: Length,
+) -> Bool {
+  (:work(first), :work(second)) = (@mark, later.mark) else return false
+
+  // Nearly always, it doesn't matter where in the shapes the cell is.
+  if second.start - first.end > longest_bend(width) { return true }
+  if second.end - first.start <= longest_bend(width) { return false }
+
+  later.reading_at(second, grid, row, column) - @reading_at(first, grid, row, column)
+    > longest_bend(width)
+}
+
+// Returns the odometer's reading as the machine passed over the centre of one of the shape's cells.
+fn Shape.reading_at(self, reading: Reading, grid: Grid, row: Int, column: Int) -> Int {
+  if reading.start == reading.end { return reading.start }
+
+  // A strip's ends are centred on its move's. These points are doubled, as a centre has to be.
+  (from, to) = (@edges[0].south.plus(@edges[0].north), @edges[2].south.plus(@edges[2].north))
+  centre = grid.corner(2 * row + 1, 2 * column + 1)
+  way = to.minus(from)
+  along = nearest(F64(centre.minus(from).dot(way)) / (2.0 * way.length()))
+
+  // The tips are rounded, so a centre may lie a hair beyond either end.
+  (reading.start + along).clamp(reading.start, reading.end)
 }
 
 // The machine's way along one move. `left` leads from its middle to its left tip.
@@ -297,7 +335,7 @@ pub fn shapes(grid: Grid, track: [Fix], moves: [Move], width: Length) -> List<Sh
       reading = Reading { start: odometer, end: odometer }
       found.push(last.bend_into(stroke, grid, :work(reading)))
     } else {
-      odometer += width + 1
+      odometer += longest_bend(width) + 1
     }
 
     reading = Reading { start: odometer, end: odometer + from.distance(to) }

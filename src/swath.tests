@@ -45,9 +45,9 @@ test "the outside of a bend is filled, whichever way it turns" {
 test "a bend is swept at the moment between its two moves" {
   found = swept([lowered(0, at(0, 0)), lowered(1, at(4, 0)), lowered(2, at(4, 3))], 2000)
   expect found.map(shape => shape.mark) == [
-    :work(Reading { start: 2001, end: 6001 }),
-    :work(Reading { start: 6001, end: 6001 }),
-    :work(Reading { start: 6001, end: 9001 }),
+    :work(Reading { start: 2003, end: 6003 }),
+    :work(Reading { start: 6003, end: 6003 }),
+    :work(Reading { start: 6003, end: 9003 }),
   ]
 }
 
@@ -55,7 +55,7 @@ test "backing up sweeps nothing beyond the turning point, and starts a new pass"
   found = swept([lowered(0, at(0, 1)), lowered(1, at(4, 1)), lowered(2, at(2, 1))], 2000)
   expect drawn(found, 6, 2) == ["1122..", "1122.."]
   expect found.map(shape => shape.mark)
-    == [:work(Reading { start: 2001, end: 6001 }), :work(Reading { start: 8002, end: 10_002 })]
+    == [:work(Reading { start: 2003, end: 6003 }), :work(Reading { start: 8006, end: 10_006 })]
 }
 
 test "travel sweeps nothing, and a gap is marked as one" {

@@ -90,8 +90,18 @@ fn strip(job: Job, a: Point, b: Point) -> List<Point> {
   [tip(job, a, 1, a, b), tip(job, b, 1, a, b), tip(job, b, -1, a, b), tip(job, a, -1, a, b)]
 }
 
-// Worked ground, with the number of its pass, and how far along its line it starts and ends.
-type Piece { corners: List<Point>, pass: Int, start: Int, end: Int }
+// Worked ground, with the number of its pass, the ends of its move, and how far along its line it
+// starts. A bend's move has no length.
+type Piece { corners: List<Point>, pass: Int, a: Point, b: Point, start: Int }
+
+// Returns how far along its line the machine is when it passes over a cell's centre.
+fn passing(job: Job, piece: Piece, place: Place) -> Int {
+  (a, b) = (piece.a, piece.b)
+  if a == b { return piece.start }
+  (x, y) = ((F64(place.1) + 0.5) * F64(job.cell_size), (F64(place.0) + 0.5) * F64(job.cell_size))
+  along = ((x - F64(a.x)) * F64(b.x - a.x) + (y - F64(a.y)) * F64(b.y - a.y)) / length(a, b)
+  piece.start + rounded(along.clamp(0.0, length(a, b)))
+}
 
 fn pieces_of_work(job: Job) -> List<Piece> {
   var pieces = List<Piece>(), pass = 0
@@ -106,12 +116,11 @@ fn pieces_of_work(job: Job) -> List<Piece> {
       } else {
         outside = -leftward.sign()
         corners: List<Point> = [a, tip(job, a, outside, before, a), tip(job, a, outside, a, b)]
-        pieces.push(Piece { corners, pass, start, end: start })
+        pieces.push(Piece { corners, pass, a, b: a, start })
       }
 
-      end = start + rounded(length(a, b))
-      pieces.push(Piece { corners: strip(job, a, b), pass, start, end })
-      start = end
+      pieces.push(Piece { corners: strip(job, a, b), pass, a, b, start })
+      start += rounded(length(a, b))
     }
   }
 
@@ -291,7 +300,8 @@ fn check_field(job: Job, field: Field, places: [Place], billed: FieldBill) {
   var missed = List<Place>(), unknown = Set<Place>(), repeated = 0
   for place in places {
     over = pieces.filter(piece => encloses(job, piece.corners, place))
-    if over.any(a => over.any(b => a.pass != b.pass or b.start - a.end > job.width)) {
+    passings = over.map(piece => (piece.pass, passing(job, piece, place)))
+    if passings.any(a => passings.any(b => a.0 != b.0 or b.1 - a.1 > job.width + 2)) {
       repeated += 1
     }
 
