@@ -126,9 +126,10 @@ pub fn measure(layout: Layout, shapes: [Shape], width: Length) -> Survey {
       and runs_are_separate(covered.missed)
   }
 
-  along_gaps = cells_along_gaps(layout, shapes)
+  (work, gaps) = work_and_gaps(shapes)
+  along_gaps = cells_along_gaps(layout, shapes, gaps)
   var coverages = List.filled(layout.field_count, Coverage {})
-  var scan = Scan(shapes, indexes_of(shapes, is_gap: false)), bands = List<Band>()
+  var scan = Scan(shapes, work), bands = List<Band>()
 
   // No band has a cell between the last plot and this column, so the plots there needn't look.
   var clear_to = Int.min_value()
@@ -195,17 +196,18 @@ spec fn are_those(chosen: [Size], shapes: [Shape], is_gap: Bool) -> Bool {
   }
 }
 
-fn indexes_of(shapes: [Shape], is_gap: Bool) -> List<Size> {
-  claim are_those(result, shapes, is_gap)
+// Returns the indexes of the shapes of work, and those of the gaps' shapes.
+fn work_and_gaps(shapes: [Shape]) -> (List<Size>, List<Size>) {
+  claim are_those(result.0, shapes, false) and are_those(result.1, shapes, true)
 
-  var chosen = List<Size>()
+  var work = List<Size>(), gaps = List<Size>()
   for index, shape in shapes {
-    invariant are_those(chosen, shapes[..index], is_gap)
+    invariant are_those(work, shapes[..index], false) and are_those(gaps, shapes[..index], true)
 
-    if (shape.mark is :gap) == is_gap { chosen.push(index) }
+    if shape.mark is :gap { gaps.push(index) } else { work.push(index) }
   }
 
-  chosen
+  (work, gaps)
 }
 
 // Whether `along_gaps` has each of a span's cells that lies along a gap, and none of its others.
@@ -215,11 +217,11 @@ spec fn shows_gaps(along_gaps: [Span], grid: Grid, shapes: [Shape], span: Span) 
   }
 }
 
-fn cells_along_gaps(layout: Layout, shapes: [Shape]) -> List<Span> {
+fn cells_along_gaps(layout: Layout, shapes: [Shape], gaps: [Size]) -> List<Span> {
+  proved require are_those(gaps, shapes, true)
   claim are_separate(result)
   claim every plot in layout.plots { shows_gaps(result, layout.grid, shapes, plot.span) }
 
-  gaps = indexes_of(shapes, is_gap: true)
   if gaps.is_empty() { return [] }
 
   sieve.covered(layout.grid, ground_of(layout), shapes, gaps)
@@ -270,18 +272,19 @@ fn Cell.covered_by(self, shape: Size) -> Cell {
 fn count_repeats(span: Span, cells: [Cell], grid: Grid, shapes: [Shape], width: Length) -> Int {
   claim 0 <= result <= cells.size
 
-  var count = 0
-  for offset, cell in cells {
-    if cell.first < cell.last
-        and shapes[cell.first].is_repeated_by(
-          shapes[cell.last],
-          grid,
-          span.row,
-          span.from + offset,
-          width,
-        ) {
-      count += 1
+  var count = 0, start = 0
+  while start < cells.size {
+    invariant 0 <= count <= start <= cells.size
+
+    cell = cells[start]
+    var end = start + 1
+    if cell.first < cell.last {
+      while end < cells.size and cells[end] == cell { end += 1 }
+      alike = Span { ..span, from: span.from + start, to: span.from + end }
+      count += shapes[cell.first].repeated_by(shapes[cell.last], grid, alike, width)
     }
+
+    start = end
   }
 
   count

@@ -50,7 +50,7 @@ test "a gap's cells are unknown, and stay missed unless another pass works them"
 test "the cells along gaps that cross are each counted once, in any part of a row" {
   fixes = [raised(0, at(8, 1)), raised(60, at(2, 1)), raised(120, at(2, 100_000_000))]
   shapes = swath.shapes(metre_grid, fixes, track.moves(fixes, Timing {}, TrackRules {}), 2000)
-  spans = cells_along_gaps(Layout(metre_grid, [field(rectangle(0, -1, 10, 3))]), shapes)
+  spans = measure(Layout(metre_grid, [field(rectangle(0, -1, 10, 3))]), shapes, 2000).along_gaps
   picture: List<Text> = [" ??       ", " ???????  ", "  ??????  "]
   expect spans == spans_in(picture)
 

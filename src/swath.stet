@@ -147,24 +147,26 @@ pub fn Shape.columns_in(self, grid: Grid, first_row: Int, end_row: Int) -> Span 
   Span { row: 0, from, to }
 }
 
-// Whether a cell of this shape is covered on another pass by a later one, and not just on the
-// inside of a bend.
-pub fn Shape.is_repeated_by(
-  self,
-  later: Shape,
-  grid: Grid,
-  row: Int,
-  column: Int,
-  width: Length,
-) -> Bool {
-  (:work(first), :work(second)) = (@mark, later.mark) else return false
+// Of some cells that both this shape and a later one cover, returns how many the later one covers
+// on another pass, and not just on the inside of a bend.
+pub fn Shape.repeated_by(self, later: Shape, grid: Grid, cells: Span, width: Length) -> Int {
+  proved require cells.from <= cells.to
+  claim 0 <= result <= cells.to - cells.from
 
-  // Nearly always, it doesn't matter where in the shapes the cell is.
-  if second.start - first.end > longest_bend(width) { return true }
-  if second.end - first.start <= longest_bend(width) { return false }
+  (:work(first), :work(second)) = (@mark, later.mark) else return 0
 
-  later.reading_at(second, grid, row, column) - @reading_at(first, grid, row, column)
-    > longest_bend(width)
+  // Nearly always, it doesn't matter where in the shapes a cell is.
+  if second.start - first.end > longest_bend(width) { return cells.size() }
+  if second.end - first.start <= longest_bend(width) { return 0 }
+
+  var count = 0
+  for column in cells.from..cells.to {
+    passed = @reading_at(first, grid, cells.row, column)
+    passed_again = later.reading_at(second, grid, cells.row, column)
+    count += Int(passed_again - passed > longest_bend(width))
+  }
+
+  count
 }
 
 // Returns the odometer's reading as the machine passed over the centre of one of the shape's cells.
