@@ -167,8 +167,17 @@ fn add_uncovered(edit left: List<Span>, span: Span, others: [Span]) {
   if from < span.to { left.push(Span { ..span, from }) }
 }
 
+// Whether this span, which may be empty, shares a cell with one of some others.
+pub fn Span.meets(self, spans: [Span]) -> Bool {
+  proved require are_separate(spans)
+  claim result == any one in spans { one.row == @row and max(one.from, @from) < min(one.to, @to) }
+
+  first = spans.partition_point(one => one.is_before(self))
+  @from < @to and first < spans.size and not @is_before(spans[first])
+}
+
 // Returns those of some spans that share a cell with this one.
-pub fn Span.meeting(self, spans: [Span]) -> [Span] {
+fn Span.meeting(self, spans: [Span]) -> [Span] {
   proved require @from < @to, are_separate(spans)
   claim are_separate(result)
   claim every one in result { one.row == @row and one.from < @to and @from < one.to }

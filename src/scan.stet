@@ -90,45 +90,71 @@ pub fn Scan.bands_in(edit self, grid: Grid, shapes: [Shape], row: Int) -> List<B
   bands
 }
 
-pub spec fn has_row(spans: [Span], row: Int) -> Bool {
-  any span in spans { span.row == row }
-}
-
-// Returns the cells that the chosen shapes cover, in the rows that some spans are in.
+// Returns those of the spans' cells that the chosen shapes cover, and some cells beside them.
 pub fn covered_beside(grid: Grid, spans: [Span], shapes: [Shape], chosen: [Size]) -> List<Span> {
   proved require are_separate(spans), every index in chosen { index < shapes.size }
   claim are_separate(result)
   claim every row: Int {
     every column: Int {
-      has_cell(result, row, column)
-        == (has_row(spans, row) and is_covered(grid, shapes, chosen, row, column))
+      if has_cell(spans, row, column) {
+        has_cell(result, row, column) == is_covered(grid, shapes, chosen, row, column)
+      }
     }
   }
 
-  var scan = Scan(shapes, chosen), covered = List<Span>()
-  for at, span in spans {
-    invariant scan.is_in_step(shapes) and are_separate(covered)
+  var scan = Scan(shapes, chosen), covered = List<Span>(), start = 0
+  while start < spans.size {
+    invariant 0 <= start <= spans.size and scan.is_in_step(shapes) and are_separate(covered)
     invariant every index: Size { scan.chosen.has(index) == chosen.has(index) }
-    invariant scan.row == if at == 0 { Int.min_value() } else { spans[at - 1].row }
-    invariant every one in covered { at > 0 and one.row <= scan.row }
+    invariant start == spans.size
+      or (scan.row <= spans[start].row and every one in covered { one.row < spans[start].row })
+    invariant start == 0 or start == spans.size or spans[start - 1].row < spans[start].row
     invariant every row: Int {
       every column: Int {
-        has_cell(covered, row, column)
-          == (has_row(spans[..at], row) and is_covered(grid, shapes, chosen, row, column))
+        if has_cell(spans[..start], row, column) {
+          has_cell(covered, row, column) == is_covered(grid, shapes, chosen, row, column)
+        }
       }
     }
 
-    if at > 0 and span.row == scan.row { continue }
-    add_bands(edit covered, span.row, scan.bands_in(grid, shapes, span.row))
+    row = spans[start].row
+    var end = start + 1
+    while end < spans.size and spans[end].row == row { end += 1 }
+
+    bands = scan.bands_in(grid, shapes, row)
+    add_bands(edit covered, row, bands_meeting(spans[start..end], row, bands))
+    start = end
   }
 
   covered
 }
 
+// Leaves out the bands that have none of the spans' cells, since a track may stray far from them.
+fn bands_meeting(spans: [Span], row: Int, bands: [Band]) -> List<Band> {
+  proved require are_separate(spans), every band in bands { band.span.row == row }
+  claim every band in result { band.span.row == row and band.span.from < band.span.to }
+  claim every column: Int {
+    if has_cell(spans, row, column) { has_column(result, column) == has_column(bands, column) }
+  }
+
+  var kept = List<Band>()
+  for at, band in bands {
+    invariant every column: Int {
+      if has_cell(spans, row, column) {
+        has_column(kept, column) == has_column(bands[..at], column)
+      }
+    }
+
+    if band.span.meets(spans) { kept.push(band) }
+  }
+
+  kept
+}
+
 // Adds the cells of a row's bands, which may overlap and come in any order.
 fn add_bands(edit spans: List<Span>, row: Int, take bands: List<Band>) {
   proved require are_separate(spans), every span in spans { span.row < row }
-  proved require every band in bands { band.span.row == row }
+  proved require every band in bands { band.span.row == row and band.span.from < band.span.to }
   claim are_separate(spans) and every span in spans { span.row <= row }
   claim every other: Int {
     every column: Int {
@@ -149,6 +175,6 @@ fn add_bands(edit spans: List<Span>, row: Int, take bands: List<Band>) {
       }
     }
 
-    if band.span.from < band.span.to { add_span(edit spans, band.span) }
+    add_span(edit spans, band.span)
   }
 }

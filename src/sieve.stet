@@ -125,8 +125,7 @@ fn those_near(grid: Grid, spans: [Span], shapes: [Shape], chosen: [Size]) -> Lis
       }
     }
 
-    crossed = shapes[index].columns_in(grid, first_row, end_row)
-    if crossed.from < crossed.to and not crossed.meeting(columns).is_empty() { near.push(index) }
+    if shapes[index].columns_in(grid, first_row, end_row).meets(columns) { near.push(index) }
   }
 
   near
@@ -142,18 +141,16 @@ fn columns_of(spans: [Span]) -> List<Span> {
     }
   }
 
-  var by_column = copy spans
-  by_column.sort_by_int(span => span.from)
+  var flat = spans.map(span => Span { ..span, row: 0 })
+  flat.sort_by_int(span => span.from)
   var columns = List<Span>()
-  for at, span in by_column {
-    invariant at == by_column.size or start_by(columns, 0, by_column[at].from)
-    invariant every row: Int {
-      every column: Int {
-        if has_cell(by_column[..at], row, column) { has_cell(columns, 0, column) }
-      }
+  for at, span in flat {
+    invariant at == flat.size or start_by(columns, 0, flat[at].from)
+    invariant every column: Int {
+      if has_cell(flat[..at], 0, column) { has_cell(columns, 0, column) }
     }
 
-    add_span(edit columns, Span { ..span, row: 0 })
+    add_span(edit columns, span)
   }
 
   columns
