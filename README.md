@@ -264,6 +264,8 @@ Examples alone check the default settings, the refusals' messages, the refusal o
 or a cost to finish that doesn't fit, the cost of poor fixes, and the Rust caller's statement. Its
 "look first" is also tested on random drives, and its map on random fields.
 
+Speed is only tested, on large jobs with wild fixes and with unvisited fields.
+
 Numbers' ranges are checked on each call. It isn't proved that a call ends or never panics, and a
 panic reaches Rust as an error. Nothing can tell a wrong fix from a true one if its speed is
 plausible.
