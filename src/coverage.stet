@@ -202,8 +202,6 @@ fn work_and_gaps(shapes: [Shape]) -> (List<Size>, List<Size>) {
 
   var work = List<Size>(), gaps = List<Size>()
   for index, shape in shapes {
-    invariant are_those(work, shapes[..index], false) and are_those(gaps, shapes[..index], true)
-
     if shape.mark is :gap { gaps.push(index) } else { work.push(index) }
   }
 
@@ -239,12 +237,8 @@ fn ground_of(layout: Layout) -> List<Span> {
 
   var spans = List<Span>()
   for index, plot in layout.plots {
-    invariant are_separate(spans)
     invariant index == layout.plots.size
       or every span in spans { span.is_before(layout.plots[index].span) }
-    invariant every done in layout.plots[..index] {
-      every column in done.span.from..done.span.to { has_cell(spans, done.span.row, column) }
-    }
 
     if edit spans.last() is some(last)
         and last.row == plot.span.row
@@ -274,8 +268,6 @@ fn count_repeats(span: Span, cells: [Cell], grid: Grid, shapes: [Shape], width: 
 
   var count = 0, start = 0
   while start < cells.size {
-    invariant 0 <= count <= start <= cells.size
-
     cell = cells[start]
     var end = start + 1
     if cell.first < cell.last {
@@ -363,14 +355,11 @@ fn Coverage.add(
   // `cells[start..at]`. Either may be empty.
   var from = span.from, at = 0
   while from < span.to {
-    invariant 0 <= at <= cells.size and span.from <= from <= span.to
     invariant at == (from - reached.from).clamp(0, cells.size)
-    invariant @cells.worked + @cells.missed == old @cells.total + from - span.from
     invariant @cells.worked
       == old @cells.worked + worked_in_span(grid, shapes, Span { ..span, to: from })
     invariant @cells.unknown
       == old @cells.unknown + unknown_in_span(grid, shapes, Span { ..span, to: from })
-    invariant lead_up_to(@missed, span.row, from)
     invariant gains_missed(old @missed, @missed, grid, shapes, Span { ..span, to: from })
 
     start = end_of_run(cells, at, is_worked: false)

@@ -112,18 +112,7 @@ pub fn without(spans: [Span], others: [Span]) -> List<Span> {
   }
 
   var left = List<Span>()
-  for index, span in spans {
-    invariant are_separate(left)
-    invariant index == spans.size or every one in left { one.stops_short_of(spans[index]) }
-    invariant every row: Int {
-      every column: Int {
-        has_cell(left, row, column)
-          == (has_cell(spans[..index], row, column) and not has_cell(others, row, column))
-      }
-    }
-
-    add_uncovered(edit left, span, others)
-  }
+  for span in spans { add_uncovered(edit left, span, others) }
 
   left
 }

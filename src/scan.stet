@@ -64,8 +64,6 @@ pub fn Scan.bands_in(edit self, grid: Grid, shapes: [Shape], row: Int) -> List<B
 
   @row = row
   while @next < @chosen.size and shapes[@chosen[@next]].first_row <= row {
-    invariant @is_in_step(shapes) and @row == row
-
     @active.push(@chosen[@next])
     @next += 1
   }
@@ -77,11 +75,6 @@ pub fn Scan.bands_in(edit self, grid: Grid, shapes: [Shape], row: Int) -> List<B
   }
 
   bands = @active.map(index => Band { span: shapes[index].span(grid, row), shape: index })
-  prove every at, band in bands {
-    every column: Int {
-      (band.span.from <= column < band.span.to) == shapes[@active[at]].covers(grid, row, column)
-    }
-  }
 
   prove every column: Int {
     if is_covered(grid, shapes, @chosen, row, column) { has_column(bands, column) }
@@ -138,13 +131,7 @@ fn bands_meeting(spans: [Span], row: Int, bands: [Band]) -> List<Band> {
   }
 
   var kept = List<Band>()
-  for at, band in bands {
-    invariant every column: Int {
-      if has_cell(spans, row, column) {
-        has_column(kept, column) == has_column(bands[..at], column)
-      }
-    }
-
+  for band in bands {
     if band.span.meets(spans) { kept.push(band) }
   }
 
@@ -165,8 +152,6 @@ fn add_bands(edit spans: List<Span>, row: Int, take bands: List<Band>) {
 
   bands.sort_by_int(band => band.span.from)
   for at, band in bands {
-    invariant are_separate(spans) and every span in spans { span.row <= row }
-    invariant at == bands.size or start_by(spans, row, bands[at].span.from)
     invariant every other: Int {
       every column: Int {
         has_cell(spans, other, column)

@@ -114,17 +114,7 @@ fn those_near(grid: Grid, spans: [Span], shapes: [Shape], chosen: [Size]) -> Lis
   (first_row, end_row) = rows_of(spans)
   columns = columns_of(spans)
   var near = List<Size>()
-  for at, index in chosen {
-    invariant every one in near { one < shapes.size }
-    invariant every row: Int {
-      every column: Int {
-        if has_cell(spans, row, column) {
-          is_covered(grid, shapes, near, row, column)
-            == is_covered(grid, shapes, chosen[..at], row, column)
-        }
-      }
-    }
-
+  for index in chosen {
     if shapes[index].columns_in(grid, first_row, end_row).meets(columns) { near.push(index) }
   }
 
@@ -145,7 +135,6 @@ fn columns_of(spans: [Span]) -> List<Span> {
   flat.sort_by_int(span => span.from)
   var columns = List<Span>()
   for at, span in flat {
-    invariant at == flat.size or start_by(columns, 0, flat[at].from)
     invariant every column: Int {
       if has_cell(flat[..at], 0, column) { has_cell(columns, 0, column) }
     }

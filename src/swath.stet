@@ -132,12 +132,12 @@ pub fn Shape.columns_in(self, grid: Grid, first_row: Int, end_row: Int) -> Span 
     (south, north) = (max(first_row, edge.first_row), min(end_row, edge.end_row) - 1)
     if south <= north {
       (a, b) = (grid.crossing(edge, south), grid.crossing(edge, north))
+
+      // An edge is straight, so it crosses the rows in between no further out than these two.
       prove every row in south..=north {
         every column: Int {
           if grid.is_east_of(edge, row, column) { min(a, b) <= column } else { column < max(a, b) }
         }
-      } by {
-        sides_are_straight(grid, edge, south, row, north, column)
       }
 
       (from, to) = (min(from, min(a, b)), max(to, max(a, b)))

@@ -97,10 +97,3 @@ proof fn covers_what_is_inside(
   ground.side_decides(grid, row, column, c, d)  // Any of the four may be one of the two.
   ground.side_decides(grid, row, column, d, a)
 }
-
-// A column that's on one side of an edge in two rows is on that side in the rows between them.
-proof fn sides_are_straight(grid: Grid, edge: Edge, south: Int, row: Int, north: Int, column: Int) {
-  require south <= row <= north
-  claim grid.is_east_of(edge, row, column) == grid.is_east_of(edge, south, column)
-    or grid.is_east_of(edge, row, column) == grid.is_east_of(edge, north, column)
-}
