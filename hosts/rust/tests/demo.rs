@@ -3,7 +3,7 @@
 use drill_ring::{bill, sample, statement::Statement};
 use std::time::{Duration, SystemTime};
 use std::{fs, path::Path, process::Command};
-use stet_fieldbill::{Field, Fix, Gap, Job, Money, Patch, ReturnRules};
+use stet_fieldbill::{Field, Fix, Gap, Job, Money, Patch, Point, ReturnRules};
 
 const STATEMENT: &str = "\
 Mill Meadow (Ann), 4200.00 m²
@@ -215,4 +215,57 @@ fn the_statement_gives_each_fields_shared_area_and_each_pair() {
             "Long Acre (Ben) and Roadside (Cat) share 0.01 m² from 500140.000 E, 5800000.000 N",
         ]
     );
+}
+
+const STATEMENT_WITH_EVERY_PART: &str = "\
+Meadow (Ann), 588.00 m²
+  worked 187.20 m² at 45.00 a hectare: 0.84
+  overlaps 0.00 m², not charged again
+  missed 400.80 m², of which 100.80 m² unknown
+    strip 1: 400.80 m², 60.100 m from 0.000 E, 0.000 N to 59.900 E, 4.900 N, look first
+    0.00 m² of scraps
+  shared 12.00 m² more with other fields, not charged
+  cost to finish 1.81, not charged
+Acre (Ben), 600.00 m²
+  worked 39.00 m² at 45.00 a hectare: 0.18
+  overlaps 0.00 m², not charged again
+  missed 561.00 m², of which 21.00 m² unknown
+    strip 1: 561.00 m², 60.558 m from 0.000 E, 11.000 N to 59.900 E, 19.900 N, look first
+    0.00 m² of scraps
+  shared 12.00 m² more with other fields, not charged
+  cost to finish 2.52, not charged
+Meadow (Ann) and Acre (Ben) share 12.00 m² from 0.000 E, 9.800 N
+Travel: 0 m on the road, 0 m raised in fields, 0 m lowered outside them
+Gap of 61s after fix 19 (Silence), not charged
+Ann owes 0.84
+Ben owes 0.18
+Cost to finish for Ann: 1.81 (a quote, not owed)
+Cost to finish for Ben: 2.52 (a quote, not owed)
+";
+
+#[test]
+fn the_statement_has_fields_then_pairs_travel_gaps_and_members() {
+    let field = |name: &str, member: &str, south, north| {
+        let corners = [(0, south), (60_000, south), (60_000, north), (0, north)];
+        Field::with_defaults(
+            name.into(),
+            member.into(),
+            corners.map(|(x, y)| Point { x, y }).into(),
+        )
+    };
+    let fields = vec![field("Meadow", "Ann", 0, 10_000), field("Acre", "Ben", 9800, 20_000)];
+
+    // There's a fix each metre and two to a stamp, but none from 20 to 39 east.
+    let track = (0..20).chain(40..=60).map(|east: u32| Fix {
+        time: SystemTime::UNIX_EPOCH
+            + Duration::from_secs(u64::from(east / 2 + if east < 40 { 0 } else { 50 })),
+        position: Point { x: 1000 * i64::from(east), y: 8000 },
+        is_lowered: true,
+    });
+    let job = Job {
+        return_list: Some(ReturnRules::with_defaults()),
+        spread_shared_stamps: true,
+        ..Job::with_defaults(fields, 6000, track.collect(), Money::from_units(4500))
+    };
+    assert_eq!(Statement(&job, &bill(&job).unwrap()).to_string(), STATEMENT_WITH_EVERY_PART);
 }
