@@ -4,11 +4,12 @@ part src/proofs/bill
 
 import ./src/coverage { Cells, Coverage }
 import ./src/fields { BadFields, Field, Layout }
-import ./src/grid { Grid, Length, Span }
+import ./src/grid { Grid, Length }
 import ./src/ground
 import ./src/overlaps { SharedGround }
 import ./src/patches { Patch }
 import ./src/price { Hectares, Money, Price, TooLarge }
+import ./src/spans { Span, are_separate, cells_in }
 import ./src/stamps { Timing }
 import ./src/strips { ReturnRules, Strip }
 import ./src/swath
@@ -127,8 +128,8 @@ export fn bill(job: Job) -> Bill fails GridTooCoarse | OutOfOrder | BadFields | 
     every index, billed in result.fields {
       alone = job.fields[index].spans(cell_grid)
       billed.shared_cells == fields.shared_in(alone, job.fields, index, cell_grid)
-        and billed.cells.total + billed.shared_cells == grid.cells_in(alone)
-        and 20 * billed.shared_cells <= grid.cells_in(alone)
+        and billed.cells.total + billed.shared_cells == cells_in(alone)
+        and 20 * billed.shared_cells <= cells_in(alone)
     }
   }
 
@@ -549,10 +550,10 @@ fn add_return_lists(
   per_hectare: Price,
   rules: ReturnRules,
 ) {
-  proved require grid.are_separate(along_gaps)
+  proved require are_separate(along_gaps)
   proved require every billed in field_bills {
     patches.are_whole(billed.missed_patches)
-      and every patch in billed.missed_patches { grid.are_separate(patch.spans) }
+      and every patch in billed.missed_patches { are_separate(patch.spans) }
   }
 
   claim if succeeds {
@@ -576,8 +577,8 @@ fn return_list_for(
   per_hectare: Price,
   rules: ReturnRules,
 ) -> ReturnList {
-  proved require every patch in billed.missed_patches { grid.are_separate(patch.spans) }
-  proved require patches.are_whole(billed.missed_patches), grid.are_separate(along_gaps)
+  proved require every patch in billed.missed_patches { are_separate(patch.spans) }
+  proved require patches.are_whole(billed.missed_patches), are_separate(along_gaps)
   claim if succeeds {
     result.is_right_for(billed.cells, billed.missed_patches, cell_grid, rules)
       and result.is_priced(billed.cells, billed.charge, cell_grid, per_hectare)

@@ -4,7 +4,7 @@
 
 part proofs/blocks
 
-import ./grid { Span, add_span, are_separate, has_cell, start_by }
+import ./spans { Span, add_span, are_separate, has_cell, start_by }
 
 // Whether the spans have all of the block whose south-west cell this is.
 pub spec fn has_block(spans: [Span], side: Int, south: Int, west: Int) -> Bool {

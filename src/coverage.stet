@@ -4,9 +4,10 @@
 part proofs/coverage
 
 import ./fields { Layout, Plot, cells_in_field, is_in_plots }
-import ./grid { Grid, Length, Span, are_separate, count_among, has_cell }
+import ./grid { Grid, Length }
 import ./scan { Band, Scan, has_column }
 import ./sieve
+import ./spans { Span, are_separate, count_among, has_cell }
 import ./swath { Shape }
 
 // A field's cells, by what happened to them.

@@ -1,6 +1,7 @@
 // Finds the two ends of some missed ground, for a member to drive between.
 
-import ./grid { Grid, Point, Span }
+import ./grid { Grid, Point }
+import ./spans { Span }
 
 // The south-west corners of two cells. The first is the southern, or in one row the western.
 pub data Ends { first: Point, second: Point }

@@ -2,9 +2,10 @@
 
 part proofs/fields
 
-import ./grid { Grid, Point, Position, Span, are_in_order, cells_in, has_cell }
+import ./grid { Grid, Point, Position }
 import ./outline
 import ./overlaps { SharedGround }
+import ./spans { Span, are_in_order, cells_in, has_cell }
 
 // A member's field. A boundary or a hole lists its corners in order, either way round.
 pub data Field {

@@ -1,5 +1,3 @@
-import ./samples { spans_in }
-
 type Near = Int where -40 <= it <= 40
 type SmallCell = Int where 1 <= it <= 7
 
@@ -43,10 +41,4 @@ test "an edge across the whole map is still exact" {
   edge = grid.edge(Point { x: -far, y: -far }, Point { x: far, y: far })
   row = each(-far, 0, far - 1)
   expect grid.crossing(edge, row) == row
-}
-
-test "taking cells away may shorten a span, split it, remove it or leave it alone" {
-  spans = spans_in(["#### ##", " #####", "###"])
-  others = spans_in(["  ######", "  # #  #", ""])
-  expect without(spans, others) == spans_in(["##", " # # #", "###"])
 }

@@ -2,7 +2,8 @@
 
 part proofs/outline
 
-import ./grid { Grid, Position, Span, are_in_order, has_cell }
+import ./grid { Grid, Position }
+import ./spans { Span, are_in_order, has_cell }
 
 // How many of a ring's first few sides lie due west of a cell's centre.
 spec fn sides_west(grid: Grid, ring: [Position], sides: Int, row: Int, column: Int) -> Int {

@@ -4,7 +4,8 @@
 part proofs/overlaps
 
 import ./fields { Plot, is_in_plots }
-import ./grid { Grid, Point, Span }
+import ./grid { Grid, Point }
+import ./spans { Span }
 
 // The cells that two fields share. Each is given by its index in the job, with the earlier first.
 pub data SharedGround {

@@ -3,7 +3,8 @@
 part proofs/patches
 
 import ./coverage { MissedRun, times_in_runs }
-import ./grid { Grid, Point, Span, are_separate, has_cell }
+import ./grid { Grid, Point }
+import ./spans { Span, are_separate, has_cell }
 
 // Missed cells of one field that are joined by their sides.
 pub data Patch {

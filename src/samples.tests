@@ -1,7 +1,8 @@
 // Builds the tests' inputs. Lengths here are in whole metres.
 
 import ./fields { Field }
-import ./grid { Grid, Point, Position, Span }
+import ./grid { Grid, Point, Position }
+import ./spans { Span }
 import ./track { Fix }
 
 pub const metre_grid = Grid { cell_size: 1000 }

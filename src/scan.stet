@@ -1,7 +1,8 @@
 // Goes through some of a job's shapes from south to north, a row at a time. They're chosen by their
 // indexes, since a long track's shapes are most of a job's memory.
 
-import ./grid { Grid, Span, add_span, are_separate, has_cell, start_by }
+import ./grid { Grid }
+import ./spans { Span, add_span, are_separate, has_cell, start_by }
 import ./swath { Shape }
 
 // Whether one of the chosen shapes covers a cell.

@@ -4,8 +4,9 @@
 
 part proofs/sieve
 
-import ./grid { Grid, Span, add_span, are_separate, has_cell, start_by, without }
+import ./grid { Grid }
 import ./scan { covered_beside, is_covered }
+import ./spans { Span, add_span, are_separate, has_cell, start_by, without }
 import ./swath { Shape }
 
 // Returns those of the spans' cells that the chosen shapes cover. It may have cells outside the

@@ -5,8 +5,9 @@ part proofs/strips
 import ./blocks
 import ./coverage { MissedRun }
 import ./ends { Ends, furthest_apart }
-import ./grid { Grid, Length, Span, are_separate, has_cell }
+import ./grid { Grid, Length }
 import ./patches { Patch, times_in_patches }
+import ./spans { Span, are_separate, has_cell }
 
 pub type SquareMetres = Int where it >= 0
 

@@ -3,8 +3,9 @@
 
 part proofs/rounding, proofs/shapes
 
-import ./grid { Edge, Grid, Length, Point, Position, Span, nearest }
+import ./grid { Edge, Grid, Length, Point, Position, nearest }
 import ./ground
+import ./spans { Span }
 import ./track { Fix, Move }
 
 // The part of the job in which a shape was swept, as two readings of an odometer in millimetres.
