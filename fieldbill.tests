@@ -53,7 +53,7 @@ test "a gap in the middle of a pass is reported, and isn't charged for" {
   expect billed.fields[0].charge == 0.80
 }
 
-test "a strip between two passes is a missed patch" {
+test "the ground that's left between two passes is a missed patch" {
   var fixes = List<Fix>()
   drill(edit fixes, [at(0, 2), at(20, 2), at(40, 2)])
   drill(edit fixes, [at(40, 7), at(20, 7), at(10, 7)])

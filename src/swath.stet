@@ -174,7 +174,7 @@ pub fn Shape.repeated_by(self, later: Shape, grid: Grid, cells: Span, width: Len
 fn Shape.reading_at(self, reading: Reading, grid: Grid, row: Int, column: Int) -> Int {
   if reading.start == reading.end { return reading.start }
 
-  // A strip's ends are centred on its move's. These points are doubled, as a centre has to be.
+  // A rectangle's ends are centred on its move's. These points are doubled, as a centre has to be.
   (from, to) = (@edges[0].south.plus(@edges[0].north), @edges[2].south.plus(@edges[2].north))
   centre = grid.corner(2 * row + 1, 2 * column + 1)
   way = to.minus(from)
@@ -274,7 +274,8 @@ fn Stroke.bend_into(self, next: Stroke, grid: Grid, mark: Mark) -> Shape {
   Shape(grid, corners, mark)
 }
 
-// Whether a shape is a strip from one point to the other, or a triangle with its tip at the first.
+// Whether a shape is a rectangle from one point to the other, or a triangle with its tip at the
+// first.
 spec fn Shape.follows(self, from: Point, to: Point) -> Bool {
   @edges[0].is_centred_on(from) and (@edges[2].is_centred_on(to) or @edges[0].is_a_point())
 }
@@ -300,11 +301,11 @@ pub spec fn is_swept(move: Move, shapes: [Shape], grid: Grid, track: [Fix], widt
   if not (move.from < move.to < track.size) { return false }
   (from, to) = (track[move.from].position, track[move.to].position)
   move.activity is :travel or from == to or any shape in shapes {
-    (shape.mark is :gap) == (move.activity is :unknown) and shape.sweeps(grid, from, to, width)
+    (shape.mark is :gap) == (move.activity is :gap) and shape.sweeps(grid, from, to, width)
   }
 }
 
-// Returns the shapes that were worked, and a straight strip along each gap.
+// Returns the shapes that were worked, and a rectangle along each gap.
 pub fn shapes(grid: Grid, track: [Fix], moves: [Move], width: Length) -> List<Shape> {
   proved require every move in moves { move.from < move.to < track.size }
 
@@ -329,7 +330,7 @@ pub fn shapes(grid: Grid, track: [Fix], moves: [Move], width: Length) -> List<Sh
     if move.activity is :travel or from == to { continue }
 
     stroke = Stroke(from, to, width)
-    if move.activity is :unknown {
+    if move.activity is :gap {
       found.push(stroke.rectangle(grid, :gap))
       continue
     }

@@ -36,7 +36,7 @@ OutOfOrder is Shown {
   fn text(self) -> Text { "track[{@index}] is earlier than the fix before it" }
 }
 
-pub type Activity = work | travel | unknown
+pub type Activity = work | travel | gap
 
 // A straight line between two fixes, given by their indexes, with one activity all the way.
 pub data Move { activity: Activity, from: Size, to: Size }
@@ -96,10 +96,10 @@ proof fn rounding_shortens(whole: Int, exact: Int) {
 
 // Nobody knows where on a leg the machine was lowered or lifted, so such a leg isn't work.
 pub fn TrackRules.activity(self, from: Fix, to: Fix, elapsed: Duration) -> Activity {
-  claim (result is :unknown) == (@gap_reason(from, to, elapsed) is not none)
-  claim (result is :work) == (result is not :unknown and from.is_lowered and to.is_lowered)
+  claim (result is :gap) == (@gap_reason(from, to, elapsed) is not none)
+  claim (result is :work) == (result is not :gap and from.is_lowered and to.is_lowered)
 
-  if @gap_reason(from, to, elapsed) is not none { return :unknown }
+  if @gap_reason(from, to, elapsed) is not none { return :gap }
   if from.is_lowered and to.is_lowered { :work } else { :travel }
 }
 
@@ -145,7 +145,7 @@ pub spec fn stays_put(track: [Fix], rules: TrackRules, from: Int, to: Int) -> Bo
 pub spec fn Move.follows_leg(self, leg: Int, track: [Fix], rules: TrackRules) -> Bool {
   stays_put(track, rules, @from, leg)
     and stays_put(track, rules, leg + 1, @to)
-    and (@activity is :unknown or not stays_put(track, rules, @from, leg + 1))
+    and (@activity is :gap or not stays_put(track, rules, @from, leg + 1))
 }
 
 spec fn is_in_a_move(leg: Int, moves: [Move]) -> Bool {
@@ -227,7 +227,7 @@ pub fn moves(track: [Fix], timing: Timing, rules: TrackRules) -> List<Move> {
 
   // Only a gap can be so short that its direction is just the fixes' error.
   claim every move in result {
-    move.activity is :unknown
+    move.activity is :gap
       or squared_length(track[move.from], track[move.to]) >= rules.min_move * rules.min_move
   }
 
@@ -238,7 +238,7 @@ pub fn moves(track: [Fix], timing: Timing, rules: TrackRules) -> List<Move> {
 
   // No leg is left out unless it's idle or left over, and none is in two moves.
   claim every leg in 0..track.size - 1 {
-    if activity_on(leg, track, timing, rules) is :unknown {
+    if activity_on(leg, track, timing, rules) is :gap {
       any move in result { move.from == leg and move.to == leg + 1 }
     } else {
       is_accounted_for(leg, result, track, timing, rules)
@@ -256,7 +256,7 @@ pub fn moves(track: [Fix], timing: Timing, rules: TrackRules) -> List<Move> {
 
     invariant track.is_empty() or stays_put(track, rules, from, to - 1)
     invariant from == to - 1
-      or (to < track.size and activity_on(to - 1, track, timing, rules) is not :unknown)
+      or (to < track.size and activity_on(to - 1, track, timing, rules) is not :gap)
     invariant every move in found {
       move.from < move.to <= from and every leg in move.from..move.to {
         activity_on(leg, track, timing, rules) == move.activity
@@ -264,7 +264,7 @@ pub fn moves(track: [Fix], timing: Timing, rules: TrackRules) -> List<Move> {
     }
 
     invariant every leg in 0..from {
-      if activity_on(leg, track, timing, rules) is :unknown {
+      if activity_on(leg, track, timing, rules) is :gap {
         any move in found { move.from == leg and move.to == leg + 1 }
       } else {
         is_accounted_for(leg, found, track, timing, rules)
@@ -279,7 +279,7 @@ pub fn moves(track: [Fix], timing: Timing, rules: TrackRules) -> List<Move> {
     activity = activity_on(to - 1, track, timing, rules)
     has_moved =
       track[from].position.squared_distance(track[to].position) >= rules.min_move * rules.min_move
-    if has_moved or activity is :unknown {
+    if has_moved or activity is :gap {
       prove Move { activity, from, to }.follows_leg(to - 1, track, rules)
       found.push(Move { activity, from, to })
       from = to

@@ -63,8 +63,8 @@ test "each gap is listed, and is a move of its own" {
   ]
   expect moves(track, as_logged, usual) == [
     Move { activity: :work, from: 0, to: 1 },
-    Move { activity: :unknown, from: 1, to: 2 },
-    Move { activity: :unknown, from: 2, to: 3 },
+    Move { activity: :gap, from: 1, to: 2 },
+    Move { activity: :gap, from: 2, to: 3 },
   ]
 }
 

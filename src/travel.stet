@@ -23,7 +23,7 @@ pub fn measure(layout: Layout, track: [Fix], moves: [Move]) -> Travel {
       (:travel, false) => travel.road += from.distance(to)
       (:travel, true) => travel.in_fields += from.distance(to)
       (:work, false) => travel.lowered_outside += from.distance(to)
-      (:work, true) | (:unknown, _) => {}
+      (:work, true) | (:gap, _) => {}
     }
   }
 

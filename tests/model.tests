@@ -86,7 +86,7 @@ fn tip(job: Job, middle: Point, side: Int, a: Point, b: Point) -> Point {
   }
 }
 
-fn strip(job: Job, a: Point, b: Point) -> List<Point> {
+fn rectangle_along(job: Job, a: Point, b: Point) -> List<Point> {
   [tip(job, a, 1, a, b), tip(job, b, 1, a, b), tip(job, b, -1, a, b), tip(job, a, -1, a, b)]
 }
 
@@ -119,7 +119,7 @@ fn pieces_of_work(job: Job) -> List<Piece> {
         pieces.push(Piece { corners, pass, a, b: a, start })
       }
 
-      pieces.push(Piece { corners: strip(job, a, b), pass, a, b, start })
+      pieces.push(Piece { corners: rectangle_along(job, a, b), pass, a, b, start })
       start += rounded(length(a, b))
     }
   }
@@ -139,10 +139,10 @@ fn gaps_of(job: Job) -> List<Gap> {
   gaps
 }
 
-fn gap_strips(job: Job) -> List<List<Point>> {
+fn gap_rectangles(job: Job) -> List<List<Point>> {
   gaps_of(job)
     .filter(gap => gap.from.position != gap.to.position)
-    .map(gap => strip(job, gap.from.position, gap.to.position))
+    .map(gap => rectangle_along(job, gap.from.position, gap.to.position))
 }
 
 // Returns how far the machine drove with its middles inside the fields, and how far outside them.
@@ -296,7 +296,7 @@ fn check_return_list(
 fn check_field(job: Job, field: Field, places: [Place], billed: FieldBill) {
   expect billed.name == field.name and billed.member == field.member
 
-  (pieces, gaps) = (pieces_of_work(job), gap_strips(job))
+  (pieces, gaps) = (pieces_of_work(job), gap_rectangles(job))
   var missed = List<Place>(), unknown = Set<Place>(), repeated = 0
   for place in places {
     over = pieces.filter(piece => encloses(job, piece.corners, place))
@@ -380,7 +380,7 @@ fn check_job(job: Job) {
     expect bill(job) fails BadFields.no_cells(index) and index == empty
   } else if indexes.first_where(at => 20 * (alone[at].size - own[at].size) > alone[at].size)
       is some(first) {
-    // The ticket allows any field that it overlaps. NOTES.md says which.
+    // The refusal also names the neighbour that it shares most cells with, or the earliest of them.
     most = indexes.filter(at => at != first).min_by(at => -in_both(alone[first], alone[at]).size)
     neighbour = most else panic("there are two fields")
     expect bill(job) fails BadFields.overlap(field, other, near)

@@ -51,7 +51,7 @@ fn pass_along_the_hedge() -> List<Fix> {
   List.filled_by(51, second => lowered(second, at(2 * second, 10)))
 }
 
-test "nobody pays for a strip that's in both fields, even if both are one member's" {
+test "nobody pays for ground that's in both fields, even if both are one member's" {
   billed = bill(job_of(ann_and_ben(9800), pass_along_the_hedge()))
   expect billed.fields.map(one => (one.cells, one.shared_cells, one.charge)) == [
     (Cells { total: 98_000, worked: 28_000, missed: 70_000 }, 2000, 1.26),

@@ -78,7 +78,7 @@ proof fn swept_gap_is_marked(job: Job, gap: Gap, shapes: [swath.Shape]) {
   require gap.index < job.track.size - 1
   require gap.from == job.track[gap.index], gap.to == job.track[gap.index + 1]
 
-  spec move = track.Move { activity: :unknown, from: gap.index, to: gap.index + 1 }
+  spec move = track.Move { activity: :gap, from: gap.index, to: gap.index + 1 }
 
   require swath.is_swept(move, shapes, Grid { cell_size: job.cell_size }, job.track, job.width)
 

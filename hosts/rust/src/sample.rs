@@ -75,7 +75,7 @@ pub fn morning() -> Job {
     let mut tractor = Tractor::new(-40.0, -10.0);
     tractor.drive_to(0.0, -10.0);
 
-    // Ann's third pass strays by a metre, which leaves a strip on one side and an overlap on the
+    // Ann's third pass strays by a metre, which leaves a miss on one side and an overlap on the
     // other. The last one is lifted at the pond.
     tractor.drill((0.0, 3.0), (120.0, 3.0));
     tractor.drill((120.0, 9.0), (0.0, 9.0));

@@ -4,7 +4,7 @@ use drill_ring::{bill, sample};
 use stet_fieldbill::{stet, BadFields, BillFailure, Cells, GapReason, Job, Money};
 
 #[test]
-fn a_stray_pass_is_an_overlap_and_a_missed_strip() {
+fn a_stray_pass_is_an_overlap_and_a_missed_patch() {
     let meadow = &bill(&sample::morning()).unwrap().fields[0];
     let cells =
         Cells { total: 420_000, worked: 408_000, repeated: 12_000, missed: 12_000, unknown: 0 };
@@ -12,9 +12,9 @@ fn a_stray_pass_is_an_overlap_and_a_missed_strip() {
     assert_eq!(meadow.worked_area, "0.408".parse().unwrap());
     assert_eq!(meadow.charge.to_string(), "18.36");
 
-    let [strip] = &meadow.missed_patches[..] else { panic!("{:?}", meadow.missed_patches) };
-    assert_eq!(strip.south_west, sample::at(0.0, 12.0));
-    assert_eq!(strip.north_east, sample::at(120.0, 13.0));
+    let [patch] = &meadow.missed_patches[..] else { panic!("{:?}", meadow.missed_patches) };
+    assert_eq!(patch.south_west, sample::at(0.0, 12.0));
+    assert_eq!(patch.north_east, sample::at(120.0, 13.0));
 }
 
 #[test]

@@ -89,7 +89,7 @@ fn with_more_fields(job: &Job, west: f64, south: f64) -> Job {
     job.fields.extend((0..1000).map(|index| {
         let (x, north) = (west + 10.0 * f64::from(index), south + 1000.0);
         let corners = [(x, south), (x + 10.0, south), (x + 10.0, north), (x, north)];
-        Field::with_defaults(format!("Strip {index}"), "Ben".into(), sample::ring(&corners))
+        Field::with_defaults(format!("Narrow {index}"), "Ben".into(), sample::ring(&corners))
     }));
     job
 }
