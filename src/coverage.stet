@@ -7,7 +7,7 @@ import ./fields { Layout, Plot, cells_in_field, is_in_plots }
 import ./grid { Grid, Length }
 import ./scan { Band, Scan, has_column }
 import ./sieve
-import ./spans { Span, are_separate, count_among, has_cell }
+import ./spans { Span, add_span, are_separate, cells_in, count_among, end_by, has_cell }
 import ./swath { Shape }
 
 // A field's cells, by what happened to them.
@@ -23,11 +23,8 @@ pub data Cells {
   unknown: Int = 0,
 }
 
-// Missed cells that are side by side, and how many of them are unknown.
-pub data MissedRun { span: Span, unknown: Int }
-
-// What happened in one field. The runs go from south to north and then from west to east.
-pub data Coverage { cells: Cells = Cells {}, missed: List<MissedRun> = [] }
+// What happened in one field. Its missed cells go from south to north, and then from west to east.
+pub data Coverage { cells: Cells = Cells {}, missed: List<Span> = [] }
 
 pub data Survey {
   // One for each of the layout's fields.
@@ -70,15 +67,9 @@ pub spec fn worked_in_field(grid: Grid, shapes: [Shape], plots: [Plot], field: I
   plots.sum(plot => if plot.field == field { worked_in_span(grid, shapes, plot.span) } else { 0 })
 }
 
-pub spec fn cells_in_runs(runs: [MissedRun]) -> Int { runs.sum(run => run.span.to - run.span.from) }
-
-pub spec fn times_in_runs(runs: [MissedRun], row: Int, column: Int) -> Int {
-  runs.count(run => run.span.has(row, column))
-}
-
-// Whether the runs hold each of a field's cells that isn't worked, once, and nothing else.
+// Whether some spans have each of a field's cells that isn't worked, and no other.
 pub spec fn lists_missed(
-  runs: [MissedRun],
+  missed: [Span],
   grid: Grid,
   shapes: [Shape],
   plots: [Plot],
@@ -87,24 +78,15 @@ pub spec fn lists_missed(
   opaque
   every row: Int {
     every column: Int {
-      times_in_runs(runs, row, column)
-        == Int(is_in_plots(plots, field, row, column) and not is_worked(grid, shapes, row, column))
+      has_cell(missed, row, column)
+        == (is_in_plots(plots, field, row, column) and not is_worked(grid, shapes, row, column))
     }
   }
 }
 
-// Whether each run has some cells, they're in order, and no two could be joined into one.
-pub spec fn runs_are_separate(runs: [MissedRun]) -> Bool {
-  (every run in runs { run.span.from < run.span.to }) and every j in 0..runs.size {
-    every i in 0..j { runs[i].span.stops_short_of(runs[j].span) }
-  }
-}
-
-// Whether they're separate, and all come before a cell.
-spec fn lead_up_to(runs: [MissedRun], row: Int, column: Int) -> Bool {
-  runs_are_separate(runs) and every run in runs {
-    run.span.row < row or (run.span.row == row and run.span.to <= column)
-  }
+// Whether the spans are separate, and all come before a cell.
+spec fn lead_up_to(missed: [Span], row: Int, column: Int) -> Bool {
+  are_separate(missed) and end_by(missed, row, column)
 }
 
 pub proof fn no_work_covers_nothing(grid: Grid, shapes: [Shape], plots: [Plot], field: Int) {
@@ -116,7 +98,7 @@ pub fn measure(layout: Layout, shapes: [Shape], width: Length) -> Survey {
   claim result.fields.size == layout.field_count and are_separate(result.along_gaps)
   claim every field, covered in result.fields {
     covered.cells.add_up()
-      and covered.cells.missed == cells_in_runs(covered.missed)
+      and covered.cells.missed == cells_in(covered.missed)
       and covered.cells.total == cells_in_field(layout.plots, field)
       and covered.cells.worked == worked_in_field(layout.grid, shapes, layout.plots, field)
       and covered.cells.unknown == unknown_in_field(layout.grid, shapes, layout.plots, field)
@@ -124,7 +106,7 @@ pub fn measure(layout: Layout, shapes: [Shape], width: Length) -> Survey {
 
   claim every field, covered in result.fields {
     lists_missed(covered.missed, layout.grid, shapes, layout.plots, field)
-      and runs_are_separate(covered.missed)
+      and are_separate(covered.missed)
   }
 
   (work, gaps) = work_and_gaps(shapes)
@@ -147,7 +129,7 @@ pub fn measure(layout: Layout, shapes: [Shape], width: Length) -> Survey {
 
     invariant every field, covered in coverages {
       covered.cells.add_up()
-        and covered.cells.missed == cells_in_runs(covered.missed)
+        and covered.cells.missed == cells_in(covered.missed)
         and covered.cells.total == cells_in_field(layout.plots[..index], field)
         and covered.cells.worked
           == worked_in_field(layout.grid, shapes, layout.plots[..index], field)
@@ -163,7 +145,7 @@ pub fn measure(layout: Layout, shapes: [Shape], width: Length) -> Survey {
       if layout.plots.get(index) is some(next) {
         lead_up_to(covered.missed, next.span.row, next.span.from)
       } else {
-        runs_are_separate(covered.missed)
+        are_separate(covered.missed)
       }
     }
 
@@ -346,7 +328,7 @@ fn Coverage.add(
   claim lead_up_to(@missed, span.row, span.to)
   claim gains_missed(old @missed, @missed, grid, shapes, span)
   claim @cells.add_up() and @cells.total == old @cells.total + span.to - span.from
-  claim @cells.missed - cells_in_runs(@missed) == old @cells.missed - cells_in_runs(old @missed)
+  claim @cells.missed - cells_in(@missed) == old @cells.missed - cells_in(old @missed)
   claim @cells.worked == old @cells.worked + worked_in_span(grid, shapes, span)
   claim @cells.unknown == old @cells.unknown + unknown_in_span(grid, shapes, span)
 
@@ -395,18 +377,12 @@ fn Coverage.add_missed(edit self, span: Span, along_gaps: [Span]) {
   claim @cells.unknown == old @cells.unknown + count_among(along_gaps, span.row, span.from, span.to)
   claim every row: Int {
     every column: Int {
-      times_in_runs(@missed, row, column)
-        == times_in_runs(old @missed, row, column) + Int(span.has(row, column))
+      has_cell(@missed, row, column)
+        == (has_cell(old @missed, row, column) or span.has(row, column))
     }
   }
 
-  unknown = span.cells_among(along_gaps)
   @cells.missed += span.size()
-  @cells.unknown += unknown
-  if edit @missed.last() is some(run) and run.span.row == span.row and run.span.to == span.from {
-    run.span.to = span.to
-    run.unknown += unknown
-  } else {
-    @missed.push(MissedRun { span, unknown })
-  }
+  @cells.unknown += span.cells_among(along_gaps)
+  add_span(edit @missed, span)
 }

@@ -65,13 +65,10 @@ test "a pass across a boundary is shared out, and ground outside the fields isn'
   expect covered([rectangle(4, 0, 9, 1), rectangle(0, 0, 4, 1), rectangle(0, 7, 2, 8)], fixes) == [
     Coverage {
       cells: Cells { total: 5, worked: 3, missed: 2 },
-      missed: [MissedRun { span: Span { row: 0, from: 7, to: 9 }, unknown: 0 }],
+      missed: [Span { row: 0, from: 7, to: 9 }],
     },
     Coverage { cells: Cells { total: 4, worked: 4 } },
-    Coverage {
-      cells: Cells { total: 2, missed: 2 },
-      missed: [MissedRun { span: Span { row: 7, from: 0, to: 2 }, unknown: 0 }],
-    },
+    Coverage { cells: Cells { total: 2, missed: 2 }, missed: [Span { row: 7, from: 0, to: 2 }] },
   ]
 }
 

@@ -3,7 +3,7 @@
 part proofs/outline
 
 import ./grid { Grid, Position }
-import ./spans { Span, are_in_order, has_cell }
+import ./spans { Span, add_span, are_separate, has_cell }
 
 // How many of a ring's first few sides lie due west of a cell's centre.
 spec fn sides_west(grid: Grid, ring: [Position], sides: Int, row: Int, column: Int) -> Int {
@@ -57,7 +57,7 @@ type Crossing { row: Int, column: Int, ring: Size }
 // Returns the cells that are inside the boundary and in none of the holes, from south to north and
 // then from west to east. No two of the spans touch within a row.
 pub fn spans_inside(grid: Grid, boundary: [Position], holes: [List<Position>]) -> List<Span> {
-  claim are_in_order(result)
+  claim are_separate(result)
 
   // **My own field.** No cell is left out, and none is added.
   claim every row: Int {
@@ -131,7 +131,7 @@ fn add_side(edit crossings: List<Crossing>, grid: Grid, a: Position, b: Position
 
 fn spans_between(crossings: [Crossing], hole_count: Size) -> List<Span> {
   proved require is_sorted(crossings), closes_each_row(crossings, 0)
-  claim are_in_order(result)
+  claim are_separate(result)
 
   claim every row: Int {
     every column: Int {
@@ -175,26 +175,4 @@ fn spans_between(crossings: [Crossing], hole_count: Size) -> List<Span> {
 
   proof after_crossings(crossings, hole_count, crossings.size, is_in_ring)
   spans
-}
-
-fn add_span(edit spans: List<Span>, span: Span) {
-  proved require are_in_order(spans),
-    span.from < span.to,
-    every one in spans { one.is_before(span) }
-  claim are_in_order(spans)
-  claim every one in spans {
-    one.row < span.row or (one.row == span.row and one.to <= span.to)
-  }
-
-  claim every row: Int {
-    every column: Int {
-      has_cell(spans, row, column) == (has_cell(old spans, row, column) or span.has(row, column))
-    }
-  }
-
-  if edit spans.last() is some(last) and last.row == span.row and last.to == span.from {
-    last.to = span.to
-  } else {
-    spans.push(span)
-  }
 }

@@ -2,9 +2,8 @@
 
 part proofs/patches
 
-import ./coverage { MissedRun, times_in_runs }
 import ./grid { Grid, Point }
-import ./spans { Span, are_separate, has_cell }
+import ./spans { Span, are_separate, cells_in, has_cell }
 
 // Missed cells of one field that are joined by their sides.
 pub data Patch {
@@ -55,48 +54,47 @@ pub spec fn are_whole(patches: [Patch]) -> Bool {
   }
 }
 
-spec fn have_same_cells(patches: [Patch], runs: [MissedRun]) -> Bool {
+spec fn have_same_cells(patches: [Patch], missed: [Span]) -> Bool {
   every row: Int {
     every column: Int {
-      times_in_patches(patches, row, column) == times_in_runs(runs, row, column)
+      times_in_patches(patches, row, column) == Int(has_cell(missed, row, column))
     }
   }
 }
 
-// Returns the patches, largest first.
-pub fn find(grid: Grid, runs: [MissedRun]) -> List<Patch> {
-  proved require coverage.runs_are_separate(runs)
-  claim result.sum(patch => patch.cells) == coverage.cells_in_runs(runs)
-  claim have_same_cells(result, runs) and are_whole(result)
+// Joins some missed cells into patches, largest first. Those that are in `along_gaps` are unknown.
+pub fn find(grid: Grid, missed: [Span], along_gaps: [Span]) -> List<Patch> {
+  proved require are_separate(missed), are_separate(along_gaps)
+  claim result.sum(patch => patch.cells) == cells_in(missed)
+  claim have_same_cells(result, missed) and are_whole(result)
   claim every patch in result {
     patch.is_true_to_its_spans(grid) and are_separate(patch.spans)
   }
 
-  var groups = group_touching(runs)
+  var groups = group_touching(missed)
   spec joined = groups
   var patches = List<Patch>(), patch_of_group = Map<Size, Size>()
-  for index, run in runs {
-    invariant patches.sum(patch => patch.cells) == coverage.cells_in_runs(runs[..index])
-    invariant have_same_cells(patches, runs[..index])
+  for index, span in missed {
+    invariant patches.sum(patch => patch.cells) == cells_in(missed[..index])
+    invariant have_same_cells(patches, missed[..index])
     invariant every patch in patches { patch.is_true_to_its_spans(grid) }
     invariant every patch in patches {
       index > 0
-        and patch.south_west.y <= runs[index - 1].span.row * grid.cell_size
-        and every span in patch.spans { span.row <= runs[index - 1].span.row }
+        and patch.south_west.y <= missed[index - 1].row * grid.cell_size
+        and every one in patch.spans { one.row <= missed[index - 1].row }
     }
 
     invariant every patch in patches {
       are_separate(patch.spans)
-        and (index == runs.size
-          or every span in patch.spans { span.stops_short_of(runs[index].span) })
+        and (index == missed.size or every one in patch.spans { one.stops_short_of(missed[index]) })
     }
 
     invariant groups.is_ordered() and groups.is_grouped_as(joined)
-    invariant are_filed(patches, patch_of_group, joined, runs, index)
+    invariant are_filed(patches, patch_of_group, joined, missed, index)
 
     at = patch_of_group.get_or_insert(groups.leader(index), patches.size)
     if at == patches.size {
-      corner = grid.corner(run.span.row, run.span.from)
+      corner = grid.corner(span.row, span.from)
       patches.push(Patch {
         cells: 0,
         unknown: 0,
@@ -106,51 +104,50 @@ pub fn find(grid: Grid, runs: [MissedRun]) -> List<Patch> {
       })
     }
 
-    patches[at].add(grid, run)
+    patches[at].add(grid, span, span.cells_among(along_gaps))
   }
 
-  proof filed_patches_are_closed(patches, patch_of_group, joined, runs)
+  proof filed_patches_are_closed(patches, patch_of_group, joined, missed)
   patches.sort_by(patch => -patch.cells)
-  proof closed_patches_are_whole(patches, runs)
+  proof closed_patches_are_whole(patches, missed)
   patches
 }
 
-fn Patch.add(edit self, grid: Grid, run: MissedRun) {
-  span = run.span
+fn Patch.add(edit self, grid: Grid, span: Span, unknown: Int) {
   @cells += span.size()
-  @unknown += run.unknown
+  @unknown += unknown
   @spans.push(span)
 
-  // The runs come from south to north, so the first gave the south side and this gives the north.
+  // The spans come from south to north, so the first gave the south side and this gives the north.
   (start, end) = (grid.corner(span.row, span.from), grid.corner(span.row + 1, span.to))
   @south_west.x = min(@south_west.x, start.x)
   @north_east = Point { x: max(@north_east.x, end.x), y: end.y }
 }
 
-fn group_touching(runs: [MissedRun]) -> Groups {
-  proved require coverage.runs_are_separate(runs)
-  claim result.is_ordered() and result.joins(runs, runs.size)
+fn group_touching(missed: [Span]) -> Groups {
+  proved require are_separate(missed)
+  claim result.is_ordered() and result.joins(missed, missed.size)
 
-  var groups = Groups { parents: List.filled_by(runs.size, index => index) }
+  var groups = Groups { parents: List.filled_by(missed.size, index => index) }
 
-  // The first run that may lie just south of the current one, or of a later one.
+  // The first span that may lie just south of the current one, or of a later one.
   var first_below = 0
-  for index, run in runs {
-    invariant groups.is_ordered() and groups.joins(runs, index) and 0 <= first_below <= index
-    invariant are_passed(runs, first_below, index)
+  for index, span in missed {
+    invariant groups.is_ordered() and groups.joins(missed, index) and 0 <= first_below <= index
+    invariant are_passed(missed, first_below, index)
 
-    below = Span { ..run.span, row: run.span.row - 1 }
-    while runs[first_below].span.is_before(below) {
-      invariant 0 <= first_below <= index and are_passed(runs, first_below, index)
+    below = Span { ..span, row: span.row - 1 }
+    while missed[first_below].is_before(below) {
+      invariant 0 <= first_below <= index and are_passed(missed, first_below, index)
 
       first_below += 1
     }
 
     for other in first_below..index {
-      invariant groups.is_ordered() and groups.joins(runs, index)
-      invariant groups.joins_below(runs, index, other)
+      invariant groups.is_ordered() and groups.joins(missed, index)
+      invariant groups.joins_below(missed, index, other)
 
-      if below.is_before(runs[other].span) { break }
+      if below.is_before(missed[other]) { break }
       groups.join(index, other)
     }
   }

@@ -1,22 +1,11 @@
-import ./samples { at, metre_grid }
+import ./samples { at, metre_grid, spans_in }
 
-// Finds the patches in a picture that has north at the top. Each of its words is one run, and a
-// `?` is a cell that's unknown.
-fn patches_in(picture: [Str]) -> List<Patch> {
-  var runs = List<MissedRun>()
-  for row, line in picture.reversed() {
-    var from = 0
-    for word in line.split(' ') {
-      span = Span { row, from, to: from + word.size }
-      if word.size > 0 { runs.push(MissedRun { span, unknown: word.count("?") }) }
-      from = span.to + 1
-    }
-  }
-
-  find(metre_grid, runs)
+// Finds the patches in a picture, in which a `?` is a cell that lies along a gap.
+fn patches_in(picture: [Text]) -> List<Patch> {
+  find(metre_grid, spans_in(picture), spans_in(picture.map(line => line.replace("#", " "))))
 }
 
-fn sizes_in(picture: [Str]) -> List<Int> { patches_in(picture).map(patch => patch.cells) }
+fn sizes_in(picture: [Text]) -> List<Int> { patches_in(picture).map(patch => patch.cells) }
 
 test "nothing missed is no patch" { expect patches_in([]).is_empty() }
 

@@ -47,6 +47,10 @@ pub spec fn start_by(spans: [Span], row: Int, column: Int) -> Bool {
   every span in spans { span.row < row or (span.row == row and span.from <= column) }
 }
 
+pub spec fn end_by(spans: [Span], row: Int, column: Int) -> Bool {
+  every span in spans { span.row < row or (span.row == row and span.to <= column) }
+}
+
 // Adds a span that starts no earlier than the others, and joins it to the last if they meet.
 pub fn add_span(edit spans: List<Span>, span: Span) {
   proved require span.from < span.to, are_separate(spans), start_by(spans, span.row, span.from)
@@ -55,6 +59,11 @@ pub fn add_span(edit spans: List<Span>, span: Span) {
     every column: Int {
       has_cell(spans, row, column) == (has_cell(old spans, row, column) or span.has(row, column))
     }
+  }
+
+  claim if end_by(old spans, span.row, span.from) {
+    end_by(spans, span.row, span.to)
+      and cells_in(spans) == cells_in(old spans) + span.to - span.from
   }
 
   if edit spans.last() is some(last) and last.row == span.row and span.from <= last.to {
@@ -85,10 +94,7 @@ fn add_uncovered(edit left: List<Span>, span: Span, others: [Span]) {
   proved require span.from < span.to, are_separate(others), are_separate(left)
   proved require every one in left { one.stops_short_of(span) }
   claim are_separate(left)
-  claim every one in left {
-    one.row < span.row or (one.row == span.row and one.to <= span.to)
-  }
-
+  claim end_by(left, span.row, span.to)
   claim every row: Int {
     every column: Int {
       has_cell(left, row, column)

@@ -3,7 +3,6 @@
 part proofs/strips
 
 import ./blocks
-import ./coverage { MissedRun }
 import ./ends { Ends, furthest_apart }
 import ./grid { Grid, Length }
 import ./patches { Patch, times_in_patches }
@@ -161,9 +160,7 @@ fn groups_in(grid: Grid, patch: Patch, along_gaps: [Span], rules: ReturnRules) -
   claim are_groups_of(result, patch, grid, side_of(grid, rules))
 
   wide = blocks.cells_in_blocks(patch.spans, rules.least_width.ceil_div(grid.cell_size))
-  runs = wide.map(span => MissedRun { span, unknown: span.cells_among(along_gaps) })
-  proof runs_have_each_cell_once(runs, wide)
-  patches.find(grid, runs)
+  patches.find(grid, wide, along_gaps)
 }
 
 fn add_large_ones(

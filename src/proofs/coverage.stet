@@ -1,4 +1,4 @@
-// Ties one plot's painted cells to the counts and the runs of its field.
+// Ties one plot's painted cells to the counts and the missed spans of its field.
 
 part of coverage
 
@@ -40,26 +40,26 @@ proof fn counts_two_runs(
   )
 }
 
-// Whether the runs have gained each of a span's cells that isn't worked, once, and nothing else.
+// Whether a list has gained each of a span's cells that isn't worked, and nothing else.
 spec fn gains_missed(
-  before: [MissedRun],
-  after: [MissedRun],
+  before: [Span],
+  after: [Span],
   grid: Grid,
   shapes: [Shape],
   span: Span,
 ) -> Bool {
   every row: Int {
     every column: Int {
-      times_in_runs(after, row, column)
-        == times_in_runs(before, row, column)
-          + Int(span.has(row, column) and not is_worked(grid, shapes, row, column))
+      has_cell(after, row, column)
+        == (has_cell(before, row, column)
+          or (span.has(row, column) and not is_worked(grid, shapes, row, column)))
     }
   }
 }
 
 proof fn lists_one_more_plot(
-  before: [MissedRun],
-  after: [MissedRun],
+  before: [Span],
+  after: [Span],
   layout: Layout,
   shapes: [Shape],
   index: Int,

@@ -1,4 +1,4 @@
-// Shows that runs which touch end up in the same patch.
+// Shows that spans which touch end up in the same patch.
 
 part of patches
 
@@ -54,52 +54,48 @@ proof fn link_moves_root(before: Groups, after: Groups, a: Size, b: Size, member
   }
 }
 
-// Whether the run at `index` is in the same group as each run under it, up to the one at `end`.
-spec fn Groups.joins_below(self, runs: [MissedRun], index: Int, end: Int) -> Bool {
-  0 <= index < runs.size and end <= runs.size and every other in 0..end {
-    if is_under(runs[other].span, runs[index].span) { @root(other) == @root(index) }
+// Whether the span at `index` is in the same group as each span under it, up to the one at `end`.
+spec fn Groups.joins_below(self, missed: [Span], index: Int, end: Int) -> Bool {
+  0 <= index < missed.size and end <= missed.size and every other in 0..end {
+    if is_under(missed[other], missed[index]) { @root(other) == @root(index) }
   }
 }
 
-spec fn Groups.joins(self, runs: [MissedRun], end: Int) -> Bool {
-  every index in 0..end { @joins_below(runs, index, index) }
+spec fn Groups.joins(self, missed: [Span], end: Int) -> Bool {
+  every index in 0..end { @joins_below(missed, index, index) }
 }
 
-// Whether none of the first `count` runs is under the one at `index`, or under a later one.
-spec fn are_passed(runs: [MissedRun], count: Int, index: Int) -> Bool {
-  0 <= index and count <= runs.size and every other in 0..count {
-    every later in index..runs.size { not is_under(runs[other].span, runs[later].span) }
+// Whether none of the first `count` spans is under the one at `index`, or under a later one.
+spec fn are_passed(missed: [Span], count: Int, index: Int) -> Bool {
+  0 <= index and count <= missed.size and every other in 0..count {
+    every later in index..missed.size { not is_under(missed[other], missed[later]) }
   }
 }
 
-// Whether the patches hold just the runs before `end`, each in the patch of its group.
+// Whether the patches hold just the spans before `end`, each in the patch of its group.
 spec fn are_filed(
   patches: [Patch],
   patch_of_group: Map<Size, Size>,
   groups: Groups,
-  runs: [MissedRun],
+  missed: [Span],
   end: Int,
 ) -> Bool {
-  (every index in 0..min(end, runs.size) {
+  (every index in 0..min(end, missed.size) {
     patch_of_group.get(groups.root(index)) is some(at) and at < patches.size
   })
     and every at, patch in patches {
-      (every span in patch.spans {
-        any run in runs { run.span == span }
-      })
-        and every index, run in runs {
-          patch.spans.has(run.span)
-            == (index < end and patch_of_group.get(groups.root(index)) == at)
-        }
+      (every own in patch.spans { missed.has(own) }) and every index, span in missed {
+        patch.spans.has(span) == (index < end and patch_of_group.get(groups.root(index)) == at)
+      }
     }
 }
 
-// Whether a patch is made of whole runs, and has each run that touches one of its own.
-spec fn Patch.is_closed(self, runs: [MissedRun]) -> Bool {
+// Whether a patch is made of whole spans, and has each span that touches one of its own.
+spec fn Patch.is_closed(self, missed: [Span]) -> Bool {
   opaque
-  every span in @spans {
-    (any run in runs { run.span == span }) and every run in runs {
-      if is_under(span, run.span) or is_under(run.span, span) { @spans.has(run.span) }
+  every own in @spans {
+    missed.has(own) and every span in missed {
+      if is_under(own, span) or is_under(span, own) { @spans.has(span) }
     }
   }
 }
@@ -108,15 +104,15 @@ proof fn filed_patches_are_closed(
   patches: [Patch],
   patch_of_group: Map<Size, Size>,
   groups: Groups,
-  runs: [MissedRun],
+  missed: [Span],
 ) {
-  require coverage.runs_are_separate(runs), groups.joins(runs, runs.size)
-  require are_filed(patches, patch_of_group, groups, runs, runs.size)
-  claim every patch in patches { patch.is_closed(runs) }
+  require are_separate(missed), groups.joins(missed, missed.size)
+  require are_filed(patches, patch_of_group, groups, missed, missed.size)
+  claim every patch in patches { patch.is_closed(missed) }
 }
 
-proof fn closed_patches_are_whole(patches: [Patch], runs: [MissedRun]) {
-  require coverage.runs_are_separate(runs), have_same_cells(patches, runs)
-  require every patch in patches { patch.is_closed(runs) }
+proof fn closed_patches_are_whole(patches: [Patch], missed: [Span]) {
+  require are_separate(missed), have_same_cells(patches, missed)
+  require every patch in patches { patch.is_closed(missed) }
   claim are_whole(patches)
 }

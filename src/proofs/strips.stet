@@ -15,20 +15,6 @@ spec fn are_groups_of(groups: [Patch], patch: Patch, grid: Grid, side: Int) -> B
     }
 }
 
-proof fn runs_have_each_cell_once(runs: [MissedRun], spans: [Span]) {
-  require are_separate(spans), runs.size == spans.size
-  require every index, run in runs { run.span == spans[index] }
-  claim every row: Int {
-    every column: Int {
-      coverage.times_in_runs(runs, row, column) == Int(has_cell(spans, row, column))
-    }
-  }
-
-  if runs.size > 0 {
-    runs_have_each_cell_once(runs[..runs.size - 1], spans[..runs.size - 1])
-  }
-}
-
 proof fn is_in_some_patch(all: [Patch], row: Int, column: Int) {
   spec is_held = any patch in all { has_cell(patch.spans, row, column) }
   claim (times_in_patches(all, row, column) > 0) == is_held
