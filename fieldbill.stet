@@ -142,7 +142,7 @@ export fn bill(job: Job) -> Bill fails GridTooCoarse | OutOfOrder | BadFields | 
   claim if succeeds {
     every row: Int {
       every column: Int {
-        if coverage.is_worked(cell_grid, shapes_of(job), row, column) {
+        if swath.is_worked(cell_grid, shapes_of(job), row, column) {
           any leg in 0..job.track.size - 1 { was_reached(job, leg, row, column) }
         }
       }
@@ -293,7 +293,7 @@ export fn bill(job: Job) -> Bill fails GridTooCoarse | OutOfOrder | BadFields | 
 
   prove every row: Int {
     every column: Int {
-      if coverage.is_worked(cell_grid, shapes, row, column) {
+      if swath.is_worked(cell_grid, shapes, row, column) {
         any leg in 0..job.track.size - 1 { was_reached(job, leg, row, column) }
       }
     }
@@ -411,7 +411,7 @@ spec fn lists_missed(
   every row: Int {
     every column: Int {
       is_missed = fields.is_only_in(all_fields, index, cell_grid, row, column)
-        and not coverage.is_worked(cell_grid, shapes, row, column)
+        and not swath.is_worked(cell_grid, shapes, row, column)
       patches.times_in_patches(missed, row, column) == if is_missed { 1 } else { 0 }
     }
   }
@@ -447,7 +447,7 @@ spec fn is_all_worked(job: Job, move: track.Move, shapes: [swath.Shape]) -> Bool
   every row: Int {
     every column: Int {
       if ground.is_well_under(cell_grid, row, column, from, to, job.width) {
-        coverage.is_worked(cell_grid, shapes, row, column)
+        swath.is_worked(cell_grid, shapes, row, column)
       }
     }
   }
@@ -460,7 +460,7 @@ spec fn is_all_along_a_gap(job: Job, gap: Gap, shapes: [swath.Shape]) -> Bool {
       if ground.is_well_under(
         cell_grid, row, column, gap.from.position, gap.to.position, job.width,
       ) {
-        coverage.is_along_a_gap(cell_grid, shapes, row, column)
+        swath.is_along_a_gap(cell_grid, shapes, row, column)
       }
     }
   }

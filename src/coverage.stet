@@ -4,11 +4,11 @@
 part proofs/coverage
 
 import ./fields { Layout, Plot, cells_in_field, is_in_plots }
+import ./gap_search { cells_along_gaps, shows_gaps }
 import ./grid { Grid, Length }
-import ./scan { Band, Scan, has_column }
-import ./sieve
+import ./scan { Band, Scan, are_all_the_work, has_column, work_and_gaps }
 import ./spans { Span, add_span, are_separate, cells_in, count_among, end_by, has_cell }
-import ./swath { Shape }
+import ./swath { Shape, is_along_a_gap, is_worked }
 
 // A field's cells, by what happened to them.
 pub data Cells {
@@ -35,16 +35,6 @@ pub data Survey {
 
 pub spec fn Cells.add_up(self) -> Bool {
   @worked + @missed == @total and 0 <= @repeated <= @worked and 0 <= @unknown <= @missed
-}
-
-// Whether some shape of work covers a cell. It doesn't matter how many do, or what else does.
-pub spec fn is_worked(grid: Grid, shapes: [Shape], row: Int, column: Int) -> Bool {
-  any shape in shapes { shape.mark is :work(_) and shape.covers(grid, row, column) }
-}
-
-// Whether the shape of some gap covers a cell.
-pub spec fn is_along_a_gap(grid: Grid, shapes: [Shape], row: Int, column: Int) -> Bool {
-  any shape in shapes { shape.mark is :gap and shape.covers(grid, row, column) }
 }
 
 spec fn is_unknown(grid: Grid, shapes: [Shape], row: Int, column: Int) -> Bool {
@@ -119,7 +109,7 @@ pub fn measure(layout: Layout, shapes: [Shape], width: Length) -> Survey {
   for index, plot in layout.plots {
     invariant scan.row
       == if index == 0 { Int.min_value() } else { layout.plots[index - 1].span.row }
-    invariant scan.is_in_step(shapes) and are_those(scan.chosen, shapes, false)
+    invariant scan.is_in_step(shapes) and are_all_the_work(scan.chosen, shapes)
     invariant index == 0 or every column: Int {
       has_column(bands, column) == is_worked(layout.grid, shapes, scan.row, column)
     }
@@ -170,69 +160,6 @@ pub fn measure(layout: Layout, shapes: [Shape], width: Length) -> Survey {
   }
 
   Survey { fields: coverages, along_gaps }
-}
-
-// Whether the indexes are those of all the gaps' shapes, or else of all the shapes of work.
-spec fn are_those(chosen: [Size], shapes: [Shape], is_gap: Bool) -> Bool {
-  every index: Size {
-    chosen.has(index) == (index < shapes.size and (shapes[index].mark is :gap) == is_gap)
-  }
-}
-
-// Returns the indexes of the shapes of work, and those of the gaps' shapes.
-fn work_and_gaps(shapes: [Shape]) -> (List<Size>, List<Size>) {
-  claim are_those(result.0, shapes, false) and are_those(result.1, shapes, true)
-
-  var work = List<Size>(), gaps = List<Size>()
-  for index, shape in shapes {
-    if shape.mark is :gap { gaps.push(index) } else { work.push(index) }
-  }
-
-  (work, gaps)
-}
-
-// Whether `along_gaps` has each of a span's cells that lies along a gap, and none of its others.
-spec fn shows_gaps(along_gaps: [Span], grid: Grid, shapes: [Shape], span: Span) -> Bool {
-  every column in span.from..span.to {
-    has_cell(along_gaps, span.row, column) == is_along_a_gap(grid, shapes, span.row, column)
-  }
-}
-
-fn cells_along_gaps(layout: Layout, shapes: [Shape], gaps: [Size]) -> List<Span> {
-  proved require are_those(gaps, shapes, true)
-  claim are_separate(result)
-  claim every plot in layout.plots { shows_gaps(result, layout.grid, shapes, plot.span) }
-
-  if gaps.is_empty() { return [] }
-
-  sieve.covered(layout.grid, ground_of(layout), shapes, gaps)
-}
-
-// Plots with no more cells than this between them are searched as one. It only changes the time.
-const widest_hedge = 256
-
-// Returns spans that hold all the plots' cells, and are few even where the fields are many.
-fn ground_of(layout: Layout) -> List<Span> {
-  claim are_separate(result)
-  claim every plot in layout.plots {
-    every column in plot.span.from..plot.span.to { has_cell(result, plot.span.row, column) }
-  }
-
-  var spans = List<Span>()
-  for index, plot in layout.plots {
-    invariant index == layout.plots.size
-      or every span in spans { span.is_before(layout.plots[index].span) }
-
-    if edit spans.last() is some(last)
-        and last.row == plot.span.row
-        and plot.span.from - last.to <= widest_hedge {
-      last.to = plot.span.to
-    } else {
-      spans.push(plot.span)
-    }
-  }
-
-  spans
 }
 
 // The indexes of the first and the last shape of work that cover a cell. Until one does, they're

@@ -2,7 +2,7 @@
 // indexes, since a long track's shapes are most of a job's memory.
 
 import ./grid { Grid }
-import ./spans { Span, add_span, are_separate, has_cell, start_by }
+import ./spans { Span }
 import ./swath { Shape }
 
 // Whether one of the chosen shapes covers a cell.
@@ -10,6 +10,30 @@ pub spec fn is_covered(grid: Grid, shapes: [Shape], chosen: [Size], row: Int, co
   any index in chosen {
     index < shapes.size and shapes[index].covers(grid, row, column)
   }
+}
+
+pub spec fn are_all_the_work(chosen: [Size], shapes: [Shape]) -> Bool {
+  every index: Size {
+    chosen.has(index) == (index < shapes.size and shapes[index].mark is :work(_))
+  }
+}
+
+pub spec fn are_all_the_gaps(chosen: [Size], shapes: [Shape]) -> Bool {
+  every index: Size {
+    chosen.has(index) == (index < shapes.size and shapes[index].mark is :gap)
+  }
+}
+
+// Returns the indexes of the shapes of work, and those of the gaps' shapes.
+pub fn work_and_gaps(shapes: [Shape]) -> (List<Size>, List<Size>) {
+  claim are_all_the_work(result.0, shapes) and are_all_the_gaps(result.1, shapes)
+
+  var work = List<Size>(), gaps = List<Size>()
+  for index, shape in shapes {
+    if shape.mark is :gap { gaps.push(index) } else { work.push(index) }
+  }
+
+  (work, gaps)
 }
 
 // The cells in one row of the shape with this index.
@@ -82,85 +106,4 @@ pub fn Scan.bands_in(edit self, grid: Grid, shapes: [Shape], row: Int) -> List<B
   }
 
   bands
-}
-
-// Returns those of the spans' cells that the chosen shapes cover, and some cells beside them.
-pub fn covered_beside(grid: Grid, spans: [Span], shapes: [Shape], chosen: [Size]) -> List<Span> {
-  proved require are_separate(spans), every index in chosen { index < shapes.size }
-  claim are_separate(result)
-  claim every row: Int {
-    every column: Int {
-      if has_cell(spans, row, column) {
-        has_cell(result, row, column) == is_covered(grid, shapes, chosen, row, column)
-      }
-    }
-  }
-
-  var scan = Scan(shapes, chosen), covered = List<Span>(), start = 0
-  while start < spans.size {
-    invariant 0 <= start <= spans.size and scan.is_in_step(shapes) and are_separate(covered)
-    invariant every index: Size { scan.chosen.has(index) == chosen.has(index) }
-    invariant start == spans.size
-      or (scan.row <= spans[start].row and every one in covered { one.row < spans[start].row })
-    invariant start == 0 or start == spans.size or spans[start - 1].row < spans[start].row
-    invariant every row: Int {
-      every column: Int {
-        if has_cell(spans[..start], row, column) {
-          has_cell(covered, row, column) == is_covered(grid, shapes, chosen, row, column)
-        }
-      }
-    }
-
-    row = spans[start].row
-    var end = start + 1
-    while end < spans.size and spans[end].row == row { end += 1 }
-
-    bands = scan.bands_in(grid, shapes, row)
-    add_bands(edit covered, row, bands_meeting(spans[start..end], row, bands))
-    start = end
-  }
-
-  covered
-}
-
-// Leaves out the bands that have none of the spans' cells, since a track may stray far from them.
-fn bands_meeting(spans: [Span], row: Int, bands: [Band]) -> List<Band> {
-  proved require are_separate(spans), every band in bands { band.span.row == row }
-  claim every band in result { band.span.row == row and band.span.from < band.span.to }
-  claim every column: Int {
-    if has_cell(spans, row, column) { has_column(result, column) == has_column(bands, column) }
-  }
-
-  var kept = List<Band>()
-  for band in bands {
-    if band.span.meets(spans) { kept.push(band) }
-  }
-
-  kept
-}
-
-// Adds the cells of a row's bands, which may overlap and come in any order.
-fn add_bands(edit spans: List<Span>, row: Int, take bands: List<Band>) {
-  proved require are_separate(spans), every span in spans { span.row < row }
-  proved require every band in bands { band.span.row == row and band.span.from < band.span.to }
-  claim are_separate(spans) and every span in spans { span.row <= row }
-  claim every other: Int {
-    every column: Int {
-      has_cell(spans, other, column)
-        == (has_cell(old spans, other, column) or (other == row and has_column(old bands, column)))
-    }
-  }
-
-  bands.sort_by_int(band => band.span.from)
-  for at, band in bands {
-    invariant every other: Int {
-      every column: Int {
-        has_cell(spans, other, column)
-          == (has_cell(old spans, other, column)
-            or (other == row and has_column(bands[..at], column)))
-      }
-    }
-
-    add_span(edit spans, band.span)
-  }
 }

@@ -74,6 +74,16 @@ pub spec fn Shape.covers(self, grid: Grid, row: Int, column: Int) -> Bool {
     and (any edge in @edges { edge.crosses(row) and not grid.is_east_of(edge, row, column) })
 }
 
+// Whether some shape of work covers a cell. It doesn't matter how many do, or what else does.
+pub spec fn is_worked(grid: Grid, shapes: [Shape], row: Int, column: Int) -> Bool {
+  any shape in shapes { shape.mark is :work(_) and shape.covers(grid, row, column) }
+}
+
+// Whether the shape of some gap covers a cell.
+pub spec fn is_along_a_gap(grid: Grid, shapes: [Shape], row: Int, column: Int) -> Bool {
+  any shape in shapes { shape.mark is :gap and shape.covers(grid, row, column) }
+}
+
 // Whether each of the shape's corners is at most half of `width` from one of two points.
 pub spec fn Shape.is_near(self, grid: Grid, from: Point, to: Point, width: Int) -> Bool {
   opaque

@@ -11,7 +11,7 @@ proof fn work_was_reached(
 ) {
   spec cell_grid = Grid { cell_size: job.cell_size }
 
-  require coverage.is_worked(cell_grid, shapes, row, column)
+  require swath.is_worked(cell_grid, shapes, row, column)
   require every shape in shapes {
     if shape.mark is :work(_) {
       swath.is_from_work(shape, cell_grid, job.track, moves, job.width)

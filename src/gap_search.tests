@@ -25,6 +25,6 @@ test "sifting leaves the same cells bare as scanning every row" (seed: Int) {
     .filled_by(600, at => at - 300)
     .flat_map(row => [Span { row, from: -90, to: -70 }, Span { row, from: row / 10, to: 40 }])
   expect not is_quick_to_scan(spans, shapes, all)
-  expect without(spans, covered(metre_grid, spans, shapes, all))
-    == without(spans, covered_beside(metre_grid, spans, shapes, all))
+  expect left_bare_by_sifting(metre_grid, spans, shapes, all)
+    == without(spans, covered_by_scanning(metre_grid, spans, shapes, all))
 }

@@ -1,6 +1,6 @@
 // What's left of the southern spans still stops short of what's left of the northern ones.
 
-part of sieve
+part of gap_search
 
 proof fn halves_join(spans: [Span], middle: Int, south: [Span], north: [Span]) {
   require are_separate(spans), 0 <= middle <= spans.size, are_separate(south), are_separate(north)
