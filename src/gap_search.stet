@@ -8,7 +8,7 @@ part proofs/gap_search
 import ./fields { Layout }
 import ./grid { Grid }
 import ./scan { Band, Scan, are_all_the_gaps, has_column, is_covered }
-import ./spans { Span, add_span, are_separate, has_cell, start_by, without }
+import ./spans { Span, add_span, are_separate, has_cell, slid_into, start_by, without }
 import ./swath { Shape, is_along_a_gap }
 
 // Whether `along_gaps` has each of a span's cells that lies along a gap, and none of its others.
@@ -229,35 +229,12 @@ fn those_near(grid: Grid, spans: [Span], shapes: [Shape], chosen: [Size]) -> Lis
   }
 
   (first_row, end_row) = rows_of(spans)
-  columns = columns_of(spans)
+  shadow = slid_into(first_row, spans)
   var near = List<Size>()
   for index in chosen {
-    if shapes[index].columns_in(grid, first_row, end_row).meets(columns) { near.push(index) }
+    columns = shapes[index].columns_in(grid, first_row, end_row)
+    if columns.in_row(first_row).meets(shadow) { near.push(index) }
   }
 
   near
-}
-
-// Returns the columns that the spans are in, as spans of row 0.
-fn columns_of(spans: [Span]) -> List<Span> {
-  proved require are_separate(spans)
-  claim are_separate(result)
-  claim every row: Int {
-    every column: Int {
-      if has_cell(spans, row, column) { has_cell(result, 0, column) }
-    }
-  }
-
-  var flat = spans.map(span => Span { ..span, row: 0 })
-  flat.sort_by_int(span => span.from)
-  var columns = List<Span>()
-  for at, span in flat {
-    invariant every column: Int {
-      if has_cell(flat[..at], 0, column) { has_cell(columns, 0, column) }
-    }
-
-    add_span(edit columns, span)
-  }
-
-  columns
 }

@@ -18,6 +18,11 @@ pub fn Span.is_before(self, other: Span) -> Bool {
   @row < other.row or (@row == other.row and @to <= other.from)
 }
 
+// The columns in `from..to`, of no row in particular.
+pub data Columns { from: Int, to: Int }
+
+pub fn Columns.in_row(self, row: Int) -> Span { Span { row, from: @from, to: @to } }
+
 pub spec fn has_cell(spans: [Span], row: Int, column: Int) -> Bool {
   any span in spans { span.has(row, column) }
 }
@@ -71,6 +76,30 @@ pub fn add_span(edit spans: List<Span>, span: Span) {
   } else {
     spans.push(span)
   }
+}
+
+// Returns the cells that the spans would have if they were all slid north or south into one row.
+pub fn slid_into(row: Int, spans: [Span]) -> List<Span> {
+  proved require are_separate(spans)
+  claim are_separate(result)
+  claim every own_row: Int {
+    every column: Int {
+      if has_cell(spans, own_row, column) { has_cell(result, row, column) }
+    }
+  }
+
+  var slid = spans.map(span => Span { ..span, row })
+  slid.sort_by_int(span => span.from)
+  var joined = List<Span>()
+  for at, span in slid {
+    invariant every column: Int {
+      if has_cell(slid[..at], row, column) { has_cell(joined, row, column) }
+    }
+
+    add_span(edit joined, span)
+  }
+
+  joined
 }
 
 // Returns those of the spans' cells that aren't in some others.

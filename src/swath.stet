@@ -5,7 +5,7 @@ part proofs/rounding, proofs/shapes
 
 import ./grid { Edge, Grid, Length, Point, Position, nearest }
 import ./ground
-import ./spans { Span }
+import ./spans { Columns, Span }
 import ./track { Fix, Move }
 
 // The part of the job in which a shape was swept, as two readings of an odometer in millimetres.
@@ -119,9 +119,8 @@ pub fn Shape.span(self, grid: Grid, row: Int) -> Span {
   Span { row, from, to }
 }
 
-// Returns a span of row 0 that has the columns of all the shape's cells in some rows.
-pub fn Shape.columns_in(self, grid: Grid, first_row: Int, end_row: Int) -> Span {
-  claim result.row == 0
+// Returns columns that hold all of the shape's cells in some rows.
+pub fn Shape.columns_in(self, grid: Grid, first_row: Int, end_row: Int) -> Columns {
   claim every row in first_row..end_row {
     every column: Int {
       if @covers(grid, row, column) { result.from <= column < result.to }
@@ -155,7 +154,7 @@ pub fn Shape.columns_in(self, grid: Grid, first_row: Int, end_row: Int) -> Span 
     }
   }
 
-  Span { row: 0, from, to }
+  Columns { from, to }
 }
 
 // Of some cells that both this shape and a later one cover, returns how many the later one covers

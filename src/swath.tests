@@ -66,7 +66,7 @@ test "travel sweeps nothing, and a gap is marked as one" {
 
 test "a slanting shape's columns are those of just the rows that are asked about" {
   [shape] = swept([lowered(0, at(0, 0)), lowered(99, at(50, 50))], 2000) else panic("it's one gap")
-  expect shape.columns_in(metre_grid, 10, 20) == Span { row: 0, from: 9, to: 21 }
+  expect shape.columns_in(metre_grid, 10, 20) == Columns { from: 9, to: 21 }
 
   beyond = shape.columns_in(metre_grid, 60, 70)
   expect beyond.from >= beyond.to
