@@ -1,12 +1,12 @@
-// Counts each field's cells by what happened to them. It goes from south to north, and only paints
-// the part of each plot that the machine reached, so its cost doesn't grow with the fields' area.
+// Counts each field's cells by what happened to them, a plot at a time from south to north.
 
 part proofs/coverage
 
 import ./fields { Layout, Plot, cells_in_field, is_in_plots }
 import ./gap_search { cells_along_gaps, shows_gaps }
 import ./grid { Grid, Length }
-import ./scan { Band, Scan, are_all_the_work, has_column, work_and_gaps }
+import ./painting { Painter, Painting, count_repeats }
+import ./scan { work_and_gaps }
 import ./spans { Span, add_span, are_separate, cells_in, count_among, end_by, has_cell }
 import ./swath { Shape, is_along_a_gap, is_worked }
 
@@ -32,6 +32,9 @@ pub data Survey {
   // These hold the fields' cells that lie along a gap. Those of them that are missed are unknown.
   along_gaps: List<Span>,
 }
+
+// What all the plots are measured against.
+type Sweep { grid: Grid, shapes: [Shape], width: Length, along_gaps: [Span] }
 
 pub spec fn Cells.add_up(self) -> Bool {
   @worked + @missed == @total and 0 <= @repeated <= @worked and 0 <= @unknown <= @missed
@@ -101,21 +104,11 @@ pub fn measure(layout: Layout, shapes: [Shape], width: Length) -> Survey {
 
   (work, gaps) = work_and_gaps(shapes)
   along_gaps = cells_along_gaps(layout, shapes, gaps)
-  var coverages = List.filled(layout.field_count, Coverage {})
-  var scan = Scan(shapes, work), bands = List<Band>()
-
-  // No band has a cell between the last plot and this column, so the plots there needn't look.
-  var clear_to = Int.min_value()
+  sweep = Sweep { grid: layout.grid, shapes, width, along_gaps }
+  var coverages = List.filled(layout.field_count, Coverage {}), painter = Painter(shapes, work)
   for index, plot in layout.plots {
-    invariant scan.row
-      == if index == 0 { Int.min_value() } else { layout.plots[index - 1].span.row }
-    invariant scan.is_in_step(shapes) and are_all_the_work(scan.chosen, shapes)
-    invariant index == 0 or every column: Int {
-      has_column(bands, column) == is_worked(layout.grid, shapes, scan.row, column)
-    }
-
-    invariant index == 0
-      or every column in layout.plots[index - 1].span.to..clear_to { not has_column(bands, column) }
+    invariant index == layout.plots.size
+      or painter.is_ready_for(layout.plots[index].span, layout.grid, shapes)
 
     invariant every field, covered in coverages {
       covered.cells.add_up()
@@ -139,19 +132,9 @@ pub fn measure(layout: Layout, shapes: [Shape], width: Length) -> Survey {
       }
     }
 
-    if index == 0 or plot.span.row != layout.plots[index - 1].span.row {
-      bands = scan.bands_in(layout.grid, shapes, plot.span.row)
-      clear_to = Int.min_value()
-    }
-
-    is_clear = plot.span.to <= clear_to
-    near = if is_clear { bands[..0] } else { bands[..] }
-    reached = part_reached(plot.span, near)
-    cells = paint(reached, near)
-    if cells.is_empty() and not is_clear { clear_to = next_column(bands, plot.span.to) }
-
     spec before = coverages
-    coverages[plot.field].add(plot.span, reached, cells, layout.grid, shapes, along_gaps, width)
+    painted = painter.paint(plot.span, layout.grid, shapes)
+    coverages[plot.field].add(painted, sweep)
     prove every field, covered in coverages {
       lists_missed(covered.missed, layout.grid, shapes, layout.plots[..index + 1], field)
     } by {
@@ -162,96 +145,14 @@ pub fn measure(layout: Layout, shapes: [Shape], width: Length) -> Survey {
   Survey { fields: coverages, along_gaps }
 }
 
-// The indexes of the first and the last shape of work that cover a cell. Until one does, they're
-// the wrong way round, so that painting needs no branch.
-type Cell { first: Int = Int.max_value(), last: Int = -1 }
+fn Coverage.add(edit self, painted: Painting, sweep: Sweep) {
+  spec span = painted.span
+  spec grid = sweep.grid
+  spec shapes = sweep.shapes
 
-fn Cell.is_worked(self) -> Bool { @last >= 0 }
-
-fn Cell.covered_by(self, shape: Size) -> Cell {
-  Cell { first: min(@first, shape), last: max(@last, shape) }
-}
-
-// Returns how many of a span's cells, which are all worked, were covered again on another pass.
-fn count_repeats(span: Span, cells: [Cell], grid: Grid, shapes: [Shape], width: Length) -> Int {
-  claim 0 <= result <= cells.size
-
-  var count = 0, start = 0
-  while start < cells.size {
-    cell = cells[start]
-    var end = start + 1
-    if cell.first < cell.last {
-      while end < cells.size and cells[end] == cell { end += 1 }
-      alike = Span { ..span, from: span.from + start, to: span.from + end }
-      count += shapes[cell.first].repeated_by(shapes[cell.last], grid, alike, width)
-    }
-
-    start = end
-  }
-
-  count
-}
-
-// Returns the first column at or after `from` that's in a band, or else the largest Int.
-fn next_column(bands: [Band], from: Int) -> Int {
-  claim every column in from..result { not has_column(bands, column) }
-
-  var next = Int.max_value()
-  for band in bands {
-    if max(from, band.span.from) < band.span.to { next = min(next, max(from, band.span.from)) }
-  }
-
-  next
-}
-
-// Returns a part of a span that holds all of its cells that are in a band. It may be empty.
-fn part_reached(span: Span, bands: [Band]) -> Span {
-  proved require span.from <= span.to
-  claim result.is_part_of(span)
-  claim every column in span.from..span.to {
-    if has_column(bands, column) { result.from <= column < result.to }
-  }
-
-  var from = span.to, to = span.from
-  for band in bands {
-    if band.span.from < span.to and span.from < band.span.to {
-      from = min(from, max(band.span.from, span.from))
-      to = max(to, min(band.span.to, span.to))
-    }
-  }
-
-  Span { ..span, from, to: max(from, to) }
-}
-
-fn paint(span: Span, bands: [Band]) -> List<Cell> {
-  claim result.size == span.to - span.from
-  claim every offset, cell in result { cell.is_worked() == has_column(bands, span.from + offset) }
-
-  var cells = List.filled(span.size(), Cell {})
-  for band in bands {
-    if band.span.to <= span.from or span.to <= band.span.from { continue }
-    for column in max(span.from, band.span.from)..min(span.to, band.span.to) {
-      cells[column - span.from] = cells[column - span.from].covered_by(band.shape)
-    }
-  }
-
-  cells
-}
-
-// Adds a span, given the cells of the part of it that was reached.
-fn Coverage.add(
-  edit self,
-  span: Span,
-  reached: Span,
-  cells: [Cell],
-  grid: Grid,
-  shapes: [Shape],
-  along_gaps: [Span],
-  width: Length,
-) {
   proved require @cells.add_up(), lead_up_to(@missed, span.row, span.from)
-  proved require shows_work(cells, reached, grid, shapes, span)
-  proved require are_separate(along_gaps), shows_gaps(along_gaps, grid, shapes, span)
+  proved require painted.shows_work(grid, shapes)
+  proved require are_separate(sweep.along_gaps), shows_gaps(sweep.along_gaps, grid, shapes, span)
   claim lead_up_to(@missed, span.row, span.to)
   claim gains_missed(old @missed, @missed, grid, shapes, span)
   claim @cells.add_up() and @cells.total == old @cells.total + span.to - span.from
@@ -259,41 +160,38 @@ fn Coverage.add(
   claim @cells.worked == old @cells.worked + worked_in_span(grid, shapes, span)
   claim @cells.unknown == old @cells.unknown + unknown_in_span(grid, shapes, span)
 
-  @cells.total += span.size()
+  @cells.total += painted.span.size()
 
   // Each time round adds a run of missed cells, and then one of worked cells, which are
-  // `cells[start..at]`. Either may be empty.
-  var from = span.from, at = 0
-  while from < span.to {
-    invariant at == (from - reached.from).clamp(0, cells.size)
+  // `painted.cells[start..at]`. Either may be empty.
+  var from = painted.span.from, at = 0
+  while from < painted.span.to {
+    invariant at == (from - painted.reached.from).clamp(0, painted.cells.size)
     invariant @cells.worked
       == old @cells.worked + worked_in_span(grid, shapes, Span { ..span, to: from })
     invariant @cells.unknown
       == old @cells.unknown + unknown_in_span(grid, shapes, Span { ..span, to: from })
     invariant gains_missed(old @missed, @missed, grid, shapes, Span { ..span, to: from })
 
-    start = end_of_run(cells, at, is_worked: false)
-    at = end_of_run(cells, start, is_worked: true)
-    to = if start < at { reached.from + start } else { span.to }
-    worked = Span { ..span, from: to, to: to + at - start }
-    proof counts_two_runs(grid, shapes, along_gaps, span, from, to, worked.to)
-    if from < to { @add_missed(Span { ..span, from, to }, along_gaps) }
+    start = painted.end_of_run(at, is_worked: false)
+    at = painted.end_of_run(start, is_worked: true)
+    to = if start < at { painted.reached.from + start } else { painted.span.to }
+    worked = Span { ..painted.span, from: to, to: to + at - start }
+    proof counts_two_runs(grid, shapes, sweep.along_gaps, span, from, to, worked.to)
+    if from < to {
+      @add_missed(Span { ..painted.span, from, to }, sweep.along_gaps)
+    }
+
     @cells.worked += worked.size()
-    @cells.repeated += count_repeats(worked, cells[start..at], grid, shapes, width)
+    @cells.repeated += count_repeats(
+      worked,
+      painted.cells[start..at],
+      sweep.grid,
+      sweep.shapes,
+      sweep.width,
+    )
     from = worked.to
   }
-}
-
-// Returns where the cells that are all worked, or all not, end.
-fn end_of_run(cells: [Cell], start: Int, is_worked: Bool) -> Int {
-  proved require 0 <= start <= cells.size
-  claim start <= result <= cells.size
-  claim every at in start..result { cells[at].is_worked() == is_worked }
-  claim result == cells.size or cells[result].is_worked() != is_worked
-
-  var end = start
-  while end < cells.size and cells[end].is_worked() == is_worked { end += 1 }
-  end
 }
 
 fn Coverage.add_missed(edit self, span: Span, along_gaps: [Span]) {

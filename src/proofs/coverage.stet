@@ -2,16 +2,6 @@
 
 part of coverage
 
-// Whether a span's worked cells are those that are painted so, in the part of it that was reached.
-spec fn shows_work(cells: [Cell], reached: Span, grid: Grid, shapes: [Shape], span: Span) -> Bool {
-  reached.is_part_of(span)
-    and cells.size == reached.to - reached.from
-    and every column in span.from..span.to {
-      is_worked(grid, shapes, span.row, column)
-        == (reached.from <= column < reached.to and cells[column - reached.from].is_worked())
-    }
-}
-
 // What a run of missed cells in `from..to`, and then one of worked cells up to `end`, add to a
 // count.
 proof fn counts_two_runs(
