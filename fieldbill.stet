@@ -2,7 +2,7 @@
 
 part src/proofs/bill
 
-import ./src/coverage { Cells, Survey }
+import ./src/coverage { Cells, Coverage }
 import ./src/fields { BadFields, Field, Layout }
 import ./src/grid { Grid, Length }
 import ./src/ground
@@ -204,11 +204,9 @@ export fn bill(job: Job) -> Bill fails GridTooCoarse | OutOfOrder | BadFields | 
 
   // A field's cells and patches come from its coverage, which knows nothing of a return list.
   claim if succeeds {
-    surveyed = coverage.measure(layout_of(job), shapes_of(job), job.width)
-    every index, covered in surveyed.fields {
+    every index, covered in coverage.measure(layout_of(job), shapes_of(job), job.width).fields {
       result.fields[index].cells == covered.cells
-        and result.fields[index].missed_patches
-          == patches.find(cell_grid, covered.missed, surveyed.along_gaps)
+        and result.fields[index].missed_patches == covered.missed_patches
     }
   }
 
@@ -329,7 +327,9 @@ export fn bill(job: Job) -> Bill fails GridTooCoarse | OutOfOrder | BadFields | 
 
   survey = coverage.measure(layout, shapes, job.width)
   var field_bills = List<FieldBill>()
-  for index in 0..survey.fields.size { field_bills.push(bill_field(job, index, layout, survey)) }
+  for index, covered in take survey.fields {
+    field_bills.push(bill_field(job, index, covered, layout.shared_cells[index]))
+  }
 
   if job.return_list is some(rules) {
     add_return_lists(edit field_bills, survey.along_gaps, layout.grid, job.price_per_hectare, rules)
@@ -485,20 +485,16 @@ spec fn stands_still(job: Job) -> Bool {
   }
 }
 
-fn bill_field(job: Job, index: Size, layout: Layout, survey: Survey) -> FieldBill {
-  proved require index < survey.fields.size
-  proved require are_separate(survey.fields[index].missed), are_separate(survey.along_gaps)
-
-  (field, covered) = (job.fields[index], survey.fields[index])
-  worked_area = price.area_of(covered.cells.worked, layout.grid)
+fn bill_field(job: Job, index: Size, take covered: Coverage, shared_cells: Int) -> FieldBill {
+  worked_area = price.area_of(covered.cells.worked, Grid { cell_size: job.cell_size })
   FieldBill {
-    name: field.name,
-    member: field.member,
+    name: job.fields[index].name,
+    member: job.fields[index].member,
     cells: covered.cells,
-    shared_cells: layout.shared_cells[index],
+    shared_cells,
     worked_area,
     charge: price.charge_for(worked_area, job.price_per_hectare),
-    missed_patches: patches.find(layout.grid, covered.missed, survey.along_gaps),
+    missed_patches: covered.missed_patches,
   }
 }
 

@@ -6,7 +6,8 @@ import ./fields { Layout, Plot, cells_in_field, is_in_plots }
 import ./gap_search { cells_along_gaps, shows_gaps }
 import ./grid { Grid, Length }
 import ./painting { Painter, Painting, count_repeats }
-import ./scan { work_and_gaps }
+import ./patches { Patch }
+import ./scan { are_all_the_work, work_and_gaps }
 import ./spans { Span, add_span, are_separate, cells_in, count_among, end_by, has_cell }
 import ./swath { Shape, is_along_a_gap, is_worked }
 
@@ -23,8 +24,8 @@ pub data Cells {
   unknown: Int = 0,
 }
 
-// What happened in one field. Its missed cells go from south to north, and then from west to east.
-pub data Coverage { cells: Cells = Cells {}, missed: List<Span> = [] }
+// What happened in one field. The largest patch comes first.
+pub data Coverage { cells: Cells, missed_patches: List<Patch> }
 
 pub data Survey {
   // One for each of the layout's fields.
@@ -32,9 +33,6 @@ pub data Survey {
   // These hold the fields' cells that lie along a gap. Those of them that are missed are unknown.
   along_gaps: List<Span>,
 }
-
-// What all the plots are measured against.
-type Sweep { grid: Grid, shapes: [Shape], width: Length, along_gaps: [Span] }
 
 pub spec fn Cells.add_up(self) -> Bool {
   @worked + @missed == @total and 0 <= @repeated <= @worked and 0 <= @unknown <= @missed
@@ -60,26 +58,27 @@ pub spec fn worked_in_field(grid: Grid, shapes: [Shape], plots: [Plot], field: I
   plots.sum(plot => if plot.field == field { worked_in_span(grid, shapes, plot.span) } else { 0 })
 }
 
-// Whether some spans have each of a field's cells that isn't worked, and no other.
-pub spec fn lists_missed(
-  missed: [Span],
-  grid: Grid,
-  shapes: [Shape],
-  plots: [Plot],
-  field: Int,
-) -> Bool {
-  opaque
-  every row: Int {
-    every column: Int {
-      has_cell(missed, row, column)
-        == (is_in_plots(plots, field, row, column) and not is_worked(grid, shapes, row, column))
-    }
-  }
+pub spec fn is_missed(layout: Layout, shapes: [Shape], field: Int, row: Int, column: Int) -> Bool {
+  is_in_plots(layout.plots, field, row, column) and not is_worked(layout.grid, shapes, row, column)
 }
 
-// Whether the spans are separate, and all come before a cell.
-spec fn lead_up_to(missed: [Span], row: Int, column: Int) -> Bool {
-  are_separate(missed) and end_by(missed, row, column)
+// Whether the counts are those of a field's cells, and the patches have each missed one once.
+pub spec fn Coverage.is_true_of(self, layout: Layout, shapes: [Shape], field: Int) -> Bool {
+  @cells.add_up()
+    and @cells.total == cells_in_field(layout.plots, field)
+    and @cells.worked == worked_in_field(layout.grid, shapes, layout.plots, field)
+    and @cells.unknown == unknown_in_field(layout.grid, shapes, layout.plots, field)
+    and @cells.missed == @missed_patches.sum(patch => patch.cells)
+    and patches.are_whole(@missed_patches)
+    and (every patch in @missed_patches {
+      patch.is_true_to_its_spans(layout.grid) and are_separate(patch.spans)
+    })
+    and every row: Int {
+      every column: Int {
+        patches.times_in_patches(@missed_patches, row, column)
+          == Int(is_missed(layout, shapes, field, row, column))
+      }
+    }
 }
 
 pub proof fn no_work_covers_nothing(grid: Grid, shapes: [Shape], plots: [Plot], field: Int) {
@@ -89,125 +88,105 @@ pub proof fn no_work_covers_nothing(grid: Grid, shapes: [Shape], plots: [Plot], 
 
 pub fn measure(layout: Layout, shapes: [Shape], width: Length) -> Survey {
   claim result.fields.size == layout.field_count and are_separate(result.along_gaps)
-  claim every field, covered in result.fields {
-    covered.cells.add_up()
-      and covered.cells.missed == cells_in(covered.missed)
-      and covered.cells.total == cells_in_field(layout.plots, field)
-      and covered.cells.worked == worked_in_field(layout.grid, shapes, layout.plots, field)
-      and covered.cells.unknown == unknown_in_field(layout.grid, shapes, layout.plots, field)
-  }
-
-  claim every field, covered in result.fields {
-    lists_missed(covered.missed, layout.grid, shapes, layout.plots, field)
-      and are_separate(covered.missed)
-  }
+  claim every field, covered in result.fields { covered.is_true_of(layout, shapes, field) }
 
   (work, gaps) = work_and_gaps(shapes)
   along_gaps = cells_along_gaps(layout, shapes, gaps)
-  sweep = Sweep { grid: layout.grid, shapes, width, along_gaps }
-  var coverages = List.filled(layout.field_count, Coverage {}), painter = Painter(shapes, work)
-  for index, plot in layout.plots {
-    invariant index == layout.plots.size
-      or painter.is_ready_for(layout.plots[index].span, layout.grid, shapes)
-
-    invariant every field, covered in coverages {
-      covered.cells.add_up()
-        and covered.cells.missed == cells_in(covered.missed)
-        and covered.cells.total == cells_in_field(layout.plots[..index], field)
-        and covered.cells.worked
-          == worked_in_field(layout.grid, shapes, layout.plots[..index], field)
-        and covered.cells.unknown
-          == unknown_in_field(layout.grid, shapes, layout.plots[..index], field)
-    }
-
-    invariant every field, covered in coverages {
-      lists_missed(covered.missed, layout.grid, shapes, layout.plots[..index], field)
-    }
-
-    invariant every covered in coverages {
-      if layout.plots.get(index) is some(next) {
-        lead_up_to(covered.missed, next.span.row, next.span.from)
-      } else {
-        are_separate(covered.missed)
-      }
-    }
-
-    spec before = coverages
-    painted = painter.paint(plot.span, layout.grid, shapes)
-    coverages[plot.field].add(painted, sweep)
-    prove every field, covered in coverages {
-      lists_missed(covered.missed, layout.grid, shapes, layout.plots[..index + 1], field)
-    } by {
-      lists_one_more_plot(before[field].missed, covered.missed, layout, shapes, index, field)
-    }
+  var coverages = List<Coverage>()
+  for tally in take tally_work(layout, shapes, work, width) {
+    coverages.push(tally.coverage(layout.grid, along_gaps))
   }
 
   Survey { fields: coverages, along_gaps }
 }
 
-fn Coverage.add(edit self, painted: Painting, sweep: Sweep) {
-  spec span = painted.span
-  spec grid = sweep.grid
-  spec shapes = sweep.shapes
+// The work in those of a field's plots that have been painted so far.
+type Tally { total: Int = 0, worked: Int = 0, repeated: Int = 0, missed: List<Span> = [] }
 
-  proved require @cells.add_up(), lead_up_to(@missed, span.row, span.from)
+// Returns a tally for each field.
+fn tally_work(
+  layout: Layout,
+  shapes: [Shape],
+  take work: List<Size>,
+  width: Length,
+) -> List<Tally> {
+  proved require are_all_the_work(work, shapes)
+  claim result.size == layout.field_count
+  claim every field, tally in result {
+    tally.is_true_of(layout.grid, shapes, layout.plots, field) and are_separate(tally.missed)
+  }
+
+  var tallies = List.filled(layout.field_count, Tally {}), painter = Painter(shapes, work)
+  for index, plot in layout.plots {
+    invariant index == layout.plots.size
+      or painter.is_ready_for(layout.plots[index].span, layout.grid, shapes)
+    invariant every field, tally in tallies {
+      tally.is_true_of(layout.grid, shapes, layout.plots[..index], field)
+    }
+
+    invariant every tally in tallies {
+      tally.adds_up()
+        and are_separate(tally.missed)
+        and (index == layout.plots.size
+          or end_by(tally.missed, layout.plots[index].span.row, layout.plots[index].span.from))
+    }
+
+    spec before = tallies
+    painted = painter.paint(plot.span, layout.grid, shapes)
+    tallies[plot.field].add(painted, layout.grid, shapes, width)
+    prove every field, tally in tallies {
+      tally.is_true_of(layout.grid, shapes, layout.plots[..index + 1], field)
+    } by {
+      one_more_plot(before[field], tally, layout, shapes, index, field)
+    }
+  }
+
+  tallies
+}
+
+fn Tally.add(edit self, painted: Painting, grid: Grid, shapes: [Shape], width: Length) {
+  proved require @adds_up(),
+    are_separate(@missed),
+    end_by(@missed, painted.span.row, painted.span.from)
   proved require painted.shows_work(grid, shapes)
-  proved require are_separate(sweep.along_gaps), shows_gaps(sweep.along_gaps, grid, shapes, span)
-  claim lead_up_to(@missed, span.row, span.to)
-  claim gains_missed(old @missed, @missed, grid, shapes, span)
-  claim @cells.add_up() and @cells.total == old @cells.total + span.to - span.from
-  claim @cells.missed - cells_in(@missed) == old @cells.missed - cells_in(old @missed)
-  claim @cells.worked == old @cells.worked + worked_in_span(grid, shapes, span)
-  claim @cells.unknown == old @cells.unknown + unknown_in_span(grid, shapes, span)
-
-  @cells.total += painted.span.size()
+  claim @adds_up() and are_separate(@missed) and end_by(@missed, painted.span.row, painted.span.to)
+  claim @gains(old self, grid, shapes, painted.span)
 
   // Each time round adds a run of missed cells, and then one of worked cells, which are
   // `painted.cells[start..at]`. Either may be empty.
-  var from = painted.span.from, at = 0
-  while from < painted.span.to {
+  span = painted.span
+  var from = span.from, at = 0
+  while from < span.to {
+    invariant span.from <= from <= span.to
     invariant at == (from - painted.reached.from).clamp(0, painted.cells.size)
-    invariant @cells.worked
-      == old @cells.worked + worked_in_span(grid, shapes, Span { ..span, to: from })
-    invariant @cells.unknown
-      == old @cells.unknown + unknown_in_span(grid, shapes, Span { ..span, to: from })
-    invariant gains_missed(old @missed, @missed, grid, shapes, Span { ..span, to: from })
+    invariant @adds_up() and are_separate(@missed) and end_by(@missed, span.row, from)
+    invariant @gains(old self, grid, shapes, Span { ..span, to: from })
 
     start = painted.end_of_run(at, is_worked: false)
     at = painted.end_of_run(start, is_worked: true)
-    to = if start < at { painted.reached.from + start } else { painted.span.to }
-    worked = Span { ..painted.span, from: to, to: to + at - start }
-    proof counts_two_runs(grid, shapes, sweep.along_gaps, span, from, to, worked.to)
-    if from < to {
-      @add_missed(Span { ..painted.span, from, to }, sweep.along_gaps)
-    }
-
-    @cells.worked += worked.size()
-    @cells.repeated += count_repeats(
-      worked,
-      painted.cells[start..at],
-      sweep.grid,
-      sweep.shapes,
-      sweep.width,
-    )
+    to = if start < at { painted.reached.from + start } else { span.to }
+    worked = Span { ..span, from: to, to: to + at - start }
+    proof counts_two_runs(grid, shapes, span, from, to, worked.to)
+    if from < to { add_span(edit @missed, Span { ..span, from, to }) }
+    @total += worked.to - from
+    @worked += worked.size()
+    @repeated += count_repeats(worked, painted.cells[start..at], grid, shapes, width)
     from = worked.to
   }
 }
 
-fn Coverage.add_missed(edit self, span: Span, along_gaps: [Span]) {
-  proved require span.from < span.to,
-    lead_up_to(@missed, span.row, span.from),
-    are_separate(along_gaps)
-  claim lead_up_to(@missed, span.row, span.to)
-  claim @cells.unknown == old @cells.unknown + count_among(along_gaps, span.row, span.from, span.to)
-  claim every row: Int {
-    every column: Int {
-      has_cell(@missed, row, column)
-        == (has_cell(old @missed, row, column) or span.has(row, column))
-    }
+// The patches count the unknown cells, so that each missed span is only looked up once.
+fn Tally.coverage(self, grid: Grid, along_gaps: [Span]) -> Coverage {
+  proved require are_separate(@missed), are_separate(along_gaps)
+
+  missed_patches = patches.find(grid, @missed, along_gaps)
+  cells = Cells {
+    total: @total,
+    worked: @worked,
+    repeated: @repeated,
+    missed: @total - @worked,
+    unknown: missed_patches.sum(patch => patch.unknown),
   }
 
-  @cells.missed += span.size()
-  @cells.unknown += span.cells_among(along_gaps)
-  add_span(edit @missed, span)
+  Coverage { cells, missed_patches }
 }

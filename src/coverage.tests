@@ -62,14 +62,15 @@ test "the cells along gaps that cross are each counted once, in any part of a ro
 test "a pass across a boundary is shared out, and ground outside the fields isn't counted" {
   var fixes = List<Fix>()
   drill(edit fixes, [at(-5, 0), at(7, 0)])
-  expect covered([rectangle(4, 0, 9, 1), rectangle(0, 0, 4, 1), rectangle(0, 7, 2, 8)], fixes) == [
-    Coverage {
-      cells: Cells { total: 5, worked: 3, missed: 2 },
-      missed: [Span { row: 0, from: 7, to: 9 }],
-    },
-    Coverage { cells: Cells { total: 4, worked: 4 } },
-    Coverage { cells: Cells { total: 2, missed: 2 }, missed: [Span { row: 7, from: 0, to: 2 }] },
+  found = covered([rectangle(4, 0, 9, 1), rectangle(0, 0, 4, 1), rectangle(0, 7, 2, 8)], fixes)
+  expect found.map(one => one.cells) == [
+    Cells { total: 5, worked: 3, missed: 2 },
+    Cells { total: 4, worked: 4 },
+    Cells { total: 2, missed: 2 },
   ]
+
+  expect found.map(one => one.missed_patches.flat_map(patch => patch.spans))
+    == [[Span { row: 0, from: 7, to: 9 }], [], [Span { row: 7, from: 0, to: 2 }]]
 }
 
 test "a wild fix on the far side of the map costs only the rows that have fields" {

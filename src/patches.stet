@@ -3,7 +3,7 @@
 part proofs/patches
 
 import ./grid { Grid, Point }
-import ./spans { Span, are_separate, cells_in, has_cell }
+import ./spans { Span, are_separate, cells_in, cells_in_both, has_cell }
 
 // Missed cells of one field that are joined by their sides.
 pub data Patch {
@@ -66,6 +66,7 @@ spec fn have_same_cells(patches: [Patch], missed: [Span]) -> Bool {
 pub fn find(grid: Grid, missed: [Span], along_gaps: [Span]) -> List<Patch> {
   proved require are_separate(missed), are_separate(along_gaps)
   claim result.sum(patch => patch.cells) == cells_in(missed)
+  claim result.sum(patch => patch.unknown) == cells_in_both(missed, along_gaps)
   claim have_same_cells(result, missed) and are_whole(result)
   claim every patch in result {
     patch.is_true_to_its_spans(grid) and are_separate(patch.spans)
@@ -76,6 +77,7 @@ pub fn find(grid: Grid, missed: [Span], along_gaps: [Span]) -> List<Patch> {
   var patches = List<Patch>(), patch_of_group = Map<Size, Size>()
   for index, span in missed {
     invariant patches.sum(patch => patch.cells) == cells_in(missed[..index])
+    invariant patches.sum(patch => patch.unknown) == cells_in_both(missed[..index], along_gaps)
     invariant have_same_cells(patches, missed[..index])
     invariant every patch in patches { patch.is_true_to_its_spans(grid) }
     invariant every patch in patches {

@@ -182,6 +182,10 @@ pub spec fn count_among(spans: [Span], row: Int, from: Int, to: Int) -> Int {
   range_list(from, to).count(column => has_cell(spans, row, column))
 }
 
+pub spec fn cells_in_both(spans: [Span], others: [Span]) -> Int {
+  spans.sum(span => count_among(others, span.row, span.from, span.to))
+}
+
 // Returns how many of a span's cells are in some others.
 pub fn Span.cells_among(self, spans: [Span]) -> Int {
   proved require @from < @to, are_separate(spans)

@@ -1,55 +1,64 @@
-// Ties one plot's painted cells to the counts and the missed spans of its field.
+// Ties a field's tally to its plots, and its unknown cells to the spans along the gaps.
 
 part of coverage
 
+spec fn Tally.adds_up(self) -> Bool {
+  @worked + cells_in(@missed) == @total and 0 <= @repeated <= @worked
+}
+
+spec fn unknown_in(grid: Grid, shapes: [Shape], missed: [Span]) -> Int {
+  missed.sum(span => unknown_in_span(grid, shapes, span))
+}
+
+// Whether the tally is that of a field's cells in some plots.
+spec fn Tally.is_true_of(self, grid: Grid, shapes: [Shape], plots: [Plot], field: Int) -> Bool {
+  opaque
+  @adds_up()
+    and @total == cells_in_field(plots, field)
+    and @worked == worked_in_field(grid, shapes, plots, field)
+    and unknown_in(grid, shapes, @missed) == unknown_in_field(grid, shapes, plots, field)
+    and every row: Int {
+      every column: Int {
+        has_cell(@missed, row, column)
+          == (is_in_plots(plots, field, row, column) and not is_worked(grid, shapes, row, column))
+      }
+    }
+}
+
+// Whether the tally is an earlier one, with just a span's cells added.
+spec fn Tally.gains(self, before: Tally, grid: Grid, shapes: [Shape], span: Span) -> Bool {
+  @total == before.total + span.to - span.from
+    and @worked == before.worked + worked_in_span(grid, shapes, span)
+    and unknown_in(grid, shapes, @missed)
+      == unknown_in(grid, shapes, before.missed) + unknown_in_span(grid, shapes, span)
+    and every row: Int {
+      every column: Int {
+        has_cell(@missed, row, column)
+          == (has_cell(before.missed, row, column)
+            or (span.has(row, column) and not is_worked(grid, shapes, row, column)))
+      }
+    }
+}
+
 // What a run of missed cells in `from..to`, and then one of worked cells up to `end`, add to a
 // count.
-proof fn counts_two_runs(
-  grid: Grid,
-  shapes: [Shape],
-  along_gaps: [Span],
-  span: Span,
-  from: Int,
-  to: Int,
-  end: Int,
-) {
-  require span.from <= from <= to <= end <= span.to, shows_gaps(along_gaps, grid, shapes, span)
+proof fn counts_two_runs(grid: Grid, shapes: [Shape], span: Span, from: Int, to: Int, end: Int) {
+  require span.from <= from <= to <= end <= span.to
   require every column in from..end { is_worked(grid, shapes, span.row, column) == (column >= to) }
 
   spec (before, after) = (Span { ..span, to: from }, Span { ..span, to: end })
   claim worked_in_span(grid, shapes, after) == worked_in_span(grid, shapes, before) + end - to
   claim unknown_in_span(grid, shapes, after)
-    == unknown_in_span(grid, shapes, before) + count_among(along_gaps, span.row, from, to)
+    == unknown_in_span(grid, shapes, before)
+      + unknown_in_span(grid, shapes, Span { ..span, from, to })
 
   range_list_join(span.from, from, to)
   range_list_join(span.from, to, end)
-  count_same(
-    range_list(from, to),
-    column => is_unknown(grid, shapes, span.row, column),
-    column => has_cell(along_gaps, span.row, column),
-  )
 }
 
-// Whether a list has gained each of a span's cells that isn't worked, and nothing else.
-spec fn gains_missed(
-  before: [Span],
-  after: [Span],
-  grid: Grid,
-  shapes: [Shape],
-  span: Span,
-) -> Bool {
-  every row: Int {
-    every column: Int {
-      has_cell(after, row, column)
-        == (has_cell(before, row, column)
-          or (span.has(row, column) and not is_worked(grid, shapes, row, column)))
-    }
-  }
-}
-
-proof fn lists_one_more_plot(
-  before: [Span],
-  after: [Span],
+proof fn one_more_plot(
+  before: Tally,
+  after: Tally,
   layout: Layout,
   shapes: [Shape],
   index: Int,
@@ -59,12 +68,12 @@ proof fn lists_one_more_plot(
 
   spec (plots, span) = (layout.plots, layout.plots[index].span)
 
-  require lists_missed(before, layout.grid, shapes, plots[..index], field)
+  require before.is_true_of(layout.grid, shapes, plots[..index], field)
   require if plots[index].field == field {
-    gains_missed(before, after, layout.grid, shapes, span)
+    after.adds_up() and after.gains(before, layout.grid, shapes, span)
   } else {
     after == before
   }
 
-  claim lists_missed(after, layout.grid, shapes, plots[..index + 1], field)
+  claim after.is_true_of(layout.grid, shapes, plots[..index + 1], field)
 }
