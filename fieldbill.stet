@@ -6,6 +6,7 @@ import ./src/coverage { Cells, Coverage }
 import ./src/fields { BadFields, Field, Layout }
 import ./src/grid { Grid, Length }
 import ./src/ground
+import ./src/members { MemberBill, bill_members, charged_to, lists_each_member_once }
 import ./src/overlaps { SharedGround }
 import ./src/patches { Patch }
 import ./src/price { Hectares, Money, Price, TooLarge }
@@ -59,14 +60,6 @@ pub data FieldBill {
   missed_patches: List<Patch>,
   // This is none unless the job asks for it.
   return_list: ReturnList? = none,
-}
-
-pub data MemberBill {
-  member: Text,
-  // What they owe: the sum of their fields' charges.
-  charge: Money,
-  // The sum of their fields' costs to finish, if the job asks for a return list.
-  cost_to_finish: Money? = none,
 }
 
 pub data Bill {
@@ -576,99 +569,4 @@ fn return_list_for(
     scraps: billed.cells.missed - in_strips,
     cost_to_finish: price.charge_for(finished_area, per_hectare) - billed.charge,
   }
-}
-
-spec fn charged_to(member: Str, field_bills: [FieldBill]) -> Int {
-  field_bills.sum(billed => if billed.member == member { billed.charge.units } else { 0 })
-}
-
-spec fn quoted_to(member: Str, field_bills: [FieldBill]) -> Int {
-  field_bills.sum(billed => {
-    if billed.member == member and billed.return_list is some(list) {
-      list.cost_to_finish.units
-    } else {
-      0
-    }
-  })
-}
-
-spec fn has_a_list(member: Str, field_bills: [FieldBill]) -> Bool {
-  any billed in field_bills { billed.member == member and billed.return_list is not none }
-}
-
-// Whether a member gets the sum of their fields' costs to finish, or none if those have no lists.
-spec fn MemberBill.is_quoted_for(self, field_bills: [FieldBill]) -> Bool {
-  opaque
-  (@cost_to_finish is not none) == has_a_list(@member, field_bills)
-    and (@cost_to_finish else 0).units == quoted_to(@member, field_bills)
-}
-
-spec fn lists_each_member_once(members: [MemberBill], field_bills: [FieldBill]) -> Bool {
-  (every billed in field_bills {
-    any owed in members { owed.member == billed.member }
-  })
-    and (every owed in members {
-      any billed in field_bills { billed.member == owed.member }
-    })
-    and every j in 0..members.size {
-      every i in 0..j { members[i].member != members[j].member }
-    }
-}
-
-fn bill_members(field_bills: [FieldBill]) -> List<MemberBill> fails TooLarge {
-  claim if succeeds { lists_each_member_once(result, field_bills) }
-  claim if succeeds {
-    result.sum(owed => owed.charge.units) == field_bills.sum(billed => billed.charge.units)
-  }
-
-  claim if succeeds {
-    every owed in result { owed.charge.units == charged_to(owed.member, field_bills) }
-  }
-
-  claim if succeeds {
-    every owed in result { owed.is_quoted_for(field_bills) }
-  }
-
-  var totals = Map<Text, Money>()
-  for index, billed in field_bills {
-    invariant every member: Text {
-      (totals.get(member) else 0).units == charged_to(member, field_bills[..index])
-    }
-
-    invariant every member: Text {
-      totals.has(member) == any earlier in field_bills[..index] { earlier.member == member }
-    }
-
-    invariant totals.values().sum(total => total.units)
-      == field_bills[..index].sum(earlier => earlier.charge.units)
-
-    edit total = totals.get_or_insert(billed.member, 0)
-    total = total.checked_add(billed.charge) else fail TooLarge {}
-  }
-
-  quotes = costs_to_finish(field_bills)
-  totals.map((member, charge) => MemberBill { member, charge, cost_to_finish: quotes.get(member) })
-}
-
-spec fn are_quotes(totals: Map<Text, Money>, field_bills: [FieldBill]) -> Bool {
-  every member: Text {
-    totals.has(member) == has_a_list(member, field_bills)
-      and (totals.get(member) else 0).units == quoted_to(member, field_bills)
-  }
-}
-
-// Returns the total for each member whose fields have return lists.
-fn costs_to_finish(field_bills: [FieldBill]) -> Map<Text, Money> fails TooLarge {
-  claim if succeeds { are_quotes(result, field_bills) }
-
-  var totals = Map<Text, Money>()
-  for index, billed in field_bills {
-    invariant are_quotes(totals, field_bills[..index])
-
-    list = billed.return_list else continue
-    edit total = totals.get_or_insert(billed.member, 0)
-    total = total.checked_add(list.cost_to_finish) else fail TooLarge {}
-  }
-
-  totals
 }

@@ -1,9 +1,10 @@
 // What must never happen to a member, however the shapes are drawn.
 
 import random
-import /fieldbill { Bill, FieldBill, Job, MemberBill, bill }
+import /fieldbill { Bill, FieldBill, Job, bill }
 import /src/fields { BadFields, Field }
 import /src/grid { Point, Position }
+import /src/members { MemberBill }
 import /src/samples
 import /src/track { Fix }
 import ./jobs { crowded_job_from, job_from, with_coarse_stamps, with_return_list }

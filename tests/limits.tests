@@ -1,9 +1,10 @@
 // Pins what a bill says at the limits that README.md and NOTES.md warn of.
 
-import /fieldbill { Bill, Job, MemberBill, bill }
+import /fieldbill { Bill, Job, bill }
 import /src/coverage { Cells }
 import /src/fields { Field }
 import /src/grid { Point }
+import /src/members { MemberBill }
 import /src/samples { at, field, lowered, raised, rectangle }
 import /src/strips { ReturnRules }
 import /src/track { Fix, TrackRules }

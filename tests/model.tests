@@ -1,11 +1,12 @@
 // A slow, plain version of the rules, which asks each cell about each shape. It shares only the
 // types with the library.
 
-import /fieldbill { FieldBill, Job, MemberBill, ReturnList, bill }
+import /fieldbill { FieldBill, Job, ReturnList, bill }
 import /src/coverage { Cells }
 import /src/ends { Ends }
 import /src/fields { BadFields, Field }
 import /src/grid { Point }
+import /src/members { MemberBill }
 import /src/overlaps { SharedGround }
 import /src/patches { Patch }
 import /src/price { Money }

@@ -1,9 +1,10 @@
 // Bills neighbours whose boundaries lie over each other. Lengths here are in millimetres.
 
-import /fieldbill { Bill, FieldBill, Job, MemberBill, bill }
+import /fieldbill { Bill, FieldBill, Job, bill }
 import /src/coverage { Cells }
 import /src/fields { BadFields, Field }
 import /src/grid { Point }
+import /src/members { MemberBill }
 import /src/samples { at, field, lowered, raised }
 import /src/track { Fix }
 import /src/travel { Travel }

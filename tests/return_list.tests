@@ -1,8 +1,9 @@
 // Asks for return lists. Lengths here are in millimetres, except that `at` takes metres.
 
-import /fieldbill { Job, MemberBill, ReturnList, bill }
+import /fieldbill { Job, ReturnList, bill }
 import /src/fields { Field }
 import /src/grid { Point }
+import /src/members { MemberBill }
 import /src/price { Money, TooLarge }
 import /src/samples { at, lowered, raised }
 import /src/strips { ReturnRules }
