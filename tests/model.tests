@@ -1,7 +1,7 @@
 // A slow, plain version of the rules, which asks each cell about each shape. It shares only the
 // types with the library.
 
-import /fieldbill { FieldBill, Job, ReturnList, bill }
+import /fieldbill { FieldBill, Job, bill }
 import /src/coverage { Cells }
 import /src/ends { Ends }
 import /src/fields { BadFields, Field }
@@ -10,6 +10,7 @@ import /src/members { MemberBill }
 import /src/overlaps { SharedGround }
 import /src/patches { Patch }
 import /src/price { Money }
+import /src/return_lists { ReturnList }
 import /src/strips { ReturnRules }
 import /src/track { Gap, GapReason }
 import /src/travel { Travel }

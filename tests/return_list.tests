@@ -1,10 +1,11 @@
 // Asks for return lists. Lengths here are in millimetres, except that `at` takes metres.
 
-import /fieldbill { Job, ReturnList, bill }
+import /fieldbill { Job, bill }
 import /src/fields { Field }
 import /src/grid { Point }
 import /src/members { MemberBill }
 import /src/price { Money, TooLarge }
+import /src/return_lists { ReturnList }
 import /src/samples { at, lowered, raised }
 import /src/strips { ReturnRules }
 import /src/track { Fix }
