@@ -1,6 +1,6 @@
 // Turns a shared machine's track into a bill for the ground that it worked in each member's fields.
 
-part src/proofs/bill
+part src/terms, src/proofs/bill
 
 import ./src/coverage { Cells, Coverage }
 import ./src/fields { BadFields, Field, Layout }
@@ -11,9 +11,9 @@ import ./src/overlaps { SharedGround }
 import ./src/patches { Patch }
 import ./src/price { Hectares, Money, Price, TooLarge }
 import ./src/return_lists { ReturnList, add_return_lists }
-import ./src/spans { Span, are_separate, cells_in }
+import ./src/spans { cells_in }
 import ./src/stamps { Timing }
-import ./src/strips { ReturnRules, Strip }
+import ./src/strips { ReturnRules }
 import ./src/swath
 import ./src/track { Fix, Gap, OutOfOrder, TrackRules }
 import ./src/travel { Travel }
@@ -74,18 +74,12 @@ GridTooCoarse is Shown {
 export fn bill(job: Job) -> Bill fails GridTooCoarse | OutOfOrder | BadFields | TooLarge {
   spec cell_grid = Grid { cell_size: job.cell_size }
 
+  // The names in bold are those of README.md's "What's proved", in the same order.
+
+  // **My own field.** Each field has a bill. The cells that are counted for it are those that its
+  // boundary and holes give it, and that no other field's do.
   claim if succeeds { result.fields.size == job.fields.size }
 
-  // **Adds up.**
-  claim if succeeds {
-    every billed in result.fields {
-      billed.cells.add_up()
-        and billed.missed_patches.sum(patch => patch.cells) == billed.cells.missed
-    }
-  }
-
-  // **My own field.** The cells that are counted for a field are those that its boundary and holes
-  // give it, and that no other field's do.
   claim if succeeds {
     every index in 0..job.fields.size {
       fields.lays_out(layout_of(job).plots, index, cell_grid, job.fields)
@@ -97,7 +91,7 @@ export fn bill(job: Job) -> Bill fails GridTooCoarse | OutOfOrder | BadFields | 
     every plot in layout_of(job).plots { not plot.is_disputed(cell_grid, job.fields) }
   }
 
-  // **Billed once.** The count is of the field's own cells, and not of the times they were crossed.
+  // The count is of the field's own cells, and not of the times they were crossed.
   claim if succeeds {
     every index, billed in result.fields {
       billed.cells.total == fields.cells_in_field(layout_of(job).plots, index)
@@ -106,7 +100,8 @@ export fn bill(job: Job) -> Bill fails GridTooCoarse | OutOfOrder | BadFields | 
     }
   }
 
-  // **Shared.** A field gives up each cell that another has too, and those are at most a twentieth.
+  // **Shared ground.** A field gives up each cell that another has too, and those are at most a
+  // twentieth of it.
   claim if succeeds {
     every index, billed in result.fields {
       alone = job.fields[index].spans(cell_grid)
@@ -132,10 +127,19 @@ export fn bill(job: Job) -> Bill fails GridTooCoarse | OutOfOrder | BadFields | 
     }
   }
 
-  // And the other way round: each cell that a move of work passes well over counts as worked.
+  // **Nothing left out.** Each cell that a move of work passes well over counts as worked. The
+  // claims on `track.moves` say which legs are in a move.
   claim if succeeds {
     every move in track.moves(job.track, timing_of(job), job.rules) {
       if move.activity is :work { is_all_worked(job, move, shapes_of(job)) }
+    }
+  }
+
+  // **Adds up.** Worked and missed cells make the total, and the patches make the missed cells.
+  claim if succeeds {
+    every billed in result.fields {
+      billed.cells.add_up()
+        and billed.missed_patches.sum(patch => patch.cells) == billed.cells.missed
     }
   }
 
@@ -147,7 +151,63 @@ export fn bill(job: Job) -> Bill fails GridTooCoarse | OutOfOrder | BadFields | 
     }
   }
 
-  // **Checkable.** The field's own member is charged for those cells, and for nothing else.
+  // **Gaps.** They're reported. The claims on `track.gaps` and `gap_reason` say which legs they
+  // are.
+  claim if succeeds {
+    result.gaps == track.gaps(job.track, timing_of(job), job.rules)
+  }
+
+  // The cells along a gap are counted as unknown, unless another pass worked them.
+  claim if succeeds {
+    every gap in result.gaps { is_all_along_a_gap(job, gap, shapes_of(job)) }
+  }
+
+  claim if succeeds {
+    every index, billed in result.fields {
+      billed.cells.unknown
+        == coverage.unknown_in_field(cell_grid, shapes_of(job), layout_of(job).plots, index)
+    }
+  }
+
+  // A track of only silences, jumps and raised driving is free.
+  claim if succeeds and shows_no_work(job) {
+    every billed in result.fields { billed.charge == 0 }
+  }
+
+  // **Shared stamps.** Fixes are taken at their stamps, or are spread evenly if the job asks.
+  // `spreading_changes_nothing` covers a log that shares none.
+  claim if succeeds {
+    timing_of(job).times_each_leg(job.track)
+      and if job.spread_shared_stamps {
+        step = stamps.step_of(job.track)
+        stamps.is_the_step(step, job.track)
+          and timing_of(job).spreads(job.track, job.rules.max_interval, step)
+      } else {
+        timing_of(job).delays.is_empty()
+      }
+  }
+
+  // Spreading never hides a silence in the log.
+  claim if succeeds {
+    every leg in 0..job.track.size - 1 {
+      if job.track[leg + 1].time - job.track[leg].time > job.rules.max_interval {
+        any gap in result.gaps { gap.index == leg and gap.reason is :silence }
+      }
+    }
+  }
+
+  // Nor does a silence lend its time to the fixes before it, so that a wild one could pass for
+  // work.
+  claim if succeeds {
+    timing_of(job).borrows_from_no_silence(job.track, job.rules.max_interval)
+  }
+
+  // **A machine that never moves** is free, but only while its fixes stay this close together.
+  claim if succeeds and stands_still(job) {
+    every billed in result.fields { billed.charge == 0 }
+  }
+
+  // **Checkable.** The field's own member is charged for its worked cells, and for nothing else.
   claim if succeeds {
     every index, billed in result.fields {
       billed.name == job.fields[index].name
@@ -168,82 +228,40 @@ export fn bill(job: Job) -> Bill fails GridTooCoarse | OutOfOrder | BadFields | 
     result.members.sum(owed => owed.charge.units) == result.fields.sum(one => one.charge.units)
   }
 
-  // **Return list.** Each field has one just if the job asks, and it's right for its missed cells.
+  // **Strips are my own missed ground,** and are just what's **worth going back for.** Each field
+  // has a list just if the job asks.
   claim if succeeds {
     every billed in result.fields {
       match (job.return_list, billed.return_list) {
-        (some(rules), some(list)) => list.is_right_for(
-          billed.cells, billed.missed_patches, cell_grid, rules,
-        ) and list.is_priced(billed.cells, billed.charge, cell_grid, job.price_per_hectare)
+        (some(rules), some(list)) =>
+          list.is_right_for(billed.cells, billed.missed_patches, cell_grid, rules)
         (none, none) => true
         else => false
       }
     }
   }
 
+  // **The cost to finish** is the rest of the price with the strips worked too.
+  claim if succeeds {
+    every billed in result.fields {
+      if billed.return_list is some(list) {
+        list.is_priced(billed.cells, billed.charge, cell_grid, job.price_per_hectare)
+      }
+    }
+  }
+
+  // A member's is the sum of their fields'.
   claim if succeeds {
     every owed in result.members { owed.is_quoted_for(result.fields) }
   }
 
-  // A field's cells and patches come from its coverage, which knows nothing of a return list.
+  // **Asking is free.** A field's cells and patches come from its coverage, which knows nothing of
+  // a return list. `asking_changes_nothing` draws the conclusion.
   claim if succeeds {
     every index, covered in coverage.measure(layout_of(job), shapes_of(job), job.width).fields {
       result.fields[index].cells == covered.cells
         and result.fields[index].missed_patches == covered.missed_patches
     }
-  }
-
-  // **Gaps.** They're reported, and a track of only silences, jumps and raised driving is free.
-  claim if succeeds {
-    result.gaps == track.gaps(job.track, timing_of(job), job.rules)
-  }
-
-  claim if succeeds and shows_no_work(job) {
-    every billed in result.fields { billed.charge == 0 }
-  }
-
-  // Spreading shared stamps never hides a silence in the log.
-  claim if succeeds {
-    every leg in 0..job.track.size - 1 {
-      if job.track[leg + 1].time - job.track[leg].time > job.rules.max_interval {
-        any gap in result.gaps { gap.index == leg and gap.reason is :silence }
-      }
-    }
-  }
-
-  // Nor does a silence lend its time to the fixes before it, so that a wild one could pass for
-  // work.
-  claim if succeeds {
-    timing_of(job).borrows_from_no_silence(job.track, job.rules.max_interval)
-  }
-
-  // **Shared stamps.** Fixes are taken at their stamps, or are spread evenly if the job asks.
-  claim if succeeds {
-    timing_of(job).times_each_leg(job.track)
-      and if job.spread_shared_stamps {
-        step = stamps.step_of(job.track)
-        stamps.is_the_step(step, job.track)
-          and timing_of(job).spreads(job.track, job.rules.max_interval, step)
-      } else {
-        timing_of(job).delays.is_empty()
-      }
-  }
-
-  // The cells along a gap are counted as unknown, unless another pass worked them.
-  claim if succeeds {
-    every gap in result.gaps { is_all_along_a_gap(job, gap, shapes_of(job)) }
-  }
-
-  claim if succeeds {
-    every index, billed in result.fields {
-      billed.cells.unknown
-        == coverage.unknown_in_field(cell_grid, shapes_of(job), layout_of(job).plots, index)
-    }
-  }
-
-  // A machine that's standing still is free, but only while its fixes stay this close together.
-  claim if succeeds and stands_still(job) {
-    every billed in result.fields { billed.charge == 0 }
   }
 
   // **Refusals.** The grid, the track and the fields are only refused for a fault that they have.
@@ -344,7 +362,7 @@ pub proof fn asking_changes_nothing(job: Job) {
   }
 }
 
-// **Stamps of their own.** If no two fixes share a stamp, asking to spread them changes nothing.
+// **Shared stamps.** If no two fixes share a stamp, asking to spread them changes nothing.
 pub proof fn spreading_changes_nothing(job: Job) {
   require every i in 1..job.track.size { job.track[i - 1].time < job.track[i].time }
 
@@ -371,100 +389,6 @@ fn timing_of(job: Job) -> Timing {
     stamps.spread(job.track, job.rules.max_interval)
   } else {
     Timing {}
-  }
-}
-
-// The shapes that `bill` sweeps, for its claims to name.
-fn shapes_of(job: Job) -> List<swath.Shape> {
-  swath.shapes(
-    Grid { cell_size: job.cell_size },
-    job.track,
-    track.moves(job.track, timing_of(job), job.rules),
-    job.width,
-  )
-}
-
-spec fn lists_missed(
-  missed: [Patch],
-  all_fields: [Field],
-  index: Int,
-  cell_grid: Grid,
-  shapes: [swath.Shape],
-) -> Bool {
-  every row: Int {
-    every column: Int {
-      is_missed = fields.is_only_in(all_fields, index, cell_grid, row, column)
-        and not swath.is_worked(cell_grid, shapes, row, column)
-      patches.times_in_patches(missed, row, column) == if is_missed { 1 } else { 0 }
-    }
-  }
-}
-
-// Whether a leg was lowered at both ends, was neither late nor too fast, and came near a cell. A
-// move may stray by `min_move` from the fixes that it passes over, and a tip is rounded.
-spec fn was_reached(job: Job, leg: Int, row: Int, column: Int) -> Bool {
-  opaque
-  if leg < 0 or leg >= job.track.size - 1 { return false }
-  (from, to) = (job.track[leg], job.track[leg + 1])
-  elapsed = timing_of(job).elapsed(job.track, leg)
-  reach = job.width + 2 * (job.rules.min_move + 1)
-  from.is_lowered
-    and to.is_lowered
-    and to.time - from.time <= job.rules.max_interval
-    and elapsed <= job.rules.max_interval
-    and not track.is_faster_than(job.rules.max_work_speed, from, to, elapsed)
-    and ground.is_within_reach(
-      Grid { cell_size: job.cell_size },
-      row,
-      column,
-      from.position,
-      to.position,
-      reach,
-    )
-}
-
-spec fn is_all_worked(job: Job, move: track.Move, shapes: [swath.Shape]) -> Bool {
-  if not (move.from < move.to < job.track.size) { return false }
-  cell_grid = Grid { cell_size: job.cell_size }
-  (from, to) = (job.track[move.from].position, job.track[move.to].position)
-  every row: Int {
-    every column: Int {
-      if ground.is_well_under(cell_grid, row, column, from, to, job.width) {
-        swath.is_worked(cell_grid, shapes, row, column)
-      }
-    }
-  }
-}
-
-spec fn is_all_along_a_gap(job: Job, gap: Gap, shapes: [swath.Shape]) -> Bool {
-  cell_grid = Grid { cell_size: job.cell_size }
-  every row: Int {
-    every column: Int {
-      if ground.is_well_under(
-        cell_grid, row, column, gap.from.position, gap.to.position, job.width,
-      ) {
-        swath.is_along_a_gap(cell_grid, shapes, row, column)
-      }
-    }
-  }
-}
-
-spec fn shows_no_work(job: Job) -> Bool {
-  every i in 1..job.track.size {
-    elapsed = timing_of(job).elapsed(job.track, i - 1)
-    not job.track[i - 1].is_lowered
-      or not job.track[i].is_lowered
-      or job.track[i].time - job.track[i - 1].time > job.rules.max_interval
-      or elapsed > job.rules.max_interval
-      or track.is_faster_than(job.rules.max_work_speed, job.track[i - 1], job.track[i], elapsed)
-  }
-}
-
-spec fn stands_still(job: Job) -> Bool {
-  every a in job.track {
-    every b in job.track {
-      track.squared_length(a, b) < job.rules.min_move * job.rules.min_move
-    }
   }
 }
 

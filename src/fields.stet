@@ -197,7 +197,7 @@ pub fn Layout.new(grid: Grid, fields: [Field]) -> Layout fails BadFields {
     every plot in result.plots { not plot.is_disputed(grid, fields) }
   }
 
-  // **Shared.** It gives up the rest of the cells that it has alone.
+  // **Shared ground.** It gives up the rest of the cells that it has alone.
   claim if succeeds {
     result.shared_cells.size == fields.size and every index, field in fields {
       result.shared_cells[index] == shared_in(field.spans(grid), fields, index, grid)
