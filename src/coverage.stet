@@ -8,7 +8,9 @@ import ./grid { Grid, Length }
 import ./painting { Painter, Painting, count_repeats }
 import ./patches { Patch }
 import ./scan { are_all_the_work, work_and_gaps }
-import ./spans { Span, add_span, are_separate, cells_in, count_among, end_by, has_cell }
+import ./spans {
+  Span, add_span, are_separate, cells_in, cells_in_both, count_among, end_by, has_cell, is_appended,
+}
 import ./swath { Shape, is_along_a_gap, is_worked }
 
 // A field's cells, by what happened to them.
@@ -92,8 +94,13 @@ pub fn measure(layout: Layout, shapes: [Shape], width: Length) -> Survey {
 
   (work, gaps) = work_and_gaps(shapes)
   along_gaps = cells_along_gaps(layout, shapes, gaps)
+  tallies = tally_work(layout, shapes, work, width)
   var coverages = List<Coverage>()
-  for tally in take tally_work(layout, shapes, work, width) {
+  for field, tally in take tallies {
+    invariant coverages.size == field
+    invariant every done, covered in coverages { covered.is_true_of(layout, shapes, done) }
+
+    proof missed_along_gaps_is_unknown(tally, layout, shapes, along_gaps, field)
     coverages.push(tally.coverage(layout.grid, along_gaps))
   }
 
@@ -167,7 +174,12 @@ fn Tally.add(edit self, painted: Painting, grid: Grid, shapes: [Shape], width: L
     to = if start < at { painted.reached.from + start } else { span.to }
     worked = Span { ..span, from: to, to: to + at - start }
     proof counts_two_runs(grid, shapes, span, from, to, worked.to)
-    if from < to { add_span(edit @missed, Span { ..span, from, to }) }
+    if from < to {
+      spec before = @missed
+      add_span(edit @missed, Span { ..span, from, to })
+      proof one_more_run(grid, shapes, before, @missed, Span { ..span, from, to })
+    }
+
     @total += worked.to - from
     @worked += worked.size()
     @repeated += count_repeats(worked, painted.cells[start..at], grid, shapes, width)

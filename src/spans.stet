@@ -56,6 +56,15 @@ pub spec fn end_by(spans: [Span], row: Int, column: Int) -> Bool {
   every span in spans { span.row < row or (span.row == row and span.to <= column) }
 }
 
+// Whether a span has been put at the end of a list, either by itself or as more of the last one.
+pub spec fn is_appended(before: [Span], after: [Span], span: Span) -> Bool {
+  if before.last() is some(last) and last.row == span.row and last.to == span.from {
+    after == before[..before.size - 1] + [Span { ..last, to: span.to }]
+  } else {
+    after == before + [span]
+  }
+}
+
 // Adds a span that starts no earlier than the others, and joins it to the last if they meet.
 pub fn add_span(edit spans: List<Span>, span: Span) {
   proved require span.from < span.to, are_separate(spans), start_by(spans, span.row, span.from)
@@ -67,7 +76,8 @@ pub fn add_span(edit spans: List<Span>, span: Span) {
   }
 
   claim if end_by(old spans, span.row, span.from) {
-    end_by(spans, span.row, span.to)
+    is_appended(old spans, spans, span)
+      and end_by(spans, span.row, span.to)
       and cells_in(spans) == cells_in(old spans) + span.to - span.from
   }
 

@@ -56,6 +56,16 @@ proof fn counts_two_runs(grid: Grid, shapes: [Shape], span: Span, from: Int, to:
   range_list_join(span.from, to, end)
 }
 
+proof fn one_more_run(grid: Grid, shapes: [Shape], before: [Span], after: [Span], run: Span) {
+  require are_separate(before), run.from <= run.to, is_appended(before, after, run)
+  claim unknown_in(grid, shapes, after)
+    == unknown_in(grid, shapes, before) + unknown_in_span(grid, shapes, run)
+
+  if before.last() is some(last) and last.to == run.from {
+    range_list_join(last.from, run.from, run.to)
+  }
+}
+
 proof fn one_more_plot(
   before: Tally,
   after: Tally,
@@ -76,4 +86,29 @@ proof fn one_more_plot(
   }
 
   claim after.is_true_of(layout.grid, shapes, plots[..index + 1], field)
+}
+
+proof fn missed_along_gaps_is_unknown(
+  tally: Tally,
+  layout: Layout,
+  shapes: [Shape],
+  along_gaps: [Span],
+  field: Int,
+) {
+  require tally.is_true_of(layout.grid, shapes, layout.plots, field), are_separate(tally.missed)
+  require every plot in layout.plots { shows_gaps(along_gaps, layout.grid, shapes, plot.span) }
+  claim cells_in_both(tally.missed, along_gaps) == unknown_in(layout.grid, shapes, tally.missed)
+  claim 0 <= cells_in_both(tally.missed, along_gaps) <= cells_in(tally.missed)
+
+  prove every span in tally.missed {
+    count_among(along_gaps, span.row, span.from, span.to)
+      == unknown_in_span(layout.grid, shapes, span)
+  } by {
+    prove every column in span.from..span.to { has_cell(tally.missed, span.row, column) }
+    count_same(
+      range_list(span.from, span.to),
+      column => is_unknown(layout.grid, shapes, span.row, column),
+      column => has_cell(along_gaps, span.row, column),
+    )
+  }
 }
