@@ -1,6 +1,6 @@
 import random
 import ./src/grid { Point, Position }
-import ./src/samples { at, drill, field, lowered, rectangle }
+import ./src/samples { at, drill, field, lowered, rectangle, six_metre_job }
 
 // A machine that's four metres wide, in a field of 40 by 10. Each square metre costs a cent.
 fn meadow_job(fixes: [Fix]) -> Job {
@@ -148,12 +148,8 @@ test "work between two jumps is billed to whoever owns that ground" {
     lowered(second, Point { x: 2500 * second, y: if 20 <= second <= 29 { 103_000 } else { 3000 } })
   })
 
-  billed = bill(Job {
-    fields: [field(rectangle(0, 0, 200, 50), "Ann"), field(rectangle(0, 50, 200, 150), "Ben")],
-    width: 6000,
-    track: fixes,
-    price_per_hectare: 45,
-  })
+  fields = [field(rectangle(0, 0, 200, 50), "Ann"), field(rectangle(0, 50, 200, 150), "Ben")]
+  billed = bill(six_metre_job(fields, fixes))
 
   // This is README.md's example.
   expect billed.gaps.map(gap => gap.index) == [19, 29]

@@ -1,5 +1,7 @@
-// Builds the tests' inputs. Lengths here are in whole metres.
+// Builds the tests' inputs. Lengths are in whole metres, or in millimetres where a name ends in
+// `_mm`.
 
+import /fieldbill { Job }
 import ./fields { Field }
 import ./grid { Grid, Point, Position }
 import ./spans { Span }
@@ -13,8 +15,21 @@ pub fn rectangle(west: Int, south: Int, east: Int, north: Int) -> List<Position>
   [at(west, south), at(east, south), at(east, north), at(west, north)]
 }
 
+pub fn polygon_mm(corners: [(Int, Int)]) -> List<Position> {
+  corners.map(((x, y)) => Point { x, y })
+}
+
+pub fn rectangle_mm(west: Int, south: Int, east: Int, north: Int) -> List<Position> {
+  polygon_mm([(west, south), (east, south), (east, north), (west, north)])
+}
+
 pub fn field(boundary: [Position], member: Str = "Ann") -> Field {
   Field { name: "Meadow", member, boundary }
+}
+
+// The usual job, with a drill that's six metres wide, at 45.00 a hectare.
+pub fn six_metre_job(fields: [Field], track: [Fix] = []) -> Job {
+  Job { fields, width: 6000, track, price_per_hectare: 45 }
 }
 
 pub fn lowered(second: Int, position: Position) -> Fix {
@@ -23,6 +38,11 @@ pub fn lowered(second: Int, position: Position) -> Fix {
 
 pub fn raised(second: Int, position: Position) -> Fix {
   Fix { ..lowered(second, position), is_lowered: false }
+}
+
+// Drills 100 m east, with a fix each second and each two metres.
+pub fn plain_pass(north_mm: Int) -> List<Fix> {
+  List.filled_by(51, second => lowered(second, Point { x: 2000 * second, y: north_mm }))
 }
 
 // Lowers the machine at the first point, drives through the others at a fix every five seconds,

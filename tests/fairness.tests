@@ -5,7 +5,7 @@ import /fieldbill { Bill, FieldBill, Job, bill }
 import /src/fields { BadFields, Field }
 import /src/grid { Point, Position }
 import /src/members { MemberBill }
-import /src/samples
+import /src/samples { field, rectangle_mm, six_metre_job }
 import /src/track { Fix }
 import ./jobs { crowded_job_from, job_from, with_coarse_stamps, with_return_list }
 import ./model { own_places, places_by_patch, places_in }
@@ -33,7 +33,7 @@ test "nobody pays for ground that the lowered machine wasn't seen to reach" (see
 
   // A move may stray from the fixes that it passes over, and a tip is rounded to a millimetre.
   reach = F64(job.width) / 2.0 + F64(job.rules.min_move) + 1.0
-  for index, places in own_places(job.fields.map(field => places_in(job, field))) {
+  for index, places in own_places(job.fields.map(one => places_in(job, one))) {
     missed = Set.of(places_by_patch(billed.fields[index]).join([]))
     for (row, column) in places.filter(place => not missed.has(place)) {
       (x, y) = ((F64(column) + 0.5) * F64(job.cell_size), (F64(row) + 0.5) * F64(job.cell_size))
@@ -44,9 +44,9 @@ test "nobody pays for ground that the lowered machine wasn't seen to reach" (see
   }
 }
 
-// A machine that's six metres wide shunts east and west along a straight line, and is sometimes
+// A machine that's six metres wide goes east and west along a straight line, and is sometimes
 // lifted. Each of its fixes is up to two centimetres to one side.
-fn shunting(seed: Int) -> List<Fix> {
+fn wobbling_to_and_fro(seed: Int) -> List<Fix> {
   var rng = random.new(seed), fixes = List<Fix>(), x = 0
   for second in 0..2 + rng.below(20) {
     x += rng.below(1201) - 600
@@ -58,20 +58,19 @@ fn shunting(seed: Int) -> List<Fix> {
 }
 
 fn field_between(west: Int, east: Int, north: Int = 4000) -> Field {
-  corners = [(west, -4000), (east, -4000), (east, north), (west, north)]
-  Field { name: "Long Acre", member: "Ben", boundary: corners.map(((x, y)) => Point { x, y }) }
+  field(rectangle_mm(west, -4000, east, north), "Ben")
 }
 
 test "a machine that stays square to a boundary isn't billed beyond it" (seed: Int) {
   // Four centimetres sideways in half a metre puts a tip 24 cm out.
   margin = 250
   for offset in 0..20 {
-    track = shunting(seed +% offset)
+    track = wobbling_to_and_fro(seed +% offset)
     eastings = track.map(fix => fix.position.x).sorted()
     (west, east) = (eastings[0] - margin, eastings[eastings.size - 1] + margin)
     fields = [field_between(west - 4000, west), field_between(east, east + 4000)]
-    billed = bill(Job { fields, width: 6000, track, price_per_hectare: 45 })
-    expect billed.fields.map(field => field.cells.worked) == [0, 0]
+    billed = bill(six_metre_job(fields, track))
+    expect billed.fields.map(one => one.cells.worked) == [0, 0]
   }
 }
 
@@ -90,12 +89,12 @@ fn either_side_of_a_hedge(seed: Int) -> List<Field> {
   north = hedge + [Point { x: length, y: 50_000 }, Point { x: 0, y: 50_000 }]
   var south = hedge[..1] + posts.sorted_by(post => post.x) + hedge[1..]
   south.extend([Point { x: length, y: -20_000 }, Point { x: 0, y: -20_000 }])
-  [samples.field(north, "Ann"), samples.field(south, "Ben")]
+  [field(north, "Ann"), field(south, "Ben")]
 }
 
 test "neighbours who drew the same hedge get their bills, and no cell is in both" (seed: Int) {
   fields = either_side_of_a_hedge(seed)
-  billed = bill(Job { fields, width: 6000, track: [], price_per_hectare: 45 })
+  billed = bill(six_metre_job(fields))
 
   // With no track, each field's missed patches are all of its cells.
   spans = billed.fields
@@ -110,8 +109,7 @@ test "doing the whole job again the next day costs nothing more" (seed: Int) {
   next_day = job.track.map(fix => Fix { ..fix, time: fix.time + 24h })
   twice = bill(Job { ..job, track: job.track + next_day })
   expect twice.members == once.members
-  expect twice.fields.map(field => field.cells.repeated)
-    == once.fields.map(field => field.cells.worked)
+  expect twice.fields.map(one => one.cells.repeated) == once.fields.map(one => one.cells.worked)
 }
 
 test "the order of the fields changes no field's bill, nor whether the job is refused" (seed: Int) {
@@ -186,15 +184,15 @@ test "the same job costs the same at the edge of the map" (seed: Int, is_east: B
   far = 99_999_990_000 / job.cell_size * job.cell_size * if is_east { 1 } else { -1 }
   there = bill(Job {
     ..job,
-    fields: job.fields.map(field => Field {
-      ..field,
-      boundary: field.boundary.map(corner => shifted(corner, far)),
-      holes: field.holes.map(hole => hole.map(corner => shifted(corner, far))),
+    fields: job.fields.map(one => Field {
+      ..one,
+      boundary: one.boundary.map(corner => shifted(corner, far)),
+      holes: one.holes.map(hole => hole.map(corner => shifted(corner, far))),
     }),
     track: job.track.map(fix => Fix { ..fix, position: shifted(fix.position, far) }),
   })
 
-  expect there.fields.map(field => field.cells) == here.fields.map(field => field.cells)
+  expect there.fields.map(one => one.cells) == here.fields.map(one => one.cells)
   expect there.members == here.members and there.travel == here.travel
 }
 
@@ -214,7 +212,7 @@ test "enough of the random jobs have work, repeats, gaps and travel to test anyt
   expect bills.count(one => one.travel.lowered_outside > 0) > 40
   expect bills.count(one => one.members.size == 1) > 20
 
-  cells = bills.flat_map(billed => billed.fields.map(field => field.cells))
+  cells = bills.flat_map(billed => billed.fields.map(one => one.cells))
   expect cells.count(one => one.worked > 0) > 100
   expect cells.count(one => one.repeated > 0) > 40
   expect cells.count(one => one.unknown > 0) > 60

@@ -5,23 +5,14 @@ import /src/coverage { Cells }
 import /src/fields { Field }
 import /src/grid { Point }
 import /src/members { MemberBill }
-import /src/samples { at, field, lowered, raised, rectangle }
+import /src/samples { at, field, lowered, plain_pass, raised, rectangle, six_metre_job }
 import /src/strips { ReturnRules }
 import /src/track { Fix, TrackRules }
 import /src/travel { Travel }
 
-fn job_of(fields: [Field], track: [Fix]) -> Job {
-  Job { fields, width: 6000, track, price_per_hectare: 45 }
-}
-
-// Drills 100 m east, so many millimetres north, with a fix each second and each two metres.
-fn plain_pass(north: Int) -> List<Fix> {
-  List.filled_by(51, second => lowered(second, Point { x: 2000 * second, y: north }))
-}
-
 // The field is as large as one plain pass, and the job asks for a return list.
 fn in_narrow_field(track: [Fix]) -> Job {
-  Job { ..job_of([field(rectangle(0, 0, 100, 6))], track), return_list: ReturnRules {} }
+  Job { ..six_metre_job([field(rectangle(0, 0, 100, 6))], track), return_list: ReturnRules {} }
 }
 
 fn worked_and_charge(job: Job) -> (Int, Text) {
@@ -37,7 +28,7 @@ fn strips_in(billed: Bill) -> List<(Int, Int)> {
 }
 
 test "an odd width may be swept a millimetre too wide" {
-  job = job_of([field(rectangle(0, 0, 100, 10))], plain_pass(3051))
+  job = six_metre_job([field(rectangle(0, 0, 100, 10))], plain_pass(3051))
   expect worked_and_charge(job) == (60_000, "2.70")
   expect worked_and_charge(Job { ..job, width: 6001 }) == (61_000, "2.75")
 }
@@ -72,7 +63,11 @@ test "a larger min_move can wipe out the charge for a fast log with many jumps" 
 }
 
 test "with coarse cells, a pass that's two metres further north may cost half as much" {
-  job = Job { ..job_of([field(rectangle(0, 0, 100, 20))], plain_pass(4000)), cell_size: 4000 }
+  job = Job {
+    ..six_metre_job([field(rectangle(0, 0, 100, 20))], plain_pass(4000)),
+    cell_size: 4000,
+  }
+
   expect bill(job).fields[0].cells.total == 125
   expect worked_and_charge(job) == (50, "3.60")
   expect worked_and_charge(Job { ..job, track: plain_pass(6000) }) == (25, "1.80")
@@ -84,7 +79,7 @@ test "two stamps that are unusually close make jumps of the legs before a silenc
     lowered(1 + index / 5 + if index < 100 { 0 } else { 59 }, Point { x: 500 * index, y: 3000 })
   })
 
-  job = job_of([field(rectangle(0, 0, 100, 6))], [first] + rest)
+  job = six_metre_job([field(rectangle(0, 0, 100, 6))], [first] + rest)
   billed = bill(Job { ..job, spread_shared_stamps: true })
   expect billed.gaps.map(gap => (Int(gap.index), gap.reason))
     == [(96, :jump), (97, :jump), (98, :jump), (99, :jump), (100, :silence)]
@@ -100,7 +95,7 @@ test "a silence makes cells unknown in each field that it crosses, even between 
     field(rectangle(130, 0, 140, 10), "Ann"),
   ]
 
-  job = job_of(fields, [raised(0, at(5, 3)), raised(60, at(135, 3))])
+  job = six_metre_job(fields, [raised(0, at(5, 3)), raised(60, at(135, 3))])
   billed = bill(Job { ..job, return_list: ReturnRules {} })
   expect billed.gaps.map(gap => gap.reason) == [:silence] and billed.travel == Travel {}
   expect strips_in(billed) == [(10_000, 3000), (10_000, 6000), (10_000, 3000)]

@@ -405,15 +405,15 @@ test "a bill agrees with asking each cell about each shape" (seed: Int) {
   check_job(job_from(seed))
 }
 
-test "so does a bill for neighbours whose boundaries lie over each other" (seed: Int) {
+test "a bill agrees with the model when neighbours' boundaries lie over each other" (seed: Int) {
   check_job(crowded_job_from(seed))
 }
 
-test "so does a bill with a return list" (seed: Int) {
+test "a bill with a return list agrees with the model" (seed: Int) {
   check_job(with_return_list(each(job_from(seed), crowded_job_from(seed)), seed))
 }
 
-test "so does a bill for a log with shared stamps, whether or not they're spread" (seed: Int) {
+test "a bill for shared stamps agrees with the model, whether or not they're spread" (seed: Int) {
   job = with_coarse_stamps(with_return_list(job_from(seed), seed), seed)
   check_job(Job { ..job, spread_shared_stamps: each(true, false) })
 }

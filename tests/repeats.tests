@@ -3,13 +3,12 @@
 import random
 import /fieldbill { FieldBill, Job, bill }
 import /src/grid { Point, Position }
-import /src/samples { at, field, lowered, rectangle }
+import /src/samples { at, field, lowered, rectangle, rectangle_mm, six_metre_job }
 
 // A machine that's six metres wide drives through some points, with a fix every five seconds.
 fn driven(way: [Position]) -> FieldBill {
   track = List.filled_by(way.size, index => lowered(5 * index, way[index]))
-  fields = [field(rectangle(-10, -10, 50, 10))]
-  bill(Job { fields, width: 6000, track, price_per_hectare: 45 }).fields[0]
+  bill(six_metre_job([field(rectangle(-10, -10, 50, 10))], track)).fields[0]
 }
 
 test "two passes overlap right up to their turn, though the fixes are far apart" {
@@ -17,7 +16,7 @@ test "two passes overlap right up to their turn, though the fixes are far apart"
   expect (billed.cells.worked, billed.cells.repeated) == (32_070, 5800) and billed.charge == 1.44
 }
 
-test "so do two passes of one leg each, but the first bend alone is no repeat" {
+test "two passes of one leg each overlap up to their turn, but the first bend alone is no repeat" {
   way = [at(0, 0), at(40, 0), at(40, 4), at(0, 4)]
   billed = driven(way)
   expect (billed.cells.worked, billed.cells.repeated) == (42_070, 7800) and billed.charge == 1.89
@@ -62,10 +61,8 @@ test "the inside of a bend is never a repeat, at any heading and width" (seed: I
   end = Point { x: side * north + ahead * east, y: ahead * north - side * east }
   way: List<Position> = [Point { x: -east, y: -north }, at(0, 0), end]
   track = List.filled_by(3, index => lowered(5 * index, way[index]))
-  corners = [(-99, -99), (99, -99), (99, 99), (-99, 99)]
-  square: List<Position> = corners.map(((x, y)) => Point { x, y })
   job = Job {
-    fields: [field(square)],
+    fields: [field(rectangle_mm(-99, -99, 99, 99))],
     width: 20 + rng.below(100),
     cell_size: 1,
     track,

@@ -6,10 +6,9 @@ import /src/grid { Point }
 import /src/members { MemberBill }
 import /src/price { Money, TooLarge }
 import /src/return_lists { ReturnList }
-import /src/samples { at, lowered, raised }
+import /src/samples { at, field, lowered, polygon_mm, raised, rectangle_mm, six_metre_job }
 import /src/strips { ReturnRules }
 import /src/track { Fix }
-import ./neighbours { polygon, rectangle }
 
 // Drills east along each northing, with a fix each second and each two metres, and returns raised.
 fn passes(northings: [Int], west: Int = 0, east: Int = 100_000) -> List<Fix> {
@@ -24,14 +23,14 @@ fn passes(northings: [Int], west: Int = 0, east: Int = 100_000) -> List<Fix> {
   fixes
 }
 
-fn job_of(fields: [Field], track: [Fix]) -> Job {
-  Job { fields, width: 6000, track, price_per_hectare: 45, return_list: ReturnRules {} }
+fn with_list(fields: [Field], track: [Fix]) -> Job {
+  Job { ..six_metre_job(fields, track), return_list: ReturnRules {} }
 }
 
-fn anns(south: Int, north: Int) -> Field { rectangle("Ann", 0, south, 100_000, north) }
+fn anns(south: Int, north: Int) -> Field { field(rectangle_mm(0, south, 100_000, north), "Ann") }
 
-fn list_of(job: Job, rules: ReturnRules = ReturnRules {}, field: Int = 0) -> ReturnList {
-  bill(Job { ..job, return_list: rules }).fields[field].return_list else panic("it was asked for")
+fn list_of(job: Job, rules: ReturnRules = ReturnRules {}, index: Int = 0) -> ReturnList {
+  bill(Job { ..job, return_list: rules }).fields[index].return_list else panic("it was asked for")
 }
 
 fn sizes(list: ReturnList) -> List<Int> { list.strips.map(strip => strip.ground.cells) }
@@ -47,7 +46,7 @@ fn ends_and_lengths(list: ReturnList) -> List<((Int, Int), (Int, Int), Int)> {
   })
 }
 
-fn a_metre_between_passes() -> Job { job_of([anns(0, 13_000)], passes([3000, 10_000])) }
+fn a_metre_between_passes() -> Job { with_list([anns(0, 13_000)], passes([3000, 10_000])) }
 
 test "a miss that's just wide enough and just large enough is a strip" {
   job = a_metre_between_passes()
@@ -60,7 +59,7 @@ test "a miss that's just wide enough and just large enough is a strip" {
   expect list.cost_to_finish == 0.45
 }
 
-test "any narrower or smaller, and it's scraps" {
+test "a miss that's too narrow or too small is scraps" {
   rules = each(
     ReturnRules { least_area: 101 },
     ReturnRules { least_area: Int.max_value() },
@@ -73,13 +72,13 @@ test "any narrower or smaller, and it's scraps" {
 }
 
 test "a list is only made if it's asked for, and then by default for 1 m and 10 m²" {
-  job = Job { fields: [anns(0, 13_000)], width: 6000, track: [], price_per_hectare: 45 }
+  job = six_metre_job([anns(0, 13_000)])
   expect bill(job).fields[0].return_list is none and bill(job).members[0].cost_to_finish is none
   expect ReturnRules {} == ReturnRules { least_width: 1000, least_area: 10 }
 }
 
 test "two headlands that a sliver joins are one patch, but two strips" {
-  job = job_of([anns(0, 12_200)], passes([3000, 9200], 4000, 98_000))
+  job = with_list([anns(0, 12_200)], passes([3000, 9200], 4000, 98_000))
   billed = bill(job).fields[0]
   expect billed.charge == 5.08 and billed.missed_patches.map(patch => patch.cells) == [9200]
 
@@ -101,7 +100,7 @@ test "two headlands that a sliver joins are one patch, but two strips" {
 test "a gap leaves a strip of unknown cells, and a tie goes by the first cell" {
   track = passes([3000], 0, 80_000)
     .filter(fix => not (fix.is_lowered and 22_000 <= fix.position.x <= 38_000))
-  job = job_of([anns(0, 6000)], track)
+  job = with_list([anns(0, 6000)], track)
   expect bill(job).members[0].charge == 1.62
   expect bill(job).gaps.map(gap => gap.to.time - gap.from.time) == [10s]
 
@@ -113,16 +112,18 @@ test "a gap leaves a strip of unknown cells, and a tie goes by the first cell" {
 }
 
 test "a block can't lie across two fields, even if they're one member's" {
-  job = job_of([anns(0, 6600), anns(6600, 13_200)], passes([3000, 10_200]))
-  list = list_of(job, field: each(0, 1))
+  job = with_list([anns(0, 6600), anns(6600, 13_200)], passes([3000, 10_200]))
+  list = list_of(job, index: each(0, 1))
   expect list.strips.is_empty() and list.scraps == 6000 and list.cost_to_finish == 0
 }
 
 test "a block can't have a shared cell" {
-  job = job_of([anns(0, 7000), rectangle("Ben", 0, 6900, 100_000, 17_000)], passes([3000]))
+  job = with_list([anns(0, 7000), field(rectangle_mm(0, 6900, 100_000, 17_000), "Ben")], passes([
+    3000,
+  ]))
   expect list_of(job).strips.is_empty() and list_of(job).scraps == 9000
 
-  bens = list_of(job, field: 1)
+  bens = list_of(job, index: 1)
   expect bill(job).members[1].charge == 0 and sizes(bens) == [100_000]
   expect ends_and_lengths(bens) == [((0, 7000), (99_900, 16_900), 100_389)]
   expect bens.cost_to_finish == 4.50
@@ -130,8 +131,8 @@ test "a block can't have a shared cell" {
 }
 
 test "a small hole cuts a strip in two, though not its patch" {
-  hole = rectangle("Ann", 30_000, 6400, 30_200, 6600).boundary
-  job = job_of([Field { ..anns(0, 7000), holes: [hole] }], passes([3000]))
+  hole = rectangle_mm(30_000, 6400, 30_200, 6600)
+  job = with_list([Field { ..anns(0, 7000), holes: [hole] }], passes([3000]))
   expect bill(job).fields[0].missed_patches.map(patch => patch.cells) == [9996]
 
   list = list_of(job)
@@ -140,9 +141,9 @@ test "a small hole cuts a strip in two, though not its patch" {
 }
 
 test "a cost to finish is the difference of two rounded charges, and a member gets their sum" {
-  job = job_of([anns(0, 5000), anns(6000, 11_000)], passes([5500]))
-  index = each(0, 1)
-  (billed, list) = (bill(job).fields[index], list_of(job, field: index))
+  job = with_list([anns(0, 5000), anns(6000, 11_000)], passes([5500]))
+  which = each(0, 1)
+  (billed, list) = (bill(job).fields[which], list_of(job, index: which))
   expect billed.cells.worked == 25_000 and billed.charge == 1.13
   expect sizes(list) == [25_000] and list.cost_to_finish == 1.12
   expect bill(job).members == [MemberBill { member: "Ann", charge: 2.26, cost_to_finish: 2.24 }]
@@ -150,7 +151,7 @@ test "a cost to finish is the difference of two rounded charges, and a member ge
 
 test "a cost to finish that doesn't fit is refused, for a field or for a member" {
   most = Money.units(Int.max_value())
-  one_hectare = Job { ..job_of([anns(0, 100_000)], []), price_per_hectare: most }
+  one_hectare = Job { ..with_list([anns(0, 100_000)], []), price_per_hectare: most }
   expect list_of(one_hectare).cost_to_finish == most
 
   expect bill(Job { ..one_hectare, fields: [anns(0, 101_000)] }) fails TooLarge {}
@@ -161,7 +162,7 @@ test "a cost to finish that doesn't fit is refused, for a field or for a member"
 
 fn slanting(across: Int) -> ReturnList {
   corners = [(0, 0), (across, 0), (30_000 + across, 30_000), (30_000, 30_000)]
-  list_of(job_of([polygon("Ann", corners)], []))
+  list_of(with_list([field(polygon_mm(corners))], []))
 }
 
 test "a slanting miss has to be wider to hold a block" {
