@@ -2,10 +2,10 @@
 
 mod common;
 
-use common::{hundred_hectares, timed};
+use common::{hundred_hectares, timed, with_return_list};
 use drill_ring::{bill, sample};
 use std::time::{Duration, Instant, SystemTime};
-use stet_fieldbill::{stet, Field, Job, Money, Point, ReturnRules};
+use stet_fieldbill::{stet, Field, Job, Money, Point};
 
 #[test]
 fn a_hundred_million_cells_and_over_a_million_fixes() {
@@ -30,10 +30,6 @@ fn a_hundred_million_cells_and_over_a_million_fixes() {
     }
 }
 
-fn asking(job: &Job, least_width: i64) -> Job {
-    Job { return_list: Some(ReturnRules { least_width, least_area: 10 }), ..job.clone() }
-}
-
 #[test]
 fn a_return_list_picks_one_skipped_pass_out_of_all_the_slivers() {
     let mut job = hundred_hectares(37.0);
@@ -48,7 +44,7 @@ fn a_return_list_picks_one_skipped_pass_out_of_all_the_slivers() {
 
     // The pass is 3 m wide, and crosses the first four fields for 250 m each.
     for (least_width, fields_with_a_strip) in [(1000, 4), (24_000, 0)] {
-        let (billed, time) = timed(&asking(&job, least_width));
+        let (billed, time) = timed(&with_return_list(&job, least_width));
         println!("with a least width of {least_width} mm: {time:?}");
         for (index, field) in billed.fields.iter().enumerate() {
             assert!(field.missed_patches == plain.fields[index].missed_patches);
@@ -84,7 +80,12 @@ fn a_vast_unvisited_field_is_one_strip_at_any_width() {
     let field = Field::with_defaults("The Moor".into(), "Ann".into(), boundary);
     let job = Job::with_defaults(vec![field], 3000, vec![], Money::from_units(4500));
     for least_width in [1, 1000, 24_000, 1_000_000] {
-        let list = bill(&asking(&job, least_width)).unwrap().fields.remove(0).return_list.unwrap();
+        let list = bill(&with_return_list(&job, least_width))
+            .unwrap()
+            .fields
+            .remove(0)
+            .return_list
+            .unwrap();
         let strips: Vec<_> = list.strips.iter().map(|one| (one.ground.cells, one.length)).collect();
         assert_eq!((strips, list.scraps), (vec![(10_000_000_000, 14_141_994)], 0));
         assert_eq!(list.cost_to_finish.to_string(), "450000.00");

@@ -1,5 +1,8 @@
 //! Reads the colours back from a drawn map.
 
+mod common;
+
+use common::Dice;
 use drill_ring::{bill, map::Map, sample};
 use stet_fieldbill::{Field, Job, Money, Point, ReturnRules};
 
@@ -118,11 +121,8 @@ fn shared_cells_are_drawn_like_a_hole() {
 }
 
 fn random_jobs() -> Vec<Job> {
-    let mut state = 1u64;
-    let mut metres = || {
-        state = state.wrapping_mul(6364136223846793005).wrapping_add(1442695040888963407);
-        ((state >> 33) % 30_000) as f64 / 1000.0
-    };
+    let mut dice = Dice::new();
+    let mut metres = || f64::from(dice.below(30_000)) / 1000.0;
 
     // Such rings often cross themselves, and a hole may well lie over the other field.
     let mut ring = |corners| (0..corners).map(|_| sample::at(metres(), metres())).collect();

@@ -72,9 +72,9 @@ fn a_receiver_that_logs_zeros_does_not_slow_the_bill() {
     assert_eq!(billed.members[0].charge.to_string(), "4049.98");
 }
 
-/// Then all the gaps of one pass lie over each other, and none covers the next pass.
+/// All the gaps of one pass then lie over each other, and none covers the next pass.
 #[test]
-fn nor_do_wild_fixes_that_are_in_line_with_the_passes() {
+fn wild_fixes_that_are_in_line_with_the_passes_do_not_slow_the_bill() {
     let _turn = take_turn();
     for (degrees, east, north) in [(0.0, 5_000_000_000, 0), (90.0, 0, 5_000_000_000)] {
         let job = hundred_hectares(degrees);

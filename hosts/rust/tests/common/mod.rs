@@ -1,8 +1,30 @@
-//! The large job, and a stopwatch.
+//! What the tests share: random numbers, jobs and a stopwatch.
+
+// Each test file is built by itself, and uses only some of these.
+#![allow(dead_code)]
 
 use drill_ring::{bill, sample};
 use std::time::{Duration, Instant, SystemTime};
-use stet_fieldbill::{Bill, Field, Fix, Job, Money, Point};
+use stet_fieldbill::{Bill, Field, Fix, Job, Money, Point, ReturnRules};
+
+/// Gives the same random numbers on each run.
+pub struct Dice(u64);
+
+impl Dice {
+    pub fn new() -> Self {
+        Dice(1)
+    }
+
+    pub fn below(&mut self, limit: u32) -> u32 {
+        self.0 = self.0.wrapping_mul(6364136223846793005).wrapping_add(1442695040888963407);
+        (self.0 >> 33) as u32 % limit
+    }
+}
+
+/// Returns the same job, but asking for a return list of strips that are this wide, and 10 m².
+pub fn with_return_list(job: &Job, least_width: i64) -> Job {
+    Job { return_list: Some(ReturnRules { least_width, least_area: 10 }), ..job.clone() }
+}
 
 /// Sixteen fields that make up a square kilometre, drilled straight across in passes of three
 /// metres. There are ten fixes a second, each up to two centimetres out.
@@ -15,11 +37,8 @@ pub fn hundred_hectares(degrees: f64) -> Job {
         Field::with_defaults(format!("Field {index}"), "Ann".into(), boundary)
     });
 
-    let mut state = 1u64;
-    let mut noise = || {
-        state = state.wrapping_mul(6364136223846793005).wrapping_add(1442695040888963407);
-        (state >> 33) as i64 % 41 - 20
-    };
+    let mut dice = Dice::new();
+    let mut noise = || i64::from(dice.below(41)) - 20;
     let (mut track, mut time) = (Vec::new(), SystemTime::UNIX_EPOCH);
     for pass in 0..334 {
         for step in -8..=4008 {
