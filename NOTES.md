@@ -33,9 +33,7 @@ and left the rest to the program.
   apart from those that it shares.
 - A boundary that crosses itself holds what it goes round an odd number of times. A hole only ever
   takes cells away.
-- An unknown cell is a missed cell (owner). So a cell along a gap is worked, and not unknown, if
-  another pass covered it.
-- Cells that only meet at a corner are in different patches. Even a patch of one cell is listed.
+- Even a patch of one cell is listed.
 
 ### The track
 - The distance that a speed limit allows for a leg is rounded down to a whole millimetre (owner). So
@@ -43,12 +41,8 @@ and left the rest to the program.
   enough time.
 - A pause in the log is a gap even if the machine didn't move. The time before the first fix and
   after the last isn't one.
-- To mark the exact place where the machine was lowered or lifted, send two fixes with the same time
-  and position.
-- `min_move` is as small as 500 mm by default because a larger one cuts real bends (owner).
-- A stretch of work or travel counts for nothing if it never gets `min_move` from where it began.
-  Otherwise it ends at its last fix. But if that's within `min_move` of the last fix used, and no
-  further ahead, as when the machine rolls back, it ends at the last fix used.
+- A stretch of travel is joined into moves as one of work is, with the same two exceptions that
+  README.md gives under "Nothing left out".
 - Travel is on the road if it's outside all of the job's fields, so that includes yards and holes.
   Each straight piece of it counts wholly where its middle is.
 

@@ -11,3 +11,8 @@ use stet_fieldbill::{stet, Bill, BillFailure, Job};
 pub fn bill(job: &Job) -> Result<Bill, stet::Error<BillFailure>> {
     stet::Limits::new().memory(2 << 30).run(|| stet_fieldbill::bill(job))
 }
+
+/// Has `cargo test` run README.md's example. Leave this out of your own copy.
+#[cfg(doctest)]
+#[doc = include_str!("../../../README.md")]
+struct Readme;
