@@ -60,7 +60,7 @@ pub spec fn worked_in_field(grid: Grid, shapes: [Shape], plots: [Plot], field: I
   plots.sum(plot => if plot.field == field { worked_in_span(grid, shapes, plot.span) } else { 0 })
 }
 
-pub spec fn is_missed(layout: Layout, shapes: [Shape], field: Int, row: Int, column: Int) -> Bool {
+spec fn is_missed(layout: Layout, shapes: [Shape], field: Int, row: Int, column: Int) -> Bool {
   is_in_plots(layout.plots, field, row, column) and not is_worked(layout.grid, shapes, row, column)
 }
 

@@ -69,7 +69,7 @@ fn write_patches(out: &mut Formatter, job: &Job, patches: &[Patch]) -> fmt::Resu
 
 fn write_shared_ground(out: &mut Formatter, job: &Job, bill: &Bill) -> fmt::Result {
     for pair in &bill.shared_ground {
-        let [first, second] = [pair.field, pair.other].map(|at| title(&bill.fields[at as usize]));
+        let [first, second] = [pair.field, pair.other].map(|at| title(&bill.fields[at]));
         let shared = area(job, pair.cells);
         writeln!(out, "{first} and {second} share {shared:.2} m² from {}", place(pair.place))?;
     }
