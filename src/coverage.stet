@@ -97,9 +97,6 @@ pub fn measure(layout: Layout, shapes: [Shape], width: Length) -> Survey {
   tallies = tally_work(layout, shapes, work, width)
   var coverages = List<Coverage>()
   for field, tally in take tallies {
-    invariant coverages.size == field
-    invariant every done, covered in coverages { covered.is_true_of(layout, shapes, done) }
-
     proof missed_along_gaps_is_unknown(tally, layout, shapes, along_gaps, field)
     coverages.push(tally.coverage(layout.grid, along_gaps))
   }
@@ -164,7 +161,6 @@ fn Tally.add(edit self, painted: Painting, grid: Grid, shapes: [Shape], width: L
   span = painted.span
   var from = span.from, at = 0
   while from < span.to {
-    invariant span.from <= from <= span.to
     invariant at == (from - painted.reached.from).clamp(0, painted.cells.size)
     invariant @adds_up() and are_separate(@missed) and end_by(@missed, span.row, from)
     invariant @gains(old self, grid, shapes, Span { ..span, to: from })

@@ -67,6 +67,8 @@ pub fn spans_inside(grid: Grid, boundary: [Position], holes: [List<Position>]) -
   }
 
   crossings = crossings_of(grid, boundary, holes)
+
+  // Crossing a ring an odd number of times is the same as being inside it.
   proof rings_decide(crossings, grid, boundary, holes)
   spans_between(crossings, holes.size)
 }
