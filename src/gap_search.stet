@@ -8,7 +8,7 @@ part proofs/gap_search
 import ./fields { Layout }
 import ./grid { Grid }
 import ./scan { Band, Scan, are_all_the_gaps, has_column, is_covered }
-import ./spans { Span, add_span, are_separate, has_cell, slid_into, start_by, without }
+import ./spans { Span, add_span, are_separate, has_cell, slid_into, without }
 import ./swath { Shape, is_along_a_gap }
 
 // Whether `along_gaps` has each of a span's cells that lies along a gap, and none of its others.

@@ -2,7 +2,6 @@
 
 import /fieldbill { Bill, Job, bill }
 import /src/coverage { Cells }
-import /src/fields { Field }
 import /src/grid { Point }
 import /src/members { MemberBill }
 import /src/samples { at, field, lowered, plain_pass, raised, rectangle, six_metre_job }

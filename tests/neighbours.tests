@@ -1,6 +1,6 @@
 // Bills neighbours whose boundaries lie over each other. Lengths here are in millimetres.
 
-import /fieldbill { Bill, FieldBill, Job, bill }
+import /fieldbill { Bill, FieldBill, bill }
 import /src/coverage { Cells }
 import /src/fields { BadFields, Field }
 import /src/grid { Point }
